@@ -1,0 +1,56 @@
+// Checksums as listings and manifests give them. The program never computes one.
+
+// A CRC is left out on purpose: it's too short to tell one file of a shoot from another.
+pub table Algorithm | hex_digits: Int {
+  md5               | 32
+  sha1              | 40
+  sha256            | 64
+  sha512            | 128
+  xxh64             | 16
+  xxh3              | 16
+  xxh128            | 32
+}
+
+// The digest is in lower case, so that `==` compares checksums.
+pub data Checksum { algorithm: Algorithm, digest: Text }
+
+// Reads ALGORITHM:DIGEST, in either case. A digest has to be whole, and can't be all zeros, or two
+// files that were never hashed could seem to match.
+pub fn Checksum.read(text: Str) -> Checksum? {
+  lowered = text.lower_ascii()
+  (name, some(digest)) = lowered.cut(':') else return none
+  algorithm = try Algorithm.from_name(name)
+  is_hex = digest.bytes.all(digit => digit is '0'..='9' | 'a'..='f')
+  is_placeholder = digest.bytes.all(digit => digit == '0')
+  if digest.size != algorithm.hex_digits or not is_hex or is_placeholder { return none }
+
+  Checksum { algorithm, digest }
+}
+
+pub fn Checksum.text(self) -> Text { "{@algorithm.name}:{@digest}" }
+
+test "case doesn't matter, but the algorithm does" {
+  checksum = Checksum.read("XXH64:0123456789ABCDEF")
+  expect checksum == Checksum { algorithm: :xxh64, digest: "0123456789abcdef" }
+  expect checksum != Checksum.read("xxh3:0123456789abcdef")
+}
+
+test "a checksum reads back as it's shown" {
+  algorithm = each(Algorithm.all)
+  checksum = Checksum { algorithm, digest: "0f".repeat(algorithm.hex_digits / 2) }
+  expect Checksum.read(checksum.text()) == checksum
+}
+
+test "what isn't a whole checksum is refused" {
+  text = each(
+    "0123456789abcdef",
+    "xxh64:",
+    "xxh64:0123456789abcde",
+    "xxh64:0123456789abcdef0",
+    "xxh64:0123456789abcdeg",
+    "xxh64:0000000000000000",
+    "crc32:01234567",
+  )
+
+  expect Checksum.read(text) is none
+}
