@@ -1,0 +1,13 @@
+// Short ways to write a test's input.
+import ./sheets { BadInput, Sheet }
+
+pub fn sheet(rows: [Str]) -> Sheet { Sheet { name: "test.csv", text: rows.join("\n") } }
+
+// A checksum that a test can tell by its last digits.
+pub fn xxh(n: Int) -> Text { "xxh64:{n.zero_pad(16)}" }
+
+// Returns the message with which `attempt` refuses its input.
+pub fn refusal(attempt: fn() fails BadInput) -> Text {
+  attempt() catch e { return "{e.line.text()}: {e.message}" }
+  "nothing was refused"
+}

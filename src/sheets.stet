@@ -1,0 +1,73 @@
+// Reads the rows of a CSV file by column name. Every mistake is reported with its file and line.
+import csv
+import ./checksums { Algorithm, Checksum }
+import ./names { Name }
+
+// A CSV file, and what to call it in messages.
+pub data Sheet { name: Text, text: Text }
+
+pub data Line { sheet: Text, number: Int }
+
+pub fn Line.text(self) -> Text { "{@sheet}:{@number}" }
+
+pub data BadInput { line: Line, message: Text }
+
+pub type Row { pub readonly line: Line, reader: read csv.Reader }
+
+// Calls `handle` for each row that isn't blank. The header needs the `required` columns, and may
+// have others.
+pub fn Sheet.each_row(self, required: [Str], handle: fn(Row) fails BadInput) fails BadInput {
+  {
+    var reader = csv.named_reader(@text, csv.guess_separator(@text))
+    reader.rename_columns(heading => heading.trim().lower_ascii().replace(" ", "_"))
+    for column in required {
+      if not reader.names.any(name => name == column) {
+        fail BadInput { line: @line(reader.line), message: "there's no {column} column" }
+      }
+    }
+
+    while reader.next() {
+      if reader.row.all(cell => cell.is_blank()) { continue }
+      handle(Row { line: @line(reader.line), reader })
+    }
+  } catch csv.ParseError(e) {
+    fail BadInput { line: @line(e.line), message: "{e.kind.message()}" }
+  }
+}
+
+fn Sheet.line(self, number: Int) -> Line { Line { sheet: @name, number } }
+
+pub fn Row.mistake(self, message: Str) -> BadInput { BadInput { line: @line, message } }
+
+// Returns none if the cell is blank, or the sheet has no such column.
+pub fn Row.cell(self, column: Str) -> Str? {
+  cell = (try @reader.get(column)).trim()
+  if cell.is_empty() { none } else { cell }
+}
+
+pub fn Row.required_cell(self, column: Str) -> Str {
+  @cell(column) else fail @mistake("the {column} is blank")
+}
+
+pub fn Row.name(self, column: Str) -> Name { Name(@required_cell(column)) }
+
+pub fn Row.path(self, column: Str) -> Name {
+  cell = @required_cell(column)
+  names.read_path(cell) else fail @mistake("the {column} \"{cell}\" isn't a plain path to a file")
+}
+
+pub fn Row.size(self) -> Int {
+  cell = @required_cell("size")
+  cell.parse_digits(10) else fail @mistake("the size \"{cell}\" isn't a number of bytes")
+}
+
+// Returns none if the cell is blank, as it is for a file that nobody hashed.
+pub fn Row.checksum(self) -> Checksum? {
+  cell = try @cell("checksum")
+  checksum = Checksum.read(cell) else {
+    prefixes = Algorithm.all.map(algorithm => "{algorithm.name}:").join(" ")
+    fail @mistake("the checksum \"{cell}\" isn't a whole hex digest after one of {prefixes}")
+  }
+
+  checksum
+}
