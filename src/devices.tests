@@ -1,0 +1,31 @@
+import ./helpers { refusal, sheet }
+
+fn devices(rows: [Str]) -> Devices {
+  read_devices(sheet(["volume,device"] + rows), ["a001", "b001"])
+}
+
+test "volumes that share a device have one home" {
+  list = devices(["Media,RAID", "Mirror,RAID", "media,raid", "Shuttle,Shuttle"])
+  expect list.home(Name("MEDIA")) == :drive(Name("RAID"))
+  expect list.home(Name("Mirror")) == :drive(Name("RAID"))
+  expect list.home(Name("Shuttle")) == :drive(Name("Shuttle"))
+}
+
+test "a volume that isn't listed isn't taken for a device of its own" {
+  expect devices(["Media,RAID"]).home(Name(each("Medai", "RAID"))) == :unlisted
+}
+
+test "a camera card isn't a drive, under any name" {
+  list = devices(["A001,CFast 7", "Spare,CFast 7", "Untitled,B001"])
+  expect list.home(Name(each("A001", "B001", "Spare", "Untitled"))) == :camera_card
+}
+
+test "a volume can't be on two devices" {
+  expect refusal(() => { _ = devices(["Media,RAID", "media,Shuttle"]) })
+    == "test.csv:3: media is already listed on RAID"
+}
+
+test "a volume can't stand for its device" {
+  expect refusal(() => { _ = devices(["Mirror,Media", "Media,RAID"]) })
+    == "test.csv:2: Media isn't a device, but a volume on RAID"
+}
