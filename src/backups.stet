@@ -11,7 +11,7 @@ pub data Record { line: Line, status: Status, size: Int?, checksum: Checksum? }
 
 // One path on one volume, with every row about it. They're judged together, since a row that says
 // "verified" is worth nothing once the file has been overwritten or has failed a check.
-pub data Backup { volume: Name, path: Name, records: List<Record> }
+pub data Backup { volume: Name, path: Name, records: List<Record> } where records.size > 0
 
 pub fn read_manifests(manifests: [Sheet]) -> List<Backup> {
   var backups = Map<(Text, Text), Backup>()
@@ -30,8 +30,12 @@ fn add_record(
   path: Name,
   take record: Record,
 ) {
-  edit backup = backups.get_or_insert((volume.key, path.key), Backup { volume, path, records: [] })
-  backup.records.push(record)
+  place = (volume.key, path.key)
+  if edit backups.get(place) is some(backup) {
+    backup.records.push(record)
+  } else {
+    backups[place] = Backup { volume, path, records: [record] }
+  }
 }
 
 fn read_record(row: Row) -> Record {

@@ -1,0 +1,75 @@
+// Decides whether one backup counts as a copy of one file on a card.
+import ./backups { Backup, Record }
+import ./cards { Original }
+import ./checksums { Checksum }
+import ./devices { Devices }
+import ./names { Name }
+import ./sheets { Line }
+
+// Why a backup doesn't count.
+pub type Fault =
+  | missing
+  | wrong_size(Int)
+  | wrong_checksum(Checksum)
+  | failed
+  | never_verified
+  | not_comparable  // A checksum is blank, or the two are of different algorithms.
+  | unlisted_volume
+  | on_camera_card
+
+// A backup counts toward the device that it's on, or is refused because of one of its rows.
+pub type Standing = counts(device: Name) | refused(Fault, Line)
+
+// The rule for a copy, wherever it's kept.
+pub spec fn is_verified_copy(backup: Backup, file: Original) -> Bool {
+  file.checksum is not none
+    and (any record in backup.records { record.status is :verified })
+    and every record in backup.records {
+      record.size == file.size
+        and record.checksum == file.checksum
+        and record.status is :verified | :unverified
+    }
+}
+
+pub fn standing(backup: Backup, file: Original, devices: Devices) -> Standing {
+  claim (result is :counts(_))
+    == (is_verified_copy(backup, file) and devices.home(backup.volume) is :drive(_))
+  claim if result is :counts(device) { devices.home(backup.volume) == :drive(device) }
+
+  for record in backup.records {
+    if damage(record, file) is some(fault) { return :refused(fault, record.line) }
+  }
+
+  verified = backup.records.first_where(record => record.status is :verified)
+    else return :refused(:never_verified, backup.records[0].line)
+
+  if backup.records.first_where(record => not is_comparable(record, file)) is some(record) {
+    return :refused(:not_comparable, record.line)
+  }
+
+  match devices.home(backup.volume) {
+    :drive(device) => :counts(device)
+    :camera_card => :refused(:on_camera_card, verified.line)
+    :unlisted => :refused(:unlisted_volume, verified.line)
+  }
+}
+
+// Returns what this row shows to be wrong with the copy, if anything.
+fn damage(record: Record, file: Original) -> Fault? {
+  if record.status is :missing { return :missing }
+  if record.size is some(size) and size != file.size { return :wrong_size(size) }
+  if is_comparable(record, file)
+      and record.checksum is some(checksum)
+      and checksum != file.checksum {
+    return :wrong_checksum(checksum)
+  }
+
+  if record.status is :failed { :failed } else { none }
+}
+
+fn is_comparable(record: Record, file: Original) -> Bool {
+  record.size is not none
+    and record.checksum is some(copied)
+    and file.checksum is some(original)
+    and copied.algorithm == original.algorithm
+}

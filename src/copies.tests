@@ -1,0 +1,54 @@
+import ./backups
+import ./cards
+import ./helpers { sheet, xxh }
+
+const md5 = "md5:0123456789abcdef0123456789abcdef"
+
+// Judges one backup against an original of 5 bytes. Each row is its size, checksum and status.
+fn judged(rows: [Text], volume: Str = "Media", original: Str = "xxh64:0000000000000001") -> Text {
+  listed = cards.read_listings([sheet(["card,path,size,checksum", "A001,a.mov,5,{original}"])])
+  lines = rows.map(row => "{volume},a.mov,{row}").join("\n")
+  found = backups.read_manifests([sheet(["volume,path,size,checksum,status", lines])])
+  list = devices.read_devices(sheet(["volume,device", "Media,RAID", "A001,CFast"]), ["a001"])
+  match standing(found[0], listed["a001"].files[0], list) {
+    :counts(device) => "counts on {device.shown}"
+    :refused(fault, line) => "{fault_name(fault)} at {line.number}"
+  }
+}
+
+fn fault_name(fault: Fault) -> Text {
+  if fault is :wrong_checksum(checksum) { checksum.text() } else { "{fault}" }
+}
+
+test "a verified copy with the original's size and checksum counts" {
+  expect judged(["5,{xxh(1)},verified"]) == "counts on RAID"
+  expect judged(["5,{xxh(1)},unverified", "5,{xxh(1)},verified"]) == "counts on RAID"
+}
+
+test "the size and the checksum both have to match" {
+  expect judged(["4,{xxh(1)},verified"]) == "wrong_size(4) at 2"
+  expect judged(["5,{xxh(2)},verified"]) == "{xxh(2)} at 2"
+}
+
+test "a copy has to have been verified" {
+  expect judged([each("5,{xxh(1)},unverified", "5,{xxh(1)},", "5,,")]) == "never_verified at 2"
+}
+
+test "one bad row outweighs a good one, before it or after" {
+  good = "5,{xxh(1)},verified"
+  expect judged([good, "5,{xxh(1)},failed"]) == "failed at 3"
+  expect judged([",,failed", good]) == "failed at 2"
+  expect judged([good, ",,missing"]) == "missing at 3"
+  expect judged([good, "5,{xxh(2)},verified"]) == "{xxh(2)} at 3"
+  expect judged([good, "5,{md5},verified"]) == "not_comparable at 3"
+}
+
+test "checksums that can't be compared don't match" {
+  expect judged([each("5,,verified", "5,{md5},verified")]) == "not_comparable at 2"
+  expect judged([each("5,,verified", "5,{xxh(1)},verified")], original: "") == "not_comparable at 2"
+}
+
+test "a copy has to be on a known drive" {
+  expect judged(["5,{xxh(1)},verified"], volume: "Medai") == "unlisted_volume at 2"
+  expect judged(["5,{xxh(1)},verified"], volume: "A001") == "on_camera_card at 2"
+}
