@@ -6,8 +6,8 @@ import ./sheets { Line, Row, Sheet }
 // How a copy stood when its row was written. It's `verified` if it was read back from the volume.
 pub type Status = verified | unverified | failed | missing
 
-// One row of a manifest.
-pub data Record { line: Line, status: Status, size: Int?, checksum: Checksum? }
+// One row of a manifest. `source` is the CARD/PATH that it was copied from, if the row says.
+pub data Record { line: Line, status: Status, size: Int?, checksum: Checksum?, source: Name? }
 
 // One path on one volume, with every row about it. They're judged together, since a row that says
 // "verified" is worth nothing once the file has been overwritten or has failed a check.
@@ -44,7 +44,13 @@ fn read_record(row: Row) -> Record {
   // A file that couldn't be found or read may have no size.
   is_sizeless = status is :failed | :missing and row.cell("size") is none
   size = if is_sizeless { none } else { some(row.size()) }
-  Record { line: row.line, status, size, checksum: row.checksum() }
+  Record {
+    line: row.line,
+    status,
+    size,
+    checksum: row.checksum(),
+    source: row.optional_path("source"),
+  }
 }
 
 fn read_status(row: Row) -> Status {

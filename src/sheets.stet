@@ -56,6 +56,10 @@ pub fn Row.path(self, column: Str) -> Name {
   names.read_path(cell) else fail @mistake("the {column} \"{cell}\" isn't a plain path to a file")
 }
 
+pub fn Row.optional_path(self, column: Str) -> Name? {
+  if @cell(column) is none { none } else { @path(column) }
+}
+
 pub fn Row.size(self) -> Int {
   cell = @required_cell("size")
   cell.parse_digits(10) else fail @mistake("the size \"{cell}\" isn't a number of bytes")

@@ -1,0 +1,72 @@
+import ./helpers { sheet, xxh }
+
+// Both cards have a C1.mp4, as cameras that start counting again do, and the same empty file.
+fn two_cards() -> Cards {
+  cards.read_listings([
+    sheet([
+      "card,path,size,checksum",
+      "A,clip/C1.mp4,5,{xxh(1)}",
+      "A,proxy/C1.mp4,5,{xxh(2)}",
+      "A,clip/C2.mp4,5,{xxh(3)}",
+      "A,lock,0,{xxh(4)}",
+      "B,clip/C1.mp4,5,{xxh(5)}",
+      "B,lock,0,{xxh(4)}",
+    ]),
+  ])
+}
+
+// Returns the originals that the manifest's last backup is traced to.
+fn last_traced(manifest: [Str]) -> Text {
+  listed = two_cards()
+  found = backups.read_manifests([sheet(manifest)])
+  trails = trace_backups(listed, found)
+  files = listed.values().flat_map(card => card.files)
+  files.filter(file => trails.of(file).has(found.size - 1)).map(file => file.key()).join(" ")
+}
+
+// A digest of 9 matches no original.
+fn traced(path: Str, digest: Int, source: Str = "") -> Text {
+  size = if digest == 4 { 0 } else { 5 }
+  last_traced([
+    "volume,path,size,checksum,status,source",
+    "V,{path},{size},{xxh(digest)},,{source}",
+  ])
+}
+
+test "a path that ends in a card and its file is that file, whatever it holds" {
+  expect traced("day 1/A/clip/C1.mp4", each(1, 5, 9)) == "a/clip/c1.mp4"
+}
+
+test "a renamed copy is known by its content" {
+  expect traced("scene 4/take 1.mp4", 3) == "a/clip/c2.mp4"
+  expect traced("C1.mp4", 5) == "b/clip/c1.mp4"
+}
+
+test "a renamed copy that's damaged is known by its source" {
+  expect traced("take 1.mp4", 9, source: each("B/clip/C1.mp4", "/Volumes/B/clip/C1.mp4"))
+    == "b/clip/c1.mp4"
+  expect traced("take 1.mp4", 9) == ""
+}
+
+test "a damaged copy that was moved is known by its name" {
+  expect traced("rushes/C2.mp4", 9) == "a/clip/c2.mp4"
+  expect traced("rushes/proxy/C1.mp4", 9) == "a/proxy/c1.mp4"
+  expect traced("B/C1.mp4", 9) == "b/clip/c1.mp4"
+  expect traced("rushes/clip/C1.mp4", 9) == "a/clip/c1.mp4 b/clip/c1.mp4"
+  expect traced("B/C2.mp4", 9) == ""
+}
+
+test "a copy that holds another file is tied to both" {
+  expect traced("B/C1.mp4", 3) == "a/clip/c2.mp4 b/clip/c1.mp4"
+  expect traced("A/C2.mp4", 4) == "a/clip/c2.mp4 a/lock"
+}
+
+test "files with the same content are told apart by their paths, if they can be" {
+  expect traced("B/extras/lock", 4) == "b/lock"
+  expect traced("extras/lock", 4) == "a/lock b/lock"
+}
+
+test "a copy that was overwritten is still tied to its first original" {
+  manifest = ["volume,path,size,checksum,status", "V,x.mp4,5,{xxh(1)},", "V,x.mp4,5,{xxh(5)},"]
+  expect last_traced(manifest) == "a/clip/c1.mp4 b/clip/c1.mp4"
+}
