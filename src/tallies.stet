@@ -1,0 +1,73 @@
+// Counts the independent copies of one file.
+import ./backups { Backup }
+import ./cards { Original }
+import ./copies { Standing, is_verified_copy }
+import ./shoot { Shoot }
+
+// How many copies each file has to have.
+pub type Needed = Int where it >= 1
+
+// `backup` is a position in the shoot's backups.
+pub data Judged { backup: Size, standing: Standing }
+
+// `devices` has the key of each device that holds a copy that counts.
+pub data Tally { file: Original, backups: List<Judged>, devices: Set<Text> }
+
+pub fn Tally.is_enough(self, needed: Needed) -> Bool { @devices.size >= needed }
+
+pub spec fn is_copy_on(shoot: Shoot, backup: Backup, file: Original, device: Text) -> Bool {
+  is_verified_copy(backup, file)
+    and shoot.devices.home(backup.volume) is :drive(drive)
+    and drive.key == device
+}
+
+pub spec fn holds_copy(shoot: Shoot, device: Text, file: Original) -> Bool {
+  any backup in shoot.backups { is_copy_on(shoot, backup, file, device) }
+}
+
+// The rule for a file. It doesn't depend on how backups are traced.
+pub spec fn is_backed_up(shoot: Shoot, file: Original, needed: Int) -> Bool {
+  any devices: Set<Text> {
+    devices.size >= needed and every device in devices { holds_copy(shoot, device, file) }
+  }
+}
+
+pub fn tally(shoot: Shoot, file: Original) -> Tally {
+  claim result.file == file
+  claim every device in result.devices { holds_copy(shoot, device, file) }
+
+  // Each backup that was traced to the file is judged, and each good one is counted.
+  claim result.backups.map(judged => judged.backup) == shoot.trails.of(file)
+  claim every judged in result.backups {
+    judged.standing == copies.standing(shoot.backups[judged.backup], file, shoot.devices)
+  }
+
+  claim every judged in result.backups {
+    if judged.standing is :counts(device) { result.devices.has(device.key) }
+  }
+
+  var backups = List<Judged>(), devices = Set<Text>()
+  for backup in shoot.trails.of(file) {
+    standing = copies.standing(shoot.backups[backup], file, shoot.devices)
+    if standing is :counts(device) { devices.add(device.key) }
+    backups.push(Judged { backup, standing })
+  }
+
+  Tally { file, backups, devices }
+}
+
+// The harm to rule out: however the lost devices are chosen, a good copy outlives them.
+pub proof fn survives_lost_devices(shoot: Shoot, file: Original, needed: Int, lost: [Text]) {
+  require is_backed_up(shoot, file, needed), lost.size < needed
+
+  claim any device: Text { not lost.has(device) and holds_copy(shoot, device, file) }
+
+  // If all of a set's devices were lost, the set is no larger than the list.
+  prove every devices: Set<Text> {
+    if every device in devices { lost.has(device) } { devices.size <= lost.size }
+  } by {
+    if every device in devices { lost.has(device) } {
+      pigeonhole(devices.keys(), device => device, lost)
+    }
+  }
+}

@@ -1,0 +1,55 @@
+import ./helpers { sheet, xxh }
+import ./shoot { Paperwork }
+
+// Card A has the files 1.mov and 2.mov, and card B has 3.mov. Media and Mirror share a device.
+fn shoot_with(manifest: [Text]) -> Shoot {
+  shoot.read_shoot(Paperwork {
+    listings: [
+      sheet([
+        "card,path,size,checksum",
+        "A,1.mov,5,{xxh(1)}",
+        "A,2.mov,5,{xxh(2)}",
+        "B,3.mov,5,{xxh(3)}",
+      ]),
+    ],
+    manifests: [sheet(["volume,path,size,checksum,status", manifest.join("\n")])],
+    device_list: sheet(["volume,device", "Media,RAID", "Mirror,RAID", "Shuttle,SSD", "Tape,LTO"]),
+  })
+}
+
+// The rows for verified copies of one file.
+fn copied(file: Int, volumes: [Str]) -> List<Text> {
+  volumes.map(volume => "{volume},{file}.mov,5,{xxh(file)},verified")
+}
+
+fn passes(card: Str, manifest: [Text], needed: Needed = 2) -> Bool {
+  judge(shoot_with(manifest), Name(card), needed).is_safe()
+}
+
+test "a card passes when each of its files is on enough devices" {
+  manifest = copied(1, ["Media", "Shuttle"]) + copied(2, ["Mirror", "Tape"])
+  expect passes("A", manifest)
+  expect not passes("A", manifest, needed: 3)
+  expect not passes("B", manifest)
+}
+
+test "one file that falls short holds the card" {
+  expect not passes("A", copied(1, ["Media", "Shuttle", "Tape"]) + copied(2, ["Media"]))
+}
+
+test "two copies on one device count as one" {
+  manifest = copied(3, ["Media", "Mirror"]) + ["Media,again.mov,5,{xxh(3)},verified"]
+  expect not passes("B", manifest)
+  expect passes("B", manifest, needed: 1)
+}
+
+test "copies that agree only with each other don't count" {
+  manifest = ["Media", "Shuttle", "Tape"].map(volume => "{volume},B/3.mov,5,{xxh(9)},verified")
+  expect not passes("B", manifest, needed: 1)
+}
+
+test "a bad copy doesn't hold a card that has enough good ones" {
+  expect passes("B", copied(3, ["Media", "Shuttle"]) + ["Tape,3.mov,5,{xxh(9)},verified"])
+}
+
+test "a card that nothing lists doesn't pass" { expect not passes("C", [], needed: 1) }
