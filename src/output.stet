@@ -1,0 +1,91 @@
+// Puts verdicts into words.
+import printf
+import ./cards { Original }
+import ./checksums { Checksum }
+import ./copies { Fault }
+import ./shoot { Shoot }
+import ./tallies { Needed, Tally }
+import ./verdicts { Verdict }
+
+pub fn describe(shoot: Shoot, verdicts: [Verdict]) -> Text {
+  var page = Page {}
+  for verdict in verdicts { page.add_verdict(shoot, verdict) }
+
+  safe = verdicts.count(verdict => verdict.is_safe())
+  page.add(0, "{safe.with_commas()} of {verdicts.size.with_noun("card")} can be wiped.")
+  page.text
+}
+
+type Page { text: Text = "" }
+
+// Names come from files, so one with a line break or an escape mustn't be able to fake a verdict.
+fn Page.add(edit self, depth: Size, line: Str) {
+  @text.add("{"  ".repeat(depth)}{printf.replace_control_chars(line)}\n")
+}
+
+fn Page.add_verdict(edit self, shoot: Shoot, verdict: Verdict) {
+  ruling = if verdict.is_safe() { "SAFE TO WIPE" } else { "DO NOT WIPE " }
+  @add(0, "{ruling}  {verdict.card.shown}: {summary(verdict)}")
+  for tally in verdict.files { @add_file(shoot, tally, verdict.needed) }
+
+  @add(0, "")
+}
+
+fn summary(verdict: Verdict) -> Text {
+  if verdict.files.is_empty() { return "no listing has this card" }
+
+  files = verdict.files.size.with_noun("file")
+  copies = verdict.needed.with_noun("copy", "copies")
+  short = verdict.files.count(tally => not tally.is_enough(verdict.needed))
+  if short == 0 { return "{files} with at least {copies}" }
+
+  "{short.with_commas()} of {files} short of {copies}"
+}
+
+// A file that falls short is shown with all of its backups. Any other is shown only if some of its
+// backups don't count, and with just those.
+fn Page.add_file(edit self, shoot: Shoot, tally: Tally, needed: Needed) {
+  is_enough = tally.is_enough(needed)
+  if is_enough and tally.backups.all(judged => judged.standing is :counts(_)) { return }
+
+  count = tally.devices.size.with_noun("copy", "copies")
+  outcome = if is_enough { "which is enough" } else { "and needs {needed}" }
+  @add(1, "{tally.file.path.shown} has {count}, {outcome}")
+  if tally.file.checksum is none {
+    @add(2, "its listing has no checksum, so no copy can match it")
+  }
+
+  var counted = Set<Text>()
+  for judged in tally.backups {
+    backup = shoot.backups[judged.backup]
+    place = "{backup.volume.shown}:{backup.path.shown}"
+    match judged.standing {
+      :refused(fault, line) => @add(2, "{place} {explain(fault, tally.file)} ({line.text()})")
+      :counts(_) if is_enough => {}
+      :counts(device) => if counted.add(device.key) {
+        @add(2, "{place} counts, on {device.shown}")
+      } else {
+        @add(2, "{place} is on {device.shown} too, so it adds nothing")
+      }
+    }
+  }
+}
+
+fn explain(fault: Fault, file: Original) -> Text {
+  match fault {
+    :missing => "was found to be missing"
+    :wrong_size(size) =>
+      "disagrees: it has {size.with_noun("byte")}, and the card has {file.size.with_commas()}"
+    :wrong_checksum(checksum) =>
+      "disagrees: it has {checksum.text()}, and the card has {checksum_text(file.checksum)}"
+    :failed => "failed its verification"
+    :never_verified => "was never verified"
+    :not_comparable => "has no checksum to compare with the card's"
+    :unlisted_volume => "is on a volume that the device list doesn't have"
+    :on_camera_card => "is on a camera card"
+  }
+}
+
+fn checksum_text(checksum: Checksum?) -> Text {
+  if checksum is some(known) { known.text() } else { "no checksum" }
+}

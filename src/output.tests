@@ -1,0 +1,70 @@
+import ./helpers { sheet, xxh }
+import ./names { Name }
+import ./shoot { Paperwork }
+
+fn described(listing: [Str], manifest: [Str]) -> List<Text> {
+  known = shoot.read_shoot(Paperwork {
+    listings: [sheet(["card,path,size,checksum"] + listing)],
+    manifests: [sheet(["volume,path,size,checksum,status"] + manifest)],
+    device_list: sheet(["volume,device", "Media,RAID", "Mirror,RAID", "Shuttle,SSD"]),
+  })
+
+  describe(known, [verdicts.judge(known, Name("A"), 2)]).lines().map(line => "{line}")
+}
+
+test "a file that falls short is shown with what became of each backup" {
+  manifest = [
+    "Media,A/x,5,{xxh(1)},verified",
+    "Mirror,renamed,5,{xxh(1)},verified",
+    "Shuttle,1/x,4,{xxh(1)},verified",
+    "Shuttle,2/x,5,{xxh(2)},verified",
+    "Shuttle,3/x,5,{xxh(1)},unverified",
+    "Shuttle,4/x,5,{xxh(1)},failed",
+    "Shuttle,5/x,,,missing",
+    "Shuttle,6/x,5,,verified",
+    "Shutle,x,5,{xxh(1)},verified",
+    "A,x,5,{xxh(1)},verified",
+  ]
+
+  expect described(["A,x,5,{xxh(1)}"], manifest) == [
+    "DO NOT WIPE   A: 1 of 1 file short of 2 copies",
+    "  x has 1 copy, and needs 2",
+    "    Media:A/x counts, on RAID",
+    "    Mirror:renamed is on RAID too, so it adds nothing",
+    "    Shuttle:1/x disagrees: it has 4 bytes, and the card has 5 (test.csv:4)",
+    "    Shuttle:2/x disagrees: it has {xxh(2)}, and the card has {xxh(1)} (test.csv:5)",
+    "    Shuttle:3/x was never verified (test.csv:6)",
+    "    Shuttle:4/x failed its verification (test.csv:7)",
+    "    Shuttle:5/x was found to be missing (test.csv:8)",
+    "    Shuttle:6/x has no checksum to compare with the card's (test.csv:9)",
+    "    Shutle:x is on a volume that the device list doesn't have (test.csv:10)",
+    "    A:x is on a camera card (test.csv:11)",
+    "",
+    "0 of 1 card can be wiped.",
+  ]
+}
+
+test "a bad copy is named even if the card passes" {
+  manifest = [
+    "Media,x,5,{xxh(1)},verified",
+    "Shuttle,x,5,{xxh(1)},verified",
+    "Mirror,x,5,{xxh(1)},",
+  ]
+  expect described(["A,x,5,{xxh(1)}"], manifest) == [
+    "SAFE TO WIPE  A: 1 file with at least 2 copies",
+    "  x has 2 copies, which is enough",
+    "    Mirror:x was never verified (test.csv:4)",
+    "",
+    "1 of 1 card can be wiped.",
+  ]
+}
+
+test "a file with no checksum, and a card with no listing, are explained" {
+  expect described(["A,x,5,"], []).has("    its listing has no checksum, so no copy can match it")
+  expect described([], [])[0] == "DO NOT WIPE   A: no listing has this card"
+}
+
+test "a file's name can't fake a verdict" {
+  lines = described(["A,\"x\nSAFE TO WIPE  A\u{1b}[8m\",5,{xxh(1)}"], [])
+  expect lines[1] == "  x\u{fffd}SAFE TO WIPE  A\u{fffd}[8m has 0 copies, and needs 2"
+}
