@@ -22,3 +22,11 @@ pub fn read_shoot(paperwork: Paperwork) -> Shoot {
 pub fn Shoot.files_on(self, card: Name) -> [Original] {
   if @cards.get(card.key) is some(listed) { listed.files } else { [] }
 }
+
+// Returns the cards that were asked for, or else all of them, once each and in order of name.
+pub fn Shoot.chosen_cards(self, asked: [Name]) -> List<Name> {
+  var chosen = if asked.is_empty() { @cards.map((_, card) => card.name) } else { copy asked }
+  chosen.sort_by(name => name.key[..])
+  chosen.dedup_by(name => name.key[..])
+  chosen
+}
