@@ -3,7 +3,8 @@ import ./checksums { Checksum }
 import ./names { Name }
 import ./sheets { Line, Row, Sheet }
 
-pub data Original { card: Name, path: Name, size: Int, checksum: Checksum? }
+// `clip` is the clip that the file is part of, if the listing says.
+pub data Original { card: Name, path: Name, size: Int, checksum: Checksum?, clip: Name? = none }
 
 // One load of a card, from when it was formatted until it's wiped.
 pub data Card { name: Name, files: List<Original> }
@@ -49,9 +50,10 @@ pub fn read_card_name(text: Str) -> Name? {
 fn read_original(row: Row) -> Original {
   card = read_card_name(row.required_cell("card"))
     else fail row.mistake("a card needs a name with no slash or plus in it")
-  Original { card, path: row.path("path"), size: row.size(), checksum: row.checksum() }
+  clip = row.cell("clip").map(name => Name(name))
+  Original { card, path: row.path("path"), size: row.size(), checksum: row.checksum(), clip }
 }
 
 fn Original.is_listed_like(self, other: Original) -> Bool {
-  @size == other.size and @checksum == other.checksum
+  @size == other.size and @checksum == other.checksum and @clip?.key == other.clip?.key
 }

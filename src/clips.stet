@@ -1,0 +1,49 @@
+// The clips that the camera reports say were shot, and which files are theirs.
+import ./cards { Original }
+import ./names { Name }
+import ./sheets { Line, Row, Sheet }
+
+// A clip has a piece on each of its cards.
+pub data Clip { name: Name, cards: List<Name>, line: Line }
+
+// Each row is a clip of its own, since some cameras use the same names again on every card.
+pub fn read_reports(reports: [Sheet]) -> List<Clip> {
+  var clips = List<Clip>()
+  for report in reports {
+    report.each_row(["clip", "card"], row => {
+      clips.push(Clip { name: row.name("clip"), cards: read_span(row), line: row.line })
+    })
+  }
+
+  clips
+}
+
+fn read_span(row: Row) -> List<Name> {
+  cell = row.required_cell("card")
+  cell.split('+').map(name => {
+    cards.read_card_name(name)
+      else fail row.mistake("the card \"{cell}\" isn't one name, or several joined by +")
+  })
+}
+
+pub fn Clip.is_on(self, card: Name) -> Bool { @cards.any(each => each.key == card.key) }
+
+// Unless its listing names a clip, a file is part of the clip that it or one of its folders is
+// named after, with or without the extension.
+pub fn Clip.includes(self, file: Original) -> Bool {
+  if file.clip is some(named) { return named.key == @name.key }
+  file.path.key.split('/').any(name => name == @name.key or name.cut_last('.').0 == @name.key)
+}
+
+// What cameras write beside a clip, often under the same name.
+const sidecar_extensions: [Str] = [
+  "ale", "bim", "cdl", "cpf", "cube", "lrf", "lrv", "md5", "mhl", "rmd", "rtn", "sidecar", "srt",
+  "thm", "txt", "xml", "xmp",
+]
+
+// A sidecar or an empty file doesn't show that the clip itself is on the card.
+pub fn is_footage(file: Original) -> Bool {
+  is_sidecar =
+    file.path.key.cut_last('.').1 is some(extension) and sidecar_extensions.has(extension)
+  file.size > 0 and not is_sidecar
+}
