@@ -6,6 +6,7 @@ import ./shoot { Paperwork }
 pub fn read_paperwork(folder: Path) -> Paperwork {
   Paperwork {
     listings: read_sheets(folder, "cards"),
+    reports: read_sheets(folder, "reports"),
     manifests: read_sheets(folder, "backups"),
     device_list: Sheet { name: "devices.csv", text: io.read_text("{folder}/devices.csv") },
   }

@@ -17,7 +17,7 @@ claim never uses files except [files.read]
 
 // Says which camera cards are safe to wipe.
 data Options {
-  shoot: cli.File,     // a folder with cards/, backups/ and devices.csv
+  shoot: cli.File,     // a folder with cards/, reports/, backups/ and devices.csv
   cards: List<Text>,   // the cards to judge, if not all of them
   copies: Needed = 2,  // how many devices must have each file
 }

@@ -15,6 +15,7 @@ fn with_shoot(scene: fn()) {
     autostart: false,
     files: [
       ("shoot/cards/day1.csv", listing),
+      ("shoot/reports/day1.csv", "clip,card\na,A\nb,B\n"),
       ("shoot/backups/raid.csv", raid),
       ("shoot/backups/day1/shuttle.csv", shuttle),
       ("shoot/devices.csv", "volume,device\nMedia,RAID\nShuttle,SSD\n"),
@@ -73,7 +74,16 @@ test "input that can't be used gets no verdicts" with scenarios {
 test "a shoot with no cards isn't reported as safe" with scenarios {
   with_shoot(() => {
     write_file("shoot/cards/day1.csv", listing_header)
+    write_file("shoot/reports/day1.csv", "clip,card\n")
     expect run_command("shoot") == refused("there are no cards to judge")
+  })
+}
+
+test "a card that only a camera report knows of is judged too" with scenarios {
+  with_shoot(() => {
+    write_file("shoot/reports/day2.csv", "clip,card\nc,C\n")
+    result = run_command("shoot --copies 1")
+    expect result.exit_code == 1 and result.stdout.contains("DO NOT WIPE   C: no listing")
   })
 }
 

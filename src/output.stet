@@ -3,6 +3,7 @@ import printf
 import ./cards { Original }
 import ./checksums { Checksum }
 import ./copies { Fault }
+import ./pieces { Gap }
 import ./shoot { Shoot }
 import ./tallies { Needed, Tally }
 import ./verdicts { Verdict }
@@ -27,6 +28,11 @@ fn Page.add_verdict(edit self, shoot: Shoot, verdict: Verdict) {
   ruling = if verdict.is_safe() { "SAFE TO WIPE" } else { "DO NOT WIPE " }
   @add(0, "{ruling}  {verdict.card.shown}: {summary(verdict)}")
   for tally in verdict.files { @add_file(shoot, tally, verdict.needed) }
+  for gap in verdict.gaps { @add_gap(gap, verdict.needed) }
+
+  if not verdict.is_reported {
+    @add(1, "no camera report has this card, so its clips weren't checked against one")
+  }
 
   @add(0, "")
 }
@@ -37,9 +43,15 @@ fn summary(verdict: Verdict) -> Text {
   files = verdict.files.size.with_noun("file")
   copies = verdict.needed.with_noun("copy", "copies")
   short = verdict.files.count(tally => not tally.is_enough(verdict.needed))
-  if short == 0 { return "{files} with at least {copies}" }
+  about_files = if short == 0 {
+    "{files} with at least {copies}"
+  } else {
+    "{short.with_commas()} of {files} short of {copies}"
+  }
 
-  "{short.with_commas()} of {files} short of {copies}"
+  if verdict.gaps.is_empty() { return about_files }
+
+  "{verdict.gaps.size.with_noun("gap")} in its clips; {about_files}"
 }
 
 // A file that falls short is shown with all of its backups. Any other is shown only if some of its
@@ -68,6 +80,20 @@ fn Page.add_file(edit self, shoot: Shoot, tally: Tally, needed: Needed) {
         @add(2, "{place} is on {device.shown} too, so it adds nothing")
       }
     }
+  }
+}
+
+fn Page.add_gap(edit self, gap: Gap, needed: Needed) {
+  card = gap.card.shown
+  problem = match gap.lack {
+    :listing => "is missing its piece on {card}: no listing has that card"
+    :footage => "is missing its piece on {card}: that card's listing has no footage for it"
+    :copies(_) => "has a piece on {card} that's short of {needed.with_noun("copy", "copies")}"
+  }
+
+  @add(1, "clip {gap.clip.name.shown} {problem} ({gap.clip.line.text()})")
+  if gap.lack is :copies(paths) {
+    for path in paths { @add(2, "{card}/{path.shown}") }
   }
 }
 

@@ -2,9 +2,10 @@ import ./helpers { sheet, xxh }
 import ./names { Name }
 import ./shoot { Paperwork }
 
-fn described(listing: [Str], manifest: [Str]) -> List<Text> {
+fn described(listing: [Str], manifest: [Str], report: [Str] = ["x,A"]) -> List<Text> {
   known = shoot.read_shoot(Paperwork {
     listings: [sheet(["card,path,size,checksum"] + listing)],
+    reports: [sheet(["clip,card"] + report)],
     manifests: [sheet(["volume,path,size,checksum,status"] + manifest)],
     device_list: sheet(["volume,device", "Media,RAID", "Mirror,RAID", "Shuttle,SSD"]),
   })
@@ -61,10 +62,34 @@ test "a bad copy is named even if the card passes" {
 
 test "a file with no checksum, and a card with no listing, are explained" {
   expect described(["A,x,5,"], []).has("    its listing has no checksum, so no copy can match it")
-  expect described([], [])[0] == "DO NOT WIPE   A: no listing has this card"
+  expect described([], [], [])[0] == "DO NOT WIPE   A: no listing has this card"
+}
+
+fn backed_up_x() -> List<Text> {
+  ["Media,x,5,{xxh(1)},verified", "Shuttle,x,5,{xxh(1)},verified"]
+}
+
+test "each gap in a card's clips is named" {
+  listing = ["A,x,5,{xxh(1)}", "B,x.mov,5,{xxh(2)}"]
+  expect described(listing, backed_up_x(), ["x,A+B+C", "y,A"]) == [
+    "DO NOT WIPE   A: 3 gaps in its clips; 1 file with at least 2 copies",
+    "  clip x has a piece on B that's short of 2 copies (test.csv:2)",
+    "    B/x.mov",
+    "  clip x is missing its piece on C: no listing has that card (test.csv:2)",
+    "  clip y is missing its piece on A: that card's listing has no footage for it (test.csv:3)",
+    "",
+    "0 of 1 card can be wiped.",
+  ]
+}
+
+test "a card that no camera report has passes with a warning" {
+  expect described(["A,x,5,{xxh(1)}"], backed_up_x(), [])[..2] == [
+    "SAFE TO WIPE  A: 1 file with at least 2 copies",
+    "  no camera report has this card, so its clips weren't checked against one",
+  ]
 }
 
 test "a file's name can't fake a verdict" {
-  lines = described(["A,\"x\nSAFE TO WIPE  A\u{1b}[8m\",5,{xxh(1)}"], [])
+  lines = described(["A,\"x\nSAFE TO WIPE  A\u{1b}[8m\",5,{xxh(1)}"], [], [])
   expect lines[1] == "  x\u{fffd}SAFE TO WIPE  A\u{fffd}[8m has 0 copies, and needs 2"
 }

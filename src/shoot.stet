@@ -1,21 +1,40 @@
 // All that's known about a shoot, read from its sheets.
 import ./backups { Backup }
 import ./cards { Cards, Original }
+import ./clips { Clip }
 import ./devices { Devices }
 import ./names { Name }
 import ./sheets { Sheet }
 import ./tracing { Trails }
 
-pub data Paperwork { listings: List<Sheet>, manifests: List<Sheet>, device_list: Sheet }
+pub data Paperwork {
+  listings: List<Sheet>,
+  reports: List<Sheet> = [],
+  manifests: List<Sheet>,
+  device_list: Sheet,
+}
 
-pub data Shoot { cards: Cards, backups: List<Backup>, devices: Devices, trails: Trails }
+pub data Shoot {
+  cards: Cards,
+  clips: List<Clip>,
+  backups: List<Backup>,
+  devices: Devices,
+  trails: Trails,
+}
 
 pub fn read_shoot(paperwork: Paperwork) -> Shoot {
   listed = cards.read_listings(paperwork.listings)
+  reported = clips.read_reports(paperwork.reports)
   found = backups.read_manifests(paperwork.manifests)
-  drives = devices.read_devices(paperwork.device_list, listed.keys())
+  drives =
+    devices.read_devices(paperwork.device_list, card_names(listed, reported).map(name => name.key))
   trails = tracing.trace_backups(listed, found)
-  Shoot { cards: listed, backups: found, devices: drives, trails }
+  Shoot { cards: listed, clips: reported, backups: found, devices: drives, trails }
+}
+
+// Every card that a listing or a camera report names, with repeats.
+fn card_names(listed: Cards, reported: [Clip]) -> List<Name> {
+  listed.map((_, card) => card.name) + reported.flat_map(clip => clip.cards)
 }
 
 // A card that no listing has is given no files.
@@ -25,7 +44,7 @@ pub fn Shoot.files_on(self, card: Name) -> [Original] {
 
 // Returns the cards that were asked for, or else all of them, once each and in order of name.
 pub fn Shoot.chosen_cards(self, asked: [Name]) -> List<Name> {
-  var chosen = if asked.is_empty() { @cards.map((_, card) => card.name) } else { copy asked }
+  var chosen = if asked.is_empty() { card_names(@cards, @clips) } else { copy asked }
   chosen.sort_by(name => name.key[..])
   chosen.dedup_by(name => name.key[..])
   chosen

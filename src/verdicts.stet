@@ -1,25 +1,44 @@
 // Decides whether a card is safe to wipe.
 import ./names { Name }
+import ./pieces { Gap, is_whole_and_safe, names_missing_pieces }
 import ./shoot { Shoot }
 import ./tallies { Needed, Tally, is_backed_up }
 
-// `files` is empty if no listing has the card.
-pub data Verdict { card: Name, needed: Needed, files: List<Tally> }
+// `files` is empty if no listing has the card. `is_reported` says whether a camera report has it.
+pub data Verdict {
+  card: Name,
+  needed: Needed,
+  files: List<Tally>,
+  gaps: List<Gap>,
+  is_reported: Bool,
+}
 
 pub fn Verdict.is_safe(self) -> Bool {
-  not @files.is_empty() and @files.all(tally => tally.is_enough(@needed))
+  not @files.is_empty() and @files.all(tally => tally.is_enough(@needed)) and @gaps.is_empty()
 }
 
 // The rule for a card.
 pub spec fn may_be_wiped(shoot: Shoot, card: Name, needed: Int) -> Bool {
   shoot.cards.get(card.key) is some(listed)
     and listed.files.size > 0
-    and every file in listed.files { is_backed_up(shoot, file, needed) }
+    and (every file in listed.files { is_backed_up(shoot, file, needed) })
+    and every clip in shoot.clips {
+      if clip.is_on(card) { is_whole_and_safe(shoot, clip, card, needed) }
+    }
 }
 
 pub fn judge(shoot: Shoot, card: Name, needed: Needed) -> Verdict {
   claim result.card == card and result.needed == needed
   claim if result.is_safe() { may_be_wiped(shoot, card, needed) }
+  claim every clip in shoot.clips {
+    if clip.is_on(card) { names_missing_pieces(result.gaps, shoot, clip) }
+  }
 
-  Verdict { card, needed, files: shoot.files_on(card).map(file => tallies.tally(shoot, file)) }
+  files = shoot.files_on(card).map(file => tallies.tally(shoot, file))
+  var gaps = List<Gap>()
+  for clip in shoot.clips {
+    if clip.is_on(card) { gaps.append(pieces.gaps_in(shoot, clip, card, needed)) }
+  }
+
+  Verdict { card, needed, files, gaps, is_reported: shoot.clips.any(clip => clip.is_on(card)) }
 }

@@ -1,17 +1,19 @@
 import ./helpers { sheet, xxh }
 import ./shoot { Paperwork }
 
-// Card A has the files 1.mov and 2.mov, and card B has 3.mov. Media and Mirror share a device.
-fn shoot_with(manifest: [Text]) -> Shoot {
+// Card A has the files 1.mov and 2.mov, and card B has 3.mov, which continues clip 2. Media and
+// Mirror share a device.
+fn shoot_with(manifest: [Text], report: [Str]) -> Shoot {
   shoot.read_shoot(Paperwork {
     listings: [
       sheet([
-        "card,path,size,checksum",
-        "A,1.mov,5,{xxh(1)}",
-        "A,2.mov,5,{xxh(2)}",
-        "B,3.mov,5,{xxh(3)}",
+        "card,path,size,checksum,clip",
+        "A,1.mov,5,{xxh(1)},",
+        "A,2.mov,5,{xxh(2)},",
+        "B,3.mov,5,{xxh(3)},2",
       ]),
     ],
+    reports: [sheet(["clip,card"] + report)],
     manifests: [sheet(["volume,path,size,checksum,status", manifest.join("\n")])],
     device_list: sheet(["volume,device", "Media,RAID", "Mirror,RAID", "Shuttle,SSD", "Tape,LTO"]),
   })
@@ -22,8 +24,8 @@ fn copied(file: Int, volumes: [Str]) -> List<Text> {
   volumes.map(volume => "{volume},{file}.mov,5,{xxh(file)},verified")
 }
 
-fn passes(card: Str, manifest: [Text], needed: Needed = 2) -> Bool {
-  judge(shoot_with(manifest), Name(card), needed).is_safe()
+fn passes(card: Str, manifest: [Text], needed: Needed = 2, report: [Str] = []) -> Bool {
+  judge(shoot_with(manifest, report), Name(card), needed).is_safe()
 }
 
 test "a card passes when each of its files is on enough devices" {
@@ -53,3 +55,26 @@ test "a bad copy doesn't hold a card that has enough good ones" {
 }
 
 test "a card that nothing lists doesn't pass" { expect not passes("C", [], needed: 1) }
+
+fn on_two_devices(files: [Int]) -> List<Text> {
+  files.flat_map(file => copied(file, ["Media", "Shuttle"]))
+}
+
+test "a clip that spans cards holds both until each piece is safe" {
+  expect passes(each("A", "B"), on_two_devices([1, 2, 3]), report: ["2,A+B"])
+  expect not passes("A", on_two_devices([1, 2]), report: ["2,A+B"])
+  expect not passes("B", on_two_devices([1, 3]), report: ["2,A+B"])
+}
+
+test "the pieces of a clip needn't be on the same devices" {
+  expect passes("A", on_two_devices([1, 2]) + copied(3, ["Mirror", "Tape"]), report: ["2,A+B"])
+}
+
+test "a card isn't held by the other card's other clips, or by a clip of the same name" {
+  expect passes("B", on_two_devices([2, 3]), report: ["1,A", "2,A+B"])
+  expect passes("A", on_two_devices([1, 2]), report: ["2,A", "2,B"])
+}
+
+test "a missing piece holds a card whose own files are safe" {
+  expect not passes("A", on_two_devices([1, 2, 3]), report: [each("9,A", "1,A+B", "2,A+B+C")])
+}

@@ -19,7 +19,7 @@ expect_text() {
 }
 
 sum=xxh64:0123456789abcdef
-mkdir -p shoot/cards shoot/backups
+mkdir -p shoot/cards shoot/reports shoot/backups
 printf 'card,path,size,checksum\nA001,a.mov,5,%s\n' $sum > shoot/cards/a.csv
 printf 'volume,path,size,checksum,status\nMedia,a.mov,5,%s,verified\n' $sum > shoot/backups/a.csv
 printf 'volume,device\nMedia,RAID\n' > shoot/devices.csv

@@ -1,0 +1,70 @@
+// Checks that a clip is whole, and safe, across all of its cards.
+import ./clips { Clip, is_footage }
+import ./names { Name }
+import ./shoot { Shoot }
+import ./tallies { Needed, is_backed_up }
+
+// What the piece of a clip on one card lacks. `copies` holds the files that fall short.
+pub type Lack = listing | footage | copies(List<Name>)
+
+pub data Gap { clip: Clip, card: Name, lack: Lack }
+
+pub spec fn has_piece(shoot: Shoot, clip: Clip, card: Name) -> Bool {
+  shoot.cards.get(card.key) is some(listed)
+    and any file in listed.files { clip.includes(file) and is_footage(file) }
+}
+
+pub spec fn is_piece_backed_up(shoot: Shoot, clip: Clip, card: Name, needed: Int) -> Bool {
+  shoot.cards.get(card.key) is some(listed) and every file in listed.files {
+    if clip.includes(file) { is_backed_up(shoot, file, needed) }
+  }
+}
+
+// The rule for a clip, leaving aside the copies of the piece on `own_card`.
+pub spec fn is_whole_and_safe(shoot: Shoot, clip: Clip, own_card: Name, needed: Int) -> Bool {
+  every card in clip.cards {
+    has_piece(shoot, clip, card)
+      and (card.key == own_card.key or is_piece_backed_up(shoot, clip, card, needed))
+  }
+}
+
+pub spec fn names_missing_pieces(gaps: [Gap], shoot: Shoot, clip: Clip) -> Bool {
+  every card in clip.cards {
+    has_piece(shoot, clip, card) or any gap in gaps { gap.clip == clip and gap.card == card }
+  }
+}
+
+// Copies aren't counted for the piece on `own_card`, whose verdict counts them for all its files.
+pub fn gaps_in(shoot: Shoot, clip: Clip, own_card: Name, needed: Needed) -> List<Gap> {
+  claim if result.is_empty() { is_whole_and_safe(shoot, clip, own_card, needed) }
+  claim names_missing_pieces(result, shoot, clip)
+
+  var gaps = List<Gap>()
+  for card in clip.cards {
+    if lack_of(shoot, clip, card, own_card, needed) is some(lack) {
+      gaps.push(Gap { clip, card, lack })
+    }
+  }
+
+  gaps
+}
+
+fn lack_of(shoot: Shoot, clip: Clip, card: Name, own_card: Name, needed: Needed) -> Lack? {
+  claim (result is some(:listing | :footage)) == not has_piece(shoot, clip, card)
+  claim if result is none and card.key != own_card.key {
+    is_piece_backed_up(shoot, clip, card, needed)
+  }
+
+  listed = shoot.cards.get(card.key) else return :listing
+  if not listed.files.any(file => clip.includes(file) and is_footage(file)) { return :footage }
+  if card.key == own_card.key { return none }
+
+  var short = List<Name>()
+  for file in listed.files {
+    if clip.includes(file) and not tallies.tally(shoot, file).is_enough(needed) {
+      short.push(file.path)
+    }
+  }
+
+  if short.is_empty() { none } else { :copies(short) }
+}
