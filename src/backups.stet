@@ -1,4 +1,5 @@
 // What the backup manifests say about the files on each volume.
+import time
 import ./checksums { Checksum }
 import ./names { Name }
 import ./sheets { Line, Row, Sheet }
@@ -7,17 +8,43 @@ import ./sheets { Line, Row, Sheet }
 pub type Status = verified | unverified | failed | missing
 
 // One row of a manifest. `source` is the CARD/PATH that it was copied from, if the row says.
-pub data Record { line: Line, status: Status, size: Int?, checksum: Checksum?, source: Name? }
+pub data Record {
+  line: Line,
+  status: Status,
+  size: Int?,
+  checksum: Checksum?,
+  source: Name?,
+  time: Moment?,
+}
 
 // One path on one volume, with every row about it. They're judged together, since a row that says
 // "verified" is worth nothing once the file has been overwritten or has failed a check.
 pub data Backup { volume: Name, path: Name, records: List<Record> } where records.size > 0
 
-pub fn read_manifests(manifests: [Sheet]) -> List<Backup> {
+// A row stands until one that's known to be later replaces it. The order of rows and of manifests
+// says nothing about that, so rows with no time, or the same time, all stand together.
+pub spec fn Backup.stands(self, record: Record) -> Bool {
+  every other in @records {
+    not (record.time is some(written) and other.time is some(later) and written < later)
+  }
+}
+
+pub fn Backup.current_records(self) -> List<Record> {
+  claim result.size > 0
+  claim every record in result { @records.has(record) and @stands(record) }
+  claim every record in @records {
+    if @stands(record) { result.has(record) }
+  }
+
+  latest = @records.filter_map(record => record.time).max()
+  @records.filter(record => record.time is none or record.time == latest)
+}
+
+pub fn read_manifests(manifests: [Sheet], now: Moment) -> List<Backup> {
   var backups = Map<(Text, Text), Backup>()
   for manifest in manifests {
     manifest.each_row(["volume", "path", "size", "checksum", "status"], row => {
-      add_record(edit backups, row.name("volume"), row.path("path"), read_record(row))
+      add_record(edit backups, row.name("volume"), row.path("path"), read_record(row, now))
     })
   }
 
@@ -38,7 +65,7 @@ fn add_record(
   }
 }
 
-fn read_record(row: Row) -> Record {
+fn read_record(row: Row, now: Moment) -> Record {
   status = read_status(row)
 
   // A file that couldn't be found or read may have no size.
@@ -50,6 +77,7 @@ fn read_record(row: Row) -> Record {
     size,
     checksum: row.checksum(),
     source: row.optional_path("source"),
+    time: read_time(row, now),
   }
 }
 
@@ -57,4 +85,16 @@ fn read_status(row: Row) -> Status {
   word = row.cell("status") else return :unverified
   Status.from_name(word.lower_ascii())
     else fail row.mistake("the status \"{word}\" isn't verified, unverified, failed or missing")
+}
+
+// A row from a computer whose clock is ahead would outrank a failure that was found after it.
+fn read_time(row: Row, now: Moment) -> Moment? {
+  cell = try row.cell("time")
+  written = time.parse(cell)
+    else fail row.mistake("the time \"{cell}\" isn't in the form 2026-05-04T18:30:00+02:00")
+  if written > now {
+    fail row.mistake("the time {cell} is in the future, so a clock is wrong")
+  }
+
+  written
 }

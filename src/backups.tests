@@ -1,4 +1,4 @@
-import ./helpers { refusal, sheet, xxh }
+import ./helpers { refusal, sheet, today, xxh }
 
 const header = "volume,path,size,checksum,status"
 
@@ -10,7 +10,7 @@ fn summary(backup: Backup) -> Text {
 test "rows about one file on one volume are gathered from every manifest" {
   offload = sheet([header, "RAID,A001/a.mov,5,{xxh(1)},", "Shuttle,A001/a.mov,5,{xxh(1)},Verified"])
   audit = sheet([header, `raid,\a001\A.MOV,,,failed`, "RAID,A001/b.mov,,,missing"])
-  expect read_manifests([offload, audit]).map(summary) == [
+  expect read_manifests([offload, audit], today()).map(summary) == [
     "RAID:A001/a.mov unverified failed",
     "Shuttle:A001/a.mov verified",
     "RAID:A001/b.mov missing",
@@ -18,11 +18,35 @@ test "rows about one file on one volume are gathered from every manifest" {
 }
 
 fn mistake_in(row: Str) -> Text {
-  refusal(() => { _ = read_manifests([sheet([header, row])]) })
+  refusal(() => { _ = read_manifests([sheet([header, row])], today()) })
 }
 
 test mistake_in {
   "RAID,a.mov,5,,ok"      => `test.csv:2: the status "ok" isn't verified, unverified, failed or missing`
   "RAID,a.mov,,,verified" => "test.csv:2: the size is blank"
   ",a.mov,5,,verified"    => "test.csv:2: the volume is blank"
+}
+
+// Returns the numbers of the lines that stand, given the time on each.
+fn current_lines(times: [Str]) -> List<Int> {
+  rows = times.map(written => "RAID,a.mov,5,,,{written}").join("\n")
+  backups = read_manifests([sheet(["{header},time", rows])], today())
+  backups[0].current_records().map(record => record.line.number)
+}
+
+test "only a row that's known to be later replaces another" {
+  (early, late) = ("2026-05-04T09:00:00Z", "2026-05-04T10:00:00Z")
+  expect current_lines([early, late]) == [3]
+  expect current_lines([late, early]) == [2]
+  expect current_lines([late, "2026-05-04T11:30:00+02:00"]) == [2]
+  expect current_lines([late, early, late]) == [2, 4]
+  expect current_lines(["", early, late]) == [2, 4]
+  expect current_lines(["", ""]) == [2, 3]
+}
+
+test "a time that can't be put in order is refused" {
+  expect refusal(() => { _ = current_lines(["2026-05-04 09:00"]) })
+    == `test.csv:2: the time "2026-05-04 09:00" isn't in the form 2026-05-04T18:30:00+02:00`
+  expect refusal(() => { _ = current_lines(["2099-01-01T00:00:00Z"]) })
+    == "test.csv:2: the time 2099-01-01T00:00:00Z is in the future, so a clock is wrong"
 }

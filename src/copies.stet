@@ -23,11 +23,13 @@ pub type Standing = counts(device: Name) | refused(Fault, Line)
 // The rule for a copy, wherever it's kept.
 pub spec fn is_verified_copy(backup: Backup, file: Original) -> Bool {
   file.checksum is not none
-    and (any record in backup.records { record.status is :verified })
+    and (any record in backup.records { backup.stands(record) and record.status is :verified })
     and every record in backup.records {
-      record.size == file.size
-        and record.checksum == file.checksum
-        and record.status is :verified | :unverified
+      if backup.stands(record) {
+        record.size == file.size
+          and record.checksum == file.checksum
+          and record.status is :verified | :unverified
+      }
     }
 }
 
@@ -36,14 +38,15 @@ pub fn standing(backup: Backup, file: Original, devices: Devices) -> Standing {
     == (is_verified_copy(backup, file) and devices.home(backup.volume) is :drive(_))
   claim if result is :counts(device) { devices.home(backup.volume) == :drive(device) }
 
-  for record in backup.records {
+  records = backup.current_records()
+  for record in records {
     if damage(record, file) is some(fault) { return :refused(fault, record.line) }
   }
 
-  verified = backup.records.first_where(record => record.status is :verified)
-    else return :refused(:never_verified, backup.records[0].line)
+  verified = records.first_where(record => record.status is :verified)
+    else return :refused(:never_verified, records[0].line)
 
-  if backup.records.first_where(record => not is_comparable(record, file)) is some(record) {
+  if records.first_where(record => not is_comparable(record, file)) is some(record) {
     return :refused(:not_comparable, record.line)
   }
 

@@ -1,14 +1,18 @@
 import ./backups
 import ./cards
-import ./helpers { sheet, xxh }
+import ./helpers { sheet, today, xxh }
 
 const md5 = "md5:0123456789abcdef0123456789abcdef"
 
-// Judges one backup against an original of 5 bytes. Each row is its size, checksum and status.
+// Judges one backup against an original of 5 bytes. Each row is its size, checksum and status,
+// and may go on to give a time.
 fn judged(rows: [Text], volume: Str = "Media", original: Str = "xxh64:0000000000000001") -> Text {
   listed = cards.read_listings([sheet(["card,path,size,checksum", "A001,a.mov,5,{original}"])])
-  lines = rows.map(row => "{volume},a.mov,{row}").join("\n")
-  found = backups.read_manifests([sheet(["volume,path,size,checksum,status", lines])])
+  lines = rows.map(row => "{volume},a.mov,{row}{if row.count(",") == 2 { "," } else { "" }}")
+  found = backups.read_manifests(
+    [sheet(["volume,path,size,checksum,status,time", lines.join("\n")])],
+    today(),
+  )
   list = devices.read_devices(sheet(["volume,device", "Media,RAID", "A001,CFast"]), ["a001"])
   match standing(found[0], listed["a001"].files[0], list) {
     :counts(device) => "counts on {device.shown}"
@@ -41,6 +45,14 @@ test "one bad row outweighs a good one, before it or after" {
   expect judged([good, ",,missing"]) == "missing at 3"
   expect judged([good, "5,{xxh(2)},verified"]) == "{xxh(2)} at 3"
   expect judged([good, "5,{md5},verified"]) == "not_comparable at 3"
+}
+
+test "when rows have times, the latest decides" {
+  (early, late) = ("2026-05-04T09:00:00Z", "2026-05-04T10:00:00Z")
+  expect judged(["5,{xxh(2)},failed,{early}", "5,{xxh(1)},verified,{late}"]) == "counts on RAID"
+  expect judged(["5,{xxh(1)},failed,{late}", "5,{xxh(1)},verified,{early}"]) == "failed at 2"
+  expect judged(["5,{xxh(1)},failed,{late}", "5,{xxh(1)},verified,{late}"]) == "failed at 2"
+  expect judged(["5,{xxh(1)},verified,{early}", "5,{xxh(1)},,{late}"]) == "never_verified at 3"
 }
 
 test "checksums that can't be compared don't match" {

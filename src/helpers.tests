@@ -1,7 +1,12 @@
 // Short ways to write a test's input.
+import time
 import ./sheets { BadInput, Sheet }
 
 pub fn sheet(rows: [Str]) -> Sheet { Sheet { name: "test.csv", text: rows.join("\n") } }
+
+pub fn today() -> Moment {
+  time.parse("2026-05-04T23:00:00Z") else panic("that's a time")
+}
 
 // A checksum that a test can tell by its last digits.
 pub fn xxh(n: Int) -> Text { "xxh64:{n.zero_pad(16)}" }

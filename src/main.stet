@@ -24,7 +24,7 @@ data Options {
 
 Options is cli.Cli { shoot as "SHOOT", cards as "CARD", copies as "-c --copies N" }
 
-fn load(path: Path) -> Shoot { shoot.read_shoot(folder.read_paperwork(path)) }
+fn load(path: Path) -> Shoot { shoot.read_shoot(folder.read_paperwork(path), Clock.now()) }
 
 fn report_error(exit_code: u8, message: Str) -> u8 {
   io.report(exit_code, "safe-to-wipe: {system.unquoted_line(message)}")

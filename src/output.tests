@@ -1,15 +1,16 @@
-import ./helpers { sheet, xxh }
+import ./helpers { sheet, today, xxh }
 import ./names { Name }
 import ./shoot { Paperwork }
 
 fn described(listing: [Str], manifest: [Str], report: [Str] = ["x,A"]) -> List<Text> {
-  known = shoot.read_shoot(Paperwork {
+  paperwork = Paperwork {
     listings: [sheet(["card,path,size,checksum"] + listing)],
     reports: [sheet(["clip,card"] + report)],
     manifests: [sheet(["volume,path,size,checksum,status"] + manifest)],
     device_list: sheet(["volume,device", "Media,RAID", "Mirror,RAID", "Shuttle,SSD"]),
-  })
+  }
 
+  known = shoot.read_shoot(paperwork, today())
   describe(known, [verdicts.judge(known, Name("A"), 2)]).lines().map(line => "{line}")
 }
 

@@ -22,10 +22,10 @@ pub data Shoot {
   trails: Trails,
 }
 
-pub fn read_shoot(paperwork: Paperwork) -> Shoot {
+pub fn read_shoot(paperwork: Paperwork, now: Moment) -> Shoot {
   listed = cards.read_listings(paperwork.listings)
   reported = clips.read_reports(paperwork.reports)
-  found = backups.read_manifests(paperwork.manifests)
+  found = backups.read_manifests(paperwork.manifests, now)
   drives =
     devices.read_devices(paperwork.device_list, card_names(listed, reported).map(name => name.key))
   trails = tracing.trace_backups(listed, found)

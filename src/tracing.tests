@@ -1,4 +1,4 @@
-import ./helpers { sheet, xxh }
+import ./helpers { sheet, today, xxh }
 
 // Both cards have a C1.mp4, as cameras that start counting again do, and the same empty file.
 fn two_cards() -> Cards {
@@ -18,7 +18,7 @@ fn two_cards() -> Cards {
 // Returns the originals that the manifest's last backup is traced to.
 fn last_traced(manifest: [Str]) -> Text {
   listed = two_cards()
-  found = backups.read_manifests([sheet(manifest)])
+  found = backups.read_manifests([sheet(manifest)], today())
   trails = trace_backups(listed, found)
   files = listed.values().flat_map(card => card.files)
   files.filter(file => trails.of(file).has(found.size - 1)).map(file => file.key()).join(" ")

@@ -1,10 +1,10 @@
-import ./helpers { sheet, xxh }
+import ./helpers { sheet, today, xxh }
 import ./shoot { Paperwork }
 
 // Card A has the files 1.mov and 2.mov, and card B has 3.mov, which continues clip 2. Media and
 // Mirror share a device.
 fn shoot_with(manifest: [Text], report: [Str]) -> Shoot {
-  shoot.read_shoot(Paperwork {
+  paperwork = Paperwork {
     listings: [
       sheet([
         "card,path,size,checksum,clip",
@@ -16,7 +16,9 @@ fn shoot_with(manifest: [Text], report: [Str]) -> Shoot {
     reports: [sheet(["clip,card"] + report)],
     manifests: [sheet(["volume,path,size,checksum,status", manifest.join("\n")])],
     device_list: sheet(["volume,device", "Media,RAID", "Mirror,RAID", "Shuttle,SSD", "Tape,LTO"]),
-  })
+  }
+
+  shoot.read_shoot(paperwork, today())
 }
 
 // The rows for verified copies of one file.
