@@ -5,16 +5,18 @@ import ./names { Name }
 import ./sheets { Line, Row, Sheet }
 
 // How a copy stood when its row was written. It's `verified` if it was read back from the volume.
-pub type Status = verified | unverified | failed | missing
+// No row says `renamed`, which is recorded for the path that a file has left.
+pub type Status = verified | unverified | failed | missing | renamed
 
-// One row of a manifest. `source` is the CARD/PATH that it was copied from, if the row says.
+// One row of a manifest.
 pub data Record {
   line: Line,
   status: Status,
-  size: Int?,
-  checksum: Checksum?,
-  source: Name?,
-  time: Moment?,
+  size: Int? = none,
+  checksum: Checksum? = none,
+  time: Moment? = none,
+  source: Name? = none,        // The CARD/PATH that it was copied from.
+  renamed_from: Size? = none,  // The position of the backup that has its old path.
 }
 
 // One path on one volume, with every row about it. They're judged together, since a row that says
@@ -41,28 +43,37 @@ pub fn Backup.current_records(self) -> List<Record> {
 }
 
 pub fn read_manifests(manifests: [Sheet], now: Moment) -> List<Backup> {
-  var backups = Map<(Text, Text), Backup>()
+  var catalog = Catalog {}
   for manifest in manifests {
     manifest.each_row(["volume", "path", "size", "checksum", "status"], row => {
-      add_record(edit backups, row.name("volume"), row.path("path"), read_record(row, now))
+      (volume, path) = (row.name("volume"), row.path("path"))
+      var record = read_record(row, now)
+
+      // Whatever was said of the old path, the file isn't there any more.
+      if row.optional_path("renamed_from") is some(old_path) and old_path.key != path.key {
+        vacated = Record { line: record.line, status: :renamed, time: record.time }
+        record.renamed_from = catalog.add(volume, old_path, vacated)
+      }
+
+      _ = catalog.add(volume, path, record)
     })
   }
 
-  backups.values()
+  catalog.backups
 }
 
-fn add_record(
-  edit backups: Map<(Text, Text), Backup>,
-  volume: Name,
-  path: Name,
-  take record: Record,
-) {
-  place = (volume.key, path.key)
-  if edit backups.get(place) is some(backup) {
-    backup.records.push(record)
+type Catalog { backups: List<Backup> = [], positions: Map<(Text, Text), Size> = Map() }
+
+// Returns the position of the backup that the record is about.
+fn Catalog.add(edit self, volume: Name, path: Name, take record: Record) -> Size {
+  position = @positions.get_or_insert((volume.key, path.key), @backups.size)
+  if position == @backups.size {
+    @backups.push(Backup { volume, path, records: [record] })
   } else {
-    backups[place] = Backup { volume, path, records: [record] }
+    @backups[position].records.push(record)
   }
+
+  position
 }
 
 fn read_record(row: Row, now: Moment) -> Record {
@@ -83,8 +94,11 @@ fn read_record(row: Row, now: Moment) -> Record {
 
 fn read_status(row: Row) -> Status {
   word = row.cell("status") else return :unverified
-  Status.from_name(word.lower_ascii())
-    else fail row.mistake("the status \"{word}\" isn't verified, unverified, failed or missing")
+  if Status.from_name(word.lower_ascii()) is some(status) and status is not :renamed {
+    return status
+  }
+
+  fail row.mistake("the status \"{word}\" isn't verified, unverified, failed or missing")
 }
 
 // A row from a computer whose clock is ahead would outrank a failure that was found after it.

@@ -50,3 +50,16 @@ test "a time that can't be put in order is refused" {
   expect refusal(() => { _ = current_lines(["2099-01-01T00:00:00Z"]) })
     == "test.csv:2: the time 2099-01-01T00:00:00Z is in the future, so a clock is wrong"
 }
+
+test "a rename leaves its old path, unless only the case changed" {
+  manifest = sheet([
+    "{header},renamed_from",
+    "RAID,a.mov,5,,verified,",
+    "RAID,b.mov,5,,failed,a.mov",
+    "RAID,C.mov,5,,verified,c.mov",
+  ])
+
+  expect read_manifests([manifest], today()).map(summary)
+    == ["RAID:a.mov verified renamed", "RAID:b.mov failed", "RAID:C.mov verified"]
+  expect mistake_in("RAID,a.mov,5,,renamed").contains("isn't verified, unverified")
+}

@@ -9,6 +9,7 @@ import ./sheets { Line }
 // Why a backup doesn't count.
 pub type Fault =
   | missing
+  | renamed
   | wrong_size(Int)
   | wrong_checksum(Checksum)
   | failed
@@ -60,6 +61,7 @@ pub fn standing(backup: Backup, file: Original, devices: Devices) -> Standing {
 // Returns what this row shows to be wrong with the copy, if anything.
 fn damage(record: Record, file: Original) -> Fault? {
   if record.status is :missing { return :missing }
+  if record.status is :renamed { return :renamed }
   if record.size is some(size) and size != file.size { return :wrong_size(size) }
   if is_comparable(record, file)
       and record.checksum is some(checksum)

@@ -87,6 +87,27 @@ test "a card that only a camera report knows of is judged too" with scenarios {
   })
 }
 
+test "a renamed copy is judged under its new name" with scenarios {
+  header = "volume,path,size,checksum,status,renamed_from\n"
+  with_shoot(() => {
+    write_file("shoot/backups/sync.csv", header + "Media,4A-1.mov,5,{xxh(1)},verified,a.mov")
+    expect run_command("shoot A").stdout
+      == "SAFE TO WIPE  A: 1 file with at least 2 copies\n\n1 of 1 card can be wiped.\n"
+
+    write_file("shoot/backups/sync.csv", header + "Media,4A-1.mov,3,,failed,a.mov")
+    expect run_command("shoot A").stdout == """
+      DO NOT WIPE   A: 1 of 1 file short of 2 copies
+        a.mov has 1 copy, and needs 2
+          Shuttle:a.mov counts, on SSD
+          Media:a.mov was renamed (backups/sync.csv:2)
+          Media:4A-1.mov disagrees: it has 3 bytes, and the card has 5 (backups/sync.csv:2)
+
+      0 of 1 card can be wiped.
+
+      """
+  })
+}
+
 test "hidden files are passed over" with scenarios {
   with_shoot(() => {
     write_file("shoot/cards/.DS_Store", "junk")

@@ -2,7 +2,7 @@
 import printf
 import ./cards { Original }
 import ./checksums { Checksum }
-import ./copies { Fault }
+import ./copies { Fault, Standing }
 import ./pieces { Gap }
 import ./shoot { Shoot }
 import ./tallies { Needed, Tally }
@@ -55,10 +55,10 @@ fn summary(verdict: Verdict) -> Text {
 }
 
 // A file that falls short is shown with all of its backups. Any other is shown only if some of its
-// backups don't count, and with just those.
+// backups are worrying, and with just those.
 fn Page.add_file(edit self, shoot: Shoot, tally: Tally, needed: Needed) {
   is_enough = tally.is_enough(needed)
-  if is_enough and tally.backups.all(judged => judged.standing is :counts(_)) { return }
+  if is_enough and not tally.backups.any(judged => is_worrying(judged.standing)) { return }
 
   count = tally.devices.size.with_noun("copy", "copies")
   outcome = if is_enough { "which is enough" } else { "and needs {needed}" }
@@ -69,11 +69,12 @@ fn Page.add_file(edit self, shoot: Shoot, tally: Tally, needed: Needed) {
 
   var counted = Set<Text>()
   for judged in tally.backups {
+    if is_enough and not is_worrying(judged.standing) { continue }
+
     backup = shoot.backups[judged.backup]
     place = "{backup.volume.shown}:{backup.path.shown}"
     match judged.standing {
       :refused(fault, line) => @add(2, "{place} {explain(fault, tally.file)} ({line.text()})")
-      :counts(_) if is_enough => {}
       :counts(device) => if counted.add(device.key) {
         @add(2, "{place} counts, on {device.shown}")
       } else {
@@ -81,6 +82,11 @@ fn Page.add_file(edit self, shoot: Shoot, tally: Tally, needed: Needed) {
       }
     }
   }
+}
+
+// A renamed backup is judged again under its new name.
+fn is_worrying(standing: Standing) -> Bool {
+  standing is :refused(fault, _) and fault is not :renamed
 }
 
 fn Page.add_gap(edit self, gap: Gap, needed: Needed) {
@@ -100,6 +106,7 @@ fn Page.add_gap(edit self, gap: Gap, needed: Needed) {
 fn explain(fault: Fault, file: Original) -> Text {
   match fault {
     :missing => "was found to be missing"
+    :renamed => "was renamed"
     :wrong_size(size) =>
       "disagrees: it has {size.with_noun("byte")}, and the card has {file.size.with_commas()}"
     :wrong_checksum(checksum) =>

@@ -10,14 +10,11 @@ pub type Trails { by_original: Map<Text, List<Size>> }
 
 pub fn Trails.of(self, file: Original) -> List<Size> { @by_original.get(file.key()) else [] }
 
-// A backup is traced through all of its rows, so one that was overwritten is still tied to the file
-// that it used to hold.
 pub fn trace_backups(cards: Cards, backups: [Backup]) -> Trails {
   index = Index(cards)
   var by_original = Map<Text, List<Size>>()
-  for position, backup in backups {
-    originals = backup.records.flat_map(record => index.originals_of(backup, record))
-    for key in Set.of(originals) { by_original.get_or_insert(key, []).push(position) }
+  for position in 0..backups.size {
+    for key in index.trace(backups, position) { by_original.get_or_insert(key, []).push(position) }
   }
 
   Trails { by_original }
@@ -46,6 +43,23 @@ fn Index.new(cards: Cards) -> Index {
   }
 
   index
+}
+
+// A backup is traced through all of its rows, so one that was overwritten is still tied to the file
+// that it used to hold. If its content says nothing, it's traced through its earlier names too.
+fn Index.trace(self, backups: [Backup], position: Size) -> Set<Text> {
+  var originals = Set<Text>(), seen = Set.of([position]), waiting: List<Size> = [position]
+  while waiting.pop() is some(next) {
+    backup = backups[next]
+    for record in backup.records {
+      originals.extend(@originals_of(backup, record))
+      if record.renamed_from is some(earlier) and @with_content_of(record).is_empty() {
+        if seen.add(earlier) { waiting.push(earlier) }
+      }
+    }
+  }
+
+  originals
 }
 
 // Tries the surest evidence first: the whole card/path, then the content, and then the file's name.

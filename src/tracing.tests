@@ -70,3 +70,28 @@ test "a copy that was overwritten is still tied to its first original" {
   manifest = ["volume,path,size,checksum,status", "V,x.mp4,5,{xxh(1)},", "V,x.mp4,5,{xxh(5)},"]
   expect last_traced(manifest) == "a/clip/c1.mp4 b/clip/c1.mp4"
 }
+
+const renaming_header = "volume,path,size,checksum,status,renamed_from"
+
+test "a damaged copy is followed back through its renames, even in a circle" {
+  manifest = [
+    renaming_header,
+    "V,first,5,{xxh(9)},,A/clip/C2.mp4",
+    "V,second,5,{xxh(9)},,first",
+    "V,first,5,{xxh(9)},,second",
+    "V,third,5,{xxh(9)},,first",
+  ]
+
+  expect last_traced(manifest) == "a/clip/c2.mp4"
+}
+
+test "a good copy isn't blamed for what its old name once held" {
+  manifest = [
+    renaming_header,
+    "V,incoming,5,{xxh(1)},,",
+    "V,first,5,{xxh(1)},,incoming",
+    "V,second,5,{xxh(5)},,incoming",
+  ]
+
+  expect last_traced(manifest) == "b/clip/c1.mp4"
+}
