@@ -1,0 +1,157 @@
+// Acts out a day on set with pretend drives, writes the manifest that each step would leave, and
+// compares the verdicts with what's really on the drives at the end.
+import ./helpers { sheet, today, xxh }
+import ./names { Name }
+import ./output
+import ./shoot { Paperwork, Shoot }
+import ./verdicts
+
+// The clip "long" starts on card A and ends on card B.
+table File | card: Str | path: Str   | digest: Int {
+  short    | "A"       | "short.mov" | 1
+  start    | "A"       | "long.mov"  | 2
+  end      | "B"       | "long.mov"  | 3
+}
+
+// The volume named b is card B itself, and the device list leaves out `stray`.
+table Volume | drive: Str? {
+  media      | "RAID"
+  mirror     | "RAID"
+  shuttle    | "SSD"
+  tape       | "LTO"
+  stray      | none
+  b          | none
+}
+
+type Slot = x | y | z
+data Place { volume: Volume, slot: Slot }
+type Damage = intact | cut_short | scrambled
+data Stored { file: File, damage: Damage, is_verified: Bool }
+
+type Step =
+  | write(Place, Stored)
+  | verify(Place)
+  | fail_check(Place)
+  | lose(Place)
+  | rename(Place, Slot)
+
+type Day { drives: Map<Place, Stored> = Map(), rows: List<Text> = [], has_times: Bool }
+
+fn Day.act(edit self, step: Step) {
+  match step {
+    :write(place, stored) => @store(place, stored)
+    :verify(place) => if @drives.get(place) is some(stored) {
+      @store(place, Stored { ..stored, is_verified: true })
+    }
+    :fail_check(place) => if @drives.swap_remove(place) is not none { @log(place, ",,failed,,") }
+    :lose(place) => if @drives.swap_remove(place) is not none { @log(place, ",,missing,,") }
+    :rename(from, slot) => if @drives.swap_remove(from) is some(stored) {
+      @store(Place { ..from, slot }, stored, renamed_from: from.slot.name)
+    }
+  }
+}
+
+fn Day.store(edit self, place: Place, stored: Stored, renamed_from: Str = "") {
+  @drives[place] = stored
+  size = if stored.damage is :cut_short { 4 } else { 5 }
+  checksum = xxh(if stored.damage is :scrambled { 9 } else { stored.file.digest })
+  status = if stored.is_verified { "verified" } else { "unverified" }
+  @log(place, "{size},{checksum},{status},{stored.file.card}/{stored.file.path},{renamed_from}")
+}
+
+fn Day.log(edit self, place: Place, cells: Str) {
+  time = if @has_times { "{today() - 12h + 1s * @rows.size}" } else { "" }
+  @rows.push("{place.volume.name},{place.slot.name},{cells},{time}")
+}
+
+// The day begins with each file on two drives, so that a few steps can tip a verdict either way.
+fn day_of(steps: [Step], has_times: Bool) -> Day {
+  var day = Day { has_times }
+  for volume in [Volume.media, :shuttle] {
+    for index, file in File.all {
+      day.store(
+        Place { volume, slot: Slot.all[index] },
+        Stored { file, damage: :intact, is_verified: true },
+      )
+    }
+  }
+
+  for step in steps { day.act(step) }
+
+  day
+}
+
+fn Day.as_shoot(self, is_reversed: Bool) -> Shoot {
+  rows = if is_reversed { @rows.reversed() } else { @rows }
+  files = File.all.map(file => "{file.card},{file.path},5,{xxh(file.digest)}")
+  paperwork = Paperwork {
+    listings: [sheet(["card,path,size,checksum", files.join("\n")])],
+    reports: [sheet(["clip,card", "short,A", "long,A+B"])],
+    manifests: [
+      sheet(["volume,path,size,checksum,status,source,renamed_from,time", rows.join("\n")]),
+    ],
+    device_list: sheet([
+      "volume,device", "media,RAID", "mirror,RAID", "shuttle,SSD", "tape,LTO", "b,CFast",
+    ]),
+  }
+
+  shoot.read_shoot(paperwork, today())
+}
+
+// Whether all the footage that depends on the card is on enough drives.
+fn Day.is_covered(self, card: Str, needed: Int, must_be_verified: Bool) -> Bool {
+  File.all.all(file => {
+    drives = ["RAID", "SSD", "LTO"].count(drive => @drives.any((place, stored) => {
+      place.volume.drive == drive
+        and stored.file == file
+        and stored.damage is :intact
+        and (stored.is_verified or not must_be_verified)
+    }))
+
+    drives >= needed or (card == "B" and file is :short)
+  })
+}
+
+type Few = Int where 1 <= it <= 3
+
+test "with times, a card passes just when its footage is verified on enough drives" (
+  steps: List<Step>,
+  needed: Few,
+  is_reversed: Bool,
+) {
+  day = day_of(steps, has_times: true)
+  known = day.as_shoot(is_reversed)
+  for card in ["A", "B"] {
+    expect verdicts.judge(known, Name(card), needed).is_safe()
+      == day.is_covered(card, needed, must_be_verified: true)
+  }
+}
+
+// Without times, nothing shows whether a good copy was written again after it was verified.
+test "without times, a card still never passes unless its footage is on enough drives" (
+  steps: List<Step>,
+  needed: Few,
+  is_reversed: Bool,
+) {
+  day = day_of(steps, has_times: false)
+  known = day.as_shoot(is_reversed)
+  for card in ["A", "B"] {
+    if verdicts.judge(known, Name(card), needed).is_safe() {
+      expect day.is_covered(card, needed, must_be_verified: false)
+    }
+  }
+}
+
+test "every damaged or unverified copy is named under its card" (steps: List<Step>, needed: Few) {
+  day = day_of(steps, has_times: true)
+  known = day.as_shoot(is_reversed: false)
+  for place, stored in day.drives {
+    printed = output.describe(known, [verdicts.judge(known, Name(stored.file.card), needed)])
+    name = "{place.volume.name}:{place.slot.name}"
+    if stored.damage is not :intact {
+      expect printed.contains("{name} disagrees")
+    } else if not stored.is_verified {
+      expect printed.contains("{name} was never verified")
+    }
+  }
+}
