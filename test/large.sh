@@ -1,0 +1,42 @@
+#!/bin/sh
+# Checks a whole feature film: 400 cards of 250 clips, each with a sidecar, on three volumes. Every
+# card uses the same file names, its last clip runs on to the next card, and one volume has all its
+# files renamed. A single copy is damaged.
+set -eu
+
+mkdir -p shoot/cards shoot/reports shoot/backups
+printf 'volume,device\nMedia,RAID\nMirror,RAID\nShuttle,SSD\n' > shoot/devices.csv
+awk -v cards="${CARDS:-400}" -v clips="${CLIPS:-250}" 'BEGIN {
+  listing = "shoot/cards/all.csv"
+  report = "shoot/reports/all.csv"
+  manifest = "shoot/backups/all.csv"
+  print "card,path,size,checksum" > listing
+  print "clip,card" > report
+  print "volume,path,size,checksum,status,source" > manifest
+  for (card = 1; card <= cards; card++) {
+    for (clip = 1; clip <= clips; clip++) {
+      span = clip == clips && card < cards ? "+A" (card + 1) : ""
+      print "C" clip ",A" card span > report
+      for (is_sidecar = 0; is_sidecar <= 1; is_sidecar++) {
+        path = "PRIVATE/CLIP/C" clip (is_sidecar ? ".XML" : ".MP4")
+        checksum = sprintf("xxh64:%016x", ++files)
+        size = card == 7 && clip == clips && !is_sidecar ? 12 : 5000
+        print "A" card "," path ",5000," checksum > listing
+        print "Media,A" card "/" path ",5000," checksum ",verified," > manifest
+        print "Mirror,roll " card "/" path ",5000," checksum ",verified," > manifest
+        source = size == 12 ? "A" card "/" path : ""
+        print "Shuttle,take " files "," size "," checksum ",verified," source > manifest
+      }
+    }
+  }
+}'
+
+code=0
+"$PROGRAM" shoot > out || code=$?
+test "$code" = 1
+
+# The damaged piece holds its own card, and the two whose clips have a piece in the same file.
+test "$(grep 'DO NOT WIPE' out | cut -d: -f1 | tr -s ' \n' ' ')" \
+  = 'DO NOT WIPE A6 DO NOT WIPE A7 DO NOT WIPE A8 '
+test "$(grep -c 'disagrees: it has 12 bytes' out)" = 1
+test "$(grep -c 'SAFE TO WIPE' out)" = $((${CARDS:-400} - 3))
