@@ -1,5 +1,6 @@
 // Puts verdicts into words.
 import printf
+import ./backups { Backup }
 import ./cards { Original }
 import ./checksums { Checksum }
 import ./copies { Fault, Standing }
@@ -11,6 +12,7 @@ import ./verdicts { Verdict }
 pub fn describe(shoot: Shoot, verdicts: [Verdict]) -> Text {
   var page = Page {}
   for verdict in verdicts { page.add_verdict(shoot, verdict) }
+  page.add_strays(shoot, verdicts)
 
   safe = verdicts.count(verdict => verdict.is_safe())
   page.add(0, "{safe.with_commas()} of {verdicts.size.with_noun("card")} can be wiped.")
@@ -71,8 +73,7 @@ fn Page.add_file(edit self, shoot: Shoot, tally: Tally, needed: Needed) {
   for judged in tally.backups {
     if is_enough and not is_worrying(judged.standing) { continue }
 
-    backup = shoot.backups[judged.backup]
-    place = "{backup.volume.shown}:{backup.path.shown}"
+    place = place_of(shoot.backups[judged.backup])
     match judged.standing {
       :refused(fault, line) => @add(2, "{place} {explain(fault, tally.file)} ({line.text()})")
       :counts(device) => if counted.add(device.key) {
@@ -102,6 +103,23 @@ fn Page.add_gap(edit self, gap: Gap, needed: Needed) {
     for path in paths { @add(2, "{card}/{path.shown}") }
   }
 }
+
+fn Page.add_strays(edit self, shoot: Shoot, verdicts: [Verdict]) {
+  paths = verdicts.flat_map(verdict => verdict.files.map(tally => tally.file.path))
+  strays = shoot.trails.strays_named_like(paths)
+  if strays.is_empty() { return }
+
+  @add(0, "These backups are named like files on these cards, but match none and don't count:")
+  for position in strays {
+    backup = shoot.backups[position]
+    rows = backup.current_records().map(record => "{record.status.name} at {record.line.text()}")
+    @add(1, "{place_of(backup)} ({rows.join(", ")})")
+  }
+
+  @add(0, "")
+}
+
+fn place_of(backup: Backup) -> Text { "{backup.volume.shown}:{backup.path.shown}" }
 
 fn explain(fault: Fault, file: Original) -> Text {
   match fault {

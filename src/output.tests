@@ -90,6 +90,19 @@ test "a card that no camera report has passes with a warning" {
   ]
 }
 
+test "a bad copy that could be from either card is named once, after the verdicts" {
+  listing = ["A,x,5,{xxh(1)}", "B,x,5,{xxh(2)}", "B,y,5,{xxh(3)}", "C,y,5,{xxh(4)}"]
+  strays = ["Mirror,x,5,{xxh(9)},", "Mirror,y,5,{xxh(9)},", "Mirror,edit.prproj,5,{xxh(9)},"]
+  expect described(listing, backed_up_x() + strays) == [
+    "SAFE TO WIPE  A: 1 file with at least 2 copies",
+    "",
+    "These backups are named like files on these cards, but match none and don't count:",
+    "  Mirror:x (unverified at test.csv:4)",
+    "",
+    "1 of 1 card can be wiped.",
+  ]
+}
+
 test "a file's name can't fake a verdict" {
   lines = described(["A,\"x\nSAFE TO WIPE  A\u{1b}[8m\",5,{xxh(1)}"], [], [])
   expect lines[1] == "  x\u{fffd}SAFE TO WIPE  A\u{fffd}[8m has 0 copies, and needs 2"

@@ -4,20 +4,32 @@
 import ./backups { Backup, Record }
 import ./cards { Cards, Original }
 import ./checksums { Checksum }
+import ./names { Name }
 
-// For each original's key, the positions of its backups in the list that was traced.
-pub type Trails { by_original: Map<Text, List<Size>> }
+// Both hold positions in the list of backups that was traced. `by_original` goes by an original's
+// key. `strays` has the backups that were traced to nothing, by their file names.
+pub type Trails { by_original: Map<Text, List<Size>>, strays: Map<Text, List<Size>> }
 
 pub fn Trails.of(self, file: Original) -> List<Size> { @by_original.get(file.key()) else [] }
 
+// Returns the backups that were traced to nothing, but have the name of one of these files.
+pub fn Trails.strays_named_like(self, files: [Name]) -> List<Size> {
+  names = Set.of(files.map(path => "{file_name(path.key)}"))
+  names.keys().flat_map(name => @strays.get(name) else []).sorted()
+}
+
 pub fn trace_backups(cards: Cards, backups: [Backup]) -> Trails {
   index = Index(cards)
-  var by_original = Map<Text, List<Size>>()
-  for position in 0..backups.size {
-    for key in index.trace(backups, position) { by_original.get_or_insert(key, []).push(position) }
+  var trails = Trails { by_original: Map(), strays: Map() }
+  for position, backup in backups {
+    originals = index.trace(backups, position)
+    for key in originals { trails.by_original.get_or_insert(key, []).push(position) }
+    if originals.is_empty() {
+      trails.strays.get_or_insert(file_name(backup.path.key), []).push(position)
+    }
   }
 
-  Trails { by_original }
+  trails
 }
 
 // Finds originals by their keys, which have the form card/path.
@@ -67,14 +79,20 @@ fn Index.originals_of(self, backup: Backup, record: Record) -> List<Text> {
   path = (record.source else backup.path).key
   if @key_at_end_of(path) is some(key) { return [key] }
 
-  clue = Clue { path, card: @card_named_in(path) }
-  twins = clue.closest(@with_content_of(record))
-  if twins.any(key => clue.fits(key)) { return twins }
+  card = @card_named_in(path)
+  all_twins = @with_content_of(record)
+  card_twins = on_card(all_twins, card)
+  twins = closest(if card_twins.is_empty() { on_card(all_twins, none) } else { card_twins }, path)
+  var originals = twins.map(key => "{key}")
+  if card_twins.any(key => file_name(key) == file_name(path)) { return originals }
 
   // Matching one file doesn't rule out being a bad copy of another, as when a clip is cut short to
-  // nothing, and so matches an empty file.
-  namesakes = @by_file_name.get(file_name(path)) else return twins
-  twins + clue.closest(namesakes.filter(key => clue.fits(key)))
+  // nothing, and so matches an empty file. A camera may put the same name on hundreds of cards, so
+  // a tie blames none of them.
+  namesakes = @by_file_name.get(file_name(path)) else return originals
+  if closest(on_card(namesakes, card), path) is [only] { originals.push(only) }
+
+  originals
 }
 
 fn Index.key_at_end_of(self, path: Str) -> Str? {
@@ -94,31 +112,20 @@ fn Index.with_content_of(self, record: Record) -> [Text] {
   @by_content.get((size, checksum)) else []
 }
 
-// What a backup's path suggests about where it came from.
-data Clue { path: Str, card: Str? }
-
-// Whether the original has the backup's file name, and is on the right card if the path names one.
-fn Clue.fits(self, key: Str) -> Bool {
-  file_name(key) == file_name(@path) and (@card is none or @names_card_of(key))
+// Returns all of the keys if no card is given.
+fn on_card(keys: [Text], card: Str?) -> List<Str> {
+  keys.filter_map(key => if card is none or key.cut('/').0 == card { some(key[..]) } else { none })
 }
 
-fn Clue.names_card_of(self, key: Str) -> Bool { @card is some(card) and key.cut('/').0 == card }
+// Returns the keys that share the most names with the end of the path, even if that's none.
+fn closest(take keys: List<Str>, path: Str) -> List<Str> {
+  var ending = path
+  loop {
+    suffix = "/{ending}"
+    if keys.any(key => key.ends_with(suffix)) { return keys.filter(key => key.ends_with(suffix)) }
 
-// Returns the originals that are most like the path, which is several if nothing tells them apart.
-fn Clue.closest(self, keys: [Text]) -> List<Text> {
-  best = keys.map(key => @likeness(key)).max() else return []
-  keys.filter(key => @likeness(key) == best)
-}
-
-fn Clue.likeness(self, key: Str) -> (Bool, Int) { (@names_card_of(key), shared_ending(@path, key)) }
-
-// Counts the whole names with which both paths end.
-fn shared_ending(first: Str, second: Str) -> Int {
-  first_names = first.split('/').list().reversed()
-  second_names = second.split('/').list().reversed()
-  var shared = 0
-  while first_names.get(shared) is some(name) and second_names.get(shared) == name { shared += 1 }
-  shared
+    ending = ending.cut('/').1 else return keys
+  }
 }
 
 fn file_name(path: Str) -> Str { path.cut_last('/').1 else path }

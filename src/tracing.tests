@@ -52,7 +52,7 @@ test "a damaged copy that was moved is known by its name" {
   expect traced("rushes/C2.mp4", 9) == "a/clip/c2.mp4"
   expect traced("rushes/proxy/C1.mp4", 9) == "a/proxy/c1.mp4"
   expect traced("B/C1.mp4", 9) == "b/clip/c1.mp4"
-  expect traced("rushes/clip/C1.mp4", 9) == "a/clip/c1.mp4 b/clip/c1.mp4"
+  expect traced("rushes/clip/C1.mp4", 9) == ""
   expect traced("B/C2.mp4", 9) == ""
 }
 

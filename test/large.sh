@@ -40,3 +40,12 @@ test "$(grep 'DO NOT WIPE' out | cut -d: -f1 | tr -s ' \n' ' ')" \
   = 'DO NOT WIPE A6 DO NOT WIPE A7 DO NOT WIPE A8 '
 test "$(grep -c 'disagrees: it has 12 bytes' out)" = 1
 test "$(grep -c 'SAFE TO WIPE' out)" = $((${CARDS:-400} - 3))
+
+# With another algorithm, Mirror's copies have only their names to go by, and every card has those.
+# Each is named once, and not once for every card.
+sed '/^Mirror/s/xxh64/xxh3/' shoot/backups/all.csv > rehashed
+mv rehashed shoot/backups/all.csv
+code=0
+"$PROGRAM" shoot > out || code=$?
+test "$code" = 1
+test "$(grep -c Mirror: out)" = "$(grep -c ^Mirror shoot/backups/all.csv)"
