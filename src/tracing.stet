@@ -15,7 +15,7 @@ pub fn Trails.of(self, file: Original) -> List<Size> { @by_original.get(file.key
 // Returns the backups that were traced to nothing, but have the name of one of these files.
 pub fn Trails.strays_named_like(self, files: [Name]) -> List<Size> {
   names = Set.of(files.map(path => "{file_name(path.key)}"))
-  names.keys().flat_map(name => @strays.get(name) else []).sorted()
+  Set.of(names.keys().flat_map(name => @strays.get(name) else [])).keys().sorted()
 }
 
 pub fn trace_backups(cards: Cards, backups: [Backup]) -> Trails {
@@ -25,7 +25,9 @@ pub fn trace_backups(cards: Cards, backups: [Backup]) -> Trails {
     originals = index.trace(backups, position)
     for key in originals { trails.by_original.get_or_insert(key, []).push(position) }
     if originals.is_empty() {
-      trails.strays.get_or_insert(file_name(backup.path.key), []).push(position)
+      for record in backup.records {
+        trails.strays.get_or_insert(file_name(path_to_trace(backup, record)), []).push(position)
+      }
     }
   }
 
@@ -76,7 +78,7 @@ fn Index.trace(self, backups: [Backup], position: Size) -> Set<Text> {
 
 // Tries the surest evidence first: the whole card/path, then the content, and then the file's name.
 fn Index.originals_of(self, backup: Backup, record: Record) -> List<Text> {
-  path = (record.source else backup.path).key
+  path = path_to_trace(backup, record)
   if @key_at_end_of(path) is some(key) { return [key] }
 
   card = @card_named_in(path)
@@ -126,6 +128,10 @@ fn closest(take keys: List<Str>, path: Str) -> List<Str> {
 
     ending = ending.cut('/').1 else return keys
   }
+}
+
+fn path_to_trace(backup: Backup, record: Record) -> Str {
+  if record.source is some(source) { source.key } else { backup.path.key }
 }
 
 fn file_name(path: Str) -> Str { path.cut_last('/').1 else path }

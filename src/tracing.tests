@@ -95,3 +95,11 @@ test "a good copy isn't blamed for what its old name once held" {
 
   expect last_traced(manifest) == "b/clip/c1.mp4"
 }
+
+test "a renamed copy whose source could be on either card is a stray under that name" {
+  row = "V,take 1.mp4,5,{xxh(9)},,clip/C1.mp4"
+  manifest = sheet(["volume,path,size,checksum,status,source", row, row])
+  trails = trace_backups(two_cards(), backups.read_manifests([manifest], today()))
+  expect trails.strays_named_like([Name("clip/C1.mp4"), Name("proxy/C1.mp4")]) == [0]
+  expect trails.strays_named_like([Name("clip/C2.mp4")]).is_empty()
+}
