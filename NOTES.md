@@ -25,3 +25,29 @@
    piece is on another card.
 6. I'm told of every missing piece, disagreeing copy and backup that was never verified.
 7. Checking changes none of my files, and input that can't be understood passes no card.
+
+## Other rules
+
+- Names and paths are compared without regard to case, spaces at either end or how accents are
+  encoded. A path may use either slash, and can't contain `..`. A card's name has no slash or plus.
+- Cells may be separated by commas, semicolons, tabs or bars, and headings may be in any case.
+- `cards/`, `reports/` and `backups/` all have to exist. Every file below them is read, whatever its
+  extension, unless it's hidden. A link that leads out of one of them is refused.
+- One mistake in any file stops the run, with its file and line. Besides a cell that can't be read,
+  that's a file listed in two different ways, a volume on two devices, a device that's itself a volume
+  on another, a checksum of all zeros, or a time in the future. A shoot with no cards is refused too.
+- A file whose listing has no checksum holds its card. A `failed` or `missing` row needs no size.
+- Without CARD, every card that a listing or a report names is judged, in order of name.
+- A volume is a camera card if it or its device has a card's name, or it shares a device with a card.
+- Each row of a report is a clip of its own, so two rows with one name don't make a span.
+- An empty file, or a sidecar such as an .xml, doesn't show that a clip is on a card. It still needs
+  its copies. The extensions are listed in src/clips.stet.
+- A renamed copy is verified only if a row for its new path says so.
+- A backup whose `source`, or else path, ends in a listed CARD/PATH is taken for that file alone.
+  Any other is taken for the file with its size and checksum. If several files have those, the path
+  chooses among them, and where it can't, the one backup counts for each.
+- A backup that matches no file is blamed on the file with its name, and the closest path. If there's
+  no one such file, it's named once after the verdicts. So keep the listings of wiped cards, or their
+  backups may be reported as bad copies of newer files with the same names.
+- A backup with neither the name nor the content of a listed file, such as an editor's project, is
+  ignored.

@@ -123,3 +123,13 @@ test "verdicts that nobody saw aren't a success" with scenarios {
     expect process.wait_for_exit(1m) == 3
   })
 }
+
+const example = embed "../example/"
+const example_output: [u8] = embed "../test/example.out"
+
+test "the README's example" with scenarios {
+  scenarios.run(main, autostart: false, files: example, () => {
+    result = run_command(".")
+    expect result.exit_code == 1 and result.stdout.bytes == example_output
+  })
+}

@@ -1,0 +1,4 @@
+volume,device
+Media,RAID
+Mirror,RAID
+Shuttle,SSD 1
