@@ -68,9 +68,9 @@ These are proved of the shoot as it was read:
 - A card passes only if it has a listing, and each of its files has a copy that counts on as many
   different devices as were asked for. So whichever devices are lost, a good copy of each file is left
   as long as fewer than that many are.
-- A backup counts as a copy of a file exactly when it's on a known drive, every row about it that no
-  later one has replaced gives the original's size and checksum and no failure, loss or rename away,
-  and one of those rows says that it was verified.
+- A backup that's traced to a file counts exactly when it's on a known drive, one of its standing rows
+  says that it was verified, and all of them give the original's size and checksum and show no failure,
+  loss or renaming of that path. A row stands unless a later one has replaced it.
 - A card passes only if each clip that a report puts on it has footage on every one of its cards, and
   all of that clip's files have enough copies. Each missing piece is in the card's verdict.
 - The program changes no files.
