@@ -37,3 +37,7 @@ test "sidecars and empty files aren't footage" {
   expect is_footage(file(each("C1.mov,5,", "C1,5,", "xml/C1,5,")))
   expect not is_footage(file(each("C1.XML,5,", "C1.mov,0,")))
 }
+
+test "a clip cell that only looks blank doesn't take a file out of its clip" {
+  expect is_included("C1", "clips/C1.mov,5,\u{a0}")
+}

@@ -29,3 +29,9 @@ test "a volume can't stand for its device" {
   expect refusal(() => { _ = devices(["Mirror,Media", "Media,RAID"]) })
     == "test.csv:2: Media isn't a device, but a volume on RAID"
 }
+
+test "a cell that only looks blank isn't a second device" {
+  blank = each("\u{a0}", "\u{3000} ", "\u{200b}")
+  expect refusal(() => { _ = devices(["Media,RAID", "Mirror,{blank}"]) })
+    == "test.csv:3: the device is blank"
+}

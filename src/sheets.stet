@@ -39,10 +39,11 @@ fn Sheet.line(self, number: Int) -> Line { Line { sheet: @name, number } }
 
 pub fn Row.mistake(self, message: Str) -> BadInput { BadInput { line: @line, message } }
 
-// Returns none if the cell is blank, or the sheet has no such column.
+// Returns none if the cell is blank, or the sheet has no such column. A cell that only looks blank,
+// as a no-break space does, mustn't become the name of a device or a clip.
 pub fn Row.cell(self, column: Str) -> Str? {
   cell = (try @reader.get(column)).trim()
-  if cell.is_empty() { none } else { cell }
+  if cell.is_blank() { none } else { cell }
 }
 
 pub fn Row.required_cell(self, column: Str) -> Str {
