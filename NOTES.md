@@ -11,6 +11,9 @@
 - **Does a clip that spans cards hold all of them?** Yes, until each piece has enough copies. The
   pieces needn't be on the same devices, since two cards often go to different drives.
 - **Does a card need a camera report?** No. It can pass on its listing alone, with a warning.
+- **Without times, is a row about a renamed file's old path from before the rename or after it?**
+  Nothing says. That path doesn't count, and it's named if a row shows it bad. If it's only
+  unverified, it's taken for the file that was renamed, which is judged under its new name.
 
 ## Rules that must always hold
 

@@ -44,6 +44,12 @@ pub fn standing(backup: Backup, file: Original, devices: Devices) -> Standing {
     if damage(record, file) is some(fault) { return :refused(fault, record.line) }
   }
 
+  // This comes after damage, since a row with no time may be about a file that was written to the
+  // old path after the rename.
+  if records.first_where(record => record.status is :renamed) is some(record) {
+    return :refused(:renamed, record.line)
+  }
+
   verified = records.first_where(record => record.status is :verified)
     else return :refused(:never_verified, records[0].line)
 
@@ -61,7 +67,6 @@ pub fn standing(backup: Backup, file: Original, devices: Devices) -> Standing {
 // Returns what this row shows to be wrong with the copy, if anything.
 fn damage(record: Record, file: Original) -> Fault? {
   if record.status is :missing { return :missing }
-  if record.status is :renamed { return :renamed }
   if record.size is some(size) and size != file.size { return :wrong_size(size) }
   if is_comparable(record, file)
       and record.checksum is some(checksum)

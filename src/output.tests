@@ -2,11 +2,16 @@ import ./helpers { sheet, today, xxh }
 import ./names { Name }
 import ./shoot { Paperwork }
 
-fn described(listing: [Str], manifest: [Str], report: [Str] = ["x,A"]) -> List<Text> {
+fn described(
+  listing: [Str],
+  manifest: [Str],
+  report: [Str] = ["x,A"],
+  more_columns: Str = "",
+) -> List<Text> {
   paperwork = Paperwork {
     listings: [sheet(["card,path,size,checksum"] + listing)],
     reports: [sheet(["clip,card"] + report)],
-    manifests: [sheet(["volume,path,size,checksum,status"] + manifest)],
+    manifests: [sheet(["volume,path,size,checksum,status{more_columns}", manifest.join("\n")])],
     device_list: sheet(["volume,device", "Media,RAID", "Mirror,RAID", "Shuttle,SSD"]),
   }
 
@@ -106,4 +111,11 @@ test "a bad copy that could be from either card is named once, after the verdict
 test "a file's name can't fake a verdict" {
   lines = described(["A,\"x\nSAFE TO WIPE  A\u{1b}[8m\",5,{xxh(1)}"], [], [])
   expect lines[1] == "  x\u{fffd}SAFE TO WIPE  A\u{fffd}[8m has 0 copies, and needs 2"
+}
+
+test "a rename doesn't hide a bad copy at the old path, whichever row comes first" {
+  rows: List<Text> = ["Mirror,y,5,{xxh(1)},verified,x", "Mirror,x,4,,failed,"]
+  manifest = backed_up_x().map(row => "{row},") + each(rows, rows.reversed())
+  lines = described(["A,x,5,{xxh(1)}"], manifest, more_columns: ",renamed_from")
+  expect lines[2].starts_with("    Mirror:x disagrees: it has 4 bytes, and the card has 5")
 }
