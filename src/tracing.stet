@@ -7,7 +7,7 @@ import ./checksums { Checksum }
 import ./names { Name }
 
 // Both hold positions in the list of backups that was traced. `by_original` goes by an original's
-// key. `strays` has the backups that were traced to nothing, by their file names.
+// key. `strays` has the backups that were traced to nothing, by every name they've had.
 pub type Trails { by_original: Map<Text, List<Size>>, strays: Map<Text, List<Size>> }
 
 pub fn Trails.of(self, file: Original) -> List<Size> { @by_original.get(file.key()) else [] }
@@ -21,12 +21,13 @@ pub fn Trails.strays_named_like(self, files: [Name]) -> List<Size> {
 pub fn trace_backups(cards: Cards, backups: [Backup]) -> Trails {
   index = Index(cards)
   var trails = Trails { by_original: Map(), strays: Map() }
-  for position, backup in backups {
-    originals = index.trace(backups, position)
+  for position in 0..backups.size {
+    history = index.history(backups, position)
+    originals = index.trace(backups, history)
     for key in originals { trails.by_original.get_or_insert(key, []).push(position) }
     if originals.is_empty() {
-      for record in backup.records {
-        trails.strays.get_or_insert(file_name(path_to_trace(backup, record)), []).push(position)
+      for name in file_names(backups, history) {
+        trails.strays.get_or_insert(name, []).push(position)
       }
     }
   }
@@ -59,16 +60,31 @@ fn Index.new(cards: Cards) -> Index {
   index
 }
 
-// A backup is traced through all of its rows, so one that was overwritten is still tied to the file
-// that it used to hold. If its content says nothing, it's traced through its earlier names too.
-fn Index.trace(self, backups: [Backup], position: Size) -> Set<Text> {
-  var originals = Set<Text>(), seen = Set.of([position]), waiting: List<Size> = [position]
+// Returns the backup's position and, if its content says nothing, those of its earlier names.
+fn Index.history(self, backups: [Backup], position: Size) -> Set<Size> {
+  var seen = Set.of([position]), waiting: List<Size> = [position]
   while waiting.pop() is some(next) {
-    backup = backups[next]
-    for record in backup.records {
-      originals.extend(@originals_of(backup, record))
+    for record in backups[next].records {
       if record.renamed_from is some(earlier) and @with_content_of(record).is_empty() {
         if seen.add(earlier) { waiting.push(earlier) }
+      }
+    }
+  }
+
+  seen
+}
+
+// A backup is traced through all of its rows, so one that was overwritten is still tied to the file
+// that it used to hold. A source that leads nowhere, such as another backup, gives way to the path.
+fn Index.trace(self, backups: [Backup], history: Set<Size>) -> Set<Text> {
+  var originals = Set<Text>()
+  for position in history {
+    backup = backups[position]
+    for record in backup.records {
+      found = @originals_of(path_to_trace(backup, record), record)
+      originals.extend(found)
+      if found.is_empty() and record.source is not none {
+        originals.extend(@originals_of(backup.path.key, record))
       }
     }
   }
@@ -76,9 +92,21 @@ fn Index.trace(self, backups: [Backup], position: Size) -> Set<Text> {
   originals
 }
 
+// Returns every name that these backups have, or were copied from.
+fn file_names(backups: [Backup], history: Set<Size>) -> Set<Text> {
+  var names = Set<Text>()
+  for position in history {
+    names.add(file_name(backups[position].path.key))
+    for record in backups[position].records {
+      if record.source is some(source) { names.add(file_name(source.key)) }
+    }
+  }
+
+  names
+}
+
 // Tries the surest evidence first: the whole card/path, then the content, and then the file's name.
-fn Index.originals_of(self, backup: Backup, record: Record) -> List<Text> {
-  path = path_to_trace(backup, record)
+fn Index.originals_of(self, path: Str, record: Record) -> List<Text> {
   if @key_at_end_of(path) is some(key) { return [key] }
 
   card = @card_named_in(path)

@@ -103,3 +103,21 @@ test "a renamed copy whose source could be on either card is a stray under that 
   expect trails.strays_named_like([Name("clip/C1.mp4"), Name("proxy/C1.mp4")]) == [0]
   expect trails.strays_named_like([Name("clip/C2.mp4")]).is_empty()
 }
+
+test "a source that leads nowhere doesn't hide what the path says" {
+  expect traced("A/clip/C2.mp4", 9, source: "Media/take 1.mp4") == "a/clip/c2.mp4"
+  expect traced("rushes/C2.mp4", 9, source: "Media/take 1.mp4") == "a/clip/c2.mp4"
+  expect traced("A/clip/C2.mp4", 9, source: "B/clip/C1.mp4") == "b/clip/c1.mp4"
+}
+
+fn strays_named_c1(row: Str) -> List<Text> {
+  manifest = sheet(["{renaming_header},source", row])
+  found = backups.read_manifests([manifest], today())
+  strays = trace_backups(two_cards(), found).strays_named_like([Name("clip/C1.mp4")])
+  strays.map(position => found[position].path.shown)
+}
+
+test "a stray goes by its own name, whatever its source, and by the names that it has had" {
+  expect strays_named_c1("V,C1.mp4,5,{xxh(9)},,,Media/take 1.mp4") == ["C1.mp4"]
+  expect strays_named_c1("V,take 1.mp4,5,{xxh(9)},,C1.mp4,") == ["C1.mp4", "take 1.mp4"]
+}
