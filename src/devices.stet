@@ -2,26 +2,74 @@
 import ./names { Name }
 import ./sheets { BadInput, Line, Sheet }
 
-// `card_keys` has the names of the camera cards, and of the devices that they're listed on.
-pub type Devices { by_volume: Map<Text, Name>, card_keys: Set<Text> }
+// One row of the device list.
+pub data Entry { volume: Name, device: Name, line: Line }
+
+// `cards` has the key of each camera card's name, and `card_keys` adds the devices that they're on.
+pub type Devices {
+  pub readonly entries: ProofOnly<List<Entry>>,
+  pub readonly cards: ProofOnly<List<Text>>,
+  by_volume: Map<Text, Name>,
+  card_keys: Set<Text>,
+}
+  claim is_consistent(@entries)
+  claim every entry in @entries { @by_volume.get(entry.volume.key)?.key == entry.device.key }
+  claim every volume, device in @by_volume { puts_on(@entries, volume, device.key) }
+  claim every key: Text { @card_keys.has(key) == is_card_media(@entries, @cards, key) }
+
+pub spec fn puts_on(entries: [Entry], volume: Text, device: Text) -> Bool {
+  any entry in entries { entry.volume.key == volume and entry.device.key == device }
+}
+
+// No volume is on two devices, and no device is a volume on another.
+pub spec fn is_consistent(entries: [Entry]) -> Bool {
+  every entry in entries {
+    every other in entries {
+      if other.volume.key == entry.volume.key or other.volume.key == entry.device.key {
+        other.device.key == entry.device.key
+      }
+    }
+  }
+}
+
+// Whether this names a camera card, or a device that one is on.
+pub spec fn is_card_media(entries: [Entry], cards: [Text], key: Text) -> Bool {
+  cards.has(key) or any entry in entries { cards.has(entry.volume.key) and entry.device.key == key }
+}
+
+// The rule for where a backup may be, in terms of the list's rows.
+pub spec fn Devices.is_on_drive(self, volume: Name, device: Text) -> Bool {
+  puts_on(@entries, volume.key, device) and not is_card_media(@entries, @cards, device)
+}
 
 // Where a volume is. Only a drive can keep a backup, since every card is going to be wiped.
 pub type Home = drive(Name) | camera_card | unlisted
 
 pub fn Devices.home(self, volume: Name) -> Home {
+  claim every device: Text {
+    @is_on_drive(volume, device) == (result is :drive(drive) and drive.key == device)
+  }
+
   if @card_keys.has(volume.key) { return :camera_card }
   device = @by_volume.get(volume.key) else return :unlisted
   if @card_keys.has(device.key) { :camera_card } else { :drive(device) }
 }
 
-data Entry { volume: Name, device: Name, line: Line }
-
 // `cards` has the key of each camera card's name.
 pub fn read_devices(list: Sheet, cards: [Text]) -> Devices {
+  claim if succeeds { result.cards == cards }
+
   var entries = List<Entry>()
   list.each_row(["volume", "device"], row => {
     entries.push(Entry { volume: row.name("volume"), device: row.name("device"), line: row.line })
   })
+
+  Devices(entries, cards)
+}
+
+fn Devices.new(entries: [Entry], cards: [Text]) -> Devices {
+  claim succeeds == is_consistent(entries)
+  claim if succeeds { result.entries == entries and result.cards == cards }
 
   var by_volume = Map<Text, Name>()
   for entry in entries {
@@ -39,7 +87,8 @@ pub fn read_devices(list: Sheet, cards: [Text]) -> Devices {
   }
 
   card_devices = cards.filter_map(card => by_volume.get(card).map(device => device.key))
-  Devices { by_volume, card_keys: Set.of(cards + card_devices) }
+  card_keys = Set.of(cards + card_devices)
+  Devices { entries: proof_only(entries), cards: proof_only(cards), by_volume, card_keys }
 }
 
 fn Entry.mistake(self, message: Str) -> BadInput { BadInput { line: @line, message } }

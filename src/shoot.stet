@@ -14,12 +14,21 @@ pub data Paperwork {
   device_list: Sheet,
 }
 
-pub data Shoot {
-  cards: Cards,
-  clips: List<Clip>,
-  backups: List<Backup>,
-  devices: Devices,
-  trails: Trails,
+pub type Shoot {
+  pub readonly cards: Cards,
+  pub readonly clips: List<Clip>,
+  pub readonly backups: List<Backup>,
+  pub readonly devices: Devices,
+  pub readonly trails: Trails,
+}
+  // The device list knows of every card, and takes nothing else for one.
+  claim every key: Text { @devices.cards.has(key) == is_card(@cards, @clips, key) }
+
+// Whether a listing or a camera report names this card.
+pub spec fn is_card(listed: Cards, reported: [Clip], key: Text) -> Bool {
+  (any _, card in listed { card.name.key == key }) or any clip in reported {
+    any card in clip.cards { card.key == key }
+  }
 }
 
 pub fn read_shoot(paperwork: Paperwork, now: Moment) -> Shoot {
@@ -34,6 +43,10 @@ pub fn read_shoot(paperwork: Paperwork, now: Moment) -> Shoot {
 
 // Every card that a listing or a camera report names, with repeats.
 fn card_names(listed: Cards, reported: [Clip]) -> List<Name> {
+  claim every key: Text {
+    result.any(name => name.key == key) == is_card(listed, reported, key)
+  }
+
   listed.map((_, card) => card.name) + reported.flat_map(clip => clip.cards)
 }
 

@@ -2,7 +2,8 @@
 import ./backups { Backup }
 import ./cards { Original }
 import ./copies { Standing, is_verified_copy }
-import ./shoot { Shoot }
+import ./devices { puts_on }
+import ./shoot { Shoot, is_card }
 
 // How many copies each file has to have.
 pub type Needed = Int where it >= 1
@@ -16,9 +17,7 @@ pub data Tally { file: Original, backups: List<Judged>, devices: Set<Text> }
 pub fn Tally.is_enough(self, needed: Needed) -> Bool { @devices.size >= needed }
 
 pub spec fn is_copy_on(shoot: Shoot, backup: Backup, file: Original, device: Text) -> Bool {
-  is_verified_copy(backup, file)
-    and shoot.devices.home(backup.volume) is :drive(drive)
-    and drive.key == device
+  is_verified_copy(backup, file) and shoot.devices.is_on_drive(backup.volume, device)
 }
 
 pub spec fn holds_copy(shoot: Shoot, device: Text, file: Original) -> Bool {
@@ -69,5 +68,32 @@ pub proof fn survives_lost_devices(shoot: Shoot, file: Original, needed: Int, lo
     if every device in devices { lost.has(device) } {
       pigeonhole(devices.keys(), device => device, lost)
     }
+  }
+}
+
+// Another harm: wiping a card, even one that only a camera report names, takes no counted copy.
+pub proof fn no_copy_is_on_a_card(
+  shoot: Shoot,
+  backup: Backup,
+  file: Original,
+  device: Text,
+  card: Text,
+) {
+  require is_copy_on(shoot, backup, file, device), is_card(shoot.cards, shoot.clips, card)
+
+  claim backup.volume.key != card and device != card
+  claim not puts_on(shoot.devices.entries, card, device)
+}
+
+// And a third: two volumes that the list puts on one device never count as two.
+pub proof fn one_device_counts_once(shoot: Shoot, backup: Backup, file: Original, device: Text) {
+  require is_copy_on(shoot, backup, file, device)
+
+  claim every listed: Text {
+    if puts_on(shoot.devices.entries, backup.volume.key, listed) { listed == device }
+  }
+
+  claim every outer: Text {
+    if puts_on(shoot.devices.entries, device, outer) { outer == device }
   }
 }

@@ -15,7 +15,10 @@ fn shoot_with(manifest: [Text], report: [Str]) -> Shoot {
     ],
     reports: [sheet(["clip,card"] + report)],
     manifests: [sheet(["volume,path,size,checksum,status", manifest.join("\n")])],
-    device_list: sheet(["volume,device", "Media,RAID", "Mirror,RAID", "Shuttle,SSD", "Tape,LTO"]),
+    device_list: sheet([
+      "volume,device", "Media,RAID", "Mirror,RAID", "Shuttle,SSD", "Tape,LTO", "C,CFast",
+      "Spare,CFast", "Untitled,D",
+    ]),
   }
 
   shoot.read_shoot(paperwork, today())
@@ -79,4 +82,10 @@ test "a card isn't held by the other card's other clips, or by a clip of the sam
 
 test "a missing piece holds a card whose own files are safe" {
   expect not passes("A", on_two_devices([1, 2, 3]), report: [each("9,A", "1,A+B", "2,A+B+C")])
+}
+
+test "a copy on a card that only a camera report names doesn't count" {
+  manifest = copied(3, ["Media", each("C", "Spare", "Untitled")])
+  expect passes("B", manifest)
+  expect not passes("B", manifest, report: ["8,C", "9,E+D"])
 }
