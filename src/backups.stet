@@ -42,30 +42,112 @@ pub fn Backup.current_records(self) -> List<Record> {
   @records.filter(record => record.time is none or record.time == latest)
 }
 
+// What one row says. `old_path` is its renamed_from cell.
+data Entry { volume: Name, path: Name, record: Record, old_path: Name? }
+
+// Whether a backup at this place has the record, whatever it was renamed from.
+spec fn is_kept(backups: [Backup], volume: Name, path: Name, record: Record) -> Bool {
+  any backup in backups {
+    backup.volume.key == volume.key and backup.path.key == path.key and any kept in backup.records {
+      kept == Record { ..record, renamed_from: kept.renamed_from }
+    }
+  }
+}
+
+// A row that renames a file also says that the old path is empty.
+spec fn is_recorded(backups: [Backup], entry: Entry) -> Bool {
+  is_kept(backups, entry.volume, entry.path, entry.record)
+    and if entry.old_path is some(old_path) and old_path.key != entry.path.key {
+      vacated = Record { line: entry.record.line, status: :renamed, time: entry.record.time }
+      is_kept(backups, entry.volume, old_path, vacated)
+    }
+}
+
+// If two backups had one place, the rows of one couldn't count against the other.
+spec fn has_each_place_once(backups: [Backup]) -> Bool {
+  every i, backup in backups {
+    every j, other in backups {
+      if backup.volume.key == other.volume.key and backup.path.key == other.path.key { i == j }
+    }
+  }
+}
+
 pub fn read_manifests(manifests: [Sheet], now: Moment) -> List<Backup> {
+  // Every row of every manifest is read, and is kept with all the others about its place.
+  claim if succeeds {
+    every manifest in manifests { Sheet.each_row(manifest, _, _) returned _ }
+  }
+
+  claim if succeeds { read_entry.calls.size == Sheet.row_at.calls.size }
+  claim if succeeds {
+    every read_entry(_, _) returned entry { is_recorded(result, entry) }
+  }
+
+  claim if succeeds { has_each_place_once(result) }
+
   var catalog = Catalog {}
   for manifest in manifests {
-    manifest.each_row(["volume", "path", "size", "checksum", "status"], row => {
-      (volume, path) = (row.name("volume"), row.path("path"))
-      var record = read_record(row, now)
+    invariant every read_entry(_, _) returned entry { catalog.entries.has(entry) }
 
-      // Whatever was said of the old path, the file isn't there any more.
-      if row.optional_path("renamed_from") is some(old_path) and old_path.key != path.key {
-        vacated = Record { line: record.line, status: :renamed, time: record.time }
-        record.renamed_from = catalog.add(volume, old_path, vacated)
-      }
-
-      _ = catalog.add(volume, path, record)
-    })
+    catalog.add_manifest(manifest, now)
   }
 
   catalog.backups
 }
 
-type Catalog { backups: List<Backup> = [], positions: Map<(Text, Text), Size> = Map() }
+type Catalog {
+  backups: List<Backup> = [],
+  positions: Map<(Text, Text), Size> = Map(),
+  entries: ProofOnly<List<Entry>> = proof_only([]),
+}
+  claim every entry in @entries { is_recorded(@backups, entry) }
+  claim every position, backup in @backups {
+    @positions.get((backup.volume.key, backup.path.key)) == position
+  }
+  claim every place, position in @positions {
+    position < @backups.size
+      and place == (@backups[position].volume.key, @backups[position].path.key)
+  }
+
+fn Catalog.add_manifest(edit self, manifest: Sheet, now: Moment) {
+  claim if succeeds {
+    every entry in old @entries { @entries.has(entry) }
+  }
+
+  claim if succeeds {
+    every read_entry(_, _) returned entry { @entries.has(entry) }
+  }
+
+  manifest.each_row(["volume", "path", "size", "checksum", "status"], row => {
+    @add_entry(read_entry(row, now))
+  })
+}
+
+fn Catalog.add_entry(edit self, take entry: Entry) {
+  claim identical(@entries, old @entries + [old entry])
+
+  var record = take entry.record
+
+  // Whatever was said of the old path, the file isn't there any more.
+  if entry.old_path is some(old_path) and old_path.key != entry.path.key {
+    vacated = Record { line: record.line, status: :renamed, time: record.time }
+    record.renamed_from = @add(entry.volume, old_path, vacated)
+  }
+
+  _ = @add(entry.volume, entry.path, record)
+  @entries = proof_only(@entries + [old entry])
+}
 
 // Returns the position of the backup that the record is about.
 fn Catalog.add(edit self, volume: Name, path: Name, take record: Record) -> Size {
+  claim is_kept(@backups, volume, path, old record)
+  claim every at, earlier in old @backups {
+    @backups.get(at) is some(backup)
+      and backup.volume == earlier.volume
+      and backup.path == earlier.path
+      and every kept in earlier.records { backup.records.has(kept) }
+  }
+
   position = @positions.get_or_insert((volume.key, path.key), @backups.size)
   if position == @backups.size {
     @backups.push(Backup { volume, path, records: [record] })
@@ -74,6 +156,15 @@ fn Catalog.add(edit self, volume: Name, path: Name, take record: Record) -> Size
   }
 
   position
+}
+
+fn read_entry(row: Row, now: Moment) -> Entry {
+  Entry {
+    volume: row.name("volume"),
+    path: row.path("path"),
+    record: read_record(row, now),
+    old_path: row.optional_path("renamed_from"),
+  }
 }
 
 fn read_record(row: Row, now: Moment) -> Record {

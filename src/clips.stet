@@ -8,14 +8,28 @@ pub data Clip { name: Name, cards: List<Name>, line: Line }
 
 // Each row is a clip of its own, since some cameras use the same names again on every card.
 pub fn read_reports(reports: [Sheet]) -> List<Clip> {
+  // Every row of every report is read, and its clip is kept.
+  claim if succeeds {
+    every report in reports { Sheet.each_row(report, _, _) returned _ }
+  }
+
+  claim if succeeds { read_clip.calls.size == Sheet.row_at.calls.size }
+  claim if succeeds {
+    every read_clip(_) returned clip { result.has(clip) }
+  }
+
+  claim if succeeds { result.size == read_clip.calls.size }
+
   var clips = List<Clip>()
   for report in reports {
-    report.each_row(["clip", "card"], row => {
-      clips.push(Clip { name: row.name("clip"), cards: read_span(row), line: row.line })
-    })
+    report.each_row(["clip", "card"], row => clips.push(read_clip(row)))
   }
 
   clips
+}
+
+fn read_clip(row: Row) -> Clip {
+  Clip { name: row.name("clip"), cards: read_span(row), line: row.line }
 }
 
 fn read_span(row: Row) -> List<Name> {

@@ -1,6 +1,6 @@
 // Which physical device each volume is on.
 import ./names { Name }
-import ./sheets { BadInput, Line, Sheet }
+import ./sheets { BadInput, Line, Row, Sheet }
 
 // One row of the device list.
 pub data Entry { volume: Name, device: Name, line: Line }
@@ -59,12 +59,26 @@ pub fn Devices.home(self, volume: Name) -> Home {
 pub fn read_devices(list: Sheet, cards: [Text]) -> Devices {
   claim if succeeds { result.cards == cards }
 
-  var entries = List<Entry>()
-  list.each_row(["volume", "device"], row => {
-    entries.push(Entry { volume: row.name("volume"), device: row.name("device"), line: row.line })
-  })
+  // Every row is read, and the entries are just those rows.
+  claim if succeeds { Sheet.each_row(list, _, _) returned _ }
+  claim if succeeds { read_entry.calls.size == Sheet.row_at.calls.size }
+  claim if succeeds {
+    every read_entry(_) returned entry { result.entries.has(entry) }
+  }
 
+  claim if succeeds {
+    every entry in result.entries {
+      any read_entry(_) returned row { row == entry }
+    }
+  }
+
+  var entries = List<Entry>()
+  list.each_row(["volume", "device"], row => entries.push(read_entry(row)))
   Devices(entries, cards)
+}
+
+fn read_entry(row: Row) -> Entry {
+  Entry { volume: row.name("volume"), device: row.name("device"), line: row.line }
 }
 
 fn Devices.new(entries: [Entry], cards: [Text]) -> Devices {

@@ -17,6 +17,8 @@ pub type Row { pub readonly line: Line, reader: read csv.Reader }
 // Calls `handle` for each row that isn't blank. The header needs the `required` columns, and may
 // have others.
 pub fn Sheet.each_row(self, required: [Str], handle: fn(Row) fails BadInput) fails BadInput {
+  claim if succeeds { Sheet.each_remaining_row returned _ }
+
   {
     var reader = csv.named_reader(@text, csv.guess_separator(@text))
     reader.rename_columns(heading => heading.trim().lower_ascii().replace(" ", "_"))
@@ -26,14 +28,33 @@ pub fn Sheet.each_row(self, required: [Str], handle: fn(Row) fails BadInput) fai
       }
     }
 
-    while reader.next() {
-      if reader.row.all(cell => cell.is_blank()) { continue }
-      handle(Row { line: @line(reader.line), reader })
-    }
+    @each_remaining_row(edit reader, handle)
   } catch csv.ParseError(e) {
     fail BadInput { line: @line(e.line), message: "{e.kind.message()}" }
   }
 }
+
+fn Sheet.each_remaining_row(self, edit reader: csv.Reader, handle: fn(Row) fails BadInput) {
+  // It reads to the end, and each row is either blank or made into a Row.
+  claim if succeeds { last csv.Reader.next returned false }
+  claim if succeeds {
+    csv.Reader.next.calls.size
+      == Sheet.row_at.calls.size + is_blank.calls.count(call => call.result == true) + 1
+  }
+
+  while reader.next() {
+    if not is_blank(reader.row) { handle(@row_at(reader)) }
+  }
+}
+
+fn is_blank(cells: [Text]) -> Bool {
+  claim result == every cell in cells { cell.is_blank() }
+
+  cells.all(cell => cell.is_blank())
+}
+
+// A reader's claims count the calls of this, to say that it passes over no row.
+fn Sheet.row_at(self, reader: csv.Reader) -> Row { Row { line: @line(reader.line), reader } }
 
 fn Sheet.line(self, number: Int) -> Line { Line { sheet: @name, number } }
 

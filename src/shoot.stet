@@ -32,6 +32,19 @@ pub spec fn is_card(listed: Cards, reported: [Clip], key: Text) -> Bool {
 }
 
 pub fn read_shoot(paperwork: Paperwork, now: Moment) -> Shoot {
+  // All of the paperwork is read, and nothing is changed afterward.
+  claim if succeeds {
+    identical(result.cards, cards.read_listings(paperwork.listings))
+      and result.clips == clips.read_reports(paperwork.reports)
+      and result.backups == backups.read_manifests(paperwork.manifests, now)
+  }
+
+  claim if succeeds {
+    any devices.read_devices(list, _) returned drives {
+      list == paperwork.device_list and identical(drives, result.devices)
+    }
+  }
+
   listed = cards.read_listings(paperwork.listings)
   reported = clips.read_reports(paperwork.reports)
   found = backups.read_manifests(paperwork.manifests, now)
