@@ -26,6 +26,11 @@ test "a file can't have two originals" {
       + "If the card was reused, give each load its own name"
 }
 
+test "a file can't be in two clips" {
+  listing = sheet(["{header},clip", "A001,a.mov,5,,C1", "A001,a.mov,5,,{each("C2", "")}"])
+  expect refusal(() => { _ = read_listings([listing]) }).contains("is listed differently")
+}
+
 test "a card's name can't be mistaken for a path or for two cards" {
   listing = sheet([header, "{each("A/1", `A\1`, "A+1")},a.mov,5,{xxh(1)}"])
   expect refusal(() => { _ = read_listings([listing]) })
