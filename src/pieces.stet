@@ -2,7 +2,7 @@
 import ./clips { Clip, is_footage }
 import ./names { Name }
 import ./shoot { Shoot }
-import ./tallies { Needed, is_backed_up }
+import ./tallies { Needed, has_traced_copies, is_backed_up }
 
 // What the piece of a clip on one card lacks. `copies` holds the files that fall short.
 pub type Lack = listing | footage | copies(List<Name>)
@@ -28,6 +28,13 @@ pub spec fn is_whole_and_safe(shoot: Shoot, clip: Clip, own_card: Name, needed: 
   }
 }
 
+// When a piece has to pass.
+pub spec fn has_traced_piece(shoot: Shoot, clip: Clip, card: Name, needed: Int) -> Bool {
+  has_piece(shoot, clip, card) and every file in shoot.files_on(card) {
+    if clip.includes(file) { has_traced_copies(shoot, file, needed) }
+  }
+}
+
 pub spec fn names_missing_pieces(gaps: [Gap], shoot: Shoot, clip: Clip) -> Bool {
   every card in clip.cards {
     has_piece(shoot, clip, card) or any gap in gaps { gap.clip == clip and gap.card == card }
@@ -38,6 +45,9 @@ pub spec fn names_missing_pieces(gaps: [Gap], shoot: Shoot, clip: Clip) -> Bool 
 pub fn gaps_in(shoot: Shoot, clip: Clip, own_card: Name, needed: Needed) -> List<Gap> {
   claim if result.is_empty() { is_whole_and_safe(shoot, clip, own_card, needed) }
   claim names_missing_pieces(result, shoot, clip)
+  claim if every card in clip.cards { has_traced_piece(shoot, clip, card, needed) } {
+    result.is_empty()
+  }
 
   var gaps = List<Gap>()
   for card in clip.cards {
@@ -54,6 +64,8 @@ fn lack_of(shoot: Shoot, clip: Clip, card: Name, own_card: Name, needed: Needed)
   claim if result is none and card.key != own_card.key {
     is_piece_backed_up(shoot, clip, card, needed)
   }
+
+  claim if has_traced_piece(shoot, clip, card, needed) { result is none }
 
   listed = shoot.cards.get(card.key) else return :listing
   if not listed.files.any(file => clip.includes(file) and is_footage(file)) { return :footage }

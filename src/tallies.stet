@@ -31,9 +31,25 @@ pub spec fn is_backed_up(shoot: Shoot, file: Original, needed: Int) -> Bool {
   }
 }
 
+pub spec fn holds_traced_copy(shoot: Shoot, device: Text, file: Original) -> Bool {
+  any position in shoot.trails.of(file) {
+    shoot.backups.get(position) is some(backup) and is_copy_on(shoot, backup, file, device)
+  }
+}
+
+// When a file has to pass: the rule is met by the backups that were traced to it.
+pub spec fn has_traced_copies(shoot: Shoot, file: Original, needed: Int) -> Bool {
+  any devices: Set<Text> {
+    devices.size >= needed and every device in devices { holds_traced_copy(shoot, device, file) }
+  }
+}
+
 pub fn tally(shoot: Shoot, file: Original) -> Tally {
   claim result.file == file
   claim every device in result.devices { holds_copy(shoot, device, file) }
+  claim every needed: Needed {
+    if has_traced_copies(shoot, file, needed) { result.is_enough(needed) }
+  }
 
   // Each backup that was traced to the file is judged, and each good one is counted.
   claim result.backups.map(judged => judged.backup) == shoot.trails.of(file)
@@ -50,6 +66,18 @@ pub fn tally(shoot: Shoot, file: Original) -> Tally {
     standing = copies.standing(shoot.backups[backup], file, shoot.devices)
     if standing is :counts(device) { devices.add(device.key) }
     backups.push(Judged { backup, standing })
+  }
+
+  prove every device: Text {
+    if holds_traced_copy(shoot, device, file) { devices.has(device) }
+  }
+
+  prove every others: Set<Text> {
+    if every device in others { devices.has(device) } { others.size <= devices.size }
+  } by {
+    if every device in others { devices.has(device) } {
+      pigeonhole(others.keys(), device => device, devices.keys())
+    }
   }
 
   Tally { file, backups, devices }

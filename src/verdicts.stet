@@ -1,8 +1,8 @@
 // Decides whether a card is safe to wipe.
 import ./names { Name }
-import ./pieces { Gap, is_whole_and_safe, names_missing_pieces }
+import ./pieces { Gap, has_traced_piece, is_whole_and_safe, names_missing_pieces }
 import ./shoot { Shoot }
-import ./tallies { Needed, Tally, is_backed_up }
+import ./tallies { Needed, Tally, has_traced_copies, is_backed_up }
 
 // `files` is empty if no listing has the card. `is_reported` says whether a camera report has it.
 pub data Verdict {
@@ -27,9 +27,22 @@ pub spec fn may_be_wiped(shoot: Shoot, card: Name, needed: Int) -> Bool {
     }
 }
 
+// When a card has to pass: the same rule, met by the backups that were traced to its files.
+pub spec fn must_pass(shoot: Shoot, card: Name, needed: Int) -> Bool {
+  shoot.cards.get(card.key) is some(listed)
+    and listed.files.size > 0
+    and (every file in listed.files { has_traced_copies(shoot, file, needed) })
+    and every clip in shoot.clips {
+      if clip.is_on(card) {
+        every other in clip.cards { has_traced_piece(shoot, clip, other, needed) }
+      }
+    }
+}
+
 pub fn judge(shoot: Shoot, card: Name, needed: Needed) -> Verdict {
   claim result.card == card and result.needed == needed
   claim if result.is_safe() { may_be_wiped(shoot, card, needed) }
+  claim if must_pass(shoot, card, needed) { result.is_safe() }
   claim every clip in shoot.clips {
     if clip.is_on(card) { names_missing_pieces(result.gaps, shoot, clip) }
   }
