@@ -13,7 +13,15 @@ pub data Card { name: Name, files: List<Original> }
 pub type Cards = Map<Text, Card>
 
 // Tells this file from every other in the shoot.
-pub fn Original.key(self) -> Text { "{@card.key}/{@path.key}" }
+pub fn Original.key(self) -> Text {
+  claim @has_key(result)
+
+  "{@card.key}/{@path.key}"
+}
+
+pub spec fn Original.has_key(self, key: Text) -> Bool {
+  key.bytes == @card.key.bytes + ['/'] + @path.key.bytes
+}
 
 // Whether the file is on its card, however its path is spelled there.
 pub spec fn is_listed(cards: Cards, file: Original) -> Bool {

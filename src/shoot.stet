@@ -23,6 +23,8 @@ pub type Shoot {
 }
   // The device list knows of every card, and takes nothing else for one.
   claim every key: Text { @devices.cards.has(key) == is_card(@cards, @clips, key) }
+  claim every position, backup in @backups { @trails.follows_paths(@cards, backup, position) }
+  claim every position, backup in @backups { @trails.accounts_for(@cards, backup, position) }
 
 // Whether a listing or a camera report names this card.
 pub spec fn is_card(listed: Cards, reported: [Clip], key: Text) -> Bool {

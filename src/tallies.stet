@@ -32,8 +32,8 @@ pub spec fn is_backed_up(shoot: Shoot, file: Original, needed: Int) -> Bool {
 }
 
 pub spec fn holds_traced_copy(shoot: Shoot, device: Text, file: Original) -> Bool {
-  any position in shoot.trails.of(file) {
-    shoot.backups.get(position) is some(backup) and is_copy_on(shoot, backup, file, device)
+  any position, backup in shoot.backups {
+    shoot.trails.is_traced_to(position, file) and is_copy_on(shoot, backup, file, device)
   }
 }
 
