@@ -34,10 +34,29 @@ pub spec fn is_verified_copy(backup: Backup, file: Original) -> Bool {
     }
 }
 
+// The rule for which backups the wrangler is told of: one that a row shows to be bad, and any other
+// that isn't a verified copy, unless it has been renamed.
+pub spec fn must_be_named(backup: Backup, file: Original) -> Bool {
+  (any record in backup.records { backup.stands(record) and is_bad_row(record, file) })
+    or not (is_verified_copy(backup, file)
+      or any record in backup.records { backup.stands(record) and record.status is :renamed })
+}
+
+spec fn is_bad_row(record: Record, file: Original) -> Bool {
+  record.status is :failed | :missing
+    or (record.size is some(size)
+      and (size != file.size
+        or (record.checksum is some(copied)
+          and file.checksum is some(original)
+          and copied.algorithm == original.algorithm
+          and copied.digest != original.digest)))
+}
+
 pub fn standing(backup: Backup, file: Original, devices: Devices) -> Standing {
   claim (result is :counts(_))
     == (is_verified_copy(backup, file) and devices.home(backup.volume) is :drive(_))
   claim if result is :counts(device) { devices.home(backup.volume) == :drive(device) }
+  claim if must_be_named(backup, file) { result is :refused(fault, _) and fault is not :renamed }
 
   records = backup.current_records()
   for record in records {

@@ -5,13 +5,12 @@
 import cli
 import io
 import system
+import ./answers
 import ./folder
 import ./names { Name }
-import ./output
 import ./sheets { BadInput }
 import ./shoot { Shoot }
 import ./tallies { Needed }
-import ./verdicts
 
 claim never uses files except [files.read]
 
@@ -42,10 +41,10 @@ fn main() -> u8 {
   cards = known.chosen_cards(options.cards.map(card => Name(card)))
   if cards.is_empty() { return report_error(2, "there are no cards to judge") }
 
-  judged = cards.map(card => verdicts.judge(known, card, options.copies))
-  io.write_stdout(output.describe(known, judged)) catch e {
+  answer = answers.answer(known, cards, options.copies)
+  io.write_stdout(answer.text()) catch e {
     return report_error(3, "the output is incomplete: {e.unquoted()}")
   }
 
-  if judged.all(verdict => verdict.is_safe()) { 0 } else { 1 }
+  if answer.is_safe { 0 } else { 1 }
 }

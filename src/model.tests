@@ -146,7 +146,8 @@ test "every damaged or unverified copy is named under its card" (steps: List<Ste
   day = day_of(steps, has_times: true)
   known = day.as_shoot(is_reversed: false)
   for place, stored in day.drives {
-    printed = output.describe(known, [verdicts.judge(known, Name(stored.file.card), needed)])
+    printed =
+      output.describe(known, [verdicts.judge(known, Name(stored.file.card), needed)]).join("\n")
     name = "{place.volume.name}:{place.slot.name}"
     if stored.damage is not :intact {
       expect printed.contains("{name} disagrees")

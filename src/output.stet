@@ -5,38 +5,97 @@ import ./cards { Original }
 import ./checksums { Checksum }
 import ./copies { Fault, Standing }
 import ./pieces { Gap }
+import ./sheets { Line }
 import ./shoot { Shoot }
 import ./tallies { Needed, Tally }
 import ./verdicts { Verdict }
 
-pub fn describe(shoot: Shoot, verdicts: [Verdict]) -> Text {
-  var page = Page {}
-  for verdict in verdicts { page.add_verdict(shoot, verdict) }
-  page.add_strays(shoot, verdicts)
+pub fn describe(shoot: Shoot, verdicts: [Verdict]) -> List<Text> {
+  claim every verdict in verdicts { tells_of_faults(result, shoot, verdict) }
+  claim every verdict in verdicts { tells_of_strays(result, shoot, verdict) }
+
+  var lines = List<Text>()
+  for verdict in verdicts { lines.append(verdict_lines(shoot, verdict)) }
+  lines.append(stray_lines(shoot, verdicts))
 
   safe = verdicts.count(verdict => verdict.is_safe())
-  page.add(0, "{safe.with_commas()} of {verdicts.size.with_noun("card")} can be wiped.")
-  page.text
+  lines.push("{safe.with_commas()} of {verdicts.size.with_noun("card")} can be wiped.")
+  lines
 }
 
-type Page { text: Text = "" }
+// Whether there's a line that says why this backup isn't a copy of the file.
+pub spec fn names_backup(
+  lines: [Text],
+  backup: Backup,
+  file: Original,
+  standing: Standing,
+) -> Bool {
+  standing is :refused(fault, row)
+    and fault_line(backup, file, fault, row) returns _
+    and lines.has(fault_line(backup, file, fault, row))
+}
+
+pub spec fn names_gap(lines: [Text], gap: Gap, needed: Needed) -> Bool {
+  gap_line(gap, needed) returns _ and lines.has(gap_line(gap, needed))
+}
+
+pub spec fn names_stray(lines: [Text], backup: Backup) -> Bool {
+  stray_line(backup) returns _ and lines.has(stray_line(backup))
+}
+
+spec fn tells_of_backups(lines: [Text], shoot: Shoot, tally: Tally) -> Bool {
+  every judged in tally.backups {
+    if judged.standing is :refused(fault, _) and fault is not :renamed {
+      shoot.backups.get(judged.backup) is some(backup)
+        and names_backup(lines, backup, tally.file, judged.standing)
+    }
+  }
+}
+
+pub spec fn tells_of_faults(lines: [Text], shoot: Shoot, verdict: Verdict) -> Bool {
+  (every tally in verdict.files { tells_of_backups(lines, shoot, tally) })
+    and every gap in verdict.gaps { names_gap(lines, gap, verdict.needed) }
+}
+
+pub spec fn tells_of_strays(lines: [Text], shoot: Shoot, verdict: Verdict) -> Bool {
+  every tally in verdict.files {
+    every position, backup in shoot.backups {
+      if shoot.trails.is_stray(position, tally.file.path) { names_stray(lines, backup) }
+    }
+  }
+}
 
 // Names come from files, so one with a line break or an escape mustn't be able to fake a verdict.
-fn Page.add(edit self, depth: Size, line: Str) {
-  @text.add("{"  ".repeat(depth)}{printf.replace_control_chars(line)}\n")
+fn indented(depth: Size, line: Str) -> Text {
+  "{"  ".repeat(depth)}{printf.replace_control_chars(line)}"
 }
 
-fn Page.add_verdict(edit self, shoot: Shoot, verdict: Verdict) {
-  ruling = if verdict.is_safe() { "SAFE TO WIPE" } else { "DO NOT WIPE " }
-  @add(0, "{ruling}  {verdict.card.shown}: {summary(verdict)}")
-  for tally in verdict.files { @add_file(shoot, tally, verdict.needed) }
-  for gap in verdict.gaps { @add_gap(gap, verdict.needed) }
+fn verdict_lines(shoot: Shoot, verdict: Verdict) -> List<Text> {
+  claim tells_of_faults(result, shoot, verdict)
 
-  if not verdict.is_reported {
-    @add(1, "no camera report has this card, so its clips weren't checked against one")
+  ruling = if verdict.is_safe() { "SAFE TO WIPE" } else { "DO NOT WIPE " }
+  var lines: List<Text> = [indented(0, "{ruling}  {verdict.card.shown}: {summary(verdict)}")]
+  for at, tally in verdict.files {
+    invariant every done in verdict.files[..at] { tells_of_backups(lines, shoot, done) }
+
+    lines.append(file_lines(shoot, tally, verdict.needed))
   }
 
-  @add(0, "")
+  for at, gap in verdict.gaps {
+    invariant every tally in verdict.files { tells_of_backups(lines, shoot, tally) }
+    invariant every done in verdict.gaps[..at] { names_gap(lines, done, verdict.needed) }
+
+    lines.append(gap_lines(gap, verdict.needed))
+  }
+
+  if not verdict.is_reported {
+    lines.push(
+      indented(1, "no camera report has this card, so its clips weren't checked against one")
+    )
+  }
+
+  lines.push("")
+  lines
 }
 
 fn summary(verdict: Verdict) -> Text {
@@ -58,31 +117,35 @@ fn summary(verdict: Verdict) -> Text {
 
 // A file that falls short is shown with all of its backups. Any other is shown only if some of its
 // backups are worrying, and with just those.
-fn Page.add_file(edit self, shoot: Shoot, tally: Tally, needed: Needed) {
+fn file_lines(shoot: Shoot, tally: Tally, needed: Needed) -> List<Text> {
+  claim tells_of_backups(result, shoot, tally)
+
   is_enough = tally.is_enough(needed)
-  if is_enough and not tally.backups.any(judged => is_worrying(judged.standing)) { return }
+  if is_enough and not tally.backups.any(judged => is_worrying(judged.standing)) { return [] }
 
   count = tally.devices.size.with_noun("copy", "copies")
   outcome = if is_enough { "which is enough" } else { "and needs {needed}" }
-  @add(1, "{tally.file.path.shown} has {count}, {outcome}")
+  var lines: List<Text> = [indented(1, "{tally.file.path.shown} has {count}, {outcome}")]
   if tally.file.checksum is none {
-    @add(2, "its listing has no checksum, so no copy can match it")
+    lines.push(indented(2, "its listing has no checksum, so no copy can match it"))
   }
 
   var counted = Set<Text>()
   for judged in tally.backups {
     if is_enough and not is_worrying(judged.standing) { continue }
 
-    place = place_of(shoot.backups[judged.backup])
-    match judged.standing {
-      :refused(fault, line) => @add(2, "{place} {explain(fault, tally.file)} ({line.text()})")
+    backup = shoot.backups[judged.backup]
+    lines.push(match judged.standing {
+      :refused(fault, row) => fault_line(backup, tally.file, fault, row)
       :counts(device) => if counted.add(device.key) {
-        @add(2, "{place} counts, on {device.shown}")
+        indented(2, "{place_of(backup)} counts, on {device.shown}")
       } else {
-        @add(2, "{place} is on {device.shown} too, so it adds nothing")
+        indented(2, "{place_of(backup)} is on {device.shown} too, so it adds nothing")
       }
-    }
+    })
   }
+
+  lines
 }
 
 // A renamed backup is judged again under its new name.
@@ -90,7 +153,22 @@ fn is_worrying(standing: Standing) -> Bool {
   standing is :refused(fault, _) and fault is not :renamed
 }
 
-fn Page.add_gap(edit self, gap: Gap, needed: Needed) {
+fn fault_line(backup: Backup, file: Original, fault: Fault, row: Line) -> Text {
+  indented(2, "{place_of(backup)} {explain(fault, file)} ({row.text()})")
+}
+
+fn gap_lines(gap: Gap, needed: Needed) -> List<Text> {
+  claim names_gap(result, gap, needed)
+
+  var lines: List<Text> = [gap_line(gap, needed)]
+  if gap.lack is :copies(paths) {
+    for path in paths { lines.push(indented(2, "{gap.card.shown}/{path.shown}")) }
+  }
+
+  lines
+}
+
+fn gap_line(gap: Gap, needed: Needed) -> Text {
   card = gap.card.shown
   problem = match gap.lack {
     :listing => "is missing its piece on {card}: no listing has that card"
@@ -98,25 +176,38 @@ fn Page.add_gap(edit self, gap: Gap, needed: Needed) {
     :copies(_) => "has a piece on {card} that's short of {needed.with_noun("copy", "copies")}"
   }
 
-  @add(1, "clip {gap.clip.name.shown} {problem} ({gap.clip.line.text()})")
-  if gap.lack is :copies(paths) {
-    for path in paths { @add(2, "{card}/{path.shown}") }
-  }
+  indented(1, "clip {gap.clip.name.shown} {problem} ({gap.clip.line.text()})")
 }
 
-fn Page.add_strays(edit self, shoot: Shoot, verdicts: [Verdict]) {
+fn stray_lines(shoot: Shoot, verdicts: [Verdict]) -> List<Text> {
+  claim every verdict in verdicts { tells_of_strays(result, shoot, verdict) }
+
   paths = verdicts.flat_map(verdict => verdict.files.map(tally => tally.file.path))
   strays = shoot.trails.strays_named_like(paths)
-  if strays.is_empty() { return }
-
-  @add(0, "These backups are named like files on these cards, but match none and don't count:")
-  for position in strays {
-    backup = shoot.backups[position]
-    rows = backup.current_records().map(record => "{record.status.name} at {record.line.text()}")
-    @add(1, "{place_of(backup)} ({rows.join(", ")})")
+  prove every verdict in verdicts {
+    every tally in verdict.files { paths.has(tally.file.path) }
   }
 
-  @add(0, "")
+  if strays.is_empty() { return [] }
+
+  var lines: List<Text> = [
+    "These backups are named like files on these cards, but match none and don't count:",
+  ]
+  for at, position in strays {
+    invariant every done in strays[..at] {
+      shoot.backups.get(done) is some(backup) and names_stray(lines, backup)
+    }
+
+    lines.push(stray_line(shoot.backups[position]))
+  }
+
+  lines.push("")
+  lines
+}
+
+fn stray_line(backup: Backup) -> Text {
+  rows = backup.current_records().map(record => "{record.status.name} at {record.line.text()}")
+  indented(1, "{place_of(backup)} ({rows.join(", ")})")
 }
 
 fn place_of(backup: Backup) -> Text { "{backup.volume.shown}:{backup.path.shown}" }

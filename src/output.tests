@@ -16,7 +16,7 @@ fn described(
   }
 
   known = shoot.read_shoot(paperwork, today())
-  describe(known, [verdicts.judge(known, Name("A"), 2)]).lines().map(line => "{line}")
+  describe(known, [verdicts.judge(known, Name("A"), 2)])
 }
 
 test "a file that falls short is shown with what became of each backup" {
@@ -63,6 +63,27 @@ test "a bad copy is named even if the card passes" {
     "    Mirror:x was never verified (test.csv:4)",
     "",
     "1 of 1 card can be wiped.",
+  ]
+}
+
+test "every kind of backup that doesn't count is named, even if the card passes" {
+  (row, words) = each(
+    ("Mirror,x,5,{xxh(1)},failed", "Mirror:x failed its verification"),
+    ("Mirror,x,,,missing", "Mirror:x was found to be missing"),
+    ("Mirror,x,4,{xxh(1)},verified", "Mirror:x disagrees: it has 4 bytes, and the card has 5"),
+    (
+      "Mirror,x,5,{xxh(2)},verified",
+      "Mirror:x disagrees: it has {xxh(2)}, and the card has {xxh(1)}",
+    ),
+    ("Mirror,x,5,,verified", "Mirror:x has no checksum to compare with the card's"),
+    ("Miror,x,5,{xxh(1)},verified", "Miror:x is on a volume that the device list doesn't have"),
+    ("A,x,5,{xxh(1)},verified", "A:x is on a camera card"),
+  )
+
+  expect described(["A,x,5,{xxh(1)}"], backed_up_x() + ["{row}"])[..3] == [
+    "SAFE TO WIPE  A: 1 file with at least 2 copies",
+    "  x has 2 copies, which is enough",
+    "    {words} (test.csv:4)",
   ]
 }
 

@@ -1,7 +1,7 @@
 // Counts the independent copies of one file.
 import ./backups { Backup }
 import ./cards { Original }
-import ./copies { Standing, is_verified_copy }
+import ./copies { Standing, is_verified_copy, must_be_named }
 import ./devices { puts_on }
 import ./shoot { Shoot, is_card }
 
@@ -44,6 +44,21 @@ pub spec fn has_traced_copies(shoot: Shoot, file: Original, needed: Int) -> Bool
   }
 }
 
+// Whether each backup that was traced to the file is in its tally, and a bad one has a fault there.
+pub spec fn Tally.has_traced_backups(self, shoot: Shoot) -> Bool {
+  every position, backup in shoot.backups {
+    if shoot.trails.is_traced_to(position, @file) {
+      any judged in @backups {
+        judged.backup == position
+          and judged.standing == copies.standing(backup, @file, shoot.devices)
+          and if must_be_named(backup, @file) {
+            judged.standing is :refused(fault, _) and fault is not :renamed
+          }
+      }
+    }
+  }
+}
+
 pub fn tally(shoot: Shoot, file: Original) -> Tally {
   claim result.file == file
   claim every device in result.devices { holds_copy(shoot, device, file) }
@@ -52,6 +67,7 @@ pub fn tally(shoot: Shoot, file: Original) -> Tally {
   }
 
   // Each backup that was traced to the file is judged, and each good one is counted.
+  claim result.has_traced_backups(shoot)
   claim result.backups.map(judged => judged.backup) == shoot.trails.of(file)
   claim every judged in result.backups {
     judged.standing == copies.standing(shoot.backups[judged.backup], file, shoot.devices)

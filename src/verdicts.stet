@@ -43,6 +43,10 @@ pub fn judge(shoot: Shoot, card: Name, needed: Needed) -> Verdict {
   claim result.card == card and result.needed == needed
   claim if result.is_safe() { may_be_wiped(shoot, card, needed) }
   claim if must_pass(shoot, card, needed) { result.is_safe() }
+  claim every file in shoot.files_on(card) {
+    any tally in result.files { tally.file == file and tally.has_traced_backups(shoot) }
+  }
+
   claim every clip in shoot.clips {
     if clip.is_on(card) { names_missing_pieces(result.gaps, shoot, clip) }
   }
