@@ -1,11 +1,11 @@
 // The whole answer for some cards. Its claims go from the shoot to the lines that are printed.
 import ./copies { must_be_named }
 import ./names { Name }
-import ./output { names_backup, names_gap, names_stray }
+import ./output { is_one_line, is_ruling, names_backup, names_gap, names_stray }
 import ./pieces { Gap, has_piece }
 import ./shoot { Shoot }
 import ./tallies { Needed }
-import ./verdicts
+import ./verdicts { may_be_wiped, must_pass }
 
 pub data Answer { lines: List<Text>, is_safe: Bool }
 
@@ -39,7 +39,31 @@ pub spec fn names_gaps(lines: [Text], shoot: Shoot, card: Name, needed: Needed) 
   }
 }
 
+// Whether the lines give each card a ruling, and pass only cards that may be wiped.
+pub spec fn has_rulings(lines: [Text], shoot: Shoot, cards: [Name], needed: Needed) -> Bool {
+  (every line in lines { is_one_line(line) })
+    and (every card in cards {
+      any line in lines {
+        is_ruling(line, card, true)
+          or (is_ruling(line, card, false) and not must_pass(shoot, card, needed))
+      }
+    })
+    and every line in lines {
+      if line.starts_with("SAFE") {
+        any card in cards {
+          is_ruling(line, card, true) and may_be_wiped(shoot, card, needed)
+        }
+      }
+    }
+}
+
 pub fn answer(shoot: Shoot, cards: [Name], needed: Needed) -> Answer {
+  claim if result.is_safe {
+    every card in cards { may_be_wiped(shoot, card, needed) }
+  }
+
+  claim if every card in cards { must_pass(shoot, card, needed) } { result.is_safe }
+  claim has_rulings(result.lines, shoot, cards, needed)
   claim every card in cards { names_bad_backups(result.lines, shoot, card) }
   claim every card in cards { names_strays(result.lines, shoot, card) }
   claim every card in cards { names_gaps(result.lines, shoot, card, needed) }

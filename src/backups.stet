@@ -78,7 +78,10 @@ pub fn read_manifests(manifests: [Sheet], now: Moment) -> List<Backup> {
     every manifest in manifests { Sheet.each_row(manifest, _, _) returned _ }
   }
 
-  claim if succeeds { read_entry.calls.size == Sheet.row_at.calls.size }
+  claim if succeeds {
+    read_entry.calls.size == Sheet.row_at.calls.size and read_entry never failed
+  }
+
   claim if succeeds {
     every read_entry(_, _) returned entry { is_recorded(result, entry) }
   }

@@ -40,7 +40,10 @@ pub fn read_listings(listings: [Sheet]) -> Cards {
     every listing in listings { Sheet.each_row(listing, _, _) returned _ }
   }
 
-  claim if succeeds { read_original.calls.size == Sheet.row_at.calls.size }
+  claim if succeeds {
+    read_original.calls.size == Sheet.row_at.calls.size and read_original never failed
+  }
+
   claim if succeeds {
     every read_original(_) returned file { is_listed(result, file) }
   }

@@ -13,7 +13,10 @@ pub fn read_reports(reports: [Sheet]) -> List<Clip> {
     every report in reports { Sheet.each_row(report, _, _) returned _ }
   }
 
-  claim if succeeds { read_clip.calls.size == Sheet.row_at.calls.size }
+  claim if succeeds {
+    read_clip.calls.size == Sheet.row_at.calls.size and read_clip never failed
+  }
+
   claim if succeeds {
     every read_clip(_) returned clip { result.has(clip) }
   }

@@ -61,7 +61,10 @@ pub fn read_devices(list: Sheet, cards: [Text]) -> Devices {
 
   // Every row is read, and the entries are just those rows.
   claim if succeeds { Sheet.each_row(list, _, _) returned _ }
-  claim if succeeds { read_entry.calls.size == Sheet.row_at.calls.size }
+  claim if succeeds {
+    read_entry.calls.size == Sheet.row_at.calls.size and read_entry never failed
+  }
+
   claim if succeeds {
     every read_entry(_) returned entry { result.entries.has(entry) }
   }

@@ -133,3 +133,15 @@ test "the README's example" with scenarios {
     expect result.exit_code == 1 and result.stdout.bytes == example_output
   })
 }
+
+test "a manifest that isn't text stops the run, and isn't passed over" with scenarios {
+  with_shoot(() => {
+    write_file("shoot/backups/audit.csv", concat([
+      manifest_header,
+      "Media,a.mov,,,failed\n",
+      [u8(255)],
+    ]))
+    result = run_command("shoot A")
+    expect result.exit_code == 2 and result.stdout == ""
+  })
+}

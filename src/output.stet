@@ -9,19 +9,58 @@ import ./sheets { Line }
 import ./shoot { Shoot }
 import ./tallies { Needed, Tally }
 import ./verdicts { Verdict }
+import ./names { Name }
 
 pub fn describe(shoot: Shoot, verdicts: [Verdict]) -> List<Text> {
+  claim every line in result { is_one_line(line) }
+  claim every verdict in verdicts {
+    any line in result { is_ruling(line, verdict.card, verdict.is_safe()) }
+  }
+
+  claim every line in result {
+    if line.starts_with("SAFE") {
+      any verdict in verdicts { verdict.is_safe() and is_ruling(line, verdict.card, true) }
+    }
+  }
+
   claim every verdict in verdicts { tells_of_faults(result, shoot, verdict) }
   claim every verdict in verdicts { tells_of_strays(result, shoot, verdict) }
 
   var lines = List<Text>()
-  for verdict in verdicts { lines.append(verdict_lines(shoot, verdict)) }
+  for at, verdict in verdicts {
+    invariant every line in lines { is_one_line(line) }
+    invariant every line in lines {
+      is_remark(line) or any done in verdicts { line == ruling_line(done) }
+    }
+
+    invariant every done in verdicts[..at] { lines.has(ruling_line(done)) }
+    invariant every done in verdicts[..at] { tells_of_faults(lines, shoot, done) }
+
+    lines.append(verdict_lines(shoot, verdict))
+  }
+
   lines.append(stray_lines(shoot, verdicts))
 
-  safe = verdicts.count(verdict => verdict.is_safe())
-  lines.push("{safe.with_commas()} of {verdicts.size.with_noun("card")} can be wiped.")
+  lines.push(total_line(verdicts.count(verdict => verdict.is_safe()), verdicts.size))
   lines
 }
+
+pub spec fn is_one_line(line: Text) -> Bool {
+  every byte in line.bytes { byte >= ' ' }
+}
+
+// Whether the line gives this ruling on this card.
+pub spec fn is_ruling(line: Text, card: Name, is_safe: Bool) -> Bool {
+  printf.replace_control_chars(card.shown) returns _
+    and line.bytes.starts_with(
+      (if is_safe { "SAFE TO WIPE  " } else { "DO NOT WIPE   " }).bytes
+        + printf.replace_control_chars(card.shown).bytes
+        + ": ".bytes
+    )
+}
+
+// A line that can't be taken for a ruling.
+spec fn is_remark(line: Text) -> Bool { is_one_line(line) and not line.starts_with("SAFE") }
 
 // Whether there's a line that says why this backup isn't a copy of the file.
 pub spec fn names_backup(
@@ -66,15 +105,35 @@ pub spec fn tells_of_strays(lines: [Text], shoot: Shoot, verdict: Verdict) -> Bo
 }
 
 // Names come from files, so one with a line break or an escape mustn't be able to fake a verdict.
-fn indented(depth: Size, line: Str) -> Text {
+fn indented(depth: Depth, line: Str) -> Text {
+  claim is_remark(result)
+
   "{"  ".repeat(depth)}{printf.replace_control_chars(line)}"
 }
 
-fn verdict_lines(shoot: Shoot, verdict: Verdict) -> List<Text> {
-  claim tells_of_faults(result, shoot, verdict)
+type Depth = Int where 1 <= it <= 2
+
+fn total_line(safe: Size, cards: Size) -> Text {
+  claim is_remark(result)
+
+  "{safe.with_commas()} of {cards.with_noun("card")} can be wiped."
+}
+
+fn ruling_line(verdict: Verdict) -> Text {
+  claim is_one_line(result) and is_ruling(result, verdict.card, verdict.is_safe())
+  claim result.starts_with("SAFE") == verdict.is_safe()
 
   ruling = if verdict.is_safe() { "SAFE TO WIPE" } else { "DO NOT WIPE " }
-  var lines: List<Text> = [indented(0, "{ruling}  {verdict.card.shown}: {summary(verdict)}")]
+  card = printf.replace_control_chars(verdict.card.shown)
+  "{ruling}  {card}: {printf.replace_control_chars(summary(verdict))}"
+}
+
+fn verdict_lines(shoot: Shoot, verdict: Verdict) -> List<Text> {
+  claim result.has(ruling_line(verdict))
+  claim every line in result { line == ruling_line(verdict) or is_remark(line) }
+  claim tells_of_faults(result, shoot, verdict)
+
+  var lines: List<Text> = [ruling_line(verdict)]
   for at, tally in verdict.files {
     invariant every done in verdict.files[..at] { tells_of_backups(lines, shoot, done) }
 
@@ -118,6 +177,7 @@ fn summary(verdict: Verdict) -> Text {
 // A file that falls short is shown with all of its backups. Any other is shown only if some of its
 // backups are worrying, and with just those.
 fn file_lines(shoot: Shoot, tally: Tally, needed: Needed) -> List<Text> {
+  claim every line in result { is_remark(line) }
   claim tells_of_backups(result, shoot, tally)
 
   is_enough = tally.is_enough(needed)
@@ -158,6 +218,7 @@ fn fault_line(backup: Backup, file: Original, fault: Fault, row: Line) -> Text {
 }
 
 fn gap_lines(gap: Gap, needed: Needed) -> List<Text> {
+  claim every line in result { is_remark(line) }
   claim names_gap(result, gap, needed)
 
   var lines: List<Text> = [gap_line(gap, needed)]
@@ -180,6 +241,7 @@ fn gap_line(gap: Gap, needed: Needed) -> Text {
 }
 
 fn stray_lines(shoot: Shoot, verdicts: [Verdict]) -> List<Text> {
+  claim every line in result { is_remark(line) }
   claim every verdict in verdicts { tells_of_strays(result, shoot, verdict) }
 
   paths = verdicts.flat_map(verdict => verdict.files.map(tally => tally.file.path))

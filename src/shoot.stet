@@ -72,6 +72,20 @@ pub fn Shoot.files_on(self, card: Name) -> [Original] {
 
 // Returns the cards that were asked for, or else all of them, once each and in order of name.
 pub fn Shoot.chosen_cards(self, asked: [Name]) -> List<Name> {
+  claim every card in result {
+    if asked.is_empty() { is_card(@cards, @clips, card.key) } else { asked.has(card) }
+  }
+
+  claim every card in asked {
+    any name in result { name.key == card.key }
+  }
+
+  claim every key: Text {
+    if asked.is_empty() and is_card(@cards, @clips, key) {
+      any name in result { name.key == key }
+    }
+  }
+
   var chosen = if asked.is_empty() { card_names(@cards, @clips) } else { copy asked }
   chosen.sort_by(name => name.key[..])
   chosen.dedup_by(name => name.key[..])
