@@ -176,7 +176,7 @@ fn Index.history(self, backups: [Backup], position: Size) -> Set<Size> {
 }
 
 // A backup is traced through all of its rows, so one that was overwritten is still tied to the file
-// that it used to hold. A source that leads nowhere, such as another backup, gives way to the path.
+// that it used to hold.
 fn Index.trace(self, backups: [Backup], history: Set<Size>) -> Set<Text> {
   claim every key in result { @keys.has(key) }
   claim every position in history {
@@ -189,13 +189,7 @@ fn Index.trace(self, backups: [Backup], history: Set<Size>) -> Set<Text> {
   var originals = Set<Text>()
   for position in history {
     backup = backups[position]
-    for record in backup.records {
-      found = @originals_of(path_to_trace(backup, record), record)
-      originals.extend(found)
-      if found.is_empty() and record.source is not none {
-        originals.extend(@originals_of(backup.path.key, record))
-      }
-    }
+    for record in backup.records { originals.extend(@originals_of(backup, record)) }
   }
 
   originals
@@ -217,11 +211,22 @@ fn file_names(backups: [Backup], history: Set<Size>) -> Set<Text> {
 }
 
 // Tries the surest evidence first: the whole card/path, then the content, and then the file's name.
-fn Index.originals_of(self, path: Str, record: Record) -> List<Text> {
+// A source that leads nowhere, such as another backup, gives way to the backup's own path.
+fn Index.originals_of(self, backup: Backup, record: Record) -> List<Text> {
   claim every key in result { @keys.has(key) }
-  claim if @keys.has(path) { result.has(path) }
+  claim if @keys.has(path_to_trace(backup, record)) { result.has(path_to_trace(backup, record)) }
 
+  path = path_to_trace(backup, record)
   if @key_at_end_of(path) is some(key) { return [key] }
+  if record.source is none { return @likely_originals(path, record) }
+  if @key_at_end_of(backup.path.key) is some(key) { return [key] }
+
+  by_source = @likely_originals(path, record)
+  if by_source.is_empty() { @likely_originals(backup.path.key, record) } else { by_source }
+}
+
+fn Index.likely_originals(self, path: Str, record: Record) -> List<Text> {
+  claim every key in result { @keys.has(key) }
 
   card = @card_named_in(path)
   all_twins = @with_content_of(record)

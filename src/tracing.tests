@@ -107,6 +107,7 @@ test "a renamed copy whose source could be on either card is a stray under that 
 test "a source that leads nowhere doesn't hide what the path says" {
   expect traced("A/clip/C2.mp4", 9, source: "Media/take 1.mp4") == "a/clip/c2.mp4"
   expect traced("rushes/C2.mp4", 9, source: "Media/take 1.mp4") == "a/clip/c2.mp4"
+  expect traced("A/lock", 4, source: "Media/take 1.mp4") == "a/lock"
   expect traced("A/clip/C2.mp4", 9, source: "B/clip/C1.mp4") == "b/clip/c1.mp4"
 }
 

@@ -1,0 +1,190 @@
+// Copies a shoot's files in each of the ways that people lay out a backup, and compares the answer
+// with what each copy really is. model.tests is about what later happens at one path, and this is
+// about knowing a copy for what it is, with or without a source.
+import ./answers { Answer }
+import ./helpers { sheet, today, xxh }
+import ./names { Name }
+import ./shoot { Paperwork, Shoot }
+
+// The clip "long" spans both cards, where its pieces have one name and its sidecars are identical.
+// Each card also has an empty file.
+table File  | card: Str | file_name: Str | size: Int | digest: Int {
+  short     | "A"       | "short.mov"    | 5         | 1
+  short_xml | "A"       | "short.xml"    | 5         | 2
+  start     | "A"       | "long.mov"     | 5         | 3
+  start_xml | "A"       | "long.xml"     | 5         | 4
+  lock      | "A"       | "lock"         | 0         | 5
+  end       | "B"       | "long.mov"     | 5         | 6
+  end_xml   | "B"       | "long.xml"     | 5         | 4
+  marker    | "B"       | "marker"       | 0         | 5
+}
+
+fn File.is_twin_of(self, other: File) -> Bool { @digest == other.digest }
+
+// Whether the card can't be wiped without this file.
+fn File.holds(self, card: Str) -> Bool { @card == card or @file_name.starts_with("long.") }
+
+table Volume | drive: Str {
+  media      | "RAID"
+  mirror     | "RAID"
+  shuttle    | "SSD"
+  tape       | "LTO"
+}
+
+// What a copy's row has to say where it came from, besides its content.
+type Layout = source | whole_path | copied_again | card_folder | name_alone | nothing
+
+// A copy that's `failed` or `missing` was verified first.
+table State  | words: Str {
+  good       | ""
+  unverified | "was never verified"
+  wrong_size | "disagrees"
+  scrambled  | "disagrees"
+  failed     | "failed its verification"
+  missing    | "was found to be missing"
+}
+
+data Copied { file: File, volume: Volume, layout: Layout, state: State, is_renamed_later: Bool }
+
+// Each copy has its own folder, so none overwrites another.
+fn Copied.first_path(self, folder: Int) -> Text {
+  match @layout {
+    :whole_path | :copied_again => "{folder}/{@file.card}/clip/{@file.file_name}"
+    :card_folder => "{folder}/{@file.card}/{@file.file_name}"
+    :name_alone => "{folder}/{@file.file_name}"
+    :source | :nothing => "{folder}/take"
+  }
+}
+
+fn Copied.path(self, folder: Int) -> Text {
+  if @is_renamed_later { "{folder}/synced" } else { @first_path(folder) }
+}
+
+fn Copied.rows(self, folder: Int) -> List<Text> {
+  source = match @layout {
+    :source => "/Volumes/{@file.card}/clip/{@file.file_name}"
+    :copied_again => "/Volumes/Media/incoming"
+    else => ""
+  }
+
+  size = if @state is :wrong_size { 4 } else { @file.size }
+  checksum = xxh(if @state is :scrambled { 9 } else { @file.digest })
+  content = "{size},{checksum},{if @state is :unverified { "unverified" } else { "verified" }}"
+  (first, last) = (@first_path(folder), @path(folder))
+  var rows: List<Text> = ["{first},{content},{source},,{today() - 3h}"]
+  if @is_renamed_later { rows.push("{last},{content},,{first},{today() - 2h}") }
+  if @state is :failed | :missing { rows.push("{last},,,{@state.name},,,{today() - 1h}") }
+
+  rows.map(row => "{@volume.name},{row}")
+}
+
+fn Copied.is_damaged(self) -> Bool { @state is :wrong_size | :scrambled }
+
+// Whether the rows leave it open that this is a copy of the file. A damaged copy has only its
+// names to go by, and a whole one that was renamed has only its content.
+fn Copied.could_be(self, file: File) -> Bool {
+  if not @is_damaged() and not @file.is_twin_of(file) { return false }
+  if not @is_damaged() and @is_renamed_later { return true }
+
+  match @layout {
+    :source | :whole_path | :copied_again | :card_folder => file == @file
+    :name_alone => file.file_name == @file.file_name
+    :nothing => not @is_damaged()
+  }
+}
+
+// Every file but one begins with good copies on two drives, so that a few more can tip a verdict.
+data Day { first: [Layout; 8], second: [Layout; 8], left_out: File?, more: List<Copied> }
+
+fn Day.copies(self) -> List<Copied> {
+  var copies = List<Copied>()
+  for index, file in File.all {
+    first = Copied {
+      file,
+      volume: :media,
+      layout: @first[index],
+      state: :good,
+      is_renamed_later: false,
+    }
+
+    copies.push(first)
+    if file != @left_out {
+      copies.push(Copied { ..first, volume: :shuttle, layout: @second[index] })
+    }
+  }
+
+  copies + @more
+}
+
+fn Day.answer(self, card: Str, needed: Few, unlisted: [File] = []) -> Answer {
+  listed = File.all.filter(file => not unlisted.has(file))
+  files = listed.map(file => "{file.card},clip/{file.file_name},{file.size},{xxh(file.digest)}")
+  var rows = List<Text>()
+  for folder, copied in @copies() { rows.append(copied.rows(folder)) }
+
+  paperwork = Paperwork {
+    listings: [sheet(["card,path,size,checksum", files.join("\n")])],
+    reports: [sheet(["clip,card", "short,A", "long,A+B"])],
+    manifests: [
+      sheet(["volume,path,size,checksum,status,source,renamed_from,time", rows.join("\n")]),
+    ],
+    device_list: sheet(["volume,device", "media,RAID", "mirror,RAID", "shuttle,SSD", "tape,LTO"]),
+  }
+
+  answers.answer(shoot.read_shoot(paperwork, today()), [Name(card)], needed)
+}
+
+type Few = Int where 1 <= it <= 3
+
+test "however its copies are laid out, a card passes just when they're on enough drives" (
+  day: Day,
+  needed: Few,
+) {
+  good = day.copies().filter(copied => copied.state is :good)
+  for card in ["A", "B"] {
+    is_covered = File.all.filter(file => file.holds(card)).all(file => {
+      Set.of(good.filter(copied => copied.could_be(file)).map(copied => copied.volume.drive)).size
+        >= needed
+    })
+
+    expect day.answer(card, needed).is_safe == is_covered
+  }
+}
+
+// What's said of the copy under a file of this card, or after the verdicts.
+fn Copied.expected_words(self, card: Str) -> Str? {
+  originals = File.all.filter(file => @could_be(file))
+  if @state is :good or not originals.any(file => file.card == card) { return none }
+  if @is_damaged() and originals.size > 1 { "(verified at" } else { @state.words }
+}
+
+test "however they're laid out, just the bad copies of a card's files are named as bad" (
+  day: Day,
+  needed: Few,
+) {
+  for card in ["A", "B"] {
+    lines = day.answer(card, needed).lines
+    for folder, copied in day.copies() {
+      place = "{copied.volume.name}:{copied.path(folder)} "
+      said = lines.filter_map(line => line.trim().strip_prefix(place))
+      if copied.expected_words(card) is some(words) {
+        expect not said.is_empty() and said.all(text => text.starts_with(words))
+      } else {
+        expect said.all(text => text.starts_with("counts, on") or text.ends_with("adds nothing"))
+      }
+    }
+  }
+}
+
+test "neither a sidecar nor a backup stands in for footage that a listing lacks" (
+  day: Day,
+  unlisted: List<File>,
+) {
+  for card in ["A", "B"] {
+    answer = day.answer(card, 1, unlisted)
+    for file in unlisted.filter(file => file.file_name.ends_with(".mov") and file.holds(card)) {
+      gap = "  clip {file.file_name.trim_suffix(".mov")} is missing its piece on {file.card}: "
+      expect not answer.is_safe and answer.lines.any(line => line.starts_with(gap))
+    }
+  }
+}
