@@ -69,10 +69,12 @@ pub fn answer(shoot: Shoot, cards: [Name], needed: Needed) -> Answer {
   claim every card in cards { names_gaps(result.lines, shoot, card, needed) }
 
   judged = cards.map(card => verdicts.judge(shoot, card, needed))
-  Answer {
-    lines: output.describe(shoot, judged),
-    is_safe: judged.all(verdict => verdict.is_safe()),
-  }
+  lines = output.describe(shoot, judged)
+
+  // Each missing piece is a gap in its verdict, and each gap has a line.
+  prove every verdict in judged { names_gaps(lines, shoot, verdict.card, needed) }
+
+  Answer { lines, is_safe: judged.all(verdict => verdict.is_safe()) }
 }
 
 pub fn Answer.text(self) -> Text { @lines.join("\n") + "\n" }
