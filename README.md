@@ -63,21 +63,46 @@ folders may hold any number of files, and [example/](example) has a small shoot.
 
 ## What's proved, and what's tested
 
-These are proved of the shoot as it was read:
+### Proved
 
-- A card passes only if it has a listing, and each of its files has a copy that counts on as many
+- **Every row is kept.** Each sheet is read to its end, and each row that isn't blank is in the shoot,
+  with all the rows about one path on one volume together. If a file or a row can't be read, no verdict
+  is printed.
+- **A card passes only if** it has a listing, and each of its files has a copy that counts on as many
   different devices as were asked for. So whichever devices are lost, a good copy of each file is left
-  as long as fewer than that many are.
-- A backup that's traced to a file counts exactly when it's on a known drive, one of its standing rows
+  as long as fewer than that many are. Each clip that a report puts on it also has to have footage on
+  every one of its cards, and all of that clip's files have to have enough copies.
+- **A card does pass** if the backups that were traced to those files meet that rule.
+- **A backup that's traced to a file counts exactly when** it's on a drive, one of its standing rows
   says that it was verified, and all of them give the original's size and checksum and show no failure,
   loss or renaming of that path. A row stands unless a later one has replaced it.
-- A card passes only if each clip that a report puts on it has footage on every one of its cards, and
-  all of that clip's files have enough copies. Each missing piece is in the card's verdict.
+- **A volume's drive is the one that the device list gives it.** A list that puts a volume on two
+  devices, or a device on another, is refused. No copy counts on a card that a listing or a report
+  names, or on a device that such a card is on.
+- **Tracing loses no backup.** Each is traced to a listed file, or is a stray. One whose `source`, or
+  with no source its path, is exactly a listed CARD/PATH is traced to that file.
+- **Each card that's judged gets a ruling.** A line begins with SAFE TO WIPE only for a card that
+  passes, and no name can add a line of its own. Apart from `--help`, the exit code is 0 exactly when
+  all of those cards pass and the answer was printed. They're the cards that were asked for, or else
+  all of them.
+- **Each fault gets a line,** even if the card passes: every missing piece of its clips, every stray
+  with the name of one of its files, and every backup traced to its files that disagrees, failed, is
+  missing or was never verified. The exception is a path that a rename has left, which needs a line
+  only if a standing row shows it bad.
 - The program changes no files.
 
-These are only tested: reading the CSV files, telling from the device list which drive a volume is on
-and which volumes are camera cards, finding a clip's files and telling footage from sidecars, tracing
-each backup to its original, the printed words and the exit code. So is the rule that a card passes
-when it should. One test acts out generated days on set, and compares the verdicts with what's really
-on its pretend drives. Another checks 400 cards with 600,000 copies, which takes about 3 seconds and
-550 MB.
+### Only tested
+
+- Finding the files in the folder, splitting them into rows, reading each cell, telling when two names
+  are the same, and that the shoot has nothing but its rows. Generated rows are saved as many kinds of
+  CSV file and read back.
+- Which file any other backup is traced to. A wrong guess can't make a bad copy count, but it could hold
+  a card, or leave a bad copy unnamed. One test acts out generated days on set, in which copies are
+  overwritten, renamed and lost. Another lays copies out by source, path, name or content alone, with
+  identical files and sidecars. Both compare the answer with what's really on their pretend drives.
+- Finding a clip's files, and telling footage from sidecars.
+- The wording of each line, other than a ruling and its card, and the order of the lines.
+- Speed. A script checks 400 cards with 600,000 copies, which takes about 3 seconds and 550 MB.
+
+Indexes and sums are checked as the program runs. The proofs are about runs that finish, and one that
+fails such a check stops with the exit code 101.
