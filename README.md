@@ -101,7 +101,7 @@ folders may hold any number of files, and [example/](example) has a small shoot.
   overwritten, renamed and lost. Another lays copies out by source, path, name or content alone, with
   identical files and sidecars. Both compare the answer with what's really on their pretend drives.
 - Finding a clip's files, and telling footage from sidecars.
-- The wording of each line, other than a ruling and its card, and the order of the lines.
+- The wording of each line, apart from a ruling and its card, and how lines are ordered and joined.
 - Speed. A script checks 400 cards with 600,000 copies, which takes about 3 seconds and 550 MB.
 
 Indexes and sums are checked as the program runs. The proofs are about runs that finish, and one that

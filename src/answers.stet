@@ -63,6 +63,16 @@ pub fn answer(shoot: Shoot, cards: [Name], needed: Needed) -> Answer {
   }
 
   claim if every card in cards { must_pass(shoot, card, needed) } { result.is_safe }
+  claim every card in cards {
+    if result.is_safe {
+      any line in result.lines { is_ruling(line, card, true) }
+    }
+  }
+
+  claim result.is_safe or any card in cards {
+    any line in result.lines { is_ruling(line, card, false) }
+  }
+
   claim has_rulings(result.lines, shoot, cards, needed)
   claim every card in cards { names_bad_backups(result.lines, shoot, card) }
   claim every card in cards { names_strays(result.lines, shoot, card) }
