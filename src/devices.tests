@@ -35,3 +35,8 @@ test "a cell that only looks blank isn't a second device" {
   expect refusal(() => { _ = devices(["Media,RAID", "Mirror,{blank}"]) })
     == "test.csv:3: the device is blank"
 }
+
+test "a device isn't made into two by what can't be seen in its name" {
+  list = devices(["Media,SSD 1", "Mirror,{each("SSD\u{a0}1", "SSD  1", "SSD 1\u{200b}")}"])
+  expect list.home(Name("Mirror")) is :drive(device) and device.key == "ssd 1"
+}

@@ -145,3 +145,18 @@ test "a manifest that isn't text stops the run, and isn't passed over" with scen
     expect result.exit_code == 2 and result.stdout == ""
   })
 }
+
+test "a heading that ends in a no-break space is still read" with scenarios {
+  header = "volume,path,size,checksum,status,renamed_from\u{a0}\n"
+  with_shoot(() => {
+    write_file("shoot/backups/sync.csv", header + "Media,4A-1.mov,,,missing,a.mov")
+    expect run_command("shoot A").exit_code == 1
+  })
+}
+
+test "a file isn't taken off its card by what can't be seen in the card's name" with scenarios {
+  with_shoot(() => {
+    write_file("shoot/cards/day2.csv", listing_header + "A\u{200e},c.mov,5,{xxh(3)}")
+    expect run_command("shoot A").stdout.starts_with("DO NOT WIPE   A: 1 of 2 files short")
+  })
+}
