@@ -1,3 +1,4 @@
+import unicode
 import ./helpers { refusal, sheet }
 
 fn files_in(text: Str) -> List<Text> {
@@ -44,4 +45,46 @@ test "a checksum that can't be read is refused, and isn't taken as blank" {
   expect refusal(() => sheet(["checksum", "md5:12"]).each_row([], row => { _ = row.checksum() }))
     == `test.csv:2: the checksum "md5:12" isn't a whole hex digest after one of `
       + "md5: sha1: sha256: sha512: xxh64: xxh3: xxh128:"
+}
+
+fn chars_that_are(property: Str) -> List<Char> {
+  ranges = unicode.property_ranges(property) else panic("Unicode has that property")
+  var chars = List<Char>()
+  for range in ranges.chunks(2) {
+    for code in range[0]..=range[1] {
+      chars.push(Char.of(u32(code)) else panic("it's a character"))
+    }
+  }
+
+  chars
+}
+
+// Returns the keys that a cell has as a name and as a path, or none if it's blank or isn't found.
+fn keys_of(heading: Str, cell: Str) -> (Text, Text)? {
+  var keys: (Text, Text)? = none
+  sheet(["n,\"{heading}\"", "1,\"{cell}\""]).each_row([], row => {
+    if row.cell("old_name") is not none {
+      keys = (row.name("old_name").key, row.path("old_name").key)
+    }
+  })
+
+  keys
+}
+
+test "headings and cells that look the same are the same, whichever spaces they have" {
+  for space in chars_that_are("White_Space") {
+    spaced = " {space}old{space}{each("", " ")}name{space}"
+    expect keys_of(spaced, spaced) == ("old name", "old name")
+    expect keys_of("old_name", "{space}") is none
+  }
+}
+
+test "no character that can't be seen makes a heading or a cell another one" {
+  controls = chars_that_are("Cc").filter(char => not chars_that_are("White_Space").has(char))
+  for unseen in chars_that_are("Default_Ignorable_Code_Point") + controls {
+    disguised = "{unseen} o{unseen}ld {unseen} name {unseen}"
+    expect keys_of(disguised, disguised) == ("old name", "old name")
+    expect keys_of("old_name", "{unseen}/a/.{unseen}/b")?.1 == "a/b"
+    expect keys_of("old_name", "{unseen} {unseen}") is none
+  }
 }
