@@ -31,10 +31,10 @@
 
 ## Other rules
 
-- Names and paths are compared without regard to case, spaces at either end or how accents are
-  encoded. A path may use either slash, and can't contain `..`. A card's name has no slash or plus.
-- Cells may be separated by commas, semicolons, tabs or bars, and headings may be in any case.
-  A cell with only spaces in it, of any kind, is blank.
+- Names, paths and headings are compared without regard to case, how accents are encoded, invisible
+  characters or spaces at either end. Any run of spaces, of any kind, is one space.
+- A path may use either slash, and can't contain `..`. A card's name has no slash or plus.
+- Cells may be separated by commas, semicolons, tabs or bars. A cell that looks blank is blank.
 - `cards/`, `reports/` and `backups/` all have to exist. Every file below them is read, whatever its
   extension, unless it's hidden. A link that leads out of one of them is refused.
 - One mistake in any file stops the run, with its file and line. Besides a cell that can't be read,

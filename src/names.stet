@@ -5,19 +5,51 @@ import unicode
 // same thing if they have the same `key`.
 pub data Name { key: Text, shown: Text }
 
-// Ignores case, the spaces at either end and how accents are encoded, as most drives do.
+// Ignores case and how accents are encoded, as most drives do, and whatever a person can't see.
 pub fn Name.new(text: Str) -> Name {
-  Name { key: unicode.name_key(text), shown: unicode.trim(text) }
+  Name { key: unicode.name_key(as_seen(text)), shown: unicode.trim(text) }
+}
+
+pub fn looks_blank(text: Str) -> Bool {
+  for char in text.chars {
+    if not char.is_space() and not is_invisible(char) { return false }
+  }
+
+  true
+}
+
+// Leaves out invisible characters, and makes each run of spaces, of any kind, one plain space.
+fn as_seen(text: Str) -> Text {
+  var seen = ""
+  for char in text.chars {
+    if char.is_space() {
+      if not seen.ends_with(" ") { seen.push(' ') }
+    } else if not is_invisible(char) {
+      seen.push_char(char)
+    }
+  }
+
+  seen
+}
+
+fn is_invisible(char: Char) -> Bool {
+  char is not ' '..='~'
+    and (unicode.is_default_ignorable(char) or unicode.category(char) is :control)
 }
 
 // Reads a path with either kind of slash. Returns none if it names no file, or goes through "..",
 // which would give one file two keys.
 pub fn read_path(text: Str) -> Name? {
-  slashed = unicode.trim(text).replace("\\", "/")
-  parts = slashed.split('/').filter(part => part != "" and part != ".")
-  if parts.is_empty() or parts.has("..") { return none }
+  written = Name(text)
+  key = plain_path(written.key)
+  if key.is_empty() or key.split('/').has("..") { return none }
 
-  Name(parts.join("/"))
+  Name { key, shown: plain_path(written.shown) }
+}
+
+fn plain_path(path: Str) -> Text {
+  slashed = path.replace("\\", "/")
+  slashed.split('/').filter(part => part != "" and part != ".").join("/").trim()
 }
 
 test "spellings of one name have one key" {

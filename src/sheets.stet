@@ -21,7 +21,7 @@ pub fn Sheet.each_row(self, required: [Str], handle: fn(Row) fails BadInput) fai
 
   {
     var reader = csv.named_reader(@text, csv.guess_separator(@text))
-    reader.rename_columns(heading => heading.trim().lower_ascii().replace(" ", "_"))
+    reader.rename_columns(heading => Name(heading).key.replace(" ", "_"))
     for column in required {
       if not reader.names.any(name => name == column) {
         fail BadInput { line: @line(reader.line), message: "there's no {column} column" }
@@ -64,7 +64,7 @@ pub fn Row.mistake(self, message: Str) -> BadInput { BadInput { line: @line, mes
 // as a no-break space does, mustn't become the name of a device or a clip.
 pub fn Row.cell(self, column: Str) -> Str? {
   cell = (try @reader.get(column)).trim()
-  if cell.is_blank() { none } else { cell }
+  if names.looks_blank(cell) { none } else { cell }
 }
 
 pub fn Row.required_cell(self, column: Str) -> Str {

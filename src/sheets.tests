@@ -72,8 +72,9 @@ fn keys_of(heading: Str, cell: Str) -> (Text, Text)? {
 }
 
 test "headings and cells that look the same are the same, whichever spaces they have" {
+  another = each("", " ")
   for space in chars_that_are("White_Space") {
-    spaced = " {space}old{space}{each("", " ")}name{space}"
+    spaced = " {space}old{space}{another}name{space}"
     expect keys_of(spaced, spaced) == ("old name", "old name")
     expect keys_of("old_name", "{space}") is none
   }
