@@ -140,3 +140,11 @@ test "a rename doesn't hide a bad copy at the old path, whichever row comes firs
   lines = described(["A,x,5,{xxh(1)}"], manifest, more_columns: ",renamed_from")
   expect lines[2].starts_with("    Mirror:x disagrees: it has 4 bytes, and the card has 5")
 }
+
+test "a .DS_Store in a clip's folder doesn't hide that the clip is missing" {
+  listing = ["A,C2.RDC/.DS_Store,5,{xxh(1)}"]
+  expect described(listing, backed_up_x(), ["C2,A"])[..2] == [
+    "DO NOT WIPE   A: 1 gap in its clips; 1 file with at least 2 copies",
+    "  clip C2 is missing its piece on A: that card's listing has no footage for it (test.csv:2)",
+  ]
+}
