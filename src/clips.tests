@@ -41,3 +41,22 @@ test "sidecars and empty files aren't footage" {
 test "a clip cell that only looks blank doesn't take a file out of its clip" {
   expect is_included("C1", "clips/C1.mov,5,\u{a0}")
 }
+
+// How cameras store the clip C1.
+const footage_paths: [Str] = ["C1.RDC/C1_001.R3D", "C1/000001.ari", "CLIPS001/C1/C1.MXF"]
+
+// What a computer leaves in any folder that it opens, and what cameras put in a clip's.
+const clutter: [Str] = [
+  ".DS_Store", ".directory", "Thumbs.db", "desktop.ini", "C1.CIF", "C101.SIF", "C1.CPI", "C1.SMI",
+  "C1I01.PPN", "metadata.json", "lens.csv", "camera.log", "report.pdf",
+]
+
+test "of the files in a clip's folder, only its footage shows that it's there" {
+  (folder, some(name)) = each(footage_paths).cut_last('/') else panic("it's in a folder")
+  expect is_footage(file("{folder}/{name},5,"))
+  expect not is_footage(file("{folder}/{each(clutter)},5,"))
+
+  // A Mac's twin of the file, and a copy of it that was never finished.
+  expect not is_footage(file("{folder}/._{name},5,"))
+  expect not is_footage(file("{folder}/.{name}.Xk3a9Z,5,"))
+}
