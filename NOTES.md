@@ -44,8 +44,8 @@
 - Without CARD, every card that a listing or a report names is judged, in order of name.
 - A volume is a camera card if it or its device has a card's name, or it shares a device with a card.
 - Each row of a report is a clip of its own, so two rows with one name don't make a span.
-- An empty file, or a sidecar such as an .xml, doesn't show that a clip is on a card. It still needs
-  its copies. The extensions are listed in src/clips.stet.
+- An empty or hidden file, or a sidecar such as an .xml, doesn't show that a clip is on a card. It
+  still needs its copies. The extensions are listed in src/clips.stet.
 - A renamed copy is verified only if a row for its new path says so.
 - A backup whose `source`, or else path, ends in a listed CARD/PATH is taken for that file alone.
   Any other is taken for the file with its size and checksum. If several files have those, the path

@@ -1,6 +1,6 @@
 // The clips that the camera reports say were shot, and which files are theirs.
 import ./cards { Original }
-import ./names { Name }
+import ./names { Name, file_name }
 import ./sheets { Line, Row, Sheet }
 
 // A clip has a piece on each of its cards.
@@ -52,15 +52,16 @@ pub fn Clip.includes(self, file: Original) -> Bool {
   file.path.key.split('/').any(name => name == @name.key or name.cut_last('.').0 == @name.key)
 }
 
-// What cameras write beside a clip, often under the same name.
+// What cameras and computers write beside a clip, often under its name or in its folder.
 const sidecar_extensions: [Str] = [
-  "ale", "bim", "cdl", "cpf", "cube", "lrf", "lrv", "md5", "mhl", "rmd", "rtn", "sidecar", "srt",
-  "thm", "txt", "xml", "xmp",
+  "ale", "bim", "cdl", "cif", "cpf", "cpi", "csv", "cube", "db", "ini", "json", "log", "lrf", "lrv",
+  "md5", "mhl", "pdf", "ppn", "rmd", "rtn", "sidecar", "sif", "smi", "srt", "thm", "txt", "xml",
+  "xmp",
 ]
 
-// A sidecar or an empty file doesn't show that the clip itself is on the card.
+// A sidecar, or a file that's hidden or empty, doesn't show that the clip itself is on the card.
 pub fn is_footage(file: Original) -> Bool {
-  is_sidecar =
-    file.path.key.cut_last('.').1 is some(extension) and sidecar_extensions.has(extension)
-  file.size > 0 and not is_sidecar
+  name = file_name(file.path.key)
+  is_sidecar = name.cut_last('.').1 is some(extension) and sidecar_extensions.has(extension)
+  file.size > 0 and not is_sidecar and not name.starts_with(".")
 }

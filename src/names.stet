@@ -52,6 +52,8 @@ fn plain_path(path: Str) -> Text {
   slashed.split('/').filter(part => part != "" and part != ".").join("/").trim()
 }
 
+pub fn file_name(path: Str) -> Str { path.cut_last('/').1 else path }
+
 test "spellings of one name have one key" {
   expect Name(" Shuttle 1 ") == Name { key: "shuttle 1", shown: "Shuttle 1" }
   expect Name("CAFÉ").key == Name("cafe\u{301}").key

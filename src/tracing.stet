@@ -4,7 +4,7 @@
 import ./backups { Backup, Record }
 import ./cards { Cards, Original }
 import ./checksums { Checksum }
-import ./names { Name }
+import ./names { Name, file_name }
 
 // Both hold positions in the list of backups that was traced. `by_original` goes by an original's
 // key. `strays` has the backups that were traced to nothing, by every name they've had.
@@ -287,5 +287,3 @@ fn closest(take keys: List<Str>, path: Str) -> List<Str> {
 fn path_to_trace(backup: Backup, record: Record) -> Str {
   if record.source is some(source) { source.key } else { backup.path.key }
 }
-
-fn file_name(path: Str) -> Str { path.cut_last('/').1 else path }
