@@ -89,3 +89,7 @@ test "a copy on a card that only a camera report names doesn't count" {
   expect passes("B", manifest)
   expect not passes("B", manifest, report: ["8,C", "9,E+D"])
 }
+
+test "a copy doesn't count once it has failed a check that gave its full path" {
+  expect not passes("B", on_two_devices([3]) + ["Media,/Volumes/Media/3.mov,,,failed"])
+}
