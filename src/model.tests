@@ -35,7 +35,24 @@ type Step =
   | lose(Place)
   | rename(Place, Slot)
 
-type Day { drives: Map<Place, Stored> = Map(), rows: List<Text> = [], has_times: Bool }
+// Where a tool starts its paths from. The day's tools take turns to write its rows.
+type Root = volume | mac | windows
+
+type Day {
+  drives: Map<Place, Stored> = Map(),
+  rows: List<Text> = [],
+  has_times: Bool,
+  roots: List<Root>,
+}
+
+fn Day.path_of(self, place: Place) -> Text {
+  root = if @roots.is_empty() { Root.volume } else { @roots[@rows.size % @roots.size] }
+  match root {
+    :volume => "{place.slot.name}"
+    :mac => "/Volumes/{place.volume.name.upper_ascii()}/{place.slot.name}"
+    :windows => "{Char(u8('D' + @rows.size % 3))}:\\{place.slot.name}"
+  }
+}
 
 fn Day.act(edit self, step: Step) {
   match step {
@@ -46,7 +63,7 @@ fn Day.act(edit self, step: Step) {
     :fail_check(place) => if @drives.swap_remove(place) is not none { @log(place, ",,failed,,") }
     :lose(place) => if @drives.swap_remove(place) is not none { @log(place, ",,missing,,") }
     :rename(from, slot) => if @drives.swap_remove(from) is some(stored) {
-      @store(Place { ..from, slot }, stored, renamed_from: from.slot.name)
+      @store(Place { ..from, slot }, stored, renamed_from: @path_of(from))
     }
   }
 }
@@ -61,12 +78,12 @@ fn Day.store(edit self, place: Place, stored: Stored, renamed_from: Str = "") {
 
 fn Day.log(edit self, place: Place, cells: Str) {
   time = if @has_times { "{today() - 12h + 1s * @rows.size}" } else { "" }
-  @rows.push("{place.volume.name},{place.slot.name},{cells},{time}")
+  @rows.push("{place.volume.name},{@path_of(place)},{cells},{time}")
 }
 
 // The day begins with each file on two drives, so that a few steps can tip a verdict either way.
-fn day_of(steps: [Step], has_times: Bool) -> Day {
-  var day = Day { has_times }
+fn day_of(steps: [Step], has_times: Bool, roots: [Root] = []) -> Day {
+  var day = Day { has_times, roots }
   for volume in [Volume.media, :shuttle] {
     for index, file in File.all {
       day.store(
@@ -118,8 +135,9 @@ test "with times, a card passes just when its footage is verified on enough driv
   steps: List<Step>,
   needed: Few,
   is_reversed: Bool,
+  roots: List<Root>,
 ) {
-  day = day_of(steps, has_times: true)
+  day = day_of(steps, has_times: true, roots: roots)
   known = day.as_shoot(is_reversed)
   for card in ["A", "B"] {
     expect verdicts.judge(known, Name(card), needed).is_safe()
@@ -132,8 +150,9 @@ test "without times, a card still never passes unless its footage is on enough d
   steps: List<Step>,
   needed: Few,
   is_reversed: Bool,
+  roots: List<Root>,
 ) {
-  day = day_of(steps, has_times: false)
+  day = day_of(steps, has_times: false, roots: roots)
   known = day.as_shoot(is_reversed)
   for card in ["A", "B"] {
     if verdicts.judge(known, Name(card), needed).is_safe() {
