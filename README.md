@@ -47,6 +47,8 @@ folders may hold any number of files, and [example/](example) has a small shoot.
 - **A card's name** stands for one load, so a reused card needs a new one, as a roll number is.
 - **A size** is in bytes. **A checksum** is `ALGORITHM:HEX`, with md5, sha1, sha256, sha512, xxh64,
   xxh3 or xxh128. A copy needs the same algorithm as its original.
+- **A backup's path** starts at the top of its volume, or else with `/Volumes/VOLUME/` or a drive
+  letter. Rows that start anywhere else aren't known to be about the same copy.
 - **A status** is `verified` (read back from the volume), `unverified` or blank, `failed` or `missing`.
 - **A clip that spans cards** has them all in its report's `card` cell, as in `A002+A003`.
 - **A clip's files** are those named after it, or in a folder that is, with or without an extension.

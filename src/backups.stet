@@ -162,11 +162,12 @@ fn Catalog.add(edit self, volume: Name, path: Name, take record: Record) -> Size
 }
 
 fn read_entry(row: Row, now: Moment) -> Entry {
+  volume = row.name("volume")
   Entry {
-    volume: row.name("volume"),
-    path: row.path("path"),
+    volume,
+    path: names.within_volume(row.path("path"), volume),
     record: read_record(row, now),
-    old_path: row.optional_path("renamed_from"),
+    old_path: row.optional_path("renamed_from").map(path => names.within_volume(path, volume)),
   }
 }
 

@@ -52,6 +52,15 @@ fn plain_path(path: Str) -> Text {
   slashed.split('/').filter(part => part != "" and part != ".").join("/").trim()
 }
 
+// Gives a path one key, whether or not it begins with where a Mac or Windows mounts its volume.
+pub fn within_volume(path: Name, volume: Name) -> Name {
+  if path.key.cut('/') is (drive, some(rest)) and drive.bytes is ['a'..='z', ':'] {
+    return Name { ..path, key: rest }
+  }
+
+  Name { ..path, key: path.key.trim_prefix("volumes/{volume.key}/") }
+}
+
 pub fn file_name(path: Str) -> Str { path.cut_last('/').1 else path }
 
 test "spellings of one name have one key" {
@@ -67,4 +76,10 @@ test "spellings of one path have one key" {
 
 test "a path has to name a file plainly" {
   expect read_path(each("", " ", "/", "./", "clips/../a.mov")) is none
+}
+
+test "only its own volume's mount point is left out of a path's key" {
+  path = read_path("/Volumes/A001/a.mov") else panic("that's a path")
+  expect within_volume(path, Name("a001")) == Name { key: "a.mov", shown: "Volumes/A001/a.mov" }
+  expect within_volume(path, Name(each("A", "Media"))) == path
 }
