@@ -148,3 +148,15 @@ test "a .DS_Store in a clip's folder doesn't hide that the clip is missing" {
     "  clip C2 is missing its piece on A: that card's listing has no footage for it (test.csv:2)",
   ]
 }
+
+// Whether these rows lead to a line about the place, when both cards have an x and B an empty file.
+fn is_named(place: Str, rows: Str) -> Bool {
+  listing = ["A,x,5,{xxh(1)}", "B,x,5,{xxh(2)}", "B,lock,0,{xxh(4)}"]
+  manifest = backed_up_x().map(good => "{good},") + rows.lines().map(line => "{line}")
+  described(listing, manifest, more_columns: ",renamed_from").any(line => line.contains(place))
+}
+
+test "a copy that was cut to nothing is named, though it matches an empty file" {
+  expect is_named("Mirror:x (verified", "Mirror,x,0,{xxh(4)},verified,")
+  expect is_named("Mirror:y disagrees", "Mirror,y,0,{xxh(4)},verified,A/x")
+}
