@@ -40,6 +40,7 @@ table State  | words: Str {
   unverified | "was never verified"
   wrong_size | "disagrees"
   scrambled  | "disagrees"
+  emptied    | "disagrees"
   failed     | "failed its verification"
   missing    | "was found to be missing"
 }
@@ -67,9 +68,14 @@ fn Copied.rows(self, folder: Int) -> List<Text> {
     else => ""
   }
 
-  size = if @state is :wrong_size { 4 } else { @file.size }
-  checksum = xxh(if @state is :scrambled { 9 } else { @file.digest })
-  content = "{size},{checksum},{if @state is :unverified { "unverified" } else { "verified" }}"
+  (size, digest) = match @state {
+    :wrong_size => (4, @file.digest)
+    :scrambled => (@file.size, 9)
+    :emptied => (0, File.lock.digest)
+    else => (@file.size, @file.digest)
+  }
+
+  content = "{size},{xxh(digest)},{if @state is :unverified { "unverified" } else { "verified" }}"
   (first, last) = (@first_path(folder), @path(folder))
   var rows: List<Text> = ["{first},{content},{source},,{today() - 3h}"]
   if @is_renamed_later { rows.push("{last},{content},,{first},{today() - 2h}") }
@@ -78,7 +84,13 @@ fn Copied.rows(self, folder: Int) -> List<Text> {
   rows.map(row => "{@volume.name},{row}")
 }
 
-fn Copied.is_damaged(self) -> Bool { @state is :wrong_size | :scrambled }
+fn Copied.is_damaged(self) -> Bool { @state is :wrong_size | :scrambled | :emptied }
+
+// An emptied copy is a good copy of an empty file, so it's kept on a drive that has those already.
+fn Copied.settled(self) -> Copied {
+  if @state is not :emptied { return self }
+  if @file.size == 0 { Copied { ..self, state: :good } } else { Copied { ..self, volume: :mirror } }
+}
 
 // Whether the rows leave it open that this is a copy of the file. A damaged copy has only its
 // names to go by, and a whole one that was renamed has only its content.
@@ -113,7 +125,7 @@ fn Day.copies(self) -> List<Copied> {
     }
   }
 
-  copies + @more
+  copies + @more.map(copied => copied.settled())
 }
 
 fn Day.answer(self, card: Str, needed: Few, unlisted: [File] = []) -> Answer {
@@ -167,10 +179,14 @@ test "however they're laid out, just the bad copies of a card's files are named 
     for folder, copied in day.copies() {
       place = "{copied.volume.name}:{copied.path(folder)} "
       said = lines.filter_map(line => line.trim().strip_prefix(place))
+      faults = said.filter(
+        text => not text.starts_with("counts, on") and not text.ends_with("adds nothing")
+      )
       if copied.expected_words(card) is some(words) {
-        expect not said.is_empty() and said.all(text => text.starts_with(words))
+        expect not faults.is_empty() and faults.all(text => text.starts_with(words))
+        expect faults == said or copied.state is :emptied
       } else {
-        expect said.all(text => text.starts_with("counts, on") or text.ends_with("adds nothing"))
+        expect faults.is_empty()
       }
     }
   }
