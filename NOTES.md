@@ -51,8 +51,9 @@
   Any other is taken for the file with its size and checksum. If several files have those, the path
   chooses among them, and where it can't, the one backup counts for each.
 - A `source` that leads to no listed file gives way to the backup's own path.
-- A backup that matches no file is blamed on the file with its name, or a name that it had, and the
-  closest path. If there's no one such file, it's named once after the verdicts. So keep the listings
-  of wiped cards, or their backups may be reported as bad copies of newer files with the same names.
+- A backup that matches no file, or only an empty one, is blamed on the file with its name, or a name
+  that it had, and the closest path. If there's no one such file, it's named once after the verdicts.
+  So keep the listings of wiped cards, or their backups may be reported as bad copies of newer files
+  with the same names.
 - A backup with neither the name nor the content of a listed file, such as an editor's project, is
   ignored.

@@ -7,7 +7,8 @@ import ./checksums { Checksum }
 import ./names { Name, file_name }
 
 // Both hold positions in the list of backups that was traced. `by_original` goes by an original's
-// key. `strays` has the backups that were traced to nothing, by every name they've had.
+// key. `strays` has the backups that were traced to nothing, by every name they've had, and the
+// empty ones by each name that they weren't traced by.
 pub type Trails { by_original: Positions, strays: Positions }
 
 type Positions = Map<Text, List<Size>>
@@ -20,7 +21,7 @@ pub spec fn Trails.is_traced_to(self, position: Size, file: Original) -> Bool {
   any key: Text { file.has_key(key) and is_filed(@by_original, key, position) }
 }
 
-// Whether the backup was traced to nothing, and has had the name that this path ends in.
+// Whether the backup is a stray under the name that this path ends in.
 pub spec fn Trails.is_stray(self, position: Size, path: Name) -> Bool {
   is_filed(@strays, file_name(path.key), position)
 }
@@ -49,7 +50,7 @@ pub fn Trails.of(self, file: Original) -> List<Size> {
   @by_original.get(file.key()) else []
 }
 
-// Returns the backups that were traced to nothing, but have the name of one of these files.
+// Returns the strays that have had the name of one of these files.
 pub fn Trails.strays_named_like(self, files: [Name]) -> List<Size> {
   claim every path in files {
     every position: Size {
@@ -99,6 +100,10 @@ pub fn trace_backups(cards: Cards, backups: [Backup]) -> Trails {
     file_under(edit trails.by_original, originals, position)
     if originals.is_empty() {
       file_under(edit trails.strays, file_names(backups, history), position)
+    } else if backups[position].records.any(record => record.size == 0) {
+      // Whatever is cut to nothing matches an empty file, so that doesn't explain its name.
+      explained = Set.of(originals.map(key => "{file_name(key)}"))
+      file_under(edit trails.strays, file_names(backups, history).difference(explained), position)
     }
   }
 
@@ -166,8 +171,9 @@ fn Index.history(self, backups: [Backup], position: Size) -> Set<Size> {
   var seen = Set.of([position]), waiting: List<Size> = [position]
   while waiting.pop() is some(next) {
     for record in backups[next].records {
-      if record.renamed_from is some(earlier) and @with_content_of(record).is_empty() {
-        if seen.add(earlier) { waiting.push(earlier) }
+      says_nothing = record.size == 0 or @with_content_of(record).is_empty()
+      if record.renamed_from is some(earlier) and says_nothing and seen.add(earlier) {
+        waiting.push(earlier)
       }
     }
   }
