@@ -160,3 +160,8 @@ test "a copy that was cut to nothing is named, though it matches an empty file" 
   expect is_named("Mirror:x (verified", "Mirror,x,0,{xxh(4)},verified,")
   expect is_named("Mirror:y disagrees", "Mirror,y,0,{xxh(4)},verified,A/x")
 }
+
+test "an unverified copy is named, though another file was once renamed from its path" {
+  rows = "Mirror,y,5,{xxh(2)},verified,incoming\nMirror,incoming,5,{xxh(1)},unverified,"
+  expect is_named("Mirror:incoming was never verified (test.csv:5)", rows)
+}
