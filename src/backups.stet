@@ -17,6 +17,7 @@ pub data Record {
   time: Moment? = none,
   source: Name? = none,        // The CARD/PATH that it was copied from.
   renamed_from: Size? = none,  // The position of the backup that has its old path.
+  moved: Checksum? = none,     // At a path that a rename left, the checksum that the rename gave.
 }
 
 // One path on one volume, with every row about it. They're judged together, since a row that says
@@ -58,7 +59,8 @@ spec fn is_kept(backups: [Backup], volume: Name, path: Name, record: Record) -> 
 spec fn is_recorded(backups: [Backup], entry: Entry) -> Bool {
   is_kept(backups, entry.volume, entry.path, entry.record)
     and if entry.old_path is some(old_path) and old_path.key != entry.path.key {
-      vacated = Record { line: entry.record.line, status: :renamed, time: entry.record.time }
+      Record { line, time: written, checksum, .. } = entry.record
+      vacated = Record { line, status: :renamed, time: written, moved: checksum }
       is_kept(backups, entry.volume, old_path, vacated)
     }
 }
@@ -133,7 +135,13 @@ fn Catalog.add_entry(edit self, take entry: Entry) {
 
   // Whatever was said of the old path, the file isn't there any more.
   if entry.old_path is some(old_path) and old_path.key != entry.path.key {
-    vacated = Record { line: record.line, status: :renamed, time: record.time }
+    vacated = Record {
+      line: record.line,
+      status: :renamed,
+      time: record.time,
+      moved: record.checksum,
+    }
+
     record.renamed_from = @add(entry.volume, old_path, vacated)
   }
 

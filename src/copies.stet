@@ -35,21 +35,35 @@ pub spec fn is_verified_copy(backup: Backup, file: Original) -> Bool {
 }
 
 // The rule for which backups the wrangler is told of: one that a row shows to be bad, and any other
-// that isn't a verified copy, unless it has been renamed.
+// that isn't a verified copy, unless it may be the file that was renamed.
 pub spec fn must_be_named(backup: Backup, file: Original) -> Bool {
   (any record in backup.records { backup.stands(record) and is_bad_row(record, file) })
     or not (is_verified_copy(backup, file)
       or any record in backup.records { backup.stands(record) and record.status is :renamed })
+    or is_left_unverified(backup, file)
+}
+
+// Whether it was never verified, and all that was renamed from its path was some other file.
+spec fn is_left_unverified(backup: Backup, file: Original) -> Bool {
+  (any record in backup.records { backup.stands(record) and record.status is :unverified })
+    and every record in backup.records {
+      if backup.stands(record) {
+        record.status is :unverified
+          or (record.status is :renamed and is_another_file(record.moved, file))
+      }
+    }
 }
 
 spec fn is_bad_row(record: Record, file: Original) -> Bool {
   record.status is :failed | :missing
-    or (record.size is some(size)
-      and (size != file.size
-        or (record.checksum is some(copied)
-          and file.checksum is some(original)
-          and copied.algorithm == original.algorithm
-          and copied.digest != original.digest)))
+    or (record.size is some(size) and (size != file.size or is_another_file(record.checksum, file)))
+}
+
+spec fn is_another_file(checksum: Checksum?, file: Original) -> Bool {
+  checksum is some(copied)
+    and file.checksum is some(original)
+    and copied.algorithm == original.algorithm
+    and copied.digest != original.digest
 }
 
 pub fn standing(backup: Backup, file: Original, devices: Devices) -> Standing {
