@@ -13,7 +13,9 @@
 - **Does a card need a camera report?** No. It can pass on its listing alone, with a warning.
 - **Without times, is a row about a renamed file's old path from before the rename or after it?**
   Nothing says. That path doesn't count, and it's named if a row shows it bad. If it's only
-  unverified, it's taken for the file that was renamed, which is judged under its new name.
+  unverified, it's taken for the file that was renamed, which is judged under its new name, unless
+  the rename has another checksum. Naming it always would be a false alarm after each "copy, rename,
+  verify", but as it is, a second unverified copy of the same file at the old path isn't named.
 
 ## Rules that must always hold
 

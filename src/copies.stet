@@ -78,9 +78,14 @@ pub fn standing(backup: Backup, file: Original, devices: Devices) -> Standing {
   }
 
   // This comes after damage, since a row with no time may be about a file that was written to the
-  // old path after the rename.
-  if records.first_where(record => record.status is :renamed) is some(record) {
-    return :refused(:renamed, record.line)
+  // old path after the rename. If another file was renamed, an unverified row has to be.
+  if records.first_where(record => record.status is :renamed) is some(renaming) {
+    if records.all(record => record.status is :unverified or moves_another(record, file))
+        and records.first_where(record => record.status is :unverified) is some(written) {
+      return :refused(:never_verified, written.line)
+    }
+
+    return :refused(:renamed, renaming.line)
   }
 
   verified = records.first_where(record => record.status is :verified)
@@ -108,6 +113,13 @@ fn damage(record: Record, file: Original) -> Fault? {
   }
 
   if record.status is :failed { :failed } else { none }
+}
+
+fn moves_another(record: Record, file: Original) -> Bool {
+  record.moved is some(moved)
+    and file.checksum is some(original)
+    and moved.algorithm == original.algorithm
+    and moved != original
 }
 
 fn is_comparable(record: Record, file: Original) -> Bool {

@@ -165,3 +165,8 @@ test "an unverified copy is named, though another file was once renamed from its
   rows = "Mirror,y,5,{xxh(2)},verified,incoming\nMirror,incoming,5,{xxh(1)},unverified,"
   expect is_named("Mirror:incoming was never verified (test.csv:5)", rows)
 }
+
+test "a copy that's verified after its rename isn't named as unverified under its old path" {
+  rows = "Mirror,y,5,{xxh(1)},verified,incoming\nMirror,incoming,5,{xxh(1)},unverified,"
+  expect not is_named("Mirror:", rows)
+}
