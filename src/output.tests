@@ -170,3 +170,13 @@ test "a copy that's verified after its rename isn't named as unverified under it
   rows = "Mirror,y,5,{xxh(1)},verified,incoming\nMirror,incoming,5,{xxh(1)},unverified,"
   expect not is_named("Mirror:", rows)
 }
+
+test "a card is held if a backup was made from a file that its listing lacks" {
+  manifest = backed_up_x().map(row => "{row},") + ["Media,y,5,{xxh(2)},unverified,A/clip/y"]
+  expect described(["A,x,5,{xxh(1)}"], manifest, more_columns: ",source") == [
+    "DO NOT WIPE   A: 1 file missing from its listing; 1 file with at least 2 copies",
+    "  A/clip/y isn't in the listing, but Media:y was copied from it (test.csv:4)",
+    "",
+    "0 of 1 card can be wiped.",
+  ]
+}
