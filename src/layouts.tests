@@ -204,3 +204,19 @@ test "neither a sidecar nor a backup stands in for footage that a listing lacks"
     }
   }
 }
+
+test "a listing that lacks any file holds its card, if a copy has that file as its source" (
+  day: Day,
+  unlisted: File,
+) {
+  is_known = day.copies().any(copied => copied.file == unlisted and copied.layout is :source)
+  words = "  Volumes/{unlisted.card}/clip/{unlisted.file_name} isn't in the listing"
+  for card in ["A", "B"] {
+    answer = day.answer(card, 1, [unlisted])
+    if is_known and card == unlisted.card {
+      expect not answer.is_safe and answer.lines.count(line => line.starts_with(words)) == 1
+    } else {
+      expect not answer.lines.any(line => line.contains("isn't in the listing"))
+    }
+  }
+}
