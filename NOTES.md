@@ -57,5 +57,7 @@
   that it had, and the closest path. If there's no one such file, it's named once after the verdicts.
   So keep the listings of wiped cards, or their backups may be reported as bad copies of newer files
   with the same names.
-- A backup with neither the name nor the content of a listed file, such as an editor's project, is
-  ignored.
+- A `source` of the form CARD/PATH or /Volumes/CARD/PATH holds that card if its listing lacks the
+  file. It has it if one path ends in the other, or it has the row's size and checksum and isn't empty.
+- Any other backup with neither the name nor the content of a listed file, such as an editor's
+  project, is ignored.

@@ -63,6 +63,17 @@ pub fn within_volume(path: Name, volume: Name) -> Name {
 
 pub fn file_name(path: Str) -> Str { path.cut_last('/').1 else path }
 
+// Returns the path, and then what's left as each of its folders is dropped from the front.
+pub fn endings(path: Str) -> List<Str> {
+  var found: List<Str> = [path], ending = path
+  while ending.cut('/').1 is some(rest) {
+    ending = rest
+    found.push(rest)
+  }
+
+  found
+}
+
 test "spellings of one name have one key" {
   expect Name(" Shuttle 1 ") == Name { key: "shuttle 1", shown: "Shuttle 1" }
   expect Name("CAFÉ").key == Name("cafe\u{301}").key

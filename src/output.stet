@@ -4,6 +4,7 @@ import ./backups { Backup }
 import ./cards { Original }
 import ./checksums { Checksum }
 import ./copies { Fault, Standing }
+import ./omissions { Omission }
 import ./pieces { Gap }
 import ./sheets { Line }
 import ./shoot { Shoot }
@@ -142,6 +143,7 @@ fn verdict_lines(shoot: Shoot, verdict: Verdict) -> List<Text> {
     lines.append(gap_lines(gap, verdict.needed))
   }
 
+  lines.append(omission_lines(shoot, verdict.omissions))
   if not verdict.is_reported {
     lines.push(
       indented(1, "no camera report has this card, so its clips weren't checked against one")
@@ -164,9 +166,17 @@ fn summary(verdict: Verdict) -> Text {
     "{short.with_commas()} of {files} short of {copies}"
   }
 
-  if verdict.gaps.is_empty() { return about_files }
+  var parts = List<Text>()
+  if not verdict.omissions.is_empty() {
+    parts.push("{verdict.omissions.size.with_noun("file")} missing from its listing")
+  }
 
-  "{verdict.gaps.size.with_noun("gap")} in its clips; {about_files}"
+  if not verdict.gaps.is_empty() {
+    parts.push("{verdict.gaps.size.with_noun("gap")} in its clips")
+  }
+
+  parts.push(about_files)
+  parts.join("; ")
 }
 
 // A file that falls short is shown with all of its backups. Any other is shown only if some of its
@@ -233,6 +243,16 @@ fn gap_line(gap: Gap, needed: Needed) -> Text {
   }
 
   indented(1, "clip {gap.clip.name.shown} {problem} ({gap.clip.line.text()})")
+}
+
+fn omission_lines(shoot: Shoot, omissions: [Omission]) -> List<Text> {
+  claim every line in result { is_remark(line) }
+
+  omissions.map(omission => {
+    evidence =
+      "{place_of(shoot.backups[omission.backup])} was copied from it ({omission.line.text()})"
+    indented(1, "{omission.source.shown} isn't in the listing, but {evidence}")
+  })
 }
 
 fn stray_lines(shoot: Shoot, verdicts: [Verdict]) -> List<Text> {

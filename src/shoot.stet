@@ -4,6 +4,7 @@ import ./cards { Cards, Original }
 import ./clips { Clip }
 import ./devices { Devices }
 import ./names { Name }
+import ./omissions { Omission }
 import ./sheets { Sheet }
 import ./tracing { Trails }
 
@@ -20,6 +21,7 @@ pub type Shoot {
   pub readonly backups: List<Backup>,
   pub readonly devices: Devices,
   pub readonly trails: Trails,
+  pub readonly omissions: List<Omission>,
 }
   // The device list knows of every card, and takes nothing else for one.
   claim every key: Text { @devices.cards.has(key) == is_card(@cards, @clips, key) }
@@ -39,6 +41,7 @@ pub fn read_shoot(paperwork: Paperwork, now: Moment) -> Shoot {
     identical(result.cards, cards.read_listings(paperwork.listings))
       and result.clips == clips.read_reports(paperwork.reports)
       and result.backups == backups.read_manifests(paperwork.manifests, now)
+      and result.omissions == omissions.find_omissions(result.cards, result.backups)
   }
 
   claim if succeeds {
@@ -53,7 +56,15 @@ pub fn read_shoot(paperwork: Paperwork, now: Moment) -> Shoot {
   drives =
     devices.read_devices(paperwork.device_list, card_names(listed, reported).map(name => name.key))
   trails = tracing.trace_backups(listed, found)
-  Shoot { cards: listed, clips: reported, backups: found, devices: drives, trails }
+  omitted = omissions.find_omissions(listed, found)
+  Shoot {
+    cards: listed,
+    clips: reported,
+    backups: found,
+    devices: drives,
+    trails,
+    omissions: omitted,
+  }
 }
 
 // Every card that a listing or a camera report names, with repeats.

@@ -1,5 +1,6 @@
 // Decides whether a card is safe to wipe.
 import ./names { Name }
+import ./omissions { Omission }
 import ./pieces { Gap, has_traced_piece, is_whole_and_safe, names_missing_pieces }
 import ./shoot { Shoot }
 import ./tallies { Needed, Tally, has_traced_copies, is_backed_up }
@@ -10,17 +11,26 @@ pub data Verdict {
   needed: Needed,
   files: List<Tally>,
   gaps: List<Gap>,
+  omissions: List<Omission>,
   is_reported: Bool,
 }
 
 pub fn Verdict.is_safe(self) -> Bool {
-  not @files.is_empty() and @files.all(tally => tally.is_enough(@needed)) and @gaps.is_empty()
+  not @files.is_empty()
+    and @files.all(tally => tally.is_enough(@needed))
+    and @gaps.is_empty()
+    and @omissions.is_empty()
+}
+
+spec fn is_fully_listed(shoot: Shoot, card: Name) -> Bool {
+  every omission in shoot.omissions { omission.card != card.key }
 }
 
 // The rule for a card.
 pub spec fn may_be_wiped(shoot: Shoot, card: Name, needed: Int) -> Bool {
   shoot.cards.get(card.key) is some(listed)
     and listed.files.size > 0
+    and is_fully_listed(shoot, card)
     and (every file in listed.files { is_backed_up(shoot, file, needed) })
     and every clip in shoot.clips {
       if clip.is_on(card) { is_whole_and_safe(shoot, clip, card, needed) }
@@ -31,6 +41,7 @@ pub spec fn may_be_wiped(shoot: Shoot, card: Name, needed: Int) -> Bool {
 pub spec fn must_pass(shoot: Shoot, card: Name, needed: Int) -> Bool {
   shoot.cards.get(card.key) is some(listed)
     and listed.files.size > 0
+    and is_fully_listed(shoot, card)
     and (every file in listed.files { has_traced_copies(shoot, file, needed) })
     and every clip in shoot.clips {
       if clip.is_on(card) {
@@ -57,5 +68,7 @@ pub fn judge(shoot: Shoot, card: Name, needed: Needed) -> Verdict {
     if clip.is_on(card) { gaps.append(pieces.gaps_in(shoot, clip, card, needed)) }
   }
 
-  Verdict { card, needed, files, gaps, is_reported: shoot.clips.any(clip => clip.is_on(card)) }
+  omitted = shoot.omissions.filter(omission => omission.card == card.key)
+  is_reported = shoot.clips.any(clip => clip.is_on(card))
+  Verdict { card, needed, files, gaps, omissions: omitted, is_reported }
 }
