@@ -1,0 +1,30 @@
+#!/bin/sh
+# Checks 400 cards of 400 clips, each with the same look.cube in its folder. No path has its card's
+# name, so each copy has to be told from 160,000 files with its name and content. That takes a few
+# seconds, and would take minutes if each were compared with all of them.
+set -eu
+
+mkdir -p shoot/cards shoot/reports shoot/backups
+printf 'volume,device\nMedia,RAID\n' > shoot/devices.csv
+awk 'BEGIN {
+  print "card,path,size,checksum" > "shoot/cards/all.csv"
+  print "volume,path,size,checksum,status" > "shoot/backups/all.csv"
+  for (card = 1; card <= 400; card++) {
+    for (clip = 1; clip <= 400; clip++) {
+      file = "A" card "C" clip "/look.cube,5,xxh64:0123456789abcdef"
+      print "A" card "," file > "shoot/cards/all.csv"
+      print "Media,roll " card "/" file ",verified" > "shoot/backups/all.csv"
+    }
+  }
+}'
+
+timeout 30 "$PROGRAM" shoot --copies 1 > out
+test "$(grep -c 'SAFE TO WIPE' out)" = 400
+
+# With no checksums, the copies have only their paths to go by.
+sed 's/xxh64:[0-9a-f]*,verified/,unverified/' shoot/backups/all.csv > unhashed
+mv unhashed shoot/backups/all.csv
+code=0
+timeout 30 "$PROGRAM" shoot --copies 1 > out || code=$?
+test "$code" = 1
+test "$(grep -c 'was never verified' out)" = 160000
