@@ -4,6 +4,7 @@
 import ./backups { Backup, Record }
 import ./cards { Cards, Original }
 import ./checksums { Checksum }
+import ./lookalikes { Lookalikes }
 import ./names { Name, file_name }
 
 // Both hold positions in the list of backups that was traced. `by_original` goes by an original's
@@ -123,16 +124,16 @@ fn file_under(edit positions: Positions, keys: Set<Text>, position: Size) {
 
 // Finds originals by their keys, which have the form card/path.
 type Index {
-  cards: Set<Text> = Set(),
-  keys: Set<Text> = Set(),
-  by_content: Map<(Int, Checksum), List<Text>> = Map(),
-  by_file_name: Map<Text, List<Text>> = Map(),
+  cards: Set<Text>,
+  keys: Set<Text>,
+  by_content: Map<(Int, Checksum), Lookalikes>,
+  by_file_name: Map<Text, Lookalikes>,
 }
   claim every _, twins in @by_content {
-    every key in twins { @keys.has(key) }
+    every key in twins.by_ending { @keys.has(key) }
   }
   claim every _, namesakes in @by_file_name {
-    every key in namesakes { @keys.has(key) }
+    every key in namesakes.by_ending { @keys.has(key) }
   }
 
 fn Index.new(cards: Cards) -> Index {
@@ -148,20 +149,25 @@ fn Index.new(cards: Cards) -> Index {
     }
   }
 
-  var index = Index {}
-  for card_key, card in cards {
-    index.cards.add(card_key)
+  var keys = Set<Text>()
+  var twins = Map<(Int, Checksum), List<Text>>(), namesakes = Map<Text, List<Text>>()
+  for _, card in cards {
     for file in card.files {
       key = file.key()
-      index.keys.add(key)
-      index.by_file_name.get_or_insert(file_name(key), []).push(key)
+      keys.add(key)
+      namesakes.get_or_insert(file_name(key), []).push(key)
       if file.checksum is some(checksum) {
-        index.by_content.get_or_insert((file.size, checksum), []).push(key)
+        twins.get_or_insert((file.size, checksum), []).push(key)
       }
     }
   }
 
-  index
+  Index {
+    cards: Set.of(cards.keys()),
+    keys,
+    by_content: Map.of_pairs(twins.map((content, alike) => (content, Lookalikes(alike)))),
+    by_file_name: Map.of_pairs(namesakes.map((name, alike) => (name, Lookalikes(alike)))),
+  }
 }
 
 // Returns the backup's position and, if its content says nothing, those of its earlier names.
@@ -171,7 +177,7 @@ fn Index.history(self, backups: [Backup], position: Size) -> Set<Size> {
   var seen = Set.of([position]), waiting: List<Size> = [position]
   while waiting.pop() is some(next) {
     for record in backups[next].records {
-      says_nothing = record.size == 0 or @with_content_of(record).is_empty()
+      says_nothing = record.size == 0 or @with_content_of(record) is none
       if record.renamed_from is some(earlier) and says_nothing and seen.add(earlier) {
         waiting.push(earlier)
       }
@@ -235,17 +241,16 @@ fn Index.likely_originals(self, path: Str, record: Record) -> List<Text> {
   claim every key in result { @keys.has(key) }
 
   card = @card_named_in(path)
-  all_twins = @with_content_of(record)
-  card_twins = on_card(all_twins, card)
-  twins = closest(if card_twins.is_empty() { on_card(all_twins, none) } else { card_twins }, path)
-  var originals = twins.map(key => "{key}")
-  if card_twins.any(key => file_name(key) == file_name(path)) { return originals }
+  card_twins = @closest_twins(record, card, path)
+  twins = if card_twins.is_empty() { @closest_twins(record, none, path) } else { card_twins }
+  var originals = copy twins
+  if card_twins.first() is some(key) and file_name(key) == file_name(path) { return originals }
 
   // Matching one file doesn't rule out being a bad copy of another, as when a clip is cut short to
   // nothing, and so matches an empty file. A camera may put the same name on hundreds of cards, so
   // a tie blames none of them.
   namesakes = @by_file_name.get(file_name(path)) else return originals
-  if closest(on_card(namesakes, card), path) is [only] { originals.push(only) }
+  if namesakes.closest(card, path) is [only] { originals.push(only) }
 
   originals
 }
@@ -265,29 +270,14 @@ fn Index.card_named_in(self, path: Str) -> Str? {
   folders.split('/').filter(folder => @cards.has(folder)).last()
 }
 
-fn Index.with_content_of(self, record: Record) -> [Text] {
-  (some(size), some(checksum)) = (record.size, record.checksum) else return []
-  @by_content.get((size, checksum)) else []
+fn Index.with_content_of(self, record: Record) -> read Lookalikes? {
+  @by_content.get((try record.size, try record.checksum))
 }
 
-// Returns all of the keys if no card is given.
-fn on_card(keys: [Text], card: Str?) -> List<Str> {
-  claim every key in result { keys.has(key) }
+fn Index.closest_twins(self, record: Record, card: Str?, path: Str) -> [Text] {
+  claim every key in result { @keys.has(key) }
 
-  keys.filter_map(key => if card is none or key.cut('/').0 == card { some(key[..]) } else { none })
-}
-
-// Returns the keys that share the most names with the end of the path, even if that's none.
-fn closest(take keys: List<Str>, path: Str) -> List<Str> {
-  claim every key in result { (old keys).has(key) }
-
-  var ending = path
-  loop {
-    suffix = "/{ending}"
-    if keys.any(key => key.ends_with(suffix)) { return keys.filter(key => key.ends_with(suffix)) }
-
-    ending = ending.cut('/').1 else return keys
-  }
+  if @with_content_of(record) is some(twins) { twins.closest(card, path) } else { [] }
 }
 
 fn path_to_trace(backup: Backup, record: Record) -> Str {
