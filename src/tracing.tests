@@ -122,3 +122,27 @@ test "a stray goes by its own name, whatever its source, and by the names that i
   expect strays_named_c1("V,C1.mp4,5,{xxh(9)},,,Media/take 1.mp4") == ["C1.mp4"]
   expect strays_named_c1("V,take 1.mp4,5,{xxh(9)},,C1.mp4,") == ["C1.mp4", "take 1.mp4"]
 }
+
+type Several = Int where 1 <= it <= 30
+
+test "good copies of identical files are judged about once each, and not once for every file" (
+  card_count: Several,
+  clip_count: Several,
+  is_renamed: Bool,
+) {
+  var listing: List<Text> = ["card,path,size,checksum"]
+  var manifest: List<Text> = ["volume,path,size,checksum,status"]
+  for card in 0..card_count {
+    for clip in 0..clip_count {
+      listing.push("A{card},C{clip}/look.cube,5,{xxh(1)}")
+      path = if is_renamed { "take {card}-{clip}" } else { "roll {card}/C{clip}/look.cube" }
+      manifest.push("V,{path},5,{xxh(1)},verified")
+    }
+  }
+
+  listed = cards.read_listings([sheet([listing.join("\n")])])
+  trails = trace_backups(listed, backups.read_manifests([sheet([manifest.join("\n")])], today()))
+  files = listed.values().flat_map(card => card.files)
+  expect files.all(file => not trails.of(file).is_empty())
+  expect files.sum(file => trails.of(file).size) <= 2 * files.size
+}
