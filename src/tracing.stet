@@ -82,7 +82,7 @@ pub fn trace_backups(cards: Cards, backups: [Backup]) -> Trails {
   claim every position, backup in backups { result.accounts_for(cards, backup, position) }
 
   index = Index(cards)
-  var trails = Trails { by_original: Map(), strays: Map() }
+  var trails = Trails { by_original: Map(), strays: Map() }, settled = Set<Tie>()
   for position in 0..backups.size {
     invariant every done in 0..position {
       every record in backups[done].records {
@@ -97,7 +97,7 @@ pub fn trace_backups(cards: Cards, backups: [Backup]) -> Trails {
     }
 
     history = index.history(backups, position)
-    originals = index.trace(backups, history)
+    originals = index.trace(backups, position, history, edit settled)
     file_under(edit trails.by_original, originals, position)
     if originals.is_empty() {
       file_under(edit trails.strays, file_names(backups, history), position)
@@ -187,9 +187,19 @@ fn Index.history(self, backups: [Backup], position: Size) -> Set<Size> {
   seen
 }
 
+// A volume, and the first, last and number of some identical files that a path can't tell apart.
+type Tie = (Text, Text, Text, Size)
+
 // A backup is traced through all of its rows, so one that was overwritten is still tied to the file
-// that it used to hold.
-fn Index.trace(self, backups: [Backup], history: Set<Size>) -> Set<Text> {
+// that it used to hold. `settled` has the ties that a good copy has been traced to. Another on the
+// same volume adds nothing, so it's traced to just one of the files, and not to thousands.
+fn Index.trace(
+  self,
+  backups: [Backup],
+  own_position: Size,
+  history: Set<Size>,
+  edit settled: Set<Tie>,
+) -> Set<Text> {
   claim every key in result { @keys.has(key) }
   claim every position in history {
     every record in backups[position].records {
@@ -201,10 +211,29 @@ fn Index.trace(self, backups: [Backup], history: Set<Size>) -> Set<Text> {
   var originals = Set<Text>()
   for position in history {
     backup = backups[position]
-    for record in backup.records { originals.extend(@originals_of(backup, record)) }
+    for record in backup.records {
+      Guess { by_name, by_content: twins } = @guess(backup, record)
+      is_spare = twins is [first, .., last]
+        and position == own_position
+        and is_verified_as(backup, record)
+        and not settled.add((backup.volume.key, first, last, twins.size))
+
+      originals.extend(if is_spare { twins[..1] } else { twins })
+      if by_name is some(key) { originals.add(key) }
+    }
   }
 
   originals
+}
+
+// Whether the backup is a verified copy of whatever has this row's size and checksum.
+fn is_verified_as(backup: Backup, row: Record) -> Bool {
+  records = backup.current_records()
+  records.any(record => record.status is :verified) and records.all(record => {
+    record.status is :verified | :unverified
+      and record.size == row.size
+      and record.checksum == row.checksum
+  })
 }
 
 // Returns every name that these backups have, or were copied from.
@@ -222,37 +251,51 @@ fn file_names(backups: [Backup], history: Set<Size>) -> Set<Text> {
   names
 }
 
-// Tries the surest evidence first: the whole card/path, then the content, and then the file's name.
-// A source that leads nowhere, such as another backup, gives way to the backup's own path.
-fn Index.originals_of(self, backup: Backup, record: Record) -> List<Text> {
-  claim every key in result { @keys.has(key) }
-  claim if @keys.has(path_to_trace(backup, record)) { result.has(path_to_trace(backup, record)) }
+// The keys of the files that one row may be about.
+type Guess { by_name: Str? = none, by_content: [Text] = [] }
 
-  path = path_to_trace(backup, record)
-  if @key_at_end_of(path) is some(key) { return [key] }
-  if record.source is none { return @likely_originals(path, record) }
-  if @key_at_end_of(backup.path.key) is some(key) { return [key] }
-
-  by_source = @likely_originals(path, record)
-  if by_source.is_empty() { @likely_originals(backup.path.key, record) } else { by_source }
+spec fn Index.has_all(self, guess: Guess) -> Bool {
+  (if guess.by_name is some(key) { @keys.has(key) })
+    and every key in guess.by_content { @keys.has(key) }
 }
 
-fn Index.likely_originals(self, path: Str, record: Record) -> List<Text> {
-  claim every key in result { @keys.has(key) }
+// Tries the surest evidence first: the whole card/path, then the content, and then the file's name.
+// A source that leads nowhere, such as another backup, gives way to the backup's own path.
+fn Index.guess(self, backup: Backup, record: Record) -> Guess {
+  claim @has_all(result)
+  claim if @keys.has(path_to_trace(backup, record)) {
+    result.by_name == path_to_trace(backup, record)
+  }
+
+  path = path_to_trace(backup, record)
+  if @key_at_end_of(path) is some(key) { return Guess { by_name: key } }
+  if record.source is none { return @guess_loosely(path, record) }
+  if @key_at_end_of(backup.path.key) is some(key) { return Guess { by_name: key } }
+
+  by_source = @guess_loosely(path, record)
+  leads_nowhere = by_source.by_name is none and by_source.by_content.is_empty()
+  if leads_nowhere { @guess_loosely(backup.path.key, record) } else { by_source }
+}
+
+fn Index.guess_loosely(self, path: Str, record: Record) -> Guess {
+  claim @has_all(result)
 
   card = @card_named_in(path)
   card_twins = @closest_twins(record, card, path)
-  twins = if card_twins.is_empty() { @closest_twins(record, none, path) } else { card_twins }
-  var originals = copy twins
-  if card_twins.first() is some(key) and file_name(key) == file_name(path) { return originals }
+  by_content = if card_twins.is_empty() { @closest_twins(record, none, path) } else { card_twins }
+  if card_twins.first() is some(key) and file_name(key) == file_name(path) {
+    return Guess { by_content }
+  }
 
   // Matching one file doesn't rule out being a bad copy of another, as when a clip is cut short to
   // nothing, and so matches an empty file. A camera may put the same name on hundreds of cards, so
   // a tie blames none of them.
-  namesakes = @by_file_name.get(file_name(path)) else return originals
-  if namesakes.closest(card, path) is [only] { originals.push(only) }
+  if @by_file_name.get(file_name(path)) is some(namesakes)
+      and namesakes.closest(card, path) is [only] {
+    return Guess { by_name: only, by_content }
+  }
 
-  originals
+  Guess { by_content }
 }
 
 fn Index.key_at_end_of(self, path: Str) -> Str? {

@@ -21,9 +21,14 @@ awk 'BEGIN {
 timeout 30 "$PROGRAM" shoot --copies 1 > out
 test "$(grep -c 'SAFE TO WIPE' out)" = 400
 
+# Once they're renamed, each copy could be any of the files.
+mv shoot/backups/all.csv manifest
+sed 's|/look.cube|.lut|' manifest > shoot/backups/all.csv
+timeout 30 "$PROGRAM" shoot --copies 1 > out
+test "$(grep -c 'SAFE TO WIPE' out)" = 400
+
 # With no checksums, the copies have only their paths to go by.
-sed 's/xxh64:[0-9a-f]*,verified/,unverified/' shoot/backups/all.csv > unhashed
-mv unhashed shoot/backups/all.csv
+sed 's/xxh64:[0-9a-f]*,verified/,unverified/' manifest > shoot/backups/all.csv
 code=0
 timeout 30 "$PROGRAM" shoot --copies 1 > out || code=$?
 test "$code" = 1
