@@ -136,6 +136,12 @@ type Index {
     every key in namesakes.by_ending { @keys.has(key) }
   }
 
+spec fn are_among<K: Key>(groups: Map<K, List<Text>>, keys: Set<Text>) -> Bool {
+  every _, group in groups {
+    every key in group { keys.has(key) }
+  }
+}
+
 fn Index.new(cards: Cards) -> Index {
   claim every _, card in cards {
     every file in card.files {
@@ -152,7 +158,11 @@ fn Index.new(cards: Cards) -> Index {
   var keys = Set<Text>()
   var twins = Map<(Int, Checksum), List<Text>>(), namesakes = Map<Text, List<Text>>()
   for _, card in cards {
+    invariant are_among(twins, keys) and are_among(namesakes, keys)
+
     for file in card.files {
+      invariant are_among(twins, keys) and are_among(namesakes, keys)
+
       key = file.key()
       keys.add(key)
       namesakes.get_or_insert(file_name(key), []).push(key)
