@@ -43,7 +43,11 @@ fn read_span(row: Row) -> List<Name> {
   })
 }
 
-pub fn Clip.is_on(self, card: Name) -> Bool { @cards.any(each => each.key == card.key) }
+pub fn Clip.is_on(self, card: Name) -> Bool {
+  claim result == any named in @cards { named.key == card.key }
+
+  @cards.any(each => each.key == card.key)
+}
 
 // Unless its listing names a clip, a file is part of the clip that it or one of its folders is
 // named after, with or without the extension.
