@@ -16,6 +16,24 @@
   unverified, it's taken for the file that was renamed, which is judged under its new name, unless
   the rename has another checksum. Naming it always would be a false alarm after each "copy, rename,
   verify", but as it is, a second unverified copy of the same file at the old path isn't named.
+- **Should a misspelled device be caught?** RAID and RIAD are two devices, and so is a `?`, so one
+  slip in the device list can pass a card that's on one drive. The list could be made to give serial
+  numbers, or each pass could name the devices that it counted.
+- **Does a thumbnail, a proxy or a sound file show that a clip is on a card?** It does if it's named
+  after the clip, since a .jpg, .mp4 or .wav may be the footage itself. The alternative is for the
+  wrangler to say which kinds of file are footage.
+- **Are two report rows with one clip name and one card two clips?** One file does for both, since
+  reports overlap. So a card that's reused under its old name, with the same clip names and no new
+  listing, passes on its old one. The alternative is to refuse such rows.
+- **Should a span that's written `A002,A003` be refused?** It's read as one card of that name, which
+  is held. A002 and A003 are judged without that clip.
+- **Should a row with no checksum, or another algorithm's, spoil a verified copy?** It does, unless
+  times show that the verified row is later. It could be passed over instead, if its size agrees.
+- **Should a `source` that a listing lacks hold the card, or only warn?** It holds it. That's only
+  seen if the source starts at the card, so not under `/mnt` or a drive letter.
+- **Should a bad copy that could be any of several identical files be named under each?** It is. So
+  2,500 identical sidecars that are renamed, unverified and have no `source` print 400 MB. They could
+  be named once after the verdicts, but then a card's own lines wouldn't have them.
 
 ## Rules that must always hold
 
@@ -51,7 +69,8 @@
 - A renamed copy is verified only if a row for its new path says so.
 - A backup whose `source`, or else path, ends in a listed CARD/PATH is taken for that file alone.
   Any other is taken for the file with its size and checksum. If several files have those, the path
-  chooses among them, and where it can't, the one backup counts for each.
+  chooses among them, and where it can't, the one backup counts for each. Further good ones on its
+  volume are shown under only one of them.
 - A `source` that leads to no listed file gives way to the backup's own path.
 - A backup that matches no file, or only an empty one, is blamed on the file with its name, or a name
   that it had, and the closest path. If there's no one such file, it's named once after the verdicts.

@@ -56,6 +56,7 @@ folders may hold any number of files, and [example/](example) has a small shoot.
 - **A renamed copy** is known by its size and checksum. To have a damaged one named too, give its
   `source` as `CARD/PATH`. If it's renamed later on its volume, add a row with the new `path`, and the
   old one in `renamed_from`.
+- **A listing has to be whole.** If a `source` is a file that its card's listing lacks, the card is held.
 - **Several rows about one copy** all have to agree with the original, and one has to be verified. To
   let a later row replace an earlier one, as when a failed copy is made again, give both a `time`,
   such as `2026-05-04T18:30:00+02:00`.
@@ -73,7 +74,8 @@ folders may hold any number of files, and [example/](example) has a small shoot.
 - **A card passes only if** it has a listing, and each of its files has a copy that counts on as many
   different devices as were asked for. So whichever devices are lost, a good copy of each file is left
   as long as fewer than that many are. Each clip that a report puts on it also has to have footage on
-  every one of its cards, and all of that clip's files have to have enough copies.
+  every one of its cards, and all of that clip's files have to have enough copies. And no file can have
+  been found to be missing from its listing.
 - **A card does pass** if the backups that were traced to those files meet that rule.
 - **A backup that's traced to a file counts exactly when** it's on a drive, one of its standing rows
   says that it was verified, and all of them give the original's size and checksum and show no failure,
@@ -90,21 +92,23 @@ folders may hold any number of files, and [example/](example) has a small shoot.
 - **Each fault gets a line,** even if the card passes: every missing piece of its clips, every stray
   with the name of one of its files, and every backup traced to its files that disagrees, failed, is
   missing or was never verified. The exception is a path that a rename has left, which needs a line
-  only if a standing row shows it bad.
+  only if a standing row shows it bad, or it was never verified and the rename has another checksum.
 - The program changes no files.
 
 ### Only tested
 
 - Finding the files in the folder, splitting them into rows, reading each cell, telling when two names
-  are the same, and that the shoot has nothing but its rows. Generated rows are saved as many kinds of
+  or paths are the same, and that the shoot has nothing but its rows. Generated rows are saved as many kinds of
   CSV file and read back.
 - Which file any other backup is traced to. A wrong guess can't make a bad copy count, but it could hold
   a card, or leave a bad copy unnamed. One test acts out generated days on set, in which copies are
   overwritten, renamed and lost. Another lays copies out by source, path, name or content alone, with
   identical files and sidecars. Both compare the answer with what's really on their pretend drives.
 - Finding a clip's files, and telling footage from sidecars.
+- Finding the files that a listing lacks, by a backup's `source`, and naming them.
 - The wording of each line, apart from a ruling and its card, and how lines are ordered and joined.
-- Speed. A script checks 400 cards with 600,000 copies, which takes about 3 seconds and 550 MB.
+- Speed. A script checks 400 cards with 600,000 copies, which takes about 3 seconds and 600 MB.
+  Another has 160,000 files with one name and content.
 
 Indexes and sums are checked as the program runs. The proofs are about runs that finish, and one that
 fails such a check stops with the exit code 101.
