@@ -56,7 +56,8 @@ folders may hold any number of files, and [example/](example) has a small shoot.
 - **A renamed copy** is known by its size and checksum. To have a damaged one named too, give its
   `source` as `CARD/PATH`. If it's renamed later on its volume, add a row with the new `path`, and the
   old one in `renamed_from`.
-- **A listing has to be whole.** If a `source` is a file that its card's listing lacks, the card is held.
+- **A listing has to be whole.** If a `source` is a file that its card's listing lacks, the card is
+  held.
 - **Several rows about one copy** all have to agree with the original, and one has to be verified. To
   let a later row replace an earlier one, as when a failed copy is made again, give both a `time`,
   such as `2026-05-04T18:30:00+02:00`.
@@ -74,8 +75,8 @@ folders may hold any number of files, and [example/](example) has a small shoot.
 - **A card passes only if** it has a listing, and each of its files has a copy that counts on as many
   different devices as were asked for. So whichever devices are lost, a good copy of each file is left
   as long as fewer than that many are. Each clip that a report puts on it also has to have footage on
-  every one of its cards, and all of that clip's files have to have enough copies. And no file can have
-  been found to be missing from its listing.
+  every one of its cards, and all of that clip's files have to have enough copies. A card is also held
+  if its listing was found to lack a file.
 - **A card does pass** if the backups that were traced to those files meet that rule.
 - **A backup that's traced to a file counts exactly when** it's on a drive, one of its standing rows
   says that it was verified, and all of them give the original's size and checksum and show no failure,
@@ -98,8 +99,8 @@ folders may hold any number of files, and [example/](example) has a small shoot.
 ### Only tested
 
 - Finding the files in the folder, splitting them into rows, reading each cell, telling when two names
-  or paths are the same, and that the shoot has nothing but its rows. Generated rows are saved as many kinds of
-  CSV file and read back.
+  or paths are the same, and that the shoot has nothing but its rows. Generated rows are saved as
+  many kinds of CSV file and read back.
 - Which file any other backup is traced to. A wrong guess can't make a bad copy count, but it could hold
   a card, or leave a bad copy unnamed. One test acts out generated days on set, in which copies are
   overwritten, renamed and lost. Another lays copies out by source, path, name or content alone, with

@@ -161,8 +161,6 @@ fn Index.new(cards: Cards) -> Index {
     invariant are_among(twins, keys) and are_among(namesakes, keys)
 
     for file in card.files {
-      invariant are_among(twins, keys) and are_among(namesakes, keys)
-
       key = file.key()
       keys.add(key)
       namesakes.get_or_insert(file_name(key), []).push(key)
