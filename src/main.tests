@@ -160,3 +160,69 @@ test "a file isn't taken off its card by what can't be seen in the card's name" 
     expect run_command("shoot A").stdout.starts_with("DO NOT WIPE   A: 1 of 2 files short")
   })
 }
+
+// A shoot with one sheet of each kind. Only the manifest is given with its header.
+data Small {
+  listing: List<Text>,
+  report: List<Text>,
+  manifest: List<Text>,
+  devices: List<Text> = ["Media,RAID", "Shuttle,SSD"],
+}
+
+fn Small.expect_run(self, args: Str, expected: CommandResult) {
+  scenarios.run(main, autostart: false, () => {
+    write_file("shoot/cards/c.csv", listing_header + @listing.join("\n"))
+    write_file("shoot/reports/r.csv", "clip,card\n" + @report.join("\n"))
+    write_file("shoot/backups/b.csv", @manifest.join("\n"))
+    write_file("shoot/devices.csv", "volume,device\n" + @devices.join("\n"))
+    expect run_command(args) == expected
+  })
+}
+
+test "a question mark isn't a second device" with scenarios {
+  small = Small {
+    listing: ["A001,C1.mov,100,{xxh(1)}"],
+    report: ["C1,A001"],
+    manifest: [
+      "volume,path,size,checksum,status",
+      "Media,A001/C1.mov,100,{xxh(1)},verified",
+      "Mirror,A001/C1.mov,100,{xxh(1)},verified",
+    ],
+    devices: ["Media,RAID", "Mirror,?"],
+  }
+
+  small.expect_run(
+    "shoot",
+    refused(`devices.csv:3: the device "?" has only punctuation for a name`),
+  )
+}
+
+test "a card that passes shows the devices that were counted, even a misspelled one"
+    with scenarios {
+  small = Small {
+    listing: ["A001,C1.mov,100,{xxh(1)}", "A001,C2.mov,100,{xxh(2)}"],
+    report: ["C1,A001", "C2,A001"],
+    manifest: [
+      "volume,path,size,checksum,status",
+      "Scratch,A001/C1.mov,100,{xxh(1)},verified",
+      "Media,A001/C1.mov,100,{xxh(1)},verified",
+      "Mirror,A001/C1.mov,100,{xxh(1)},verified",
+      "Media,A001/C2.mov,100,{xxh(2)},verified",
+      "Tape,A001/C2.mov,100,{xxh(2)},verified",
+      "Shuttle,A001/C2.mov,100,{xxh(2)},unverified",
+    ],
+    devices: ["Media,RAID", "Scratch,raid", "Mirror,RIAD", "Shuttle,SSD", "Tape,LTO"],
+  }
+
+  stdout = """
+    SAFE TO WIPE  A001: 2 files with at least 2 copies
+      counted on LTO (1 file), RAID (2 files), RIAD (1 file)
+      C2.mov has 2 copies, which is enough
+        Shuttle:A001/C2.mov was never verified (backups/b.csv:7)
+
+    1 of 1 card can be wiped.
+
+    """
+
+  small.expect_run("shoot", CommandResult { stdout })
+}
