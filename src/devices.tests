@@ -40,3 +40,24 @@ test "a device isn't made into two by what can't be seen in its name" {
   list = devices(["Media,SSD 1", "Mirror,{each("SSD\u{a0}1", "SSD  1", "SSD 1\u{200b}")}"])
   expect list.home(Name("Mirror")) is :drive(device) and device.key == "ssd 1"
 }
+
+// What people type for "unknown" or "as above", in several scripts, and what may come between.
+const marks = "?-._*/#()+=~^'—…¿？”\u{3003} \u{a0}\u{200b}"
+
+fn typed(chosen: [u8]) -> Text {
+  choices = marks.char_list()
+  chosen.map(mark => "{choices[Int(mark) % choices.size]}").join("")
+}
+
+test "a device needs more than marks and spaces for its name" (before: List<u8>, after: List<u8>) {
+  message = refusal(() => {
+    _ = devices(["Media,RAID", "Mirror,{typed(before + after)}"])
+  })
+
+  expect message.starts_with("test.csv:3: the device ")
+
+  for word in ["a", "7", "É", "硬盘", "٣", "💾"] {
+    name = "{typed(before)}{word}{typed(after)}"
+    expect devices(["Mirror,{name}"]).home(Name("Mirror")) == :drive(Name(name))
+  }
+}

@@ -163,6 +163,26 @@ test "however its copies are laid out, a card passes just when they're on enough
   }
 }
 
+test "a card that passes names just the drives that have its own files, and a held one names none" (
+  day: Day,
+  needed: Few,
+) {
+  good = day.copies().filter(copied => copied.state is :good)
+  for card in ["A", "B"] {
+    counts = ["LTO", "RAID", "SSD"].filter_map(drive => {
+      kept = good.filter(copied => copied.volume.drive == drive)
+      count =
+        File.all.count(file => file.card == card and kept.any(copied => copied.could_be(file)))
+      if count == 0 { none } else { some("{drive} ({count.with_noun("file")})") }
+    })
+
+    answer = day.answer(card, needed)
+    expect answer.lines.count(line => line.contains("counted on"))
+      == if answer.is_safe { 1 } else { 0 }
+    if answer.is_safe { expect answer.lines[1] == "  counted on {counts.join(", ")}" }
+  }
+}
+
 // What's said of the copy under a file of this card, or after the verdicts.
 fn Copied.expected_words(self, card: Str) -> Str? {
   originals = File.all.filter(file => @could_be(file))
