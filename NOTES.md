@@ -16,9 +16,8 @@
   unverified, it's taken for the file that was renamed, which is judged under its new name, unless
   the rename has another checksum. Naming it always would be a false alarm after each "copy, rename,
   verify", but as it is, a second unverified copy of the same file at the old path isn't named.
-- **Should a misspelled device be caught?** RAID and RIAD are two devices, and so is a `?`, so one
-  slip in the device list can pass a card that's on one drive. The list could be made to give serial
-  numbers, or each pass could name the devices that it counted.
+- **Should a misspelled device be caught?** RAID and RIAD are two devices, so one slip in the device
+  list can pass a card that's on one drive.
 - **Does a thumbnail, a proxy or a sound file show that a clip is on a card?** It does if it's named
   after the clip, since a .jpg, .mp4 or .wav may be the footage itself. The alternative is for the
   wrangler to say which kinds of file are footage.
@@ -62,6 +61,7 @@
   on another, a checksum of all zeros, or a time in the future. A shoot with no cards is refused too.
 - A file whose listing has no checksum holds its card. A `failed` or `missing` row needs no size.
 - Without CARD, every card that a listing or a report names is judged, in order of name.
+- In a device's name, ASCII signs such as `+` and `~` are punctuation, but an emoji isn't.
 - A volume is a camera card if it or its device has a card's name, or it shares a device with a card.
 - Each row of a report is a clip of its own, so two rows with one name don't make a span.
 - An empty or hidden file, or a sidecar such as an .xml, doesn't show that a clip is on a card. It

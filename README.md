@@ -61,7 +61,8 @@ folders may hold any number of files, and [example/](example) has a small shoot.
 - **Several rows about one copy** all have to agree with the original, and one has to be verified. To
   let a later row replace an earlier one, as when a failed copy is made again, give both a `time`,
   such as `2026-05-04T18:30:00+02:00`.
-- **Every backup volume** has to be in `devices.csv`, even one that has a device to itself.
+- **Every backup volume** has to be in `devices.csv`, even one that has a device to itself. A
+  device's name can't be only punctuation and spaces, as `?` is.
 
 [NOTES.md](NOTES.md) has the finer rules.
 

@@ -81,7 +81,14 @@ pub fn read_devices(list: Sheet, cards: [Text]) -> Devices {
 }
 
 fn read_entry(row: Row) -> Entry {
-  Entry { volume: row.name("volume"), device: row.name("device"), line: row.line }
+  entry = Entry { volume: row.name("volume"), device: row.name("device"), line: row.line }
+
+  // A "?" says that nobody knows, so the volume may well share a device with another.
+  if entry.device.is_only_punctuation() {
+    fail entry.mistake("the device \"{entry.device.shown}\" has only punctuation for a name")
+  }
+
+  entry
 }
 
 fn Devices.new(entries: [Entry], cards: [Text]) -> Devices {

@@ -18,6 +18,14 @@ pub fn looks_blank(text: Str) -> Bool {
   true
 }
 
+// As a keyboard does, this takes signs such as + and ~ for punctuation. An emoji can be a name.
+pub fn Name.is_only_punctuation(self) -> Bool {
+  @key.char_list().all(char => {
+    char is ' '..='/' | ':'..='@' | '['..='`' | '{'..='~'
+      or unicode.category(char).label.starts_with("P")
+  })
+}
+
 // Leaves out invisible characters, and makes each run of spaces, of any kind, one plain space.
 fn as_seen(text: Str) -> Text {
   var seen = ""
