@@ -16,8 +16,6 @@
   unverified, it's taken for the file that was renamed, which is judged under its new name, unless
   the rename has another checksum. Naming it always would be a false alarm after each "copy, rename,
   verify", but as it is, a second unverified copy of the same file at the old path isn't named.
-- **Should a misspelled device be caught?** RAID and RIAD are two devices, so one slip in the device
-  list can pass a card that's on one drive.
 - **Does a thumbnail, a proxy or a sound file show that a clip is on a card?** It does if it's named
   after the clip, since a .jpg, .mp4 or .wav may be the footage itself. The alternative is for the
   wrangler to say which kinds of file are footage.
@@ -47,6 +45,7 @@
    piece is on another card.
 6. I'm told of every missing piece, disagreeing copy and backup that was never verified.
 7. Checking changes none of my files, and input that can't be understood passes no card.
+8. A passing card names exactly the devices on which its files' copies count.
 
 ## Other rules
 
@@ -61,6 +60,8 @@
   on another, a checksum of all zeros, or a time in the future. A shoot with no cards is refused too.
 - A file whose listing has no checksum holds its card. A `failed` or `missing` row needs no size.
 - Without CARD, every card that a listing or a report names is judged, in order of name.
+- The devices under a passing card are in order of name, and spelled as the `device` column first
+  spells them. A held card has no such line.
 - In a device's name, ASCII signs such as `+` and `~` are punctuation, but an emoji isn't.
 - A volume is a camera card if it or its device has a card's name, or it shares a device with a card.
 - Each row of a report is a clip of its own, so two rows with one name don't make a span.

@@ -13,6 +13,7 @@ It exits with 0 if every card that it judged is safe, 1 if one isn't, 2 if the i
 and 3 if the verdicts couldn't be printed. The first of those runs prints:
 
     SAFE TO WIPE  A001: 2 files with at least 2 copies
+      counted on RAID (2 files), SSD 1 (2 files)
 
     DO NOT WIPE   A002: 1 gap in its clips; 1 file with at least 2 copies
       clip A002C001 has a piece on A003 that's short of 2 copies (reports/day1.csv:4)
@@ -31,6 +32,10 @@ and 3 if the verdicts couldn't be printed. The first of those runs prints:
       clip C0003 is missing its piece on B001: that card's listing has no footage for it (reports/day1.csv:7)
 
     1 of 4 cards can be wiped.
+
+A card that passes names each device on which copies of its own files count, and how many of those
+files count there. Read that line: **a misspelled device is shown but not caught,** so RAID and RIAD
+count as two.
 
 ## The shoot's folder
 
@@ -79,6 +84,9 @@ folders may hold any number of files, and [example/](example) has a small shoot.
   every one of its cards, and all of that clip's files have to have enough copies. A card is also held
   if its listing was found to lack a file.
 - **A card does pass** if the backups that were traced to those files meet that rule.
+- **The devices that are counted for a card** are exactly those on which a backup that was traced to
+  one of its own files counts, each with the number of those files. Their spelling and order, and the
+  line that shows them, are only tested.
 - **A backup that's traced to a file counts exactly when** it's on a drive, one of its standing rows
   says that it was verified, and all of them give the original's size and checksum and show no failure,
   loss or renaming of that path. A row stands unless a later one has replaced it.

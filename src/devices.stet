@@ -10,6 +10,7 @@ pub type Devices {
   pub readonly entries: ProofOnly<List<Entry>>,
   pub readonly cards: ProofOnly<List<Text>>,
   by_volume: Map<Text, Name>,
+  spellings: Map<Text, Text>,
   card_keys: Set<Text>,
 }
   claim is_consistent(@entries)
@@ -54,6 +55,9 @@ pub fn Devices.home(self, volume: Name) -> Home {
   device = @by_volume.get(volume.key) else return :unlisted
   if @card_keys.has(device.key) { :camera_card } else { :drive(device) }
 }
+
+// How the list first spells a device, which has to be one of its own.
+pub fn Devices.spelling(self, device: Text) -> Text { @spellings[device] }
 
 // `cards` has the key of each camera card's name.
 pub fn read_devices(list: Sheet, cards: [Text]) -> Devices {
@@ -110,9 +114,20 @@ fn Devices.new(entries: [Entry], cards: [Text]) -> Devices {
     }
   }
 
+  var spellings = Map<Text, Text>()
+  for entry in entries {
+    _ = spellings.get_or_insert(entry.device.key, entry.device.shown)
+  }
+
   card_devices = cards.filter_map(card => by_volume.get(card).map(device => device.key))
   card_keys = Set.of(cards + card_devices)
-  Devices { entries: proof_only(entries), cards: proof_only(cards), by_volume, card_keys }
+  Devices {
+    entries: proof_only(entries),
+    cards: proof_only(cards),
+    by_volume,
+    spellings,
+    card_keys,
+  }
 }
 
 fn Entry.mistake(self, message: Str) -> BadInput { BadInput { line: @line, message } }

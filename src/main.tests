@@ -24,6 +24,14 @@ fn with_shoot(scene: fn()) {
   )
 }
 
+const a_is_safe = """
+  SAFE TO WIPE  A: 1 file with at least 2 copies
+    counted on RAID (1 file), SSD (1 file)
+
+  1 of 1 card can be wiped.
+
+  """
+
 fn refused(message: Str) -> CommandResult {
   CommandResult { exit_code: 2, stderr: "safe-to-wipe: {message}\n" }
 }
@@ -31,6 +39,7 @@ fn refused(message: Str) -> CommandResult {
 test "every card gets a verdict, and one that isn't safe makes the exit code 1" with scenarios {
   stdout = """
     SAFE TO WIPE  A: 1 file with at least 2 copies
+      counted on RAID (1 file), SSD (1 file)
 
     DO NOT WIPE   B: 1 of 1 file short of 2 copies
       b.mov has 1 copy, and needs 2
@@ -48,10 +57,7 @@ test "every card gets a verdict, and one that isn't safe makes the exit code 1" 
 test "the exit code is about the cards and the number of copies that were asked for"
     with scenarios {
   with_shoot(() => {
-    expect run_command("shoot A a") == CommandResult {
-      stdout: "SAFE TO WIPE  A: 1 file with at least 2 copies\n\n1 of 1 card can be wiped.\n",
-    }
-
+    expect run_command("shoot A a") == CommandResult { stdout: a_is_safe }
     expect run_command("shoot A B").exit_code == 1
     expect run_command("shoot A C").exit_code == 1
     expect run_command("shoot --copies 1").exit_code == 0
@@ -91,8 +97,7 @@ test "a renamed copy is judged under its new name" with scenarios {
   header = "volume,path,size,checksum,status,renamed_from\n"
   with_shoot(() => {
     write_file("shoot/backups/sync.csv", header + "Media,4A-1.mov,5,{xxh(1)},verified,a.mov")
-    expect run_command("shoot A").stdout
-      == "SAFE TO WIPE  A: 1 file with at least 2 copies\n\n1 of 1 card can be wiped.\n"
+    expect run_command("shoot A").stdout == a_is_safe
 
     write_file("shoot/backups/sync.csv", header + "Media,4A-1.mov,3,,failed,a.mov")
     expect run_command("shoot A").stdout == """

@@ -128,8 +128,13 @@ fn verdict_lines(shoot: Shoot, verdict: Verdict) -> List<Text> {
   claim result.has(ruling_line(verdict))
   claim every line in result { line == ruling_line(verdict) or is_remark(line) }
   claim tells_of_faults(result, shoot, verdict)
+  claim if verdict.is_safe() {
+    result.get(0) == ruling_line(verdict) and result.get(1) == counted_line(shoot, verdict)
+  }
 
   var lines: List<Text> = [ruling_line(verdict)]
+  if verdict.is_safe() { lines.push(counted_line(shoot, verdict)) }
+
   for at, tally in verdict.files {
     invariant every done in verdict.files[..at] { tells_of_backups(lines, shoot, done) }
 
@@ -152,6 +157,17 @@ fn verdict_lines(shoot: Shoot, verdict: Verdict) -> List<Text> {
 
   lines.push("")
   lines
+}
+
+// A misspelled device counts as another one, and this is where the wrangler can see that.
+fn counted_line(shoot: Shoot, verdict: Verdict) -> Text {
+  claim is_remark(result)
+
+  parts = verdict.counted.map(count => {
+    "{shoot.devices.spelling(count.device)} ({count.files.with_noun("file")})"
+  })
+
+  indented(1, "counted on {parts.join(", ")}")
 }
 
 fn summary(verdict: Verdict) -> Text {

@@ -59,6 +59,7 @@ test "a bad copy is named even if the card passes" {
   ]
   expect described(["A,x,5,{xxh(1)}"], manifest) == [
     "SAFE TO WIPE  A: 1 file with at least 2 copies",
+    "  counted on RAID (1 file), SSD (1 file)",
     "  x has 2 copies, which is enough",
     "    Mirror:x was never verified (test.csv:4)",
     "",
@@ -80,8 +81,9 @@ test "every kind of backup that doesn't count is named, even if the card passes"
     ("A,x,5,{xxh(1)},verified", "A:x is on a camera card"),
   )
 
-  expect described(["A,x,5,{xxh(1)}"], backed_up_x() + ["{row}"])[..3] == [
+  expect described(["A,x,5,{xxh(1)}"], backed_up_x() + ["{row}"])[..4] == [
     "SAFE TO WIPE  A: 1 file with at least 2 copies",
+    "  counted on RAID (1 file), SSD (1 file)",
     "  x has 2 copies, which is enough",
     "    {words} (test.csv:4)",
   ]
@@ -110,8 +112,9 @@ test "each gap in a card's clips is named" {
 }
 
 test "a card that no camera report has passes with a warning" {
-  expect described(["A,x,5,{xxh(1)}"], backed_up_x(), [])[..2] == [
+  expect described(["A,x,5,{xxh(1)}"], backed_up_x(), [])[..3] == [
     "SAFE TO WIPE  A: 1 file with at least 2 copies",
+    "  counted on RAID (1 file), SSD (1 file)",
     "  no camera report has this card, so its clips weren't checked against one",
   ]
 }
@@ -121,6 +124,7 @@ test "a bad copy that could be from either card is named once, after the verdict
   strays = ["Mirror,x,5,{xxh(9)},", "Mirror,y,5,{xxh(9)},", "Mirror,edit.prproj,5,{xxh(9)},"]
   expect described(listing, backed_up_x() + strays) == [
     "SAFE TO WIPE  A: 1 file with at least 2 copies",
+    "  counted on RAID (1 file), SSD (1 file)",
     "",
     "These backups are named like files on these cards, but match none and don't count:",
     "  Mirror:x (unverified at test.csv:4)",
@@ -138,7 +142,7 @@ test "a rename doesn't hide a bad copy at the old path, whichever row comes firs
   rows: List<Text> = ["Mirror,y,5,{xxh(1)},verified,x", "Mirror,x,4,,failed,"]
   manifest = backed_up_x().map(row => "{row},") + each(rows, rows.reversed())
   lines = described(["A,x,5,{xxh(1)}"], manifest, more_columns: ",renamed_from")
-  expect lines[2].starts_with("    Mirror:x disagrees: it has 4 bytes, and the card has 5")
+  expect lines[3].starts_with("    Mirror:x disagrees: it has 4 bytes, and the card has 5")
 }
 
 test "a .DS_Store in a clip's folder doesn't hide that the clip is missing" {
@@ -179,4 +183,16 @@ test "a card is held if a backup was made from a file that its listing lacks" {
     "",
     "0 of 1 card can be wiped.",
   ]
+}
+
+test "a device is spelled as the list first has it, and sorted without regard to case" {
+  paperwork = Paperwork {
+    listings: [sheet(["card,path,size,checksum", "A,x,5,{xxh(1)}"])],
+    manifests: [sheet(["volume,path,size,checksum,status", backed_up_x().join("\n")])],
+    device_list: sheet(["volume,device", "Shuttle,\"SSD\nSAFE\"", "Unused,raid", "Media,RAID"]),
+  }
+
+  known = shoot.read_shoot(paperwork, today())
+  expect describe(known, [verdicts.judge(known, Name("A"), 2)])[1]
+    == "  counted on raid (1 file), SSD\u{fffd}SAFE (1 file)"
 }

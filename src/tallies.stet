@@ -62,6 +62,10 @@ pub spec fn Tally.has_traced_backups(self, shoot: Shoot) -> Bool {
 pub fn tally(shoot: Shoot, file: Original) -> Tally {
   claim result.file == file
   claim every device in result.devices { holds_copy(shoot, device, file) }
+  claim every device: Text {
+    result.devices.has(device) == holds_traced_copy(shoot, device, file)
+  }
+
   claim every needed: Needed {
     if has_traced_copies(shoot, file, needed) { result.is_enough(needed) }
   }
@@ -97,6 +101,40 @@ pub fn tally(shoot: Shoot, file: Original) -> Tally {
   }
 
   Tally { file, backups, devices }
+}
+
+// A device's key, and how many of a card's files have a copy that counts on it.
+pub data DeviceCount { device: Text, files: Int }
+
+// Returns the devices in order of name.
+pub fn count_by_device(tallies: [Tally]) -> List<DeviceCount> {
+  claim every count in result {
+    count.files > 0 and count.files == tallies.count(each => each.devices.has(count.device))
+  }
+
+  claim every each in tallies {
+    every device in each.devices {
+      any count in result { count.device == device }
+    }
+  }
+
+  var counts = Map<Text, Int>()
+  for at, each in tallies {
+    invariant every device: Text {
+      (counts.get(device) else 0) == tallies[..at].count(done => done.devices.has(device))
+    }
+
+    for device in each.devices { counts.get_or_insert(device, 0) += 1 }
+  }
+
+  devices = counts.keys().sorted()
+  prove every each in tallies {
+    every device in each.devices { counts.has(device) }
+  }
+
+  prove every device, _ in counts { devices.has(device) }
+
+  devices.map(device => DeviceCount { device, files: counts[device] })
 }
 
 // The harm to rule out: however the lost devices are chosen, a good copy outlives them.

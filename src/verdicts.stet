@@ -3,13 +3,14 @@ import ./names { Name }
 import ./omissions { Omission }
 import ./pieces { Gap, has_traced_piece, is_whole_and_safe, names_missing_pieces }
 import ./shoot { Shoot }
-import ./tallies { Needed, Tally, has_traced_copies, is_backed_up }
+import ./tallies { DeviceCount, Needed, Tally, has_traced_copies, holds_traced_copy, is_backed_up }
 
 // `files` is empty if no listing has the card. `is_reported` says whether a camera report has it.
 pub data Verdict {
   card: Name,
   needed: Needed,
   files: List<Tally>,
+  counted: List<DeviceCount>,
   gaps: List<Gap>,
   omissions: List<Omission>,
   is_reported: Bool,
@@ -50,10 +51,27 @@ pub spec fn must_pass(shoot: Shoot, card: Name, needed: Int) -> Bool {
     }
 }
 
+// Whether these are just the devices on which the card's own files count, with how many do.
+spec fn are_counts_for(counted: [DeviceCount], shoot: Shoot, card: Name) -> Bool {
+  (every count in counted {
+    count.files > 0
+      and count.files
+        == shoot.files_on(card).count(file => holds_traced_copy(shoot, count.device, file))
+  })
+    and every file in shoot.files_on(card) {
+      every device: Text {
+        if holds_traced_copy(shoot, device, file) {
+          any count in counted { count.device == device }
+        }
+      }
+    }
+}
+
 pub fn judge(shoot: Shoot, card: Name, needed: Needed) -> Verdict {
   claim result.card == card and result.needed == needed
   claim if result.is_safe() { may_be_wiped(shoot, card, needed) }
   claim if must_pass(shoot, card, needed) { result.is_safe() }
+  claim are_counts_for(result.counted, shoot, card)
   claim every file in shoot.files_on(card) {
     any tally in result.files { tally.file == file and tally.has_traced_backups(shoot) }
   }
@@ -63,6 +81,7 @@ pub fn judge(shoot: Shoot, card: Name, needed: Needed) -> Verdict {
   }
 
   files = shoot.files_on(card).map(file => tallies.tally(shoot, file))
+  counted = tallies.count_by_device(files)
   var gaps = List<Gap>()
   for clip in shoot.clips {
     if clip.is_on(card) { gaps.append(pieces.gaps_in(shoot, clip, card, needed)) }
@@ -70,5 +89,5 @@ pub fn judge(shoot: Shoot, card: Name, needed: Needed) -> Verdict {
 
   omitted = shoot.omissions.filter(omission => omission.card == card.key)
   is_reported = shoot.clips.any(clip => clip.is_on(card))
-  Verdict { card, needed, files, gaps, omissions: omitted, is_reported }
+  Verdict { card, needed, files, counted, gaps, omissions: omitted, is_reported }
 }

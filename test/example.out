@@ -1,4 +1,5 @@
 SAFE TO WIPE  A001: 2 files with at least 2 copies
+  counted on RAID (2 files), SSD 1 (2 files)
 
 DO NOT WIPE   A002: 1 gap in its clips; 1 file with at least 2 copies
   clip A002C001 has a piece on A003 that's short of 2 copies (reports/day1.csv:4)
