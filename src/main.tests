@@ -231,3 +231,61 @@ test "a card that passes shows the devices that were counted, even a misspelled 
 
   small.expect_run("shoot", CommandResult { stdout })
 }
+
+test "a lost folder takes its copies with it, and no others" with scenarios {
+  small = Small {
+    listing: ["A001,CLIP/C1.mov,100,{xxh(1)}", "A0010,CLIP/C2.mov,100,{xxh(2)}"],
+    report: ["C1,A001", "C2,A0010"],
+    manifest: [
+      "volume,path,size,checksum,status",
+      "Media,A001/CLIP/C1.mov,100,{xxh(1)},verified",
+      "Shuttle,A001/CLIP/C1.mov,100,{xxh(1)},verified",
+      "Media,A0010/CLIP/C2.mov,100,{xxh(2)},verified",
+      "Shuttle,A0010/CLIP/C2.mov,100,{xxh(2)},verified",
+      "Shuttle,A001,,,missing",
+    ],
+  }
+
+  stdout = """
+    DO NOT WIPE   A001: 1 of 1 file short of 2 copies
+      CLIP/C1.mov has 1 copy, and needs 2
+        Media:A001/CLIP/C1.mov counts, on RAID
+        Shuttle:A001/CLIP/C1.mov was found to be missing (backups/b.csv:6)
+
+    SAFE TO WIPE  A0010: 1 file with at least 2 copies
+      counted on RAID (1 file), SSD (1 file)
+
+    1 of 2 cards can be wiped.
+
+    """
+
+  small.expect_run("shoot", CommandResult { exit_code: 1, stdout })
+}
+
+test "after a whole volume fails, just the copies that are verified again count" with scenarios {
+  small = Small {
+    listing: ["A001,CLIP/C1.mov,100,{xxh(1)}", "A001,CLIP/C2.mov,100,{xxh(2)}"],
+    report: ["C1,A001", "C2,A001"],
+    manifest: [
+      "volume,path,size,checksum,status,time",
+      "Media,A001/CLIP/C1.mov,100,{xxh(1)},verified,2026-05-04T10:00:00Z",
+      "Media,A001/CLIP/C2.mov,100,{xxh(2)},verified,2026-05-04T10:00:00Z",
+      "Shuttle,A001/CLIP/C1.mov,100,{xxh(1)},verified,2026-05-04T10:00:00Z",
+      "Shuttle,A001/CLIP/C2.mov,100,{xxh(2)},verified,2026-05-04T10:00:00Z",
+      "Shuttle,/Volumes/Shuttle,4096,,failed,2026-05-04T12:00:00Z",
+      "Shuttle,A001/CLIP/C1.mov,100,{xxh(1)},verified,2026-05-04T14:00:00Z",
+    ],
+  }
+
+  stdout = """
+    DO NOT WIPE   A001: 1 of 2 files short of 2 copies
+      CLIP/C2.mov has 1 copy, and needs 2
+        Media:A001/CLIP/C2.mov counts, on RAID
+        Shuttle:A001/CLIP/C2.mov failed its verification (backups/b.csv:6)
+
+    0 of 1 card can be wiped.
+
+    """
+
+  small.expect_run("shoot", CommandResult { exit_code: 1, stdout })
+}
