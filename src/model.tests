@@ -23,7 +23,29 @@ table Volume | drive: Str? {
   b          | none
 }
 
-type Slot = x | y | z
+// One folder's name begins with another's.
+table Slot | path: Str {
+  x        | "a/x"
+  y        | "a/b/y"
+  z        | "a0/z"
+}
+
+table Folder | path: Str {
+  top        | ""
+  outer      | "a"
+  inner      | "a/b"
+  neighbor   | "a0"
+  elsewhere  | "b"
+}
+
+table holds(folder: Folder, slot: Slot) -> Bool {
+  :top      | _        => true
+  :outer    | :x or :y => true
+  :inner    | :y       => true
+  :neighbor | :z       => true
+  _         | _        => false
+}
+
 data Place { volume: Volume, slot: Slot }
 type Damage = intact | cut_short | scrambled
 data Stored { file: File, damage: Damage, is_verified: Bool }
@@ -33,6 +55,8 @@ type Step =
   | verify(Place)
   | fail_check(Place)
   | lose(Place)
+  | fail_folder(Volume, Folder)
+  | lose_folder(Volume, Folder)
   | rename(Place, Slot)
 
 // Where a tool starts its paths from. The day's tools take turns to write its rows.
@@ -45,12 +69,13 @@ type Day {
   roots: List<Root>,
 }
 
-fn Day.path_of(self, place: Place) -> Text {
+// The top of a volume has no path from itself, so it's written as a Mac would.
+fn Day.spelled(self, volume: Volume, path: Str) -> Text {
   root = if @roots.is_empty() { Root.volume } else { @roots[@rows.size % @roots.size] }
   match root {
-    :volume => "{place.slot.name}"
-    :mac => "/Volumes/{place.volume.name.upper_ascii()}/{place.slot.name}"
-    :windows => "{Char(u8('D' + @rows.size % 3))}:\\{place.slot.name}"
+    :volume if not path.is_empty() => "{path}"
+    :volume | :mac => "/Volumes/{volume.name.upper_ascii()}/{path}"
+    :windows => "{Char(u8('D' + @rows.size % 3))}:\\{path}"
   }
 }
 
@@ -62,8 +87,10 @@ fn Day.act(edit self, step: Step) {
     }
     :fail_check(place) => if @drives.swap_remove(place) is not none { @log(place, ",,failed,,") }
     :lose(place) => if @drives.swap_remove(place) is not none { @log(place, ",,missing,,") }
+    :fail_folder(volume, folder) => @drop_folder(volume, folder, "4096,,failed,,")
+    :lose_folder(volume, folder) => @drop_folder(volume, folder, ",,missing,,")
     :rename(from, slot) => if @drives.swap_remove(from) is some(stored) {
-      @store(Place { ..from, slot }, stored, renamed_from: @path_of(from))
+      @store(Place { ..from, slot }, stored, renamed_from: @spelled(from.volume, from.slot.path))
     }
   }
 }
@@ -76,9 +103,16 @@ fn Day.store(edit self, place: Place, stored: Stored, renamed_from: Str = "") {
   @log(place, "{size},{checksum},{status},{stored.file.card}/{stored.file.path},{renamed_from}")
 }
 
-fn Day.log(edit self, place: Place, cells: Str) {
+fn Day.drop_folder(edit self, volume: Volume, folder: Folder, cells: Str) {
+  @drives.retain((place, _) => place.volume != volume or not holds(folder, place.slot))
+  @log_path(volume, folder.path, cells)
+}
+
+fn Day.log(edit self, place: Place, cells: Str) { @log_path(place.volume, place.slot.path, cells) }
+
+fn Day.log_path(edit self, volume: Volume, path: Str, cells: Str) {
   time = if @has_times { "{today() - 12h + 1s * @rows.size}" } else { "" }
-  @rows.push("{place.volume.name},{@path_of(place)},{cells},{time}")
+  @rows.push("{volume.name},{@spelled(volume, path)},{cells},{time}")
 }
 
 // The day begins with each file on two drives, so that a few steps can tip a verdict either way.
@@ -167,7 +201,7 @@ test "every damaged or unverified copy is named under its card" (steps: List<Ste
   for place, stored in day.drives {
     printed =
       output.describe(known, [verdicts.judge(known, Name(stored.file.card), needed)]).join("\n")
-    name = "{place.volume.name}:{place.slot.name}"
+    name = "{place.volume.name}:{place.slot.path}"
     if stored.damage is not :intact {
       expect printed.contains("{name} disagrees")
     } else if not stored.is_verified {
