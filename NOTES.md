@@ -67,6 +67,9 @@
 - Each row of a report is a clip of its own, so two rows with one name don't make a span.
 - An empty or hidden file, or a sidecar such as an .xml, doesn't show that a clip is on a card. It
   still needs its copies. The extensions are listed in src/clips.stet.
+- A copy's own rows are cited before its folders'. Of a folder's rows with one status, only the latest,
+  and the first with no time, are cited.
+- Only a `failed` or `missing` row reaches below a folder. Verifying the folder brings no copy back.
 - A renamed copy is verified only if a row for its new path says so.
 - A backup whose `source`, or else path, ends in a listed CARD/PATH is taken for that file alone.
   Any other is taken for the file with its size and checksum. If several files have those, the path

@@ -55,6 +55,8 @@ folders may hold any number of files, and [example/](example) has a small shoot.
 - **A backup's path** starts at the top of its volume, or else with `/Volumes/VOLUME/` or a drive
   letter. Rows that start anywhere else aren't known to be about the same copy.
 - **A status** is `verified` (read back from the volume), `unverified` or blank, `failed` or `missing`.
+- **A `failed` or `missing` row for a folder** is also a row about each copy below it on that volume,
+  with just its status, line and time. For a whole volume, write `/Volumes/VOLUME` or a drive letter.
 - **A clip that spans cards** has them all in its report's `card` cell, as in `A002+A003`.
 - **A clip's files** are those named after it, or in a folder that is, with or without an extension.
   If your camera names them otherwise, fill in the listing's `clip` column.
@@ -78,6 +80,9 @@ folders may hold any number of files, and [example/](example) has a small shoot.
 - **Every row is kept.** Each sheet is read to its end, and each row that isn't blank is in the shoot,
   with all the rows about one path on one volume together. If a file or a row can't be read, no verdict
   is printed.
+- **A folder's loss reaches its copies.** Each backup below a folder that's missing or failed has that
+  row too, or one with its status that stands at least as long. Which folders a path is below, and that
+  the row brings nothing else and reaches no other backup, are only tested.
 - **A card passes only if** it has a listing, and each of its files has a copy that counts on as many
   different devices as were asked for. So whichever devices are lost, a good copy of each file is left
   as long as fewer than that many are. Each clip that a report puts on it also has to have footage on
@@ -112,7 +117,7 @@ folders may hold any number of files, and [example/](example) has a small shoot.
   many kinds of CSV file and read back.
 - Which file any other backup is traced to. A wrong guess can't make a bad copy count, but it could hold
   a card, or leave a bad copy unnamed. One test acts out generated days on set, in which copies are
-  overwritten, renamed and lost. Another lays copies out by source, path, name or content alone, with
+  overwritten, renamed and lost, alone or with their folders. Another lays copies out by source, path, name or content alone, with
   identical files and sidecars. Both compare the answer with what's really on their pretend drives.
 - Finding a clip's files, and telling footage from sidecars.
 - Finding the files that a listing lacks, by a backup's `source`, and naming them.

@@ -1,6 +1,7 @@
 // What the backup manifests say about the files on each volume.
 import time
 import ./checksums { Checksum }
+import ./losses { has_loss, is_below }
 import ./names { Name }
 import ./sheets { Line, Row, Sheet }
 
@@ -18,6 +19,13 @@ pub data Record {
   source: Name? = none,        // The CARD/PATH that it was copied from.
   renamed_from: Size? = none,  // The position of the backup that has its old path.
   moved: Checksum? = none,     // At a path that a rename left, the checksum that the rename gave.
+}
+
+pub fn Record.is_loss(self) -> Bool { @status is :failed | :missing }
+
+// Only times can show this.
+pub fn Record.is_before(self, other: Record) -> Bool {
+  @time is some(written) and other.time is some(later) and written < later
 }
 
 // One path on one volume, with every row about it. They're judged together, since a row that says
@@ -90,6 +98,17 @@ pub fn read_manifests(manifests: [Sheet], now: Moment) -> List<Backup> {
 
   claim if succeeds { has_each_place_once(result) }
 
+  // A row that finds a folder missing or failed is also kept with each copy below it.
+  claim if succeeds {
+    every read_entry(_, _) returned entry {
+      every backup in result {
+        if entry.record.is_loss() and is_below(backup, entry.volume, entry.path) {
+          has_loss(backup.records, entry.record)
+        }
+      }
+    }
+  }
+
   var catalog = Catalog {}
   for manifest in manifests {
     invariant every read_entry(_, _) returned entry { catalog.entries.has(entry) }
@@ -97,7 +116,9 @@ pub fn read_manifests(manifests: [Sheet], now: Moment) -> List<Backup> {
     catalog.add_manifest(manifest, now)
   }
 
-  catalog.backups
+  var backups = take catalog.backups
+  losses.spread_to_copies(edit backups)
+  backups
 }
 
 type Catalog {

@@ -61,15 +61,28 @@ fn plain_path(path: Str) -> Text {
 }
 
 // Gives a path one key, whether or not it begins with where a Mac or Windows mounts its volume.
+// The top of the volume gets the key "".
 pub fn within_volume(path: Name, volume: Name) -> Name {
-  if path.key.cut('/') is (drive, some(rest)) and drive.bytes is ['a'..='z', ':'] {
-    return Name { ..path, key: rest }
-  }
+  (drive, rest) = path.key.cut('/')
+  if drive.bytes is ['a'..='z', ':'] { return Name { ..path, key: rest else "" } }
+  if path.key == "volumes/{volume.key}" { return Name { ..path, key: "" } }
 
   Name { ..path, key: path.key.trim_prefix("volumes/{volume.key}/") }
 }
 
 pub fn file_name(path: Str) -> Str { path.cut_last('/').1 else path }
+
+// Returns each folder that the path is below, ending with "" for the top. Like any path, a folder's
+// has no spaces at either end.
+pub fn folders_of(path: Str) -> List<Str> {
+  var found = List<Str>(), inner = path
+  while not inner.is_empty() {
+    inner = if inner.cut_last('/') is (outer, some(_)) { outer } else { "" }
+    found.push(inner.trim())
+  }
+
+  found
+}
 
 // Returns the path, and then what's left as each of its folders is dropped from the front.
 pub fn endings(path: Str) -> List<Str> {

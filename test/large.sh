@@ -41,6 +41,17 @@ test "$(grep 'DO NOT WIPE' out | cut -d: -f1 | tr -s ' \n' ' ')" \
 test "$(grep -c 'disagrees: it has 12 bytes' out)" = 1
 test "$(grep -c 'SAFE TO WIPE' out)" = $((${CARDS:-400} - 3))
 
+# An audit that says 10,000 times that a volume is gone takes each of its copies away, just once.
+# The damaged copy is still named for its size.
+{ echo volume,path,size,checksum,status; yes Shuttle,E:,,,missing | head -n 10000; } \
+  > shoot/backups/audit.csv
+code=0
+timeout 60 "$PROGRAM" shoot > out || code=$?
+test "$code" = 1
+test "$(grep -c 'missing (backups/audit.csv:2)' out)" \
+  = $(($(grep -c ^Shuttle shoot/backups/all.csv) - 1))
+rm shoot/backups/audit.csv
+
 # With another algorithm, Mirror's copies have only their names to go by, and every card has those.
 # Each is named once, and not once for every card.
 sed '/^Mirror/s/xxh64/xxh3/' shoot/backups/all.csv > rehashed

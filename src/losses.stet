@@ -1,0 +1,96 @@
+// Applies what the manifests say of a lost or failed folder to the copies below it.
+import ./backups { Backup, Record }
+import ./names { Name, folders_of }
+
+// Rows about losses, by the keys of their volume and their path.
+type Losses = Map<(Text, Text), List<Record>>
+
+// Whether one of the records does all that the loss does to a copy.
+pub spec fn has_loss(records: [Record], loss: Record) -> Bool {
+  any record in records { covers(record, loss) }
+}
+
+pub spec fn is_below(backup: Backup, volume: Name, folder: Name) -> Bool {
+  backup.volume.key == volume.key and folders_of(backup.path.key).has(folder.key.trim())
+}
+
+pub fn spread_to_copies(edit backups: List<Backup>) {
+  claim backups.size == (old backups).size
+  claim every position, backup in backups {
+    earlier = (old backups)[position]
+    backup.volume == earlier.volume
+      and backup.path == earlier.path
+      and every record in earlier.records { backup.records.has(record) }
+  }
+
+  claim every folder in old backups {
+    every loss in folder.records {
+      every backup in backups {
+        if loss.is_loss() and is_below(backup, folder.volume, folder.path) {
+          has_loss(backup.records, loss)
+        }
+      }
+    }
+  }
+
+  losses = find_losses(backups)
+  if losses.is_empty() { return }
+
+  for edit backup in backups { add_folders_rows(edit backup, losses) }
+}
+
+fn add_folders_rows(edit backup: Backup, losses: Losses) {
+  claim backup.volume == (old backup).volume and backup.path == (old backup).path
+  claim every record in (old backup).records { backup.records.has(record) }
+  claim every place, rows in losses {
+    if place.0 == backup.volume.key and folders_of(backup.path.key).has(place.1) {
+      every row in rows { backup.records.has(row) }
+    }
+  }
+
+  for folder in folders_of(backup.path.key) {
+    if losses.get((backup.volume.key, folder)) is some(rows) { backup.records.extend(rows) }
+  }
+}
+
+fn find_losses(backups: [Backup]) -> Losses {
+  claim every backup in backups {
+    every record in backup.records {
+      if record.is_loss() {
+        result.get((backup.volume.key, backup.path.key.trim())) is some(rows)
+          and has_loss(rows, record)
+      }
+    }
+  }
+
+  var losses: Losses = Map()
+  for backup in backups {
+    for record in backup.records {
+      if not record.is_loss() { continue }
+
+      // A folder's size, checksum and source aren't those of the files in it.
+      loss = Record { line: record.line, status: record.status, time: record.time }
+      add_loss(edit losses.get_or_insert((backup.volume.key, backup.path.key.trim()), []), loss)
+    }
+  }
+
+  losses
+}
+
+// Keeps at most four rows for a folder, since each goes to every copy below it.
+fn add_loss(edit rows: List<Record>, loss: Record) {
+  claim has_loss(rows, loss)
+  claim every other: Record {
+    if has_loss(old rows, other) { has_loss(rows, other) }
+  }
+
+  if rows.any(row => covers(row, loss)) { return }
+
+  rows.retain(row => not covers(loss, row))
+  rows.push(loss)
+}
+
+// Whether the row says what the other does, and stands for at least as long.
+fn covers(row: Record, other: Record) -> Bool {
+  row.status == other.status and (row.time == other.time or other.is_before(row))
+}
