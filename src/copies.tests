@@ -64,3 +64,10 @@ test "a copy has to be on a known drive" {
   expect judged(["5,{xxh(1)},verified"], volume: "Medai") == "unlisted_volume at 2"
   expect judged(["5,{xxh(1)},verified"], volume: "A001") == "on_camera_card at 2"
 }
+
+test "a loss isn't undone by a later unverified row and a verified one with no time" {
+  (early, late) = ("2026-05-04T09:00:00Z", "2026-05-04T10:00:00Z")
+  status = each("missing", "failed")
+  expect judged(["5,{xxh(1)},verified", ",,{status},{early}", "5,{xxh(1)},unverified,{late}"])
+    == "{status} at 3"
+}
