@@ -72,6 +72,15 @@ pub fn standing(backup: Backup, file: Original, devices: Devices) -> Standing {
   claim if result is :counts(device) { devices.home(backup.volume) == :drive(device) }
   claim if must_be_named(backup, file) { result is :refused(fault, _) and fault is not :renamed }
 
+  // The harm to rule out, whichever rows stand: nobody has read the copy back since it was lost.
+  claim every loss in backup.records {
+    if result is :counts(_) and loss.status is :failed | :missing {
+      loss.time is some(lost) and any record in backup.records {
+        record.status is :verified and record.time is some(verified) and lost < verified
+      }
+    }
+  }
+
   records = backup.current_records()
   for record in records {
     if damage(record, file) is some(fault) { return :refused(fault, record.line) }
