@@ -37,8 +37,9 @@
 1. A card never passes while any of its files falls short, or if nothing lists its files.
 2. A copy counts only if its size and checksum match the card's original, however many other copies
    agree with it.
-3. A copy that was never verified doesn't count, and nor does one that has since failed a check or
-   been overwritten.
+3. A copy that was never verified doesn't count, and nor does one that has since been overwritten.
+   One that was found missing or failed, alone or with its folder, doesn't count unless a later row
+   verifies it.
 4. Two copies on one physical device count as one, and a copy on a camera card doesn't count. So
    with two copies, losing any one drive after a wipe loses no footage.
 5. A card never passes while a piece of one of its clips is missing or falls short, even if that

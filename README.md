@@ -94,7 +94,8 @@ folders may hold any number of files, and [example/](example) has a small shoot.
   line that shows them, are only tested.
 - **A backup that's traced to a file counts exactly when** it's on a drive, one of its standing rows
   says that it was verified, and all of them give the original's size and checksum and show no failure,
-  loss or renaming of that path. A row stands unless a later one has replaced it.
+  loss or renaming of that path. A row stands unless a later one has replaced it. Each `failed` or
+  `missing` row, standing or not, also needs a `verified` one with a later time.
 - **A volume's drive is the one that the device list gives it.** A list that puts a volume on two
   devices, or a device on another, is refused. No copy counts on a card that a listing or a report
   names, or on a device that such a card is on.

@@ -51,6 +51,26 @@ pub fn Backup.current_records(self) -> List<Record> {
   @records.filter(record => record.time is none or record.time == latest)
 }
 
+// Any later row replaces a loss, but only a later verification makes it good.
+pub spec fn Backup.is_verified_since_losses(self) -> Bool {
+  every loss in @records {
+    if loss.is_loss() {
+      any record in @records { record.status is :verified and loss.is_before(record) }
+    }
+  }
+}
+
+pub fn Backup.unmended_loss(self) -> Record? {
+  claim (result is none) == @is_verified_since_losses()
+
+  latest =
+    @records.filter(record => record.status is :verified).filter_map(record => record.time).max()
+  @records.first_where(record => {
+    record.is_loss()
+      and not (record.time is some(lost) and latest is some(verified) and lost < verified)
+  })
+}
+
 // What one row says. `old_path` is its renamed_from cell.
 data Entry { volume: Name, path: Name, record: Record, old_path: Name? }
 

@@ -24,6 +24,7 @@ pub type Standing = counts(device: Name) | refused(Fault, Line)
 // The rule for a copy, wherever it's kept.
 pub spec fn is_verified_copy(backup: Backup, file: Original) -> Bool {
   file.checksum is not none
+    and backup.is_verified_since_losses()
     and (any record in backup.records { backup.stands(record) and record.status is :verified })
     and every record in backup.records {
       if backup.stands(record) {
@@ -102,6 +103,11 @@ pub fn standing(backup: Backup, file: Original, devices: Devices) -> Standing {
 
   if records.first_where(record => not is_comparable(record, file)) is some(record) {
     return :refused(:not_comparable, record.line)
+  }
+
+  // The verified row may have no time, and so be from before a loss that another row replaced.
+  if backup.unmended_loss() is some(loss) {
+    return :refused(if loss.status is :missing { :missing } else { :failed }, loss.line)
   }
 
   match devices.home(backup.volume) {

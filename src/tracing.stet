@@ -236,6 +236,8 @@ fn Index.trace(
 
 // Whether the backup is a verified copy of whatever has this row's size and checksum.
 fn is_verified_as(backup: Backup, row: Record) -> Bool {
+  if backup.unmended_loss() is not none { return false }
+
   records = backup.current_records()
   records.any(record => record.status is :verified) and records.all(record => {
     record.status is :verified | :unverified
