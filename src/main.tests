@@ -289,3 +289,18 @@ test "after a whole volume fails, just the copies that are verified again count"
 
   small.expect_run("shoot", CommandResult { exit_code: 1, stdout })
 }
+
+test "a span that's written with a comma doesn't let its first card pass" with scenarios {
+  small = Small {
+    listing: ["A002,C1.mov,100,{xxh(1)}", "A003,C1.mov,100,{xxh(2)}"],
+    report: [`C1,"A002,A003"`],
+    manifest: [
+      "volume,path,size,checksum,status",
+      "Media,A002/C1.mov,100,{xxh(1)},verified",
+      "Shuttle,A002/C1.mov,100,{xxh(1)},verified",
+    ],
+  }
+
+  message = `reports/r.csv:2: the card "A002,A003" isn't one name, or several joined by +`
+  small.expect_run("shoot A002", refused(message))
+}
