@@ -19,6 +19,37 @@ test "a span has to name each of its cards" {
     == "test.csv:2: the card \"{cell}\" isn't one name, or several joined by +"
 }
 
+table Joiner | text: Str {
+  plus       | "+"
+  comma      | ","
+  semicolon  | ";"
+  ampersand  | "&"
+}
+
+data Joint { joiner: Joiner, is_spaced: Bool }
+
+test "a list of cards is read as each of them, or refused, and is never one card" (
+  first: Joint,
+  more: List<Joint>,
+) {
+  joints = [first] + more
+  var cell = "A0"
+  for at, joint in joints {
+    space = if joint.is_spaced { " " } else { "" }
+    cell.add("{space}{joint.joiner.text}{space}A{at + 1}")
+  }
+
+  if joints.all(joint => joint.joiner is :plus) {
+    spanning = clip("C1,\"{cell}\"")
+    for card in 0..=joints.size { expect spanning.is_on(Name("A{card}")) }
+  } else {
+    expect refusal(() => { _ = clip("C1,\"{cell}\"") }).starts_with("test.csv:2: the card ")
+  }
+
+  listing = sheet(["card,path,size,checksum", "\"{cell}\",C1.mov,5,"])
+  expect refusal(() => { _ = cards.read_listings([listing]) }).starts_with("test.csv:2: a card ")
+}
+
 fn is_included(clip_name: Str, row: Str) -> Bool { clip("{clip_name},A").includes(file(row)) }
 
 test is_included {
