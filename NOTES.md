@@ -22,8 +22,6 @@
 - **Are two report rows with one clip name and one card two clips?** One file does for both, since
   reports overlap. So a card that's reused under its old name, with the same clip names and no new
   listing, passes on its old one. The alternative is to refuse such rows.
-- **Should a span that's written `A002,A003` be refused?** It's read as one card of that name, which
-  is held. A002 and A003 are judged without that clip.
 - **Should a row with no checksum, or another algorithm's, spoil a verified copy?** It does, unless
   times show that the verified row is later. It could be passed over instead, if its size agrees.
 - **Should a `source` that a listing lacks hold the card, or only warn?** It holds it. That's only
@@ -52,7 +50,8 @@
 
 - Names, paths and headings are compared without regard to case, how accents are encoded, invisible
   characters or spaces at either end. Any run of spaces, of any kind, is one space.
-- A path may use either slash, and can't contain `..`. A card's name has no slash or plus.
+- A path may use either slash, and can't contain `..`. In a listing or a report, a card's name has no
+  slash, plus, comma, semicolon or ampersand.
 - Cells may be separated by commas, semicolons, tabs or bars. A cell that looks blank is blank.
 - `cards/`, `reports/` and `backups/` all have to exist. Every file below them is read, whatever its
   extension, unless it's hidden. A link that leads out of one of them is refused.

@@ -57,7 +57,9 @@ folders may hold any number of files, and [example/](example) has a small shoot.
 - **A status** is `verified` (read back from the volume), `unverified` or blank, `failed` or `missing`.
 - **A `failed` or `missing` row for a folder** is also a row about each copy below it on that volume,
   with just its status, line and time. For a whole volume, write `/Volumes/VOLUME` or a drive letter.
-- **A clip that spans cards** has them all in its report's `card` cell, as in `A002+A003`.
+- **A clip that spans cards** has them all in its report's `card` cell, as in `A002+A003`. A card's
+  name with a comma, semicolon or ampersand is refused. A span that's joined in any other way, as in
+  `A002 A003`, is one unknown card, so A002 and A003 are judged without that clip.
 - **A clip's files** are those named after it, or in a folder that is, with or without an extension.
   If your camera names them otherwise, fill in the listing's `clip` column.
 - **A renamed copy** is known by its size and checksum. To have a damaged one named too, give its

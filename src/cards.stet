@@ -92,16 +92,19 @@ fn Catalog.add(edit self, take file: Original, line: Line) {
 }
 
 // Returns none for a blank name, or one with a character that has another use: a slash comes
-// between a card and a path, and a plus between the cards of a clip.
+// between a card and a path, and a plus between the cards of a clip. People also list cards with
+// commas, semicolons and ampersands, and such a list mustn't be taken for one card.
 pub fn read_card_name(text: Str) -> Name? {
   name = Name(text)
-  if name.key.is_empty() or name.key.bytes.any(byte => byte is '/' | '\\' | '+') { return none }
+  has_separator = name.key.bytes.any(byte => byte is '/' | '\\' | '+' | ',' | ';' | '&')
+  if name.key.is_empty() or has_separator { return none }
   name
 }
 
 fn read_original(row: Row) -> Original {
-  card = read_card_name(row.required_cell("card"))
-    else fail row.mistake("a card needs a name with no slash or plus in it")
+  card = read_card_name(row.required_cell("card")) else fail row.mistake(
+    "a card needs a name with no slash or plus in it, and no comma, semicolon or ampersand"
+  )
   clip = row.cell("clip").map(name => Name(name))
   Original { card, path: row.path("path"), size: row.size(), checksum: row.checksum(), clip }
 }

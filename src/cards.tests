@@ -34,5 +34,5 @@ test "a file can't be in two clips" {
 test "a card's name can't be mistaken for a path or for two cards" {
   listing = sheet([header, "{each("A/1", `A\1`, "A+1")},a.mov,5,{xxh(1)}"])
   expect refusal(() => { _ = read_listings([listing]) })
-    == "test.csv:2: a card needs a name with no slash or plus in it"
+    == "test.csv:2: a card needs a name with no slash or plus in it, and no comma, semicolon or ampersand"
 }
