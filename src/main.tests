@@ -304,3 +304,24 @@ test "a span that's written with a comma doesn't let its first card pass" with s
   message = `reports/r.csv:2: the card "A002,A003" isn't one name, or several joined by +`
   small.expect_run("shoot A002", refused(message))
 }
+
+test "a proxy doesn't stand in for its clip" with scenarios {
+  files = ["C1.braw,100,{xxh(1)}", "Proxy/C1.mp4,100,{xxh(2)}", "Proxy/C2.mp4,100,{xxh(3)}"]
+  small = Small {
+    listing: files.map(file => "A001,{file}"),
+    report: ["C1,A001", "C2,A001"],
+    manifest: ["volume,path,size,checksum,status"]
+      + files.map(file => "Media,A001/{file},verified")
+      + files.map(file => "Shuttle,A001/{file},verified"),
+  }
+
+  stdout = """
+    DO NOT WIPE   A001: 1 gap in its clips; 3 files with at least 2 copies
+      clip C2 is missing its piece on A001: that card's listing has no footage for it (reports/r.csv:3)
+
+    0 of 1 card can be wiped.
+
+    """
+
+  small.expect_run("shoot", CommandResult { exit_code: 1, stdout })
+}
