@@ -93,3 +93,50 @@ test "a copy on a card that only a camera report names doesn't count" {
 test "a copy doesn't count once it has failed a check that gave its full path" {
   expect not passes("B", on_two_devices([3]) + ["Media,/Volumes/Media/3.mov,,,failed"])
 }
+
+// Where cameras put a clip's files. Only some of them are the footage itself.
+table Stored   | path: Str                      | is_footage: Bool {
+  plain        | "C1.braw"                      | true
+  in_folder    | "PRIVATE/M4ROOT/CLIP/C1.MP4"   | true
+  frame        | "C1/000001.ari"                | true
+  in_subway    | "Subway/C1.mov"                | true
+  not_proxy    | "no proxy/C1.mov"              | true
+  named_proxy  | "C1/Proxy"                     | true
+  proxy        | "Proxy/C1.mp4"                 | false
+  spaced_proxy | "Proxy /C1.mp4"                | false
+  deep_proxy   | `day 1\PROXIES\h264\C1.mov`    | false
+  inner_proxy  | "C1/proxy/000001.jpg"          | false
+  sub          | "XDROOT/Sub/C1.MP4"            | false
+  thumbnail    | "Thumbnails/C1.jpg"            | false
+  sony_picture | "PRIVATE/M4ROOT/THMBNL/C1.JPG" | false
+  sidecar      | "C1.xml"                       | false
+}
+
+data Listed { stored: Stored, names_clip: Bool, is_copied: Bool }
+
+test "a clip passes just when each card has its footage, and all of its files are copied" (
+  drawn: List<Listed>,
+) {
+  var files = drawn.sorted_by(file => Int(file.stored))
+  files.dedup_by(file => Int(file.stored))
+
+  // The clip starts on A, where all is well, and B has the drawn files.
+  var listing: List<Text> = ["card,path,size,checksum,clip", "A,C1.mov,5,{xxh(99)},"]
+  var manifest: List<Text> = ["volume,path,size,checksum,status", "V,A/C1.mov,5,{xxh(99)},verified"]
+  for at, file in files {
+    cells = "{file.stored.path},5,{xxh(at + 1)}"
+    listing.push("B,{cells},{if file.names_clip { "C1" } else { "" }}")
+    if file.is_copied { manifest.push("V,B/{cells},verified") }
+  }
+
+  paperwork = Paperwork {
+    listings: [sheet([listing.join("\n")])],
+    reports: [sheet(["clip,card", "C1,A+B"])],
+    manifests: [sheet([manifest.join("\n")])],
+    device_list: sheet(["volume,device", "V,RAID"]),
+  }
+
+  known = shoot.read_shoot(paperwork, today())
+  is_safe = files.any(file => file.stored.is_footage) and files.all(file => file.is_copied)
+  for card in ["A", "B"] { expect judge(known, Name(card), 1).is_safe() == is_safe }
+}
