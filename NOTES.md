@@ -16,9 +16,6 @@
   unverified, it's taken for the file that was renamed, which is judged under its new name, unless
   the rename has another checksum. Naming it always would be a false alarm after each "copy, rename,
   verify", but as it is, a second unverified copy of the same file at the old path isn't named.
-- **Does a thumbnail, a proxy or a sound file show that a clip is on a card?** It does if it's named
-  after the clip, since a .jpg, .mp4 or .wav may be the footage itself. The alternative is for the
-  wrangler to say which kinds of file are footage.
 - **Are two report rows with one clip name and one card two clips?** One file does for both, since
   reports overlap. So a card that's reused under its old name, with the same clip names and no new
   listing, passes on its old one. The alternative is to refuse such rows.

@@ -62,6 +62,9 @@ folders may hold any number of files, and [example/](example) has a small shoot.
   `A002 A003`, is one unknown card, so A002 and A003 are judged without that clip.
 - **A clip's files** are those named after it, or in a folder that is, with or without an extension.
   If your camera names them otherwise, fill in the listing's `clip` column.
+- **A proxy** doesn't show that a clip is on a card, even with a `clip`, but it still needs its copies.
+  That's any file below a folder named Proxy, Proxies, Sub, Thumbnails or THMBNL, in any case. A proxy
+  or sound file elsewhere is still taken for its clip.
 - **A renamed copy** is known by its size and checksum. To have a damaged one named too, give its
   `source` as `CARD/PATH`. If it's renamed later on its volume, add a row with the new `path`, and the
   old one in `renamed_from`.
@@ -122,7 +125,7 @@ folders may hold any number of files, and [example/](example) has a small shoot.
   a card, or leave a bad copy unnamed. One test acts out generated days on set, in which copies are
   overwritten, renamed and lost, alone or with their folders. Another lays copies out by source, path, name or content alone, with
   identical files and sidecars. Both compare the answer with what's really on their pretend drives.
-- Finding a clip's files, and telling footage from sidecars.
+- Finding a clip's files, and telling footage from sidecars and proxies.
 - Finding the files that a listing lacks, by a backup's `source`, and naming them.
 - The wording of each line, apart from a ruling and its card, and how lines are ordered and joined.
 - Speed. A script checks 400 cards with 600,000 copies, which takes about 3 seconds and 600 MB.

@@ -1,6 +1,6 @@
 // The clips that the camera reports say were shot, and which files are theirs.
 import ./cards { Original }
-import ./names { Name, file_name }
+import ./names { Name, file_name, folders_of }
 import ./sheets { Line, Row, Sheet }
 
 // A clip has a piece on each of its cards.
@@ -63,9 +63,14 @@ const sidecar_extensions: [Str] = [
   "xmp",
 ]
 
-// A sidecar, or a file that's hidden or empty, doesn't show that the clip itself is on the card.
+// Where cameras keep small versions of their clips, under the same names.
+const proxy_folders: [Str] = ["proxies", "proxy", "sub", "thmbnl", "thumbnails"]
+
+// A sidecar, a proxy, or a file that's hidden or empty, doesn't show that the clip itself is on the
+// card.
 pub fn is_footage(file: Original) -> Bool {
   name = file_name(file.path.key)
   is_sidecar = name.cut_last('.').1 is some(extension) and sidecar_extensions.has(extension)
-  file.size > 0 and not is_sidecar and not name.starts_with(".")
+  is_proxy = folders_of(file.path.key).any(folder => proxy_folders.has(file_name(folder).trim()))
+  file.size > 0 and not is_sidecar and not is_proxy and not name.starts_with(".")
 }
