@@ -93,6 +93,9 @@ folders may hold any number of files, and [example/](example) has a small shoot.
   as long as fewer than that many are. Each clip that a report puts on it also has to have footage on
   every one of its cards, and all of that clip's files have to have enough copies. A card is also held
   if its listing was found to lack a file.
+- **A listing is found to lack a file** whenever any row's `source` is CARD/PATH or /Volumes/CARD/PATH,
+  and no file in that card's listing has the row's content, or a path that ends in PATH or that PATH
+  ends in.
 - **A card does pass** if the backups that were traced to those files meet that rule.
 - **The devices that are counted for a card** are exactly those on which a backup that was traced to
   one of its own files counts, each with the number of those files. Their spelling and order, and the
@@ -126,7 +129,7 @@ folders may hold any number of files, and [example/](example) has a small shoot.
   overwritten, renamed and lost, alone or with their folders. Another lays copies out by source, path, name or content alone, with
   identical files and sidecars. Both compare the answer with what's really on their pretend drives.
 - Finding a clip's files, and telling footage from sidecars and proxies.
-- Finding the files that a listing lacks, by a backup's `source`, and naming them.
+- That a listing is found short for no other reason, and naming each file that it lacks.
 - The wording of each line, apart from a ruling and its card, and how lines are ordered and joined.
 - Speed. A script checks 400 cards with 600,000 copies, which takes about 3 seconds and 600 MB.
   Another has 160,000 files with one name and content.

@@ -325,3 +325,28 @@ test "a proxy doesn't stand in for its clip" with scenarios {
 
   small.expect_run("shoot", CommandResult { exit_code: 1, stdout })
 }
+
+test "a source that the listing lacks holds the card, even on a later row that failed"
+    with scenarios {
+  small = Small {
+    listing: ["A001,C1.mov,100,{xxh(1)}"],
+    report: ["C1,A001"],
+    manifest: [
+      "volume,path,size,checksum,status,source",
+      "Media,A001/C1.mov,100,{xxh(1)},verified,",
+      "Shuttle,A001/C1.mov,100,{xxh(1)},verified,",
+      "Shuttle,take2.mov,40,,unverified,",
+      "Shuttle,take2.mov,,,failed,A001/C2.mov",
+    ],
+  }
+
+  stdout = """
+    DO NOT WIPE   A001: 1 file missing from its listing; 1 file with at least 2 copies
+      A001/C2.mov isn't in the listing, but Shuttle:take2.mov was copied from it (backups/b.csv:5)
+
+    0 of 1 card can be wiped.
+
+    """
+
+  small.expect_run("shoot", CommandResult { exit_code: 1, stdout })
+}

@@ -84,10 +84,20 @@ pub fn folders_of(path: Str) -> List<Str> {
   found
 }
 
+// Whether the path is this ending, with any number of folders before it.
+pub spec fn ends_in(path: Str, ending: Str) -> Bool {
+  path.bytes.ends_with(ending.bytes)
+    and (path.size == ending.size or path.bytes[path.size - ending.size - 1] == '/')
+}
+
 // Returns the path, and then what's left as each of its folders is dropped from the front.
 pub fn endings(path: Str) -> List<Str> {
+  claim every ending in result { ends_in(path, ending) }
+
   var found: List<Str> = [path], ending = path
   while ending.cut('/').1 is some(rest) {
+    invariant path.bytes.ends_with(ending.bytes)
+
     ending = rest
     found.push(rest)
   }

@@ -2,18 +2,68 @@
 import ./backups { Backup, Record }
 import ./cards { Cards, Original }
 import ./checksums { Checksum }
-import ./names { Name, endings }
+import ./names { Name, endings, ends_in }
 import ./sheets { Line }
 
 // `card` is the key of the card's name, and `backup` is the position of the file's first backup.
 pub data Omission { card: Text, source: Name, backup: Size, line: Line }
 
+// Whether the row may be about this file, since one path ends in the other or they have one
+// content.
+spec fn may_be(file: Original, path: Str, record: Record) -> Bool {
+  ends_in(file.path.key, path)
+    or ends_in(path, file.path.key)
+    or (file.size > 0
+      and record.size == file.size
+      and file.checksum is not none
+      and record.checksum == file.checksum)
+}
+
+// The card that the row's source begins with, if its listing has nothing that could be that file.
+spec fn short_card(cards: Cards, record: Record) -> Str? {
+  source = try record.source
+  (card, some(path)) = source.key.trim_prefix("volumes/").cut('/') else return none
+  listed = try cards.get(card)
+  if any file in listed.files { may_be(file, path, record) } { none } else { card }
+}
+
+spec fn are_found(found: Map<(Text, Text), Omission>, cards: Cards, records: [Record]) -> Bool {
+  every record in records {
+    if short_card(cards, record) is some(card) {
+      any key, _ in found { key.0 == card }
+    }
+  }
+}
+
 // Goes only by a source that begins with the card. One that has the card's name further in may be
 // something that was added to another backup, such as an offload's log.
 pub fn find_omissions(cards: Cards, backups: [Backup]) -> List<Omission> {
+  // Any row can show that a listing is short, whatever its status and whichever rows came before.
+  claim every backup in backups {
+    every record in backup.records {
+      if short_card(cards, record) is some(card) {
+        any omission in result { omission.card == card }
+      }
+    }
+  }
+
   var listings = Map<Text, Listing>(), found = Map<(Text, Text), Omission>()
   for position, backup in backups {
-    for record in backup.records {
+    invariant every key, omission in found { omission.card == key.0 }
+    invariant every key, listing in listings {
+      cards.get(key) is some(listed) and listing.is_within(listed.files)
+    }
+
+    invariant every done in backups[..position] { are_found(found, cards, done.records) }
+
+    for at, record in backup.records {
+      invariant every done in backups[..position] { are_found(found, cards, done.records) }
+      invariant are_found(found, cards, backup.records[..at])
+      invariant every key, omission in found { omission.card == key.0 }
+      invariant every key, listing in listings {
+        cards.get(key) is some(listed) and listing.is_within(listed.files)
+      }
+
       source = record.source else continue
       (card, some(path)) = source.key.trim_prefix("volumes/").cut('/') else continue
       listed = cards.get(card) else continue
@@ -24,13 +74,32 @@ pub fn find_omissions(cards: Cards, backups: [Backup]) -> List<Omission> {
     }
   }
 
+  prove every _, omission in found { found.values().has(omission) }
+
   found.values()
 }
 
 // What one card's files can be known by.
 type Listing { paths: Set<Text>, endings: Set<Text>, contents: Set<(Int, Checksum)> }
 
+// Whether all that it knows comes from these files.
+spec fn Listing.is_within(self, files: [Original]) -> Bool {
+  (every path in @paths {
+    any file in files { file.path.key == path }
+  })
+    and (every ending in @endings {
+      any file in files { ends_in(file.path.key, ending) }
+    })
+    and every content in @contents {
+      any file in files {
+        file.size > 0 and file.size == content.0 and file.checksum == content.1
+      }
+    }
+}
+
 fn Listing.new(files: [Original]) -> Listing {
+  claim result.is_within(files)
+
   var listing = Listing { paths: Set(), endings: Set(), contents: Set() }
   for file in files {
     listing.paths.add(file.path.key)
@@ -45,6 +114,12 @@ fn Listing.new(files: [Original]) -> Listing {
 
 // A listing and a source may start their paths from different folders of the card.
 fn Listing.may_have(self, path: Str, record: Record) -> Bool {
+  claim every files: List<Original> {
+    if result and @is_within(files) {
+      any file in files { may_be(file, path, record) }
+    }
+  }
+
   if @endings.has(path) or endings(path).any(ending => @paths.has(ending)) { return true }
   (some(size), some(checksum)) = (record.size, record.checksum) else return false
   @contents.has((size, checksum))

@@ -25,3 +25,41 @@ test is_omitted {
   "B/m/clip/C3.mp4", 9          => false
   "A", 9                        => false
 }
+
+// Card A's listing has only the first of these.
+type Source = listed | first_unlisted | second_unlisted
+type Outcome = verified | unverified | failed | missing
+type Few = Int where 0 <= it <= 2
+
+data CopyRow {
+  path: Few,
+  source: Source?,
+  outcome: Outcome,
+  has_size: Bool,
+  has_checksum: Bool,
+  hours_ago: Few?,
+}
+
+fn CopyRow.text(self) -> Text {
+  size = if @has_size or @outcome is :verified | :unverified { "5" } else { "" }
+  checksum = if not @has_checksum { "" } else if @source is some(:listed) { xxh(1) } else { xxh(9) }
+  source = @source.map(file => "A/{file.name}") else ""
+  time = @hours_ago.map(hours => "{today() - 1h * hours}") else ""
+  "V,{@path},{size},{checksum},{@outcome.name},{source},{time}"
+}
+
+test "just the sources that a listing lacks are found, whatever else their rows say" (
+  rows: List<CopyRow>,
+) {
+  manifest =
+    sheet(["volume,path,size,checksum,status,source,time", rows.map(row => row.text()).join("\n")])
+
+  omitted = find_omissions(
+    cards.read_listings([sheet(["card,path,size,checksum", "A,listed,5,{xxh(1)}"])]),
+    backups.read_manifests([manifest], today()),
+  )
+
+  unlisted = Source.all.filter(file => file is not :listed and rows.any(row => row.source == file))
+  expect omitted.map(omission => omission.source.shown).sorted()
+    == unlisted.map(file => "A/{file.name}")
+}
