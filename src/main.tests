@@ -350,3 +350,36 @@ test "a source that the listing lacks holds the card, even on a later row that f
 
   small.expect_run("shoot", CommandResult { exit_code: 1, stdout })
 }
+
+test "a copy that was verified and also failed doesn't take a good one's place" with scenarios {
+  small = Small {
+    listing: [
+      "A001,C1.mov,100,{xxh(1)}",
+      "A001,look.cube,9,{xxh(3)}",
+      "B001,C2.mov,100,{xxh(2)}",
+      "B001,look.cube,9,{xxh(3)}",
+    ],
+    report: ["C1,A001", "C2,B001"],
+    manifest: [
+      "volume,path,size,checksum,status",
+      "Media,B001/C2.mov,100,{xxh(2)},verified",
+      "Media,B001/look.cube,9,{xxh(3)},verified",
+      "Shuttle,B001/C2.mov,100,{xxh(2)},verified",
+      "Shuttle,luts/old.cube,9,{xxh(3)},verified",
+      "Shuttle,luts/old.cube,9,{xxh(3)},failed",
+      "Shuttle,luts/new.cube,9,{xxh(3)},verified",
+    ],
+  }
+
+  stdout = """
+    SAFE TO WIPE  B001: 2 files with at least 2 copies
+      counted on RAID (2 files), SSD (2 files)
+      look.cube has 2 copies, which is enough
+        Shuttle:luts/old.cube failed its verification (backups/b.csv:6)
+
+    1 of 1 card can be wiped.
+
+    """
+
+  small.expect_run("shoot B001", CommandResult { stdout })
+}

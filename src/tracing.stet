@@ -4,6 +4,7 @@
 import ./backups { Backup, Record }
 import ./cards { Cards, Original }
 import ./checksums { Checksum }
+import ./copies { is_verified_copy }
 import ./lookalikes { Lookalikes }
 import ./names { Name, file_name }
 
@@ -236,6 +237,13 @@ fn Index.trace(
 
 // Whether the backup is a verified copy of whatever has this row's size and checksum.
 fn is_verified_as(backup: Backup, row: Record) -> Bool {
+  // One that passed here, and then didn't count, would take the place of one that does.
+  claim every file: Original {
+    if row.size == file.size and row.checksum == file.checksum and file.checksum is not none {
+      result == is_verified_copy(backup, file)
+    }
+  }
+
   if backup.unmended_loss() is not none { return false }
 
   records = backup.current_records()

@@ -140,3 +140,33 @@ test "a clip passes just when each card has its footage, and all of its files ar
   is_safe = files.any(file => file.stored.is_footage) and files.all(file => file.is_copied)
   for card in ["A", "B"] { expect judge(known, Name(card), 1).is_safe() == is_safe }
 }
+
+type Outcome = verified | unverified | failed | missing
+type Few = Int where 0 <= it <= 2
+data Check { outcome: Outcome, is_intact: Bool, hours_ago: Few? }
+
+fn Check.cells(self) -> Text {
+  time = @hours_ago.map(hours => "{today() - 1h * hours}") else ""
+  "5,{xxh(if @is_intact { 1 } else { 9 })},{@outcome.name},{time}"
+}
+
+test "a good copy of identical files counts for each, whatever became of the others" (
+  others: List<List<Check>>,
+) {
+  var manifest: List<Text> = ["volume,path,size,checksum,status,time"]
+  for at, checks in others {
+    volume = if at % 2 == 0 { "Media" } else { "Shuttle" }
+    manifest.append(checks.map(check => "{volume},old {at},{check.cells()}"))
+  }
+
+  manifest.push("Media,new,5,{xxh(1)},verified,")
+  manifest.push("Shuttle,new,5,{xxh(1)},verified,")
+  paperwork = Paperwork {
+    listings: [sheet(["card,path,size,checksum", "A,look,5,{xxh(1)}", "B,look,5,{xxh(1)}"])],
+    manifests: [sheet([manifest.join("\n")])],
+    device_list: sheet(["volume,device", "Media,RAID", "Shuttle,SSD"]),
+  }
+
+  known = shoot.read_shoot(paperwork, today())
+  for card in ["A", "B"] { expect judge(known, Name(card), 2).is_safe() }
+}
