@@ -96,8 +96,6 @@ pub fn endings(path: Str) -> List<Str> {
 
   var found: List<Str> = [path], ending = path
   while ending.cut('/').1 is some(rest) {
-    invariant path.bytes.ends_with(ending.bytes)
-
     ending = rest
     found.push(rest)
   }

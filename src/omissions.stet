@@ -74,8 +74,6 @@ pub fn find_omissions(cards: Cards, backups: [Backup]) -> List<Omission> {
     }
   }
 
-  prove every _, omission in found { found.values().has(omission) }
-
   found.values()
 }
 

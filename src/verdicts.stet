@@ -81,6 +81,12 @@ pub fn judge(shoot: Shoot, card: Name, needed: Needed) -> Verdict {
   }
 
   files = shoot.files_on(card).map(file => tallies.tally(shoot, file))
+
+  // A tally's own devices are the ones that the rule for a file asks for.
+  prove every tally in files {
+    if tally.is_enough(needed) { is_backed_up(shoot, tally.file, needed) }
+  }
+
   counted = tallies.count_by_device(files)
   var gaps = List<Gap>()
   for clip in shoot.clips {
