@@ -126,13 +126,14 @@ folders may hold any number of files, and [example/](example) has a small shoot.
   many kinds of CSV file and read back.
 - Which file any other backup is traced to. A wrong guess can't make a bad copy count, but it could hold
   a card, or leave a bad copy unnamed. One test acts out generated days on set, in which copies are
-  overwritten, renamed and lost, alone or with their folders. Another lays copies out by source, path, name or content alone, with
-  identical files and sidecars. Both compare the answer with what's really on their pretend drives.
+  overwritten, renamed and lost, alone or with their folders. Another lays copies out by source, path,
+  name or content alone, with identical files and sidecars. Both compare the answer with what's really
+  on their pretend drives.
 - Finding a clip's files, and telling footage from sidecars and proxies.
 - That a listing is found short for no other reason, and naming each file that it lacks.
 - The wording of each line, apart from a ruling and its card, and how lines are ordered and joined.
-- Speed. A script checks 400 cards with 600,000 copies, which takes about 3 seconds and 600 MB.
-  Another has 160,000 files with one name and content.
+- Speed. A script checks 400 cards with 600,000 copies, which takes about 3 seconds and 600 MB,
+  and again with a whole volume lost. Another has 160,000 files with one name and content.
 
 Indexes and sums are checked as the program runs. The proofs are about runs that finish, and one that
 fails such a check stops with the exit code 101.

@@ -5,9 +5,16 @@ import ./names { Name, folders_of }
 // Rows about losses, by the keys of their volume and their path.
 type Losses = Map<(Text, Text), List<Record>>
 
-// Whether one of the records does all that the loss does to a copy.
+// Whether one of the records has the loss's status, and its time or a later one.
 pub spec fn has_loss(records: [Record], loss: Record) -> Bool {
-  any record in records { covers(record, loss) }
+  any record in records {
+    record.status == loss.status
+      and if loss.time is some(lost) {
+        record.time is some(written) and lost <= written
+      } else {
+        record.time is none
+      }
+  }
 }
 
 pub spec fn is_below(backup: Backup, volume: Name, folder: Name) -> Bool {
