@@ -2,16 +2,16 @@
 
 ## Open questions about the spec
 
-- **Which formats?** The spec names none, so every input is a CSV file. MHL and ALE files have to be
-  converted first.
-- **Should a row in another algorithm spoil a verified copy?** It does, unless times show that the
-  verified row is later. It could be passed over instead, if its size agrees.
+- **Should a hash list be able to list a file that a CSV listing gives a `clip`?** A list has no such
+  cell, and a file with a clip in one row and none in another has always been refused as listed
+  differently. It still is, so such a card can have the CSV listing or the list, but not both.
 
 ## Rules that must always hold
 
 1. A card never passes while any of its files falls short, or if nothing lists its files.
-2. A copy counts only if its size and checksum match the card's original, however many other copies
-   agree with it.
+2. A copy counts only if it matches the card's original, however many other copies agree with it: their
+   sizes agree, they share an algorithm, and every shared one agrees. A checksum that matches never
+   outweighs one that differs.
 3. A copy that was never verified doesn't count, and nor does one that has since been overwritten.
    One that was found missing or failed, alone or with its folder, doesn't count unless a later row
    verifies it.
@@ -22,6 +22,8 @@
 6. I'm told of every missing piece, disagreeing copy and backup that was never verified.
 7. Checking changes none of my files, and input that can't be understood passes no card.
 8. A passing card names exactly the devices on which its files' copies count.
+9. A hash list that's in two places among my backups verifies no copy.
+10. Any other hash list gets the verdicts that its rows would get in CSV.
 
 ## Other rules
 
@@ -31,7 +33,7 @@
   slash, plus, comma, semicolon or ampersand.
 - Cells may be separated by commas, semicolons, tabs or bars. A cell that looks blank is blank.
 - `cards/`, `reports/` and `backups/` all have to exist. Every file below them is read, whatever its
-  extension, unless it's hidden. A link that leads out of one of them is refused.
+  extension, unless it's hidden or is `ascmhl_chain.xml`. A link that leads out of one of them is refused.
 - One mistake in any file stops the run, with its file and line. Besides a cell that can't be read,
   that's a file listed in two different ways, a volume on two devices, a device that's itself a volume
   on another, a checksum of all zeros, or a time in the future. A shoot with no cards is refused too.
@@ -41,7 +43,12 @@
   spells them. A held card has no such line.
 - In a device's name, ASCII signs such as `+` and `~` are punctuation, but an emoji isn't.
 - A bad copy doesn't hold a card that has enough good ones. It's named, and the card passes.
-- A row with no checksum spoils a verified copy, unless times show that the verified row is later.
+- A row with no checksum, or none in an algorithm of the card's, spoils a verified copy, unless times
+  show that the verified row is later. If the row or the card has none at all, the copy "has no checksum
+  to compare". Otherwise its line names the algorithms of both.
+- A copy that disagrees in several algorithms is shown with the alphabetically first.
+- Every two rows that list one file have to match or be identical, so a third row with both md5 and
+  xxh64 doesn't join a row with only one to a row with only the other.
 - A volume that's left off the device list is taken as unknown, and its copies don't count.
 - A volume is a camera card if it or its device has a card's name, or it shares a device with a card.
 - A card needs no camera report. It can pass on its listing alone, with a warning.
@@ -60,7 +67,7 @@
   only unverified, it's taken for the file that was renamed, unless the rename has another checksum.
   So a second unverified copy of the same file at the old path isn't named.
 - A backup whose `source`, or else path, ends in a listed CARD/PATH is taken for that file alone.
-  Any other is taken for the file with its size and checksum. If several files have those, the path
+  Any other is taken for the file that it matches. If it matches several, the path
   chooses among them, and where it can't, the one backup counts for each. Further good ones on its
   volume are shown under only one of them.
 - A bad copy that could be any of several identical files is named under each, so 2,500 identical
@@ -71,7 +78,19 @@
   So keep the listings of wiped cards, or their backups may be reported as bad copies of newer files
   with the same names.
 - A `source` of the form CARD/PATH or /Volumes/CARD/PATH holds that card if its listing lacks the
-  file. It has it if one path ends in the other, or it has the row's size and checksum and isn't empty.
+  file. It has it if one path ends in the other, or the row matches a file that isn't empty.
   A source under `/mnt` or a drive letter holds no card.
 - Any other backup with neither the name nor the content of a listed file, such as an editor's
-  project, is ignored.
+  project, is ignored. So is a renamed one with no `source` that agrees with a file in one algorithm and
+  differs in another, since it doesn't match.
+- In a hash list, a `hash` is a row at any depth, and its cells are its own children. An `action` or a
+  `hashdate` attribute counts anywhere in it, even on a checksum that's ignored, such as `c4`. Outside a
+  `hash` they're ignored, and so are namespaces.
+- A list is malformed if a `hash` is inside another, or has two paths, sizes or times. An `action` has to
+  be in lower case. A path is absolute if it begins with either slash or a drive letter.
+- A list below `cards/` has no use for times or previous paths, as a CSV listing hasn't.
+- `ascmhl` and `ascmhl_chain.xml` may be in any case. `cards/ascmhl/` and `backups/ascmhl/` are not a CARD
+  or VOLUME folder for the lists in them. A `.mhl` file below `reports/` is read as CSV.
+- Lists with the same text verify nothing even if they're on one volume, and their failed rows still
+  fail. The other list that's named is the first by path, without regard to case.
+- A volume with `yes` under `read_back` in one row and a blank in another has both answers.
