@@ -1,6 +1,6 @@
 // What the backup manifests say about the files on each volume.
 import time
-import ./checksums { Checksum }
+import ./checksums { Checksums }
 import ./losses { has_loss, is_below }
 import ./names { Name }
 import ./sheets { Line, Row, Sheet }
@@ -14,14 +14,19 @@ pub data Record {
   line: Line,
   status: Status,
   size: Int? = none,
-  checksum: Checksum? = none,
+  checksums: Checksums = [],
   time: Moment? = none,
   source: Name? = none,        // The CARD/PATH that it was copied from.
   renamed_from: Size? = none,  // The position of the backup that has its old path.
-  moved: Checksum? = none,     // At a path that a rename left, the checksum that the rename gave.
+  moved: Checksums = [],       // At a path that a rename left, the checksums that the rename gave.
 }
 
 pub fn Record.is_loss(self) -> Bool { @status is :failed | :missing }
+
+// Whether the row matches a file that has this size and these checksums.
+pub fn Record.matches(self, size: Int, original: Checksums) -> Bool {
+  @size == size and checksums.agree(@checksums, original)
+}
 
 // Only times can show this.
 pub fn Record.is_before(self, other: Record) -> Bool {
@@ -87,8 +92,8 @@ spec fn is_kept(backups: [Backup], volume: Name, path: Name, record: Record) -> 
 spec fn is_recorded(backups: [Backup], entry: Entry) -> Bool {
   is_kept(backups, entry.volume, entry.path, entry.record)
     and if entry.old_path is some(old_path) and old_path.key != entry.path.key {
-      Record { line, time: written, checksum, .. } = entry.record
-      vacated = Record { line, status: :renamed, time: written, moved: checksum }
+      Record { line, time: written, checksums: moved, .. } = entry.record
+      vacated = Record { line, status: :renamed, time: written, moved }
       is_kept(backups, entry.volume, old_path, vacated)
     }
 }
@@ -180,7 +185,7 @@ fn Catalog.add_entry(edit self, take entry: Entry) {
       line: record.line,
       status: :renamed,
       time: record.time,
-      moved: record.checksum,
+      moved: record.checksums,
     }
 
     record.renamed_from = @add(entry.volume, old_path, vacated)
@@ -230,7 +235,7 @@ fn read_record(row: Row, now: Moment) -> Record {
     line: row.line,
     status,
     size,
-    checksum: row.checksum(),
+    checksums: row.checksums(),
     source: row.optional_path("source"),
     time: read_time(row, now),
   }

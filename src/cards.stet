@@ -1,10 +1,10 @@
 // What is on each camera card. These files are the originals that every copy is held against.
-import ./checksums { Checksum }
+import ./checksums { Checksums }
 import ./names { Name }
 import ./sheets { BadInput, Line, Row, Sheet }
 
 // `clip` is the clip that the file is part of, if the listing says.
-pub data Original { card: Name, path: Name, size: Int, checksum: Checksum?, clip: Name? = none }
+pub data Original { card: Name, path: Name, size: Int, checksums: Checksums, clip: Name? = none }
 
 // One load of a card, from when it was formatted until it's wiped.
 pub data Card { name: Name, files: List<Original> }
@@ -28,7 +28,7 @@ pub spec fn is_listed(cards: Cards, file: Original) -> Bool {
   cards.get(file.card.key) is some(card) and any kept in card.files {
     kept.path.key == file.path.key
       and kept.size == file.size
-      and kept.checksum == file.checksum
+      and kept.checksums == file.checksums
       and kept.clip?.key == file.clip?.key
   }
 }
@@ -106,9 +106,9 @@ fn read_original(row: Row) -> Original {
     "a card needs a name with no slash or plus in it, and no comma, semicolon or ampersand"
   )
   clip = row.cell("clip").map(name => Name(name))
-  Original { card, path: row.path("path"), size: row.size(), checksum: row.checksum(), clip }
+  Original { card, path: row.path("path"), size: row.size(), checksums: row.checksums(), clip }
 }
 
 fn Original.is_listed_like(self, other: Original) -> Bool {
-  @size == other.size and @checksum == other.checksum and @clip?.key == other.clip?.key
+  @size == other.size and @checksums == other.checksums and @clip?.key == other.clip?.key
 }

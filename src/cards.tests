@@ -15,7 +15,7 @@ test "a card's files are gathered from every listing, once each" {
 test "a file that nobody hashed is still on the card" {
   cards = read_listings([sheet([header, "A001,a.mov,5,"])])
   expect cards["a001"].files
-    == [Original { card: Name("A001"), path: Name("a.mov"), size: 5, checksum: none }]
+    == [Original { card: Name("A001"), path: Name("a.mov"), size: 5, checksums: [] }]
 }
 
 test "a file can't have two originals" {

@@ -29,6 +29,53 @@ pub fn Checksum.read(text: Str) -> Checksum? {
 
 pub fn Checksum.text(self) -> Text { "{@algorithm.name}:{@digest}" }
 
+// What a row gives for one file: at most one in each algorithm, in alphabetical order of those.
+pub type Checksums = List<Checksum>
+
+pub fn in_order(take checksums: List<Checksum>) -> Checksums {
+  checksums.sort_by(checksum => checksum.algorithm.name)
+  checksums
+}
+
+// Whether some algorithm shows that these are two different files.
+pub spec fn are_at_odds(some_file: [Checksum], other_file: [Checksum]) -> Bool {
+  any one in some_file {
+    any other in other_file {
+      one.algorithm == other.algorithm and one.digest != other.digest
+    }
+  }
+}
+
+// The rule for checksums: they share an algorithm, and every shared one agrees.
+pub spec fn are_matching(some_file: [Checksum], other_file: [Checksum]) -> Bool {
+  (any one in some_file {
+    any other in other_file { one.algorithm == other.algorithm }
+  }) and not are_at_odds(some_file, other_file)
+}
+
+// Returns the first of the copy's checksums that differs from the original's, and the original's.
+pub fn first_difference(copied: [Checksum], original: [Checksum]) -> (Checksum, Checksum)? {
+  claim (result is not none) == are_at_odds(copied, original)
+
+  for one in copied {
+    for other in original {
+      if one.algorithm == other.algorithm and one.digest != other.digest { return (one, other) }
+    }
+  }
+
+  none
+}
+
+pub fn agree(copied: [Checksum], original: [Checksum]) -> Bool {
+  claim result == are_matching(copied, original)
+
+  copied.any(checksum => original.has(checksum)) and first_difference(copied, original) is none
+}
+
+pub fn algorithms_of(checksums: [Checksum]) -> List<Algorithm> {
+  checksums.map(checksum => checksum.algorithm)
+}
+
 test "case doesn't matter, but the algorithm does" {
   checksum = Checksum.read("XXH64:0123456789ABCDEF")
   expect checksum == Checksum { algorithm: :xxh64, digest: "0123456789abcdef" }

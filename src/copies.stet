@@ -1,7 +1,7 @@
 // Decides whether one backup counts as a copy of one file on a card.
 import ./backups { Backup, Record }
 import ./cards { Original }
-import ./checksums { Checksum }
+import ./checksums { Algorithm, Checksum, are_at_odds, are_matching }
 import ./devices { Devices }
 import ./names { Name }
 import ./sheets { Line }
@@ -11,10 +11,11 @@ pub type Fault =
   | missing
   | renamed
   | wrong_size(Int)
-  | wrong_checksum(Checksum)
+  | wrong_checksum(copied: Checksum, original: Checksum)
   | failed
   | never_verified
-  | not_comparable  // A checksum is blank, or the two are of different algorithms.
+  | not_comparable                     // The row or the card has no checksum.
+  | other_algorithms(List<Algorithm>)  // The row has only these, and the card has only others.
   | unlisted_volume
   | on_camera_card
 
@@ -23,13 +24,12 @@ pub type Standing = counts(device: Name) | refused(Fault, Line)
 
 // The rule for a copy, wherever it's kept.
 pub spec fn is_verified_copy(backup: Backup, file: Original) -> Bool {
-  file.checksum is not none
-    and backup.is_verified_since_losses()
+  backup.is_verified_since_losses()
     and (any record in backup.records { backup.stands(record) and record.status is :verified })
     and every record in backup.records {
       if backup.stands(record) {
         record.size == file.size
-          and record.checksum == file.checksum
+          and are_matching(record.checksums, file.checksums)
           and record.status is :verified | :unverified
       }
     }
@@ -50,21 +50,15 @@ spec fn is_left_unverified(backup: Backup, file: Original) -> Bool {
     and every record in backup.records {
       if backup.stands(record) {
         record.status is :unverified
-          or (record.status is :renamed and is_another_file(record.moved, file))
+          or (record.status is :renamed and are_at_odds(record.moved, file.checksums))
       }
     }
 }
 
 spec fn is_bad_row(record: Record, file: Original) -> Bool {
   record.status is :failed | :missing
-    or (record.size is some(size) and (size != file.size or is_another_file(record.checksum, file)))
-}
-
-spec fn is_another_file(checksum: Checksum?, file: Original) -> Bool {
-  checksum is some(copied)
-    and file.checksum is some(original)
-    and copied.algorithm == original.algorithm
-    and copied.digest != original.digest
+    or (record.size is some(size)
+      and (size != file.size or are_at_odds(record.checksums, file.checksums)))
 }
 
 pub fn standing(backup: Backup, file: Original, devices: Devices) -> Standing {
@@ -78,6 +72,19 @@ pub fn standing(backup: Backup, file: Original, devices: Devices) -> Standing {
     if result is :counts(_) and loss.status is :failed | :missing {
       loss.time is some(lost) and any record in backup.records {
         record.status is :verified and record.time is some(verified) and lost < verified
+      }
+    }
+  }
+
+  // Another harm: one algorithm shows that it's another file, whatever the others say.
+  claim every record in backup.records {
+    every copied in record.checksums {
+      every original in file.checksums {
+        if result is :counts(_)
+            and backup.stands(record)
+            and copied.algorithm == original.algorithm {
+          copied.digest == original.digest
+        }
       }
     }
   }
@@ -101,8 +108,12 @@ pub fn standing(backup: Backup, file: Original, devices: Devices) -> Standing {
   verified = records.first_where(record => record.status is :verified)
     else return :refused(:never_verified, records[0].line)
 
-  if records.first_where(record => not is_comparable(record, file)) is some(record) {
-    return :refused(:not_comparable, record.line)
+  if records.first_where(record => not record.matches(file.size, file.checksums)) is some(record) {
+    if record.checksums.is_empty() or file.checksums.is_empty() {
+      return :refused(:not_comparable, record.line)
+    }
+
+    return :refused(:other_algorithms(checksums.algorithms_of(record.checksums)), record.line)
   }
 
   // The verified row may have no time, and so be from before a loss that another row replaced.
@@ -121,25 +132,14 @@ pub fn standing(backup: Backup, file: Original, devices: Devices) -> Standing {
 fn damage(record: Record, file: Original) -> Fault? {
   if record.status is :missing { return :missing }
   if record.size is some(size) and size != file.size { return :wrong_size(size) }
-  if is_comparable(record, file)
-      and record.checksum is some(checksum)
-      and checksum != file.checksum {
-    return :wrong_checksum(checksum)
+  if record.size is not none
+      and checksums.first_difference(record.checksums, file.checksums) is some((copied, original)) {
+    return :wrong_checksum(copied, original)
   }
 
   if record.status is :failed { :failed } else { none }
 }
 
 fn moves_another(record: Record, file: Original) -> Bool {
-  record.moved is some(moved)
-    and file.checksum is some(original)
-    and moved.algorithm == original.algorithm
-    and moved != original
-}
-
-fn is_comparable(record: Record, file: Original) -> Bool {
-  record.size is not none
-    and record.checksum is some(copied)
-    and file.checksum is some(original)
-    and copied.algorithm == original.algorithm
+  checksums.first_difference(record.moved, file.checksums) is not none
 }

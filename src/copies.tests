@@ -1,8 +1,6 @@
 import ./backups
 import ./cards
-import ./helpers { sheet, today, xxh }
-
-const md5 = "md5:0123456789abcdef0123456789abcdef"
+import ./helpers { md5, sha1, sheet, today, xxh }
 
 // Judges one backup against an original of 5 bytes. Each row is its size, checksum and status,
 // and may go on to give a time.
@@ -21,7 +19,7 @@ fn judged(rows: [Text], volume: Str = "Media", original: Str = "xxh64:0000000000
 }
 
 fn fault_name(fault: Fault) -> Text {
-  if fault is :wrong_checksum(checksum) { checksum.text() } else { "{fault}" }
+  if fault is :wrong_checksum(checksum, _) { checksum.text() } else { "{fault}" }
 }
 
 test "a verified copy with the original's size and checksum counts" {
@@ -44,7 +42,7 @@ test "one bad row outweighs a good one, before it or after" {
   expect judged([",,failed", good]) == "failed at 2"
   expect judged([good, ",,missing"]) == "missing at 3"
   expect judged([good, "5,{xxh(2)},verified"]) == "{xxh(2)} at 3"
-  expect judged([good, "5,{md5},verified"]) == "not_comparable at 3"
+  expect judged([good, "5,{md5(1)},verified"]) == "other_algorithms([md5]) at 3"
 }
 
 test "when rows have times, the latest decides" {
@@ -56,7 +54,8 @@ test "when rows have times, the latest decides" {
 }
 
 test "checksums that can't be compared don't match" {
-  expect judged([each("5,,verified", "5,{md5},verified")]) == "not_comparable at 2"
+  expect judged(["5,,verified"]) == "not_comparable at 2"
+  expect judged(["5,{sha1(1)} {md5(1)},verified"]) == "other_algorithms([md5, sha1]) at 2"
   expect judged([each("5,,verified", "5,{xxh(1)},verified")], original: "") == "not_comparable at 2"
 }
 
@@ -70,4 +69,20 @@ test "a loss isn't undone by a later unverified row and a verified one with no t
   status = each("missing", "failed")
   expect judged(["5,{xxh(1)},verified", ",,{status},{early}", "5,{xxh(1)},unverified,{late}"])
     == "{status} at 3"
+}
+
+test "one shared algorithm is enough, and each row may share another" {
+  both = "{md5(1)} {xxh(1)}"
+  expect judged(["5,{each(md5(1), xxh(1), both, "{sha1(9)} {xxh(1)}")},verified"], original: both)
+    == "counts on RAID"
+  expect judged(["5,{md5(1)},unverified", "5,{xxh(1)},verified"], original: both)
+    == "counts on RAID"
+}
+
+test "a checksum that matches never outweighs one that differs, and the first of those is shown" {
+  both = "{xxh(1)} {md5(1)}"
+  expect judged(["5,{md5(1)} {xxh(2)},verified"], original: both) == "{xxh(2)} at 2"
+  expect judged(["5,{md5(2)} {xxh(1)},verified"], original: both) == "{md5(2)} at 2"
+  expect judged(["5,{xxh(2)} {md5(2)},verified"], original: both) == "{md5(2)} at 2"
+  expect judged(["5,{md5(1)},verified", "5,{xxh(2)},"], original: both) == "{xxh(2)} at 3"
 }

@@ -11,6 +11,9 @@ pub fn today() -> Moment {
 // A checksum that a test can tell by its last digits.
 pub fn xxh(n: Int) -> Text { "xxh64:{n.zero_pad(16)}" }
 
+pub fn md5(n: Int) -> Text { "md5:{n.zero_pad(32)}" }
+pub fn sha1(n: Int) -> Text { "sha1:{n.zero_pad(40)}" }
+
 // Returns the message with which `attempt` refuses its input.
 pub fn refusal(attempt: fn() fails BadInput) -> Text {
   attempt() catch e { return "{e.line.text()}: {e.message}" }

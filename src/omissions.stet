@@ -1,7 +1,7 @@
 // Finds the files that a manifest says were copied from a card, but that its listing lacks.
 import ./backups { Backup, Record }
 import ./cards { Cards, Original }
-import ./checksums { Checksum }
+import ./checksums { Checksums }
 import ./names { Name, endings, ends_in }
 import ./sheets { Line }
 
@@ -15,8 +15,8 @@ spec fn may_be(file: Original, path: Str, record: Record) -> Bool {
     or ends_in(path, file.path.key)
     or (file.size > 0
       and record.size == file.size
-      and file.checksum is not none
-      and record.checksum == file.checksum)
+      and not file.checksums.is_empty()
+      and record.checksums == file.checksums)
 }
 
 // The card that the row's source begins with, if its listing has nothing that could be that file.
@@ -78,7 +78,7 @@ pub fn find_omissions(cards: Cards, backups: [Backup]) -> List<Omission> {
 }
 
 // What one card's files can be known by.
-type Listing { paths: Set<Text>, endings: Set<Text>, contents: Set<(Int, Checksum)> }
+type Listing { paths: Set<Text>, endings: Set<Text>, contents: Set<(Int, Checksums)> }
 
 // Whether all that it knows comes from these files.
 spec fn Listing.is_within(self, files: [Original]) -> Bool {
@@ -90,7 +90,7 @@ spec fn Listing.is_within(self, files: [Original]) -> Bool {
     })
     and every content in @contents {
       any file in files {
-        file.size > 0 and file.size == content.0 and file.checksum == content.1
+        file.size > 0 and file.size == content.0 and file.checksums == content.1
       }
     }
 }
@@ -102,8 +102,8 @@ fn Listing.new(files: [Original]) -> Listing {
   for file in files {
     listing.paths.add(file.path.key)
     for ending in endings(file.path.key) { listing.endings.add(ending) }
-    if file.size > 0 and file.checksum is some(checksum) {
-      listing.contents.add((file.size, checksum))
+    if file.size > 0 and not file.checksums.is_empty() {
+      listing.contents.add((file.size, file.checksums))
     }
   }
 
@@ -119,6 +119,5 @@ fn Listing.may_have(self, path: Str, record: Record) -> Bool {
   }
 
   if @endings.has(path) or endings(path).any(ending => @paths.has(ending)) { return true }
-  (some(size), some(checksum)) = (record.size, record.checksum) else return false
-  @contents.has((size, checksum))
+  record.size is some(size) and @contents.has((size, record.checksums))
 }

@@ -2,7 +2,7 @@
 import printf
 import ./backups { Backup }
 import ./cards { Original }
-import ./checksums { Checksum }
+import ./checksums { Algorithm }
 import ./copies { Fault, Standing }
 import ./omissions { Omission }
 import ./pieces { Gap }
@@ -207,7 +207,7 @@ fn file_lines(shoot: Shoot, tally: Tally, needed: Needed) -> List<Text> {
   count = tally.devices.size.with_noun("copy", "copies")
   outcome = if is_enough { "which is enough" } else { "and needs {needed}" }
   var lines: List<Text> = [indented(1, "{tally.file.path.shown} has {count}, {outcome}")]
-  if tally.file.checksum is none {
+  if tally.file.checksums.is_empty() {
     lines.push(indented(2, "its listing has no checksum, so no copy can match it"))
   }
 
@@ -311,16 +311,20 @@ fn explain(fault: Fault, file: Original) -> Text {
     :renamed => "was renamed"
     :wrong_size(size) =>
       "disagrees: it has {size.with_noun("byte")}, and the card has {file.size.with_commas()}"
-    :wrong_checksum(checksum) =>
-      "disagrees: it has {checksum.text()}, and the card has {checksum_text(file.checksum)}"
+    :wrong_checksum(copied, original) =>
+      "disagrees: it has {copied.text()}, and the card has {original.text()}"
     :failed => "failed its verification"
     :never_verified => "was never verified"
     :not_comparable => "has no checksum to compare with the card's"
+    :other_algorithms(copied) => {
+      original = checksums.algorithms_of(file.checksums)
+      "has only {algorithms_text(copied)}, and the card has only {algorithms_text(original)}"
+    }
     :unlisted_volume => "is on a volume that the device list doesn't have"
     :on_camera_card => "is on a camera card"
   }
 }
 
-fn checksum_text(checksum: Checksum?) -> Text {
-  if checksum is some(known) { known.text() } else { "no checksum" }
+fn algorithms_text(algorithms: [Algorithm]) -> Text {
+  algorithms.map(algorithm => algorithm.name).join("+")
 }

@@ -1,4 +1,4 @@
-import ./helpers { sheet, today, xxh }
+import ./helpers { md5, sha1, sheet, today, xxh }
 import ./names { Name }
 import ./shoot { Paperwork }
 
@@ -195,4 +195,12 @@ test "a device is spelled as the list first has it, and sorted without regard to
   known = shoot.read_shoot(paperwork, today())
   expect describe(known, [verdicts.judge(known, Name("A"), 2)])[1]
     == "  counted on raid (1 file), SSD\u{fffd}SAFE (1 file)"
+}
+
+test "a copy is shown with the checksum that differs, or with the algorithms that aren't shared" {
+  manifest = ["Media,x,5,{md5(1)} {xxh(2)},verified", "Shuttle,x,5,{sha1(1)},verified"]
+  expect described(["A,x,5,{xxh(1)} {md5(1)}"], manifest)[2..4] == [
+    "    Media:x disagrees: it has {xxh(2)}, and the card has {xxh(1)} (test.csv:2)",
+    "    Shuttle:x has only sha1, and the card has only md5+xxh64 (test.csv:3)",
+  ]
 }

@@ -1,6 +1,7 @@
 // Reads the rows of a CSV file by column name. Every mistake is reported with its file and line.
 import csv
-import ./checksums { Algorithm, Checksum }
+import unicode
+import ./checksums { Algorithm, Checksum, Checksums }
 import ./names { Name }
 
 // A CSV file, and what to call it in messages.
@@ -87,13 +88,22 @@ pub fn Row.size(self) -> Int {
   cell.parse_digits(10) else fail @mistake("the size \"{cell}\" isn't a number of bytes")
 }
 
-// Returns none if the cell is blank, as it is for a file that nobody hashed.
-pub fn Row.checksum(self) -> Checksum? {
-  cell = try @cell("checksum")
-  checksum = Checksum.read(cell) else {
-    prefixes = Algorithm.all.map(algorithm => "{algorithm.name}:").join(" ")
-    fail @mistake("the checksum \"{cell}\" isn't a whole hex digest after one of {prefixes}")
+// Spaces separate them. There are none if the cell is blank, as it is for a file that nobody
+// hashed.
+pub fn Row.checksums(self) -> Checksums {
+  cell = @cell("checksum") else return []
+  found = checksums.in_order(unicode.words(cell).map(word => {
+    Checksum.read(word) else {
+      prefixes = Algorithm.all.map(algorithm => "{algorithm.name}:").join(" ")
+      fail @mistake("the checksum \"{cell}\" isn't a whole hex digest after one of {prefixes}")
+    }
+  }))
+
+  for at in 1..found.size {
+    if found[at].algorithm == found[at - 1].algorithm {
+      fail @mistake("there are two {found[at].algorithm.name} checksums")
+    }
   }
 
-  checksum
+  found
 }

@@ -1,5 +1,5 @@
 import unicode
-import ./helpers { refusal, sheet }
+import ./helpers { md5, refusal, sheet, xxh }
 
 fn files_in(text: Str) -> List<Text> {
   var files = List<Text>()
@@ -42,9 +42,34 @@ test "a row that was cut short, or a size too large to hold, is refused" {
 }
 
 test "a checksum that can't be read is refused, and isn't taken as blank" {
-  expect refusal(() => sheet(["checksum", "md5:12"]).each_row([], row => { _ = row.checksum() }))
+  expect refusal(() => sheet(["checksum", "md5:12"]).each_row([], row => { _ = row.checksums() }))
     == `test.csv:2: the checksum "md5:12" isn't a whole hex digest after one of `
       + "md5: sha1: sha256: sha512: xxh64: xxh3: xxh128:"
+}
+
+fn checksums_in(cell: Str) -> List<Text> {
+  var found = List<Text>()
+  sheet(["checksum", cell]).each_row([], row => {
+    found.append(row.checksums().map(checksum => checksum.text()))
+  })
+
+  found
+}
+
+test "spaces of any kind separate checksums, which are put in alphabetical order" {
+  (xxh3, xxh128) = ("xxh3:{"3".repeat(16)}", "xxh128:{"8".repeat(32)}")
+  cell = [xxh(1), xxh3, md5(1), xxh128].join(each(" ", "  ", "\u{a0}"))
+  expect checksums_in(cell) == [md5(1), xxh128, xxh3, xxh(1)]
+}
+
+test "two checksums in one algorithm are refused, even if they're the same" {
+  expect refusal(() => { _ = checksums_in("{xxh(1)} {md5(1)} {xxh(each(1, 2))}") })
+    == "test.csv:2: there are two xxh64 checksums"
+}
+
+test "a checksum that can't be read is refused, even beside one that can" {
+  expect refusal(() => { _ = checksums_in("{xxh(1)} {each("md5:12", md5(0))}") })
+    .contains("isn't a whole hex digest")
 }
 
 fn chars_that_are(property: Str) -> List<Char> {

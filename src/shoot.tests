@@ -2,6 +2,7 @@
 // that the shoot has exactly those rows.
 import io
 import system { FakeDisk }
+import ./checksums { Checksum }
 import ./folder
 import ./helpers { today, xxh }
 
@@ -86,6 +87,8 @@ fn Spelled.text(self) -> Text {
   if @is_upper_case { " N{@number}" } else { @key() }
 }
 
+fn cell_of(checksums: [Checksum]) -> Text { checksums.map(checksum => checksum.text()).join(" ") }
+
 data FileRow { sheet: Few, card: Spelled, path: Spelled }
 
 test "every file of a listing reaches the shoot" (rows: List<FileRow>, style: Style) {
@@ -97,7 +100,7 @@ test "every file of a listing reaches the shoot" (rows: List<FileRow>, style: St
 
   files = read_back("cards", placed, style).cards.values().flat_map(card => card.files)
   found = files.map(file => {
-    (checksum, clip) = (file.checksum?.text() else "", file.clip?.key else "")
+    (checksum, clip) = (cell_of(file.checksums), file.clip?.key else "")
     "{file.card.key},{file.path.key},{file.size},{checksum},{clip}"
   })
 
@@ -159,7 +162,7 @@ test "every row of a manifest reaches its backup" (rows: List<CopyRow>, style: S
       backup.volume.key,
       backup.path.key,
       record.size.map(size => "{size}") else "",
-      record.checksum?.text() else "",
+      cell_of(record.checksums),
       record.status.name,
       record.source?.key else "",
       record.time.map(time => "{time}") else "",

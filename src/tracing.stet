@@ -3,7 +3,7 @@
 // here can't make a bad copy count.
 import ./backups { Backup, Record }
 import ./cards { Cards, Original }
-import ./checksums { Checksum }
+import ./checksums { Checksums }
 import ./copies { is_verified_copy }
 import ./lookalikes { Lookalikes }
 import ./names { Name, file_name }
@@ -127,7 +127,7 @@ fn file_under(edit positions: Positions, keys: Set<Text>, position: Size) {
 type Index {
   cards: Set<Text>,
   keys: Set<Text>,
-  by_content: Map<(Int, Checksum), Lookalikes>,
+  by_content: Map<(Int, Checksums), Lookalikes>,
   by_file_name: Map<Text, Lookalikes>,
 }
   claim every _, twins in @by_content {
@@ -157,7 +157,7 @@ fn Index.new(cards: Cards) -> Index {
   }
 
   var keys = Set<Text>()
-  var twins = Map<(Int, Checksum), List<Text>>(), namesakes = Map<Text, List<Text>>()
+  var twins = Map<(Int, Checksums), List<Text>>(), namesakes = Map<Text, List<Text>>()
   for _, card in cards {
     invariant are_among(twins, keys) and are_among(namesakes, keys)
 
@@ -165,8 +165,8 @@ fn Index.new(cards: Cards) -> Index {
       key = file.key()
       keys.add(key)
       namesakes.get_or_insert(file_name(key), []).push(key)
-      if file.checksum is some(checksum) {
-        twins.get_or_insert((file.size, checksum), []).push(key)
+      if not file.checksums.is_empty() {
+        twins.get_or_insert((file.size, file.checksums), []).push(key)
       }
     }
   }
@@ -235,11 +235,11 @@ fn Index.trace(
   originals
 }
 
-// Whether the backup is a verified copy of whatever has this row's size and checksum.
+// Whether the backup is a verified copy of whatever has this row's size and checksums.
 fn is_verified_as(backup: Backup, row: Record) -> Bool {
   // One that passed here, and then didn't count, would take the place of one that does.
   claim every file: Original {
-    if row.size == file.size and row.checksum == file.checksum and file.checksum is not none {
+    if row.size == file.size and row.checksums == file.checksums {
       result == is_verified_copy(backup, file)
     }
   }
@@ -250,7 +250,7 @@ fn is_verified_as(backup: Backup, row: Record) -> Bool {
   records.any(record => record.status is :verified) and records.all(record => {
     record.status is :verified | :unverified
       and record.size == row.size
-      and record.checksum == row.checksum
+      and checksums.agree(record.checksums, row.checksums)
   })
 }
 
@@ -332,7 +332,7 @@ fn Index.card_named_in(self, path: Str) -> Str? {
 }
 
 fn Index.with_content_of(self, record: Record) -> read Lookalikes? {
-  @by_content.get((try record.size, try record.checksum))
+  @by_content.get((try record.size, record.checksums))
 }
 
 fn Index.closest_twins(self, record: Record, card: Str?, path: Str) -> [Text] {
