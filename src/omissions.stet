@@ -1,22 +1,21 @@
 // Finds the files that a manifest says were copied from a card, but that its listing lacks.
 import ./backups { Backup, Record }
 import ./cards { Cards, Original }
-import ./checksums { Checksums }
+import ./checksums { are_matching }
+import ./contents { Content, Contents }
 import ./names { Name, endings, ends_in }
 import ./sheets { Line }
 
 // `card` is the key of the card's name, and `backup` is the position of the file's first backup.
 pub data Omission { card: Text, source: Name, backup: Size, line: Line }
 
-// Whether the row may be about this file, since one path ends in the other or they have one
-// content.
+// Whether the row may be about this file, since one path ends in the other or the row matches it.
 spec fn may_be(file: Original, path: Str, record: Record) -> Bool {
   ends_in(file.path.key, path)
     or ends_in(path, file.path.key)
     or (file.size > 0
       and record.size == file.size
-      and not file.checksums.is_empty()
-      and record.checksums == file.checksums)
+      and are_matching(record.checksums, file.checksums))
 }
 
 // The card that the row's source begins with, if its listing has nothing that could be that file.
@@ -78,7 +77,7 @@ pub fn find_omissions(cards: Cards, backups: [Backup]) -> List<Omission> {
 }
 
 // What one card's files can be known by.
-type Listing { paths: Set<Text>, endings: Set<Text>, contents: Set<(Int, Checksums)> }
+type Listing { paths: Set<Text>, endings: Set<Text>, contents: Contents }
 
 // Whether all that it knows comes from these files.
 spec fn Listing.is_within(self, files: [Original]) -> Bool {
@@ -88,7 +87,7 @@ spec fn Listing.is_within(self, files: [Original]) -> Bool {
     and (every ending in @endings {
       any file in files { ends_in(file.path.key, ending) }
     })
-    and every content in @contents {
+    and every content in @contents.all {
       any file in files {
         file.size > 0 and file.size == content.0 and file.checksums == content.1
       }
@@ -98,16 +97,14 @@ spec fn Listing.is_within(self, files: [Original]) -> Bool {
 fn Listing.new(files: [Original]) -> Listing {
   claim result.is_within(files)
 
-  var listing = Listing { paths: Set(), endings: Set(), contents: Set() }
+  var paths = Set<Text>(), path_endings = Set<Text>(), held = Set<Content>()
   for file in files {
-    listing.paths.add(file.path.key)
-    for ending in endings(file.path.key) { listing.endings.add(ending) }
-    if file.size > 0 and not file.checksums.is_empty() {
-      listing.contents.add((file.size, file.checksums))
-    }
+    paths.add(file.path.key)
+    for ending in endings(file.path.key) { path_endings.add(ending) }
+    if file.size > 0 { held.add((file.size, file.checksums)) }
   }
 
-  listing
+  Listing { paths, endings: path_endings, contents: Contents(held.keys()) }
 }
 
 // A listing and a source may start their paths from different folders of the card.
@@ -119,5 +116,5 @@ fn Listing.may_have(self, path: Str, record: Record) -> Bool {
   }
 
   if @endings.has(path) or endings(path).any(ending => @paths.has(ending)) { return true }
-  record.size is some(size) and @contents.has((size, record.checksums))
+  record.size is some(size) and not @contents.matching(size, record.checksums).is_empty()
 }

@@ -1,4 +1,4 @@
-import ./helpers { sheet, today, xxh }
+import ./helpers { md5, sha1, sheet, today, xxh }
 
 // Whether a copy from this source shows that card A's listing is short. A digest of 9 is no file's.
 fn is_omitted(source: Str, digest: Int) -> Bool {
@@ -24,6 +24,25 @@ test is_omitted {
   "/Volumes/RAID/A/log.pdf", 9  => false
   "B/m/clip/C3.mp4", 9          => false
   "A", 9                        => false
+}
+
+test "a source that no path explains is listed only if its row matches a file" {
+  (cell, is_listed) = each(
+    (md5(1), true),
+    ("{sha1(9)} {xxh(1)}", true),
+    ("{md5(1)} {xxh(9)}", false),
+    (sha1(1), false),
+  )
+
+  omitted = find_omissions(
+    cards.read_listings([sheet(["card,path,size,checksum", "A,C1,5,{md5(1)} {xxh(1)}"])]),
+    backups.read_manifests(
+      [sheet(["volume,path,size,checksum,status,source", "V,x,5,{cell},,A/y"])],
+      today(),
+    ),
+  )
+
+  expect omitted.is_empty() == is_listed
 }
 
 // Card A's listing has only the first of these.

@@ -3,10 +3,11 @@
 // here can't make a bad copy count.
 import ./backups { Backup, Record }
 import ./cards { Cards, Original }
-import ./checksums { Checksums }
+import ./contents { Content }
 import ./copies { is_verified_copy }
 import ./lookalikes { Lookalikes }
 import ./names { Name, file_name }
+import ./twins { Twins }
 
 // Both hold positions in the list of backups that was traced. `by_original` goes by an original's
 // key. `strays` has the backups that were traced to nothing, by every name they've had, and the
@@ -82,7 +83,7 @@ pub fn trace_backups(cards: Cards, backups: [Backup]) -> Trails {
   claim every position, backup in backups { result.follows_paths(cards, backup, position) }
   claim every position, backup in backups { result.accounts_for(cards, backup, position) }
 
-  index = Index(cards)
+  index = Index(cards, backups)
   var trails = Trails { by_original: Map(), strays: Map() }, settled = Set<Tie>()
   for position in 0..backups.size {
     invariant every done in 0..position {
@@ -127,11 +128,11 @@ fn file_under(edit positions: Positions, keys: Set<Text>, position: Size) {
 type Index {
   cards: Set<Text>,
   keys: Set<Text>,
-  by_content: Map<(Int, Checksums), Lookalikes>,
+  by_content: Twins,
   by_file_name: Map<Text, Lookalikes>,
 }
-  claim every _, twins in @by_content {
-    every key in twins.by_ending { @keys.has(key) }
+  claim every group in @by_content.groups {
+    every key in group.files.by_ending { @keys.has(key) }
   }
   claim every _, namesakes in @by_file_name {
     every key in namesakes.by_ending { @keys.has(key) }
@@ -143,7 +144,7 @@ spec fn are_among<K: Key>(groups: Map<K, List<Text>>, keys: Set<Text>) -> Bool {
   }
 }
 
-fn Index.new(cards: Cards) -> Index {
+fn Index.new(cards: Cards, backups: [Backup]) -> Index {
   claim every _, card in cards {
     every file in card.files {
       any key in result.keys { file.has_key(key) }
@@ -157,7 +158,7 @@ fn Index.new(cards: Cards) -> Index {
   }
 
   var keys = Set<Text>()
-  var twins = Map<(Int, Checksums), List<Text>>(), namesakes = Map<Text, List<Text>>()
+  var twins = Map<Content, List<Text>>(), namesakes = Map<Text, List<Text>>()
   for _, card in cards {
     invariant are_among(twins, keys) and are_among(namesakes, keys)
 
@@ -165,16 +166,14 @@ fn Index.new(cards: Cards) -> Index {
       key = file.key()
       keys.add(key)
       namesakes.get_or_insert(file_name(key), []).push(key)
-      if not file.checksums.is_empty() {
-        twins.get_or_insert((file.size, file.checksums), []).push(key)
-      }
+      twins.get_or_insert((file.size, file.checksums), []).push(key)
     }
   }
 
   Index {
     cards: Set.of(cards.keys()),
     keys,
-    by_content: Map.of_pairs(twins.map((content, alike) => (content, Lookalikes(alike)))),
+    by_content: Twins(twins, backups),
     by_file_name: Map.of_pairs(namesakes.map((name, alike) => (name, Lookalikes(alike)))),
   }
 }
@@ -186,7 +185,7 @@ fn Index.history(self, backups: [Backup], position: Size) -> Set<Size> {
   var seen = Set.of([position]), waiting: List<Size> = [position]
   while waiting.pop() is some(next) {
     for record in backups[next].records {
-      says_nothing = record.size == 0 or @with_content_of(record) is none
+      says_nothing = record.size == 0 or @by_content.group_of(record) is none
       if record.renamed_from is some(earlier) and says_nothing and seen.add(earlier) {
         waiting.push(earlier)
       }
@@ -196,8 +195,8 @@ fn Index.history(self, backups: [Backup], position: Size) -> Set<Size> {
   seen
 }
 
-// A volume, and the first, last and number of some identical files that a path can't tell apart.
-type Tie = (Text, Text, Text, Size)
+// A volume, a group of twins, and the first, last and number of those that a path can't tell apart.
+type Tie = (Text, Size, Text, Text, Size)
 
 // A backup is traced through all of its rows, so one that was overwritten is still tied to the file
 // that it used to hold. `settled` has the ties that a good copy has been traced to. Another on the
@@ -224,8 +223,9 @@ fn Index.trace(
       Guess { by_name, by_content: twins } = @guess(backup, record)
       is_spare = twins is [first, .., last]
         and position == own_position
-        and is_verified_as(backup, record)
-        and not settled.add((backup.volume.key, first, last, twins.size))
+        and @by_content.group_of(record) is some(group)
+        and @by_content.all_contents(group, content => is_verified_as(backup, content))
+        and not settled.add((backup.volume.key, group, first, last, twins.size))
 
       originals.extend(if is_spare { twins[..1] } else { twins })
       if by_name is some(key) { originals.add(key) }
@@ -235,11 +235,11 @@ fn Index.trace(
   originals
 }
 
-// Whether the backup is a verified copy of whatever has this row's size and checksums.
-fn is_verified_as(backup: Backup, row: Record) -> Bool {
+// Whether the backup is a verified copy of whatever has this content.
+fn is_verified_as(backup: Backup, content: Content) -> Bool {
   // One that passed here, and then didn't count, would take the place of one that does.
   claim every file: Original {
-    if row.size == file.size and row.checksums == file.checksums {
+    if content.0 == file.size and content.1 == file.checksums {
       result == is_verified_copy(backup, file)
     }
   }
@@ -248,9 +248,7 @@ fn is_verified_as(backup: Backup, row: Record) -> Bool {
 
   records = backup.current_records()
   records.any(record => record.status is :verified) and records.all(record => {
-    record.status is :verified | :unverified
-      and record.size == row.size
-      and checksums.agree(record.checksums, row.checksums)
+    record.status is :verified | :unverified and record.matches(content.0, content.1)
   })
 }
 
@@ -331,14 +329,11 @@ fn Index.card_named_in(self, path: Str) -> Str? {
   folders.split('/').filter(folder => @cards.has(folder)).last()
 }
 
-fn Index.with_content_of(self, record: Record) -> read Lookalikes? {
-  @by_content.get((try record.size, record.checksums))
-}
-
 fn Index.closest_twins(self, record: Record, card: Str?, path: Str) -> [Text] {
   claim every key in result { @keys.has(key) }
 
-  if @with_content_of(record) is some(twins) { twins.closest(card, path) } else { [] }
+  group = @by_content.group_of(record) else return []
+  @by_content.groups[group].files.closest(card, path)
 }
 
 fn path_to_trace(backup: Backup, record: Record) -> Str {

@@ -1,4 +1,4 @@
-import ./helpers { sheet, today, xxh }
+import ./helpers { md5, sha1, sheet, today, xxh }
 
 // Both cards have a C1.mp4, as cameras that start counting again do, and the same empty file.
 fn two_cards() -> Cards {
@@ -145,4 +145,38 @@ test "good copies of identical files are judged about once each, and not once fo
   files = listed.values().flat_map(card => card.files)
   expect files.all(file => not trails.of(file).is_empty())
   expect files.sum(file => trails.of(file).size) <= 2 * files.size
+}
+
+// Returns, for each of these identical files, the renamed copies that are traced to it.
+fn traced_to_twins(originals: [Text], rows: [Text]) -> List<List<Size>> {
+  var listing: List<Text> = ["card,path,size,checksum"]
+  for at, cell in originals { listing.push("A,{at},5,{cell}") }
+
+  listed = cards.read_listings([sheet([listing.join("\n")])])
+  manifest =
+    sheet(["volume,status,size,path,checksum", rows.map(row => "V,verified,5,{row}").join("\n")])
+  trails = trace_backups(listed, backups.read_manifests([manifest], today()))
+  listed["a"].files.map(file => trails.of(file))
+}
+
+test "a renamed copy is traced to each file that it matches, and to none that it differs from" {
+  originals = [md5(1), xxh(1), "{md5(1)} {xxh(1)}", "{md5(1)} {xxh(2)}", sha1(1)]
+  expect traced_to_twins(originals, ["x,{md5(1)} {xxh(1)}"]) == [[0], [0], [0], [], []]
+  expect traced_to_twins(originals, ["x,{xxh(2)}"]) == [[], [], [], [0], []]
+}
+
+test "a good copy of some identical files doesn't take the place of one that matches others" {
+  originals = [md5(1), xxh(1), sha1(1), md5(1)]
+  expect traced_to_twins(originals, ["x,{md5(1)} {xxh(1)}", "y,{md5(1)} {sha1(1)}"])
+    == [[0, 1], [0], [1], [0, 1]]
+
+  // The second row about x spoils it for the file that has only md5.
+  rows = ["x,{md5(1)} {xxh(1)}", "x,{xxh(1)}", "y,{md5(1)} {xxh(1)}"]
+  expect traced_to_twins([xxh(1), md5(1)], rows) == [[0, 1], [0, 1]]
+}
+
+test "a further good copy of identical files is spare, though its rows have different algorithms" {
+  both = "{md5(1)} {xxh(1)}"
+  rows = ["x,{md5(1)}", "x,{xxh(1)}", "y,{md5(1)}", "y,{both}"]
+  expect traced_to_twins([both, both], rows) == [[0, 1], [0]]
 }
