@@ -1,5 +1,5 @@
 // What is on each camera card. These files are the originals that every copy is held against.
-import ./checksums { Checksums }
+import ./checksums { Checksums, are_matching }
 import ./names { Name }
 import ./sheets { BadInput, Line, Row, Sheet }
 
@@ -23,17 +23,22 @@ pub spec fn Original.has_key(self, key: Text) -> Bool {
   key.bytes == @card.key.bytes + ['/'] + @path.key.bytes
 }
 
-// Whether the file is on its card, however its path is spelled there.
+// Whether the file is on its card, however its path is spelled there. Other rows may have added to
+// its checksums.
 pub spec fn is_listed(cards: Cards, file: Original) -> Bool {
   cards.get(file.card.key) is some(card) and any kept in card.files {
     kept.path.key == file.path.key
       and kept.size == file.size
-      and kept.checksums == file.checksums
+      and (every checksum in file.checksums { kept.checksums.has(checksum) })
       and kept.clip?.key == file.clip?.key
   }
 }
 
-// A card may be spread over several listings, and a file may be listed again if it's the same.
+spec fn is_same_place(file: Original, other: Original) -> Bool {
+  file.card.key == other.card.key and file.path.key == other.path.key
+}
+
+// A card may be spread over several listings, and a file may be listed again if its rows match.
 pub fn read_listings(listings: [Sheet]) -> Cards {
   // Every row of every listing is read, and its file is kept on its card.
   claim if succeeds {
@@ -46,6 +51,29 @@ pub fn read_listings(listings: [Sheet]) -> Cards {
 
   claim if succeeds {
     every read_original(_) returned file { is_listed(result, file) }
+  }
+
+  // A file has no checksum that none of its rows gave, and every two of its rows match.
+  claim if succeeds {
+    every _, card in result {
+      every kept in card.files {
+        every checksum in kept.checksums {
+          any read_original(_) returned file {
+            is_same_place(file, kept) and file.checksums.has(checksum)
+          }
+        }
+      }
+    }
+  }
+
+  claim if succeeds {
+    every read_original(_) returned file {
+      every read_original(_) returned other {
+        if is_same_place(file, other) {
+          file.checksums == other.checksums or are_matching(file.checksums, other.checksums)
+        }
+      }
+    }
   }
 
   claim if succeeds {
@@ -62,13 +90,16 @@ pub fn read_listings(listings: [Sheet]) -> Cards {
   catalog.cards
 }
 
-// `seen` goes by the keys of a card and a path, and says where on that card the file is.
-type Catalog { cards: Cards = Map(), seen: Map<(Text, Text), (Size, Line)> = Map() }
+// Where on its card a file is, and the first row that gave it each set of checksums.
+data Seen { index: Size, rows: List<(Checksums, Line)> }
+
+// `seen` goes by the keys of a card and a path.
+type Catalog { cards: Cards = Map(), seen: Map<(Text, Text), Seen> = Map() }
   claim every key, card in @cards { card.name.key == key }
   claim every key, first in @seen {
     @cards.get(key.0) is some(card)
-      and first.0 < card.files.size
-      and card.files[first.0].path.key == key.1
+      and first.index < card.files.size
+      and card.files[first.index].path.key == key.1
   }
 
 fn Catalog.add(edit self, take file: Original, line: Line) {
@@ -79,16 +110,27 @@ fn Catalog.add(edit self, take file: Original, line: Line) {
 
   key = (file.card.key, file.path.key)
   edit card = @cards.get_or_insert(file.card.key, Card { name: file.card, files: [] })
-  if @seen.get(key) is some((index, first_line)) {
-    if not file.is_listed_like(card.files[index]) {
-      message = "{file.card.shown}/{file.path.shown} is listed differently at {first_line.text()}. "
-        + "If the card was reused, give each load its own name"
+  edit seen = @seen.get(key) else {
+    @seen[key] = Seen { index: card.files.size, rows: [(file.checksums, line)] }
+    card.files.push(file)
+    return
+  }
+
+  // Each row is compared, since two that share no algorithm may be about two loads of the card.
+  edit kept = card.files[seen.index]
+  for (earlier, earlier_line) in seen.rows {
+    if not file.is_listed_like(kept, earlier) {
+      message =
+        "{file.card.shown}/{file.path.shown} is listed differently at {earlier_line.text()}. "
+          + "If the card was reused, give each load its own name"
       fail BadInput { line, message }
     }
-  } else {
-    @seen[key] = (card.files.size, line)
-    card.files.push(file)
   }
+
+  if seen.rows.any(row => row.0 == file.checksums) { return }
+
+  checksums.add_all(edit kept.checksums, file.checksums)
+  seen.rows.push((file.checksums, line))
 }
 
 // Returns none for a blank name, or one with a character that has another use: a slash comes
@@ -109,6 +151,9 @@ fn read_original(row: Row) -> Original {
   Original { card, path: row.path("path"), size: row.size(), checksums: row.checksums(), clip }
 }
 
-fn Original.is_listed_like(self, other: Original) -> Bool {
-  @size == other.size and @checksums == other.checksums and @clip?.key == other.clip?.key
+// `earlier` has the checksums of one of the rows that `kept` was made from.
+fn Original.is_listed_like(self, kept: Original, earlier: Checksums) -> Bool {
+  @size == kept.size
+    and @clip?.key == kept.clip?.key
+    and (@checksums == earlier or checksums.agree(@checksums, earlier))
 }

@@ -1,4 +1,4 @@
-import ./helpers { refusal, sheet, xxh }
+import ./helpers { md5, refusal, sha1, sheet, xxh }
 
 const header = "card,path,size,checksum"
 
@@ -24,6 +24,54 @@ test "a file can't have two originals" {
   expect refusal(() => { _ = read_listings([listing]) })
     == "test.csv:3: A001/a.mov is listed differently at test.csv:2. "
       + "If the card was reused, give each load its own name"
+}
+
+// Lists one file once for each cell, and returns its checksums or the refusal.
+fn merged(cells: [Text]) -> Text {
+  listing = sheet([header, cells.map(cell => "A001,a.mov,5,{cell}").join("\n")])
+  cards = read_listings([listing]) catch e { return "{e.line.text()}: {e.message}" }
+  cards["a001"].files[0].checksums.map(checksum => checksum.text()).join(" ")
+}
+
+test "a file that's listed several times has all of those rows' checksums" {
+  expect merged(["{xxh(1)} {sha1(1)}", xxh(1), "{md5(1)} {xxh(1)}"])
+    == "{md5(1)} {sha1(1)} {xxh(1)}"
+  expect merged(["", ""]) == ""
+}
+
+test "a third row doesn't join two that share no algorithm" {
+  expect merged(["{md5(1)} {xxh(1)}", md5(1), xxh(1)])
+    .starts_with("test.csv:4: A001/a.mov is listed differently at test.csv:3")
+}
+
+type Bit = Int where 1 <= it <= 2
+
+// Most rows have the first digest, so that several of them can match.
+data Drawn { has: [Bool; 3], changed: Bit?, is_changed: Bool }
+
+fn Drawn.words(self) -> List<Text> {
+  digests = [0, 1, 2].map(at => if @is_changed and @changed == at { 2 } else { 1 })
+  all = [md5(digests[0]), sha1(digests[1]), xxh(digests[2])]
+  [0, 1, 2].filter(at => @has[at]).map(at => all[at])
+}
+
+fn Drawn.goes_with(self, other: Drawn) -> Bool {
+  algorithms = [0, 1, 2].count(at => @has[at] and other.has[at])
+  agreeing = @words().count(word => other.words().has(word))
+  @words() == other.words() or (algorithms > 0 and agreeing == algorithms)
+}
+
+test "a file's rows are accepted just when every two of them match or are identical" (
+  first: Drawn,
+  more: List<Drawn>,
+) {
+  rows = [first] + more.first_items(3)
+  outcome = merged(rows.map(row => row.words().join(" ")))
+  if rows.all(row => rows.all(other => row.goes_with(other))) {
+    expect outcome == Set.of(rows.flat_map(row => row.words())).keys().sorted().join(" ")
+  } else {
+    expect outcome.contains("is listed differently")
+  }
 }
 
 test "a file can't be in two clips" {

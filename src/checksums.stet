@@ -32,9 +32,8 @@ pub fn Checksum.text(self) -> Text { "{@algorithm.name}:{@digest}" }
 // What a row gives for one file: at most one in each algorithm, in alphabetical order of those.
 pub type Checksums = List<Checksum>
 
-pub fn in_order(take checksums: List<Checksum>) -> Checksums {
+pub fn put_in_order(edit checksums: List<Checksum>) {
   checksums.sort_by(checksum => checksum.algorithm.name)
-  checksums
 }
 
 // Whether some algorithm shows that these are two different files.
@@ -70,6 +69,16 @@ pub fn agree(copied: [Checksum], original: [Checksum]) -> Bool {
   claim result == are_matching(copied, original)
 
   copied.any(checksum => original.has(checksum)) and first_difference(copied, original) is none
+}
+
+// The two mustn't be at odds.
+pub fn add_all(edit known: Checksums, more: Checksums) {
+  claim every checksum: Checksum {
+    known.has(checksum) == ((old known).has(checksum) or more.has(checksum))
+  }
+
+  for checksum in more { known.push_unique(checksum) }
+  put_in_order(edit known)
 }
 
 pub fn algorithms_of(checksums: [Checksum]) -> List<Algorithm> {

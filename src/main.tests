@@ -1,6 +1,6 @@
 // These tests run the real main on a simulated machine.
 import server/scenarios { CommandResult, run_command, start_command, write_file }
-import ./helpers { xxh }
+import ./helpers { md5, sha1, xxh }
 
 const listing_header = "card,path,size,checksum\n"
 const manifest_header = "volume,path,size,checksum,status\n"
@@ -382,4 +382,31 @@ test "a copy that was verified and also failed doesn't take a good one's place" 
     """
 
   small.expect_run("shoot B001", CommandResult { stdout })
+}
+
+test "a copy counts by any algorithm that one of the file's rows gave" with scenarios {
+  small = Small {
+    listing: ["A001,C1.mov,100,{xxh(1)}", "A001,C1.mov,100,{xxh(1)} {md5(1)}"],
+    report: ["C1,A001"],
+    manifest: [
+      "volume,path,size,checksum,status",
+      "Media,take1.mov,100,{md5(1)},verified",
+      "Shuttle,A001/C1.mov,100,{md5(1)} {xxh(2)},verified",
+      "Tape,A001/C1.mov,100,{sha1(1)},verified",
+    ],
+    devices: ["Media,RAID", "Shuttle,SSD", "Tape,LTO"],
+  }
+
+  stdout = """
+    DO NOT WIPE   A001: 1 of 1 file short of 2 copies
+      C1.mov has 1 copy, and needs 2
+        Media:take1.mov counts, on RAID
+        Shuttle:A001/C1.mov disagrees: it has {xxh(2)}, and the card has {xxh(1)} (backups/b.csv:3)
+        Tape:A001/C1.mov has only sha1, and the card has only md5+xxh64 (backups/b.csv:4)
+
+    0 of 1 card can be wiped.
+
+    """
+
+  small.expect_run("shoot", CommandResult { exit_code: 1, stdout })
 }

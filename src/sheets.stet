@@ -92,13 +92,14 @@ pub fn Row.size(self) -> Int {
 // hashed.
 pub fn Row.checksums(self) -> Checksums {
   cell = @cell("checksum") else return []
-  found = checksums.in_order(unicode.words(cell).map(word => {
+  var found = unicode.words(cell).map(word => {
     Checksum.read(word) else {
       prefixes = Algorithm.all.map(algorithm => "{algorithm.name}:").join(" ")
       fail @mistake("the checksum \"{cell}\" isn't a whole hex digest after one of {prefixes}")
     }
-  }))
+  })
 
+  checksums.put_in_order(edit found)
   for at in 1..found.size {
     if found[at].algorithm == found[at - 1].algorithm {
       fail @mistake("there are two {found[at].algorithm.name} checksums")
