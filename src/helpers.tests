@@ -14,6 +14,11 @@ pub fn xxh(n: Int) -> Text { "xxh64:{n.zero_pad(16)}" }
 pub fn md5(n: Int) -> Text { "md5:{n.zero_pad(32)}" }
 pub fn sha1(n: Int) -> Text { "sha1:{n.zero_pad(40)}" }
 
+// Each of the elements gets a line, so the first is on line 2.
+pub fn hash_list(name: Str, version: Str, elements: [Text]) -> Sheet {
+  Sheet { name, text: "<hashlist version='{version}'>\n{elements.join("\n")}\n</hashlist>\n" }
+}
+
 // Returns the message with which `attempt` refuses its input.
 pub fn refusal(attempt: fn() fails BadInput) -> Text {
   attempt() catch e { return "{e.line.text()}: {e.message}" }

@@ -60,11 +60,19 @@ fn plain_path(path: Str) -> Text {
   slashed.split('/').filter(part => part != "" and part != ".").join("/").trim()
 }
 
+// Whether the path begins with either slash, or with a drive letter.
+pub fn is_absolute(text: Str) -> Bool {
+  key = Name(text).key
+  key.starts_with("/") or key.starts_with("\\") or is_drive(plain_path(key).cut('/').0)
+}
+
+fn is_drive(key: Str) -> Bool { key.bytes is ['a'..='z', ':'] }
+
 // Gives a path one key, whether or not it begins with where a Mac or Windows mounts its volume.
 // The top of the volume gets the key "".
 pub fn within_volume(path: Name, volume: Name) -> Name {
   (drive, rest) = path.key.cut('/')
-  if drive.bytes is ['a'..='z', ':'] { return Name { ..path, key: rest else "" } }
+  if is_drive(drive) { return Name { ..path, key: rest else "" } }
   if path.key == "volumes/{volume.key}" { return Name { ..path, key: "" } }
 
   Name { ..path, key: path.key.trim_prefix("volumes/{volume.key}/") }

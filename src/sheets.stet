@@ -1,10 +1,12 @@
-// Reads the rows of a CSV file by column name. Every mistake is reported with its file and line.
+// Reads the rows of a CSV file or a hash list by column name. Every mistake is reported with its
+// file and line.
 import csv
 import unicode
 import ./checksums { Algorithm, Checksum, Checksums }
+import ./hash_lists
 import ./names { Name }
 
-// A CSV file, and what to call it in messages.
+// A file's path in the shoot's folder, and its text.
 pub data Sheet { name: Text, text: Text }
 
 pub data Line { sheet: Text, number: Int }
@@ -13,25 +15,29 @@ pub fn Line.text(self) -> Text { "{@sheet}:{@number}" }
 
 pub data BadInput { line: Line, message: Text }
 
-pub type Row { pub readonly line: Line, reader: read csv.Reader }
+pub type Row { pub readonly line: Line, headings: [Text], cells: [Text] }
 
 // Calls `handle` for each row that isn't blank. The header needs the `required` columns, and may
 // have others.
 pub fn Sheet.each_row(self, required: [Str], handle: fn(Row) fails BadInput) fails BadInput {
-  claim if succeeds { Sheet.each_remaining_row returned _ }
+  claim if succeeds {
+    Sheet.each_remaining_row returned _ or hash_lists.each_row returned _
+  }
+
+  if hash_lists.is_hash_list(@name) { return hash_lists.each_row(self, handle) }
 
   {
     var reader = csv.named_reader(@text, csv.guess_separator(@text))
     reader.rename_columns(heading => Name(heading).key.replace(" ", "_"))
     for column in required {
       if not reader.names.any(name => name == column) {
-        fail BadInput { line: @line(reader.line), message: "there's no {column} column" }
+        fail @mistake(reader.line, "there's no {column} column")
       }
     }
 
     @each_remaining_row(edit reader, handle)
   } catch csv.ParseError(e) {
-    fail BadInput { line: @line(e.line), message: "{e.kind.message()}" }
+    fail @mistake(e.line, "{e.kind.message()}")
   }
 }
 
@@ -44,7 +50,7 @@ fn Sheet.each_remaining_row(self, edit reader: csv.Reader, handle: fn(Row) fails
   }
 
   while reader.next() {
-    if not is_blank(reader.row) { handle(@row_at(reader)) }
+    if not is_blank(reader.row) { handle(@row_at(reader.line, reader.names, reader.row)) }
   }
 }
 
@@ -55,7 +61,13 @@ fn is_blank(cells: [Text]) -> Bool {
 }
 
 // A reader's claims count the calls of this, to say that it passes over no row.
-fn Sheet.row_at(self, reader: csv.Reader) -> Row { Row { line: @line(reader.line), reader } }
+pub fn Sheet.row_at(self, number: Int, headings: [Text], cells: [Text]) -> Row {
+  Row { line: @line(number), headings, cells }
+}
+
+pub fn Sheet.mistake(self, number: Int, message: Str) -> BadInput {
+  BadInput { line: @line(number), message }
+}
 
 fn Sheet.line(self, number: Int) -> Line { Line { sheet: @name, number } }
 
@@ -64,7 +76,7 @@ pub fn Row.mistake(self, message: Str) -> BadInput { BadInput { line: @line, mes
 // Returns none if the cell is blank, or the sheet has no such column. A cell that only looks blank,
 // as a no-break space does, mustn't become the name of a device or a clip.
 pub fn Row.cell(self, column: Str) -> Str? {
-  cell = (try @reader.get(column)).trim()
+  cell = @cells[try @headings.find_where(heading => heading == column)].trim()
   if names.looks_blank(cell) { none } else { cell }
 }
 
