@@ -1,7 +1,7 @@
 // Reads a shoot's paperwork from its folder.
 import io
 import ./hash_lists
-import ./sheets { Sheet }
+import ./sheets { BadInput, Line, Sheet }
 import ./shoot { Paperwork }
 
 pub fn read_paperwork(folder: Path) -> Paperwork {
@@ -22,10 +22,25 @@ fn read_sheets(folder: Path, subfolder: Str) -> List<Sheet> {
     if entry.stat.kind is :folder or is_hidden(entry.name) { continue }
     if hash_lists.is_chain_file(entry.name) { continue }
 
-    sheets.push(Sheet { name: "{subfolder}/{entry.name}", text: io.read_text(entry.path) })
+    name = "{subfolder}/{entry.name}"
+    text = if hash_lists.is_hash_list(name) {
+      decode(name, io.read(entry.path))
+    } else {
+      io.read_text(entry.path)
+    }
+
+    sheets.push(Sheet { name, text })
   }
 
   sheets
+}
+
+// A list that's cut short in the middle of a character is refused with its line, as any other is.
+fn decode(name: Str, bytes: [u8]) -> Text {
+  if bytes.utf8() is some(text) { return text }
+
+  at = bytes.split('\n').list().find_where(line => line.utf8() is none) else panic("one isn't")
+  fail BadInput { line: Line { sheet: name, number: at + 1 }, message: "this isn't UTF-8 text" }
 }
 
 fn is_hidden(path: Str) -> Bool { path.split('/').any(name => name.starts_with(".")) }

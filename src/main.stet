@@ -25,7 +25,9 @@ data Options {
 Options is cli.Cli { shoot as "SHOOT", cards as "CARD", copies as "-c --copies N" }
 
 fn load(path: Path) -> Shoot {
-  claim if succeeds { io.read_text never failed and io.walk never failed }
+  claim if succeeds {
+    io.read never failed and io.read_text never failed and io.walk never failed
+  }
 
   shoot.read_shoot(folder.read_paperwork(path), Clock.now())
 }
