@@ -4,6 +4,7 @@ import ./checksums { Checksums }
 import ./losses { has_loss, is_below }
 import ./names { Name }
 import ./sheets { Line, Row, Sheet }
+import ./trust { Trust, trusted_status }
 
 // How a copy stood when its row was written. It's `verified` if it was read back from the volume.
 // No row says `renamed`, which is recorded for the path that a file has left.
@@ -107,7 +108,12 @@ spec fn has_each_place_once(backups: [Backup]) -> Bool {
   }
 }
 
-pub fn read_manifests(manifests: [Sheet], now: Moment) -> List<Backup> {
+// `read_back` has the key of each volume whose tool reads every copy back.
+pub fn read_manifests(
+  manifests: [Sheet],
+  now: Moment,
+  read_back: Set<Text> = Set(),
+) -> List<Backup> {
   // Every row of every manifest is read, and is kept with all the others about its place.
   claim if succeeds {
     every manifest in manifests { Sheet.each_row(manifest, _, _) returned _ }
@@ -118,14 +124,14 @@ pub fn read_manifests(manifests: [Sheet], now: Moment) -> List<Backup> {
   }
 
   claim if succeeds {
-    every read_entry(_, _) returned entry { is_recorded(result, entry) }
+    every read_entry(_, _, _) returned entry { is_recorded(result, entry) }
   }
 
   claim if succeeds { has_each_place_once(result) }
 
   // A row that finds a folder missing or failed is also kept with each copy below it.
   claim if succeeds {
-    every read_entry(_, _) returned entry {
+    every read_entry(_, _, _) returned entry {
       every backup in result {
         if entry.record.is_loss() and is_below(backup, entry.volume, entry.path) {
           has_loss(backup.records, entry.record)
@@ -135,10 +141,11 @@ pub fn read_manifests(manifests: [Sheet], now: Moment) -> List<Backup> {
   }
 
   var catalog = Catalog {}
-  for manifest in manifests {
-    invariant every read_entry(_, _) returned entry { catalog.entries.has(entry) }
+  trusts = trust.weigh(manifests, read_back)
+  for at, manifest in manifests {
+    invariant every read_entry(_, _, _) returned entry { catalog.entries.has(entry) }
 
-    catalog.add_manifest(manifest, now)
+    catalog.add_manifest(manifest, trusts[at], now)
   }
 
   var backups = take catalog.backups
@@ -160,17 +167,17 @@ type Catalog {
       and place == (@backups[position].volume.key, @backups[position].path.key)
   }
 
-fn Catalog.add_manifest(edit self, manifest: Sheet, now: Moment) {
+fn Catalog.add_manifest(edit self, manifest: Sheet, trusted: Trust, now: Moment) {
   claim if succeeds {
     every entry in old @entries { @entries.has(entry) }
   }
 
   claim if succeeds {
-    every read_entry(_, _) returned entry { @entries.has(entry) }
+    every read_entry(_, _, _) returned entry { @entries.has(entry) }
   }
 
   manifest.each_row(["volume", "path", "size", "checksum", "status"], row => {
-    @add_entry(read_entry(row, now))
+    @add_entry(read_entry(row, trusted, now))
   })
 }
 
@@ -215,18 +222,18 @@ fn Catalog.add(edit self, volume: Name, path: Name, take record: Record) -> Size
   position
 }
 
-fn read_entry(row: Row, now: Moment) -> Entry {
+fn read_entry(row: Row, trusted: Trust, now: Moment) -> Entry {
   volume = row.name("volume")
   Entry {
     volume,
     path: names.within_volume(row.path("path"), volume),
-    record: read_record(row, now),
+    record: read_record(row, trusted, now),
     old_path: row.optional_path("renamed_from").map(path => names.within_volume(path, volume)),
   }
 }
 
-fn read_record(row: Row, now: Moment) -> Record {
-  status = read_status(row)
+fn read_record(row: Row, trusted: Trust, now: Moment) -> Record {
+  status = trusted_status(read_status(row), trusted)
 
   // A file that couldn't be found or read may have no size.
   is_sizeless = status is :failed | :missing and row.cell("size") is none

@@ -3,12 +3,14 @@ import ./names { Name }
 import ./sheets { BadInput, Line, Row, Sheet }
 
 // One row of the device list.
-pub data Entry { volume: Name, device: Name, line: Line }
+pub data Entry { volume: Name, device: Name, is_read_back: Bool, line: Line }
 
 // `cards` has the key of each camera card's name, and `card_keys` adds the devices that they're on.
+// `read_back` has the key of each volume whose tool reads every copy back.
 pub type Devices {
   pub readonly entries: ProofOnly<List<Entry>>,
   pub readonly cards: ProofOnly<List<Text>>,
+  pub readonly read_back: Set<Text>,
   by_volume: Map<Text, Name>,
   spellings: Map<Text, Text>,
   card_keys: Set<Text>,
@@ -17,6 +19,8 @@ pub type Devices {
   claim every entry in @entries { @by_volume.get(entry.volume.key)?.key == entry.device.key }
   claim every volume, device in @by_volume { puts_on(@entries, volume, device.key) }
   claim every key: Text { @card_keys.has(key) == is_card_media(@entries, @cards, key) }
+  claim every entry in @entries { @read_back.has(entry.volume.key) == entry.is_read_back }
+  claim every volume in @read_back { @by_volume.has(volume) }
 
 pub spec fn puts_on(entries: [Entry], volume: Text, device: Text) -> Bool {
   any entry in entries { entry.volume.key == volume and entry.device.key == device }
@@ -29,6 +33,15 @@ pub spec fn is_consistent(entries: [Entry]) -> Bool {
       if other.volume.key == entry.volume.key or other.volume.key == entry.device.key {
         other.device.key == entry.device.key
       }
+    }
+  }
+}
+
+// No volume has both answers under `read_back`.
+spec fn has_one_answer_each(entries: [Entry]) -> Bool {
+  every entry in entries {
+    every other in entries {
+      if other.volume.key == entry.volume.key { other.is_read_back == entry.is_read_back }
     }
   }
 }
@@ -85,7 +98,12 @@ pub fn read_devices(list: Sheet, cards: [Text]) -> Devices {
 }
 
 fn read_entry(row: Row) -> Entry {
-  entry = Entry { volume: row.name("volume"), device: row.name("device"), line: row.line }
+  entry = Entry {
+    volume: row.name("volume"),
+    device: row.name("device"),
+    is_read_back: read_answer(row),
+    line: row.line,
+  }
 
   // A "?" says that nobody knows, so the volume may well share a device with another.
   if entry.device.is_only_punctuation() {
@@ -95,8 +113,17 @@ fn read_entry(row: Row) -> Entry {
   entry
 }
 
+fn read_answer(row: Row) -> Bool {
+  word = row.cell("read_back") else return false
+  match word.lower_ascii()[..] {
+    "yes" => true
+    "no" => false
+    else => fail row.mistake("the read_back \"{word}\" isn't yes, no or blank")
+  }
+}
+
 fn Devices.new(entries: [Entry], cards: [Text]) -> Devices {
-  claim succeeds == is_consistent(entries)
+  claim succeeds == (is_consistent(entries) and has_one_answer_each(entries))
   claim if succeeds { result.entries == entries and result.cards == cards }
 
   var by_volume = Map<Text, Name>()
@@ -114,6 +141,15 @@ fn Devices.new(entries: [Entry], cards: [Text]) -> Devices {
     }
   }
 
+  read_back = Set.of(entries.filter(entry => entry.is_read_back).map(entry => entry.volume.key))
+  for entry in entries {
+    if not entry.is_read_back and read_back.has(entry.volume.key) {
+      fail entry.mistake(
+        "{entry.volume.shown} has yes under read_back in another row, but not here"
+      )
+    }
+  }
+
   var spellings = Map<Text, Text>()
   for entry in entries {
     _ = spellings.get_or_insert(entry.device.key, entry.device.shown)
@@ -124,6 +160,7 @@ fn Devices.new(entries: [Entry], cards: [Text]) -> Devices {
   Devices {
     entries: proof_only(entries),
     cards: proof_only(cards),
+    read_back,
     by_volume,
     spellings,
     card_keys,

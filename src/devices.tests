@@ -61,3 +61,24 @@ test "a device needs more than marks and spaces for its name" (before: List<u8>,
     expect devices(["Mirror,{name}"]).home(Name("Mirror")) == :drive(Name(name))
   }
 }
+
+fn read_back(rows: [Str]) -> List<Text> {
+  read_devices(sheet(["volume,device,Read Back"] + rows), []).read_back.keys()
+}
+
+test "read_back is a volume's own, and is yes, no or blank in any case" {
+  expect read_back(["Media,RAID,Yes", "media,RAID,YES", "Mirror,RAID,NO", "Mirror,RAID,"])
+    == ["media"]
+  expect devices(["Media,RAID"]).read_back.is_empty()
+
+  word = each("y", "true", "1")
+  expect refusal(() => { _ = read_back(["Media,RAID,{word}"]) })
+    == "test.csv:2: the read_back \"{word}\" isn't yes, no or blank"
+}
+
+test "a volume can't have both answers" {
+  other = "MEDIA,RAID,{each("no", "")}"
+  message = "MEDIA has yes under read_back in another row, but not here"
+  expect refusal(() => { _ = read_back(["Media,RAID,yes", other]) }) == "test.csv:3: {message}"
+  expect refusal(() => { _ = read_back([other, "Media,RAID,yes"]) }) == "test.csv:2: {message}"
+}

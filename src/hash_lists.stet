@@ -45,6 +45,9 @@ pub fn each_row(list: Sheet, handle: fn(Row) fails BadInput) fails BadInput {
   }
 }
 
+// Returns the card or the volume that a list is below.
+pub fn owner_of(name: Str) -> Name? { Name((try place_of(name)).owner) }
+
 // `owner` is the card or the volume, and `folders` lead from its top to where the paths start.
 data Place { is_listing: Bool, owner: Str, folders: List<Str> }
 

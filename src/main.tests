@@ -593,3 +593,38 @@ test "a list and a CSV row that share no algorithm may be two loads of the card"
   files: List<(Text, Text)> = [("cards/A001/card.mhl", list), clip_listing(), two_copies()]
   expect_shoot(three_devices, files, refused(message))
 }
+
+test "an md5 tape counts beside an xxh64 drive whose tool reads its copies back" with scenarios {
+  (sound_md5, sound_xxh) = ("d41b2f6c0a7e4391b85c66f0e12a9d37", "7680e5f98f4a80fd")
+  sound = "<xxhash64be>{sound_xxh}</xxhash64be>"
+  listing = version_1([
+    row_1("Clips/C1.mov", 100, "<md5>{clip_md5.trim_prefix("md5:")}</md5>\n{clip_xxhash64be}", 8),
+    row_1("Clips/R&amp;D.wav", 40, "<md5>{sound_md5}</md5>\n{sound}", 8),
+  ])
+
+  offload = version_1([
+    row_1("Clips/C1.mov", 100, "<xxhash64be>0EA03B369A463D9D</xxhash64be>", 9),
+    row_1("Clips/R&amp;D.wav", 40, sound, 9),
+  ])
+
+  tape = manifest_header
+    + "Tape,A001/Clips/C1.mov,100,{clip_md5},verified\n"
+    + "Tape,A001/Clips/R&D.wav,40,md5:{sound_md5},verified\n"
+  files: List<(Text, Text)> = [
+    ("cards/A001/card.mhl", listing),
+    ("backups/Media/day1/A001/offload.MHL", offload),
+    ("backups/tape.csv", tape),
+  ]
+
+  stdout = """
+    SAFE TO WIPE  A001: 2 files with at least 2 copies
+      counted on LTO (2 files), RAID (2 files)
+
+    1 of 1 card can be wiped.
+
+    """
+
+  expect_shoot("volume,device,read_back\nMedia,RAID,Yes\nTape,LTO,\n", files, CommandResult {
+    stdout,
+  })
+}

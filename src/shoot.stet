@@ -40,7 +40,8 @@ pub fn read_shoot(paperwork: Paperwork, now: Moment) -> Shoot {
   claim if succeeds {
     identical(result.cards, cards.read_listings(paperwork.listings))
       and result.clips == clips.read_reports(paperwork.reports)
-      and result.backups == backups.read_manifests(paperwork.manifests, now)
+      and result.backups
+        == backups.read_manifests(paperwork.manifests, now, result.devices.read_back)
       and result.omissions == omissions.find_omissions(result.cards, result.backups)
   }
 
@@ -52,9 +53,9 @@ pub fn read_shoot(paperwork: Paperwork, now: Moment) -> Shoot {
 
   listed = cards.read_listings(paperwork.listings)
   reported = clips.read_reports(paperwork.reports)
-  found = backups.read_manifests(paperwork.manifests, now)
   drives =
     devices.read_devices(paperwork.device_list, card_names(listed, reported).map(name => name.key))
+  found = backups.read_manifests(paperwork.manifests, now, drives.read_back)
   trails = tracing.trace_backups(listed, found)
   omitted = omissions.find_omissions(listed, found)
   Shoot {
