@@ -4,7 +4,7 @@ import ./checksums { Checksums }
 import ./losses { has_loss, is_below }
 import ./names { Name }
 import ./sheets { Line, Row, Sheet }
-import ./trust { Trust, trusted_status }
+import ./trust { Trust, is_in_two_places, trusted_status }
 
 // How a copy stood when its row was written. It's `verified` if it was read back from the volume.
 // No row says `renamed`, which is recorded for the path that a file has left.
@@ -20,6 +20,7 @@ pub data Record {
   source: Name? = none,        // The CARD/PATH that it was copied from.
   renamed_from: Size? = none,  // The position of the backup that has its old path.
   moved: Checksums = [],       // At a path that a rename left, the checksums that the rename gave.
+  also_at: Text? = none,       // The first other place that has its hash list.
 }
 
 pub fn Record.is_loss(self) -> Bool { @status is :failed | :missing }
@@ -128,6 +129,19 @@ pub fn read_manifests(
   }
 
   claim if succeeds { has_each_place_once(result) }
+
+  // The harm to rule out: a list that may have come from another drive verifies a copy on this one.
+  claim if succeeds {
+    every backup in result {
+      every record in backup.records {
+        if record.status is :verified {
+          any at, manifest in manifests {
+            manifest.name == record.line.sheet and not is_in_two_places(manifests, at)
+          }
+        }
+      }
+    }
+  }
 
   // A row that finds a folder missing or failed is also kept with each copy below it.
   claim if succeeds {
@@ -245,6 +259,7 @@ fn read_record(row: Row, trusted: Trust, now: Moment) -> Record {
     checksums: row.checksums(),
     source: row.optional_path("source"),
     time: read_time(row, now),
+    also_at: if trusted is :carried(path) { some(path) } else { none },
   }
 }
 

@@ -14,6 +14,7 @@ pub type Fault =
   | wrong_checksum(copied: Checksum, original: Checksum)
   | failed
   | never_verified
+  | carried(Text)                      // It was never verified, and its list is at this path too.
   | not_comparable                     // The row or the card has no checksum.
   | other_algorithms(List<Algorithm>)  // The row has only these, and the card has only others.
   | unlisted_volume
@@ -99,14 +100,14 @@ pub fn standing(backup: Backup, file: Original, devices: Devices) -> Standing {
   if records.first_where(record => record.status is :renamed) is some(renaming) {
     if records.all(record => record.status is :unverified or moves_another(record, file))
         and records.first_where(record => record.status is :unverified) is some(written) {
-      return :refused(:never_verified, written.line)
+      return unverified(written)
     }
 
     return :refused(:renamed, renaming.line)
   }
 
-  verified = records.first_where(record => record.status is :verified)
-    else return :refused(:never_verified, records[0].line)
+  verified =
+    records.first_where(record => record.status is :verified) else return unverified(records[0])
 
   if records.first_where(record => not record.matches(file.size, file.checksums)) is some(record) {
     if record.checksums.is_empty() or file.checksums.is_empty() {
@@ -126,6 +127,10 @@ pub fn standing(backup: Backup, file: Original, devices: Devices) -> Standing {
     :camera_card => :refused(:on_camera_card, verified.line)
     :unlisted => :refused(:unlisted_volume, verified.line)
   }
+}
+
+fn unverified(record: Record) -> Standing {
+  :refused(if record.also_at is some(path) { :carried(path) } else { :never_verified }, record.line)
 }
 
 // Returns what this row shows to be wrong with the copy, if anything.

@@ -628,3 +628,29 @@ test "an md5 tape counts beside an xxh64 drive whose tool reads its copies back"
     stdout,
   })
 }
+
+test "a list that's on several volumes verifies no copy, but a later one of a volume's own does"
+    with scenarios {
+  path = "A001/ascmhl/0001.mhl"
+  files: List<(Text, Text)> = [
+    clip_listing(),
+    ("backups/Media/{path}", clip_list("verified", 9)),
+    ("backups/Shuttle/{path}", clip_list("verified", 9)),
+    ("backups/Tape/{path}", clip_list("verified", 9)),
+    ("backups/Tape/A001/ascmhl/0002.mhl", clip_list("verified", 12)),
+  ]
+
+  devices = "volume,device,read_back\nMedia,RAID,yes\nShuttle,SSD,yes\nTape,LTO,no\n"
+  words = "A001/C1.mov was never verified: its list is also at"
+  expect_shoot(devices, files, one_short("C1.mov", [
+    "Media:{words} backups/Shuttle/{path} (backups/Media/{path}:5)",
+    "Shuttle:{words} backups/Media/{path} (backups/Shuttle/{path}:5)",
+    "Tape:A001/C1.mov counts, on LTO",
+  ]))
+}
+
+test "a list that's also below cards/ is taken at its word" with scenarios {
+  list = clip_list("verified", 9)
+  files: List<(Text, Text)> = [("cards/A001/a.mhl", list), ("backups/Media/A001/a.mhl", list)]
+  expect_shoot(three_devices, files, one_short("C1.mov", ["Media:A001/C1.mov counts, on RAID"]))
+}

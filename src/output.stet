@@ -315,6 +315,7 @@ fn explain(fault: Fault, file: Original) -> Text {
       "disagrees: it has {copied.text()}, and the card has {original.text()}"
     :failed => "failed its verification"
     :never_verified => "was never verified"
+    :carried(path) => "was never verified: its list is also at {path}"
     :not_comparable => "has no checksum to compare with the card's"
     :other_algorithms(copied) => {
       original = checksums.algorithms_of(file.checksums)
