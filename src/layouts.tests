@@ -2,7 +2,7 @@
 // with what each copy really is. model.tests is about what later happens at one path, and this is
 // about knowing a copy for what it is, with or without a source.
 import ./answers { Answer }
-import ./helpers { sheet, today, xxh }
+import ./helpers { md5, sheet, today, xxh }
 import ./names { Name }
 import ./shoot { Paperwork, Shoot }
 
@@ -34,18 +34,40 @@ table Volume | drive: Str {
 // What a copy's row has to say where it came from, besides its content.
 type Layout = source | whole_path | copied_again | card_folder | name_alone | nothing
 
-// A copy that's `failed` or `missing` was verified first.
+// A copy that's `failed` or `missing` was verified first. One that's `half_right` agrees with the
+// card in one algorithm, and differs in the other.
 table State  | words: Str {
   good       | ""
   unverified | "was never verified"
   wrong_size | "disagrees"
   scrambled  | "disagrees"
+  half_right | "disagrees"
   emptied    | "disagrees"
   failed     | "failed its verification"
   missing    | "was found to be missing"
 }
 
-data Copied { file: File, volume: Volume, layout: Layout, state: State, is_renamed_later: Bool }
+// Which checksums a copy's rows have. The listing has both.
+type Hashed = xxh64 | md5 | both
+
+data Copied {
+  file: File,
+  volume: Volume,
+  layout: Layout,
+  state: State,
+  hashed: Hashed,
+  is_renamed_later: Bool,
+}
+
+fn Copied.checksums(self, digest: Int) -> Text {
+  match (@state, @hashed) {
+    (:half_right, :md5) => "{md5(9)} {xxh(digest)}"
+    (:half_right, _) => "{md5(digest)} {xxh(9)}"
+    (_, :xxh64) => xxh(digest)
+    (_, :md5) => md5(digest)
+    (_, :both) => "{md5(digest)} {xxh(digest)}"
+  }
+}
 
 // Each copy has its own folder, so none overwrites another.
 fn Copied.first_path(self, folder: Int) -> Text {
@@ -75,7 +97,8 @@ fn Copied.rows(self, folder: Int) -> List<Text> {
     else => (@file.size, @file.digest)
   }
 
-  content = "{size},{xxh(digest)},{if @state is :unverified { "unverified" } else { "verified" }}"
+  content =
+    "{size},{@checksums(digest)},{if @state is :unverified { "unverified" } else { "verified" }}"
   (first, last) = (@first_path(folder), @path(folder))
   var rows: List<Text> = ["{first},{content},{source},,{today() - 3h}"]
   if @is_renamed_later { rows.push("{last},{content},,{first},{today() - 2h}") }
@@ -84,7 +107,7 @@ fn Copied.rows(self, folder: Int) -> List<Text> {
   rows.map(row => "{@volume.name},{row}")
 }
 
-fn Copied.is_damaged(self) -> Bool { @state is :wrong_size | :scrambled | :emptied }
+fn Copied.is_damaged(self) -> Bool { @state is :wrong_size | :scrambled | :half_right | :emptied }
 
 // An emptied copy is a good copy of an empty file, so it's kept on a drive that has those already.
 fn Copied.settled(self) -> Copied {
@@ -106,7 +129,13 @@ fn Copied.could_be(self, file: File) -> Bool {
 }
 
 // Every file but one begins with good copies on two drives, so that a few more can tip a verdict.
-data Day { first: [Layout; 8], second: [Layout; 8], left_out: File?, more: List<Copied> }
+data Day {
+  first: [Layout; 8],
+  second: [Layout; 8],
+  hashed: [Hashed; 2],
+  left_out: File?,
+  more: List<Copied>,
+}
 
 fn Day.copies(self) -> List<Copied> {
   var copies = List<Copied>()
@@ -116,12 +145,13 @@ fn Day.copies(self) -> List<Copied> {
       volume: :media,
       layout: @first[index],
       state: :good,
+      hashed: @hashed[0],
       is_renamed_later: false,
     }
 
     copies.push(first)
     if file != @left_out {
-      copies.push(Copied { ..first, volume: :shuttle, layout: @second[index] })
+      copies.push(Copied { ..first, volume: :shuttle, layout: @second[index], hashed: @hashed[1] })
     }
   }
 
@@ -130,7 +160,9 @@ fn Day.copies(self) -> List<Copied> {
 
 fn Day.answer(self, card: Str, needed: Few, unlisted: [File] = []) -> Answer {
   listed = File.all.filter(file => not unlisted.has(file))
-  files = listed.map(file => "{file.card},clip/{file.file_name},{file.size},{xxh(file.digest)}")
+  files = listed.map(
+    file => "{file.card},clip/{file.file_name},{file.size},{md5(file.digest)} {xxh(file.digest)}"
+  )
   var rows = List<Text>()
   for folder, copied in @copies() { rows.append(copied.rows(folder)) }
 
