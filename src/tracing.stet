@@ -185,10 +185,9 @@ fn Index.history(self, backups: [Backup], position: Size) -> Set<Size> {
   var seen = Set.of([position]), waiting: List<Size> = [position]
   while waiting.pop() is some(next) {
     for record in backups[next].records {
+      earlier = record.renamed_from else continue
       says_nothing = record.size == 0 or @by_content.group_of(record) is none
-      if record.renamed_from is some(earlier) and says_nothing and seen.add(earlier) {
-        waiting.push(earlier)
-      }
+      if says_nothing and seen.add(earlier) { waiting.push(earlier) }
     }
   }
 
@@ -297,8 +296,9 @@ fn Index.guess_loosely(self, path: Str, record: Record) -> Guess {
   claim @has_all(result)
 
   card = @card_named_in(path)
-  card_twins = @closest_twins(record, card, path)
-  by_content = if card_twins.is_empty() { @closest_twins(record, none, path) } else { card_twins }
+  group = @by_content.group_of(record)
+  card_twins = @closest_twins(group, card, path)
+  by_content = if card_twins.is_empty() { @closest_twins(group, none, path) } else { card_twins }
   if card_twins.first() is some(key) and file_name(key) == file_name(path) {
     return Guess { by_content }
   }
@@ -329,11 +329,10 @@ fn Index.card_named_in(self, path: Str) -> Str? {
   folders.split('/').filter(folder => @cards.has(folder)).last()
 }
 
-fn Index.closest_twins(self, record: Record, card: Str?, path: Str) -> [Text] {
+fn Index.closest_twins(self, group: Size?, card: Str?, path: Str) -> [Text] {
   claim every key in result { @keys.has(key) }
 
-  group = @by_content.group_of(record) else return []
-  @by_content.groups[group].files.closest(card, path)
+  if group is some(at) { @by_content.groups[at].files.closest(card, path) } else { [] }
 }
 
 fn path_to_trace(backup: Backup, record: Record) -> Str {

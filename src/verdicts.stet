@@ -88,12 +88,14 @@ pub fn judge(shoot: Shoot, card: Name, needed: Needed) -> Verdict {
   }
 
   counted = tallies.count_by_device(files)
-  var gaps = List<Gap>()
+  var gaps = List<Gap>(), is_reported = false
   for clip in shoot.clips {
-    if clip.is_on(card) { gaps.append(pieces.gaps_in(shoot, clip, card, needed)) }
+    if not clip.is_on(card) { continue }
+
+    is_reported = true
+    gaps.append(pieces.gaps_in(shoot, clip, card, needed))
   }
 
   omitted = shoot.omissions.filter(omission => omission.card == card.key)
-  is_reported = shoot.clips.any(clip => clip.is_on(card))
   Verdict { card, needed, files, counted, gaps, omissions: omitted, is_reported }
 }

@@ -33,3 +33,23 @@ code=0
 timeout 30 "$PROGRAM" shoot --copies 1 > out || code=$?
 test "$code" = 1
 test "$(grep -c 'was never verified' out)" = 160000
+
+# Half of the cards are listed with md5 and half with xxh64, and the renamed copies have both.
+md5=md5:0123456789abcdef0123456789abcdef
+mv shoot/cards/all.csv listing
+sed "/^A[0-9]*[02468],/s/xxh64:.*/$md5/" listing > shoot/cards/all.csv
+sed "s|/look.cube|.lut|; s/,verified/ $md5,verified/" manifest > shoot/backups/all.csv
+timeout 30 "$PROGRAM" shoot --copies 1 > out
+test "$(grep -c 'SAFE TO WIPE' out)" = 400
+
+# A faulty tool gives every file one xxh64, so only their md5s tell them apart.
+add_md5='NR > 1 { $4 = $4 sprintf(" md5:%032x", NR) } { print }'
+awk -F, -v OFS=, "$add_md5" listing > shoot/cards/all.csv
+sed 's|/look.cube|.lut|' manifest | awk -F, -v OFS=, "$add_md5" > shoot/backups/all.csv
+timeout 30 "$PROGRAM" shoot --copies 1 > out
+test "$(grep -c 'SAFE TO WIPE' out)" = 400
+
+# If the cards have no md5, each of those rows matches every file.
+cp listing shoot/cards/all.csv
+timeout 30 "$PROGRAM" shoot --copies 1 > out
+test "$(grep -c 'SAFE TO WIPE' out)" = 400
