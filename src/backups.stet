@@ -109,6 +109,23 @@ spec fn has_each_place_once(backups: [Backup]) -> Bool {
   }
 }
 
+spec fn is_in_one_place(manifests: [Sheet], name: Text) -> Bool {
+  any at, manifest in manifests {
+    manifest.name == name and not is_in_two_places(manifests, at)
+  }
+}
+
+// Whether a row of the manifest with this name is kept as verified.
+spec fn verifies(sheet: Text, backups: [Backup]) -> Bool {
+  any backup in backups {
+    any record in backup.records { record.is_verified_by(sheet) }
+  }
+}
+
+spec fn Record.is_verified_by(self, sheet: Text) -> Bool {
+  @status is :verified and @line.sheet == sheet
+}
+
 // `read_back` has the key of each volume whose tool reads every copy back.
 pub fn read_manifests(
   manifests: [Sheet],
@@ -132,14 +149,8 @@ pub fn read_manifests(
 
   // The harm to rule out: a list that may have come from another drive verifies a copy on this one.
   claim if succeeds {
-    every backup in result {
-      every record in backup.records {
-        if record.status is :verified {
-          any at, manifest in manifests {
-            manifest.name == record.line.sheet and not is_in_two_places(manifests, at)
-          }
-        }
-      }
+    every sheet: Text {
+      if verifies(sheet, result) { is_in_one_place(manifests, sheet) }
     }
   }
 
@@ -158,6 +169,9 @@ pub fn read_manifests(
   trusts = trust.weigh(manifests, read_back)
   for at, manifest in manifests {
     invariant every read_entry(_, _, _) returned entry { catalog.entries.has(entry) }
+    invariant every sheet: Text {
+      if verifies(sheet, catalog.backups) { is_in_one_place(manifests, sheet) }
+    }
 
     catalog.add_manifest(manifest, trusts[at], now)
   }
@@ -190,6 +204,14 @@ fn Catalog.add_manifest(edit self, manifest: Sheet, trusted: Trust, now: Moment)
     every read_entry(_, _, _) returned entry { @entries.has(entry) }
   }
 
+  claim if succeeds {
+    every sheet: Text {
+      if verifies(sheet, @backups) and not verifies(sheet, old @backups) {
+        sheet == manifest.name and trusted is not :carried(_)
+      }
+    }
+  }
+
   manifest.each_row(["volume", "path", "size", "checksum", "status"], row => {
     @add_entry(read_entry(row, trusted, now))
   })
@@ -197,6 +219,11 @@ fn Catalog.add_manifest(edit self, manifest: Sheet, trusted: Trust, now: Moment)
 
 fn Catalog.add_entry(edit self, take entry: Entry) {
   claim identical(@entries, old @entries + [old entry])
+  claim every sheet: Text {
+    if verifies(sheet, @backups) {
+      verifies(sheet, old @backups) or (old entry).record.is_verified_by(sheet)
+    }
+  }
 
   var record = take entry.record
 
@@ -226,6 +253,12 @@ fn Catalog.add(edit self, volume: Name, path: Name, take record: Record) -> Size
       and every kept in earlier.records { backup.records.has(kept) }
   }
 
+  claim every sheet: Text {
+    if verifies(sheet, @backups) {
+      verifies(sheet, old @backups) or (old record).is_verified_by(sheet)
+    }
+  }
+
   position = @positions.get_or_insert((volume.key, path.key), @backups.size)
   if position == @backups.size {
     @backups.push(Backup { volume, path, records: [record] })
@@ -237,6 +270,9 @@ fn Catalog.add(edit self, volume: Name, path: Name, take record: Record) -> Size
 }
 
 fn read_entry(row: Row, trusted: Trust, now: Moment) -> Entry {
+  claim if succeeds { result.record.line == row.line }
+  claim if succeeds and trusted is :carried(_) { result.record.status is not :verified }
+
   volume = row.name("volume")
   Entry {
     volume,

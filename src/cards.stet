@@ -1,5 +1,5 @@
 // What is on each camera card. These files are the originals that every copy is held against.
-import ./checksums { Checksums, are_matching }
+import ./checksums { Checksum, Checksums, are_matching }
 import ./names { Name }
 import ./sheets { BadInput, Line, Row, Sheet }
 
@@ -82,55 +82,130 @@ pub fn read_listings(listings: [Sheet]) -> Cards {
 
   var catalog = Catalog {}
   for listing in listings {
-    listing.each_row(["card", "path", "size", "checksum"], row => {
-      catalog.add(read_original(row), row.line)
-    })
+    invariant every read_original(_) returned file { catalog.rows.has(file) }
+    invariant every row in catalog.rows {
+      any read_original(_) returned file { file == row }
+    }
+
+    catalog.add_listing(listing)
   }
 
-  catalog.cards
+  catalog.cards()
 }
 
-// Where on its card a file is, and the first row that gave it each set of checksums.
-data Seen { index: Size, rows: List<(Checksums, Line)> }
-
-// `seen` goes by the keys of a card and a path.
-type Catalog { cards: Cards = Map(), seen: Map<(Text, Text), Seen> = Map() }
-  claim every key, card in @cards { card.name.key == key }
-  claim every key, first in @seen {
-    @cards.get(key.0) is some(card)
-      and first.index < card.files.size
-      and card.files[first.index].path.key == key.1
+// `files` goes by the keys of a card and a path.
+type Catalog {
+  files: Map<(Text, Text), Listed> = Map(),
+  rows: ProofOnly<List<Original>> = proof_only([]),
+}
+  claim every place, listed in @files { place == (listed.file.card.key, listed.file.path.key) }
+  claim every row in @rows {
+    @files.get((row.card.key, row.path.key)) is some(listed) and listed.has_row(row)
   }
+  claim every _, listed in @files {
+    every checksum in listed.file.checksums { gives_checksum(@rows, listed.file, checksum) }
+  }
+
+spec fn gives_checksum(rows: [Original], file: Original, checksum: Checksum) -> Bool {
+  any row in rows { is_same_place(row, file) and row.checksums.has(checksum) }
+}
+
+fn Catalog.add_listing(edit self, listing: Sheet) {
+  claim if succeeds {
+    every row in old @rows { @rows.has(row) }
+  }
+
+  claim if succeeds {
+    every read_original(_) returned file { @rows.has(file) }
+  }
+
+  claim if succeeds {
+    every row in @rows {
+      (old @rows).has(row) or any read_original(_) returned file { file == row }
+    }
+  }
+
+  listing.each_row(["card", "path", "size", "checksum"], row => {
+    @add(read_original(row), row.line)
+  })
+}
 
 fn Catalog.add(edit self, take file: Original, line: Line) {
-  claim if succeeds { is_listed(@cards, old file) }
-  claim every other: Original {
-    if is_listed(old @cards, other) { is_listed(@cards, other) }
+  claim if succeeds {
+    every row: Original { @rows.has(row) == ((old @rows).has(row) or row == old file) }
   }
 
-  key = (file.card.key, file.path.key)
-  edit card = @cards.get_or_insert(file.card.key, Card { name: file.card, files: [] })
-  edit seen = @seen.get(key) else {
-    @seen[key] = Seen { index: card.files.size, rows: [(file.checksums, line)] }
-    card.files.push(file)
-    return
+  place = (file.card.key, file.path.key)
+  if edit @files.get(place) is some(listed) {
+    listed.add(file, line)
+  } else {
+    @files[place] = Listed { rows: [(file.checksums, line)], file }
+  }
+
+  @rows = proof_only(@rows + [old file])
+}
+
+fn Catalog.cards(take self) -> Cards {
+  claim every key, card in result { card.name.key == key }
+  claim every _, listed in (old self).files {
+    result.get(listed.file.card.key) is some(card) and card.files.has(listed.file)
+  }
+
+  claim every _, card in result {
+    every kept in card.files {
+      any _, listed in (old self).files { listed.file == kept }
+    }
+  }
+
+  var cards: Cards = Map()
+  for _, listed in take @files {
+    file = take listed.file
+    cards.get_or_insert(file.card.key, Card { name: file.card, files: [] }).files.push(file)
+  }
+
+  cards
+}
+
+// A file, with the first row that gave it each set of checksums.
+type Listed { file: Original, rows: List<(Checksums, Line)> }
+  claim @rows.size > 0
+  claim every row in @rows {
+    every checksum in row.0 { @file.checksums.has(checksum) }
+  }
+  claim every row in @rows {
+    every other in @rows { row.0 == other.0 or are_matching(row.0, other.0) }
+  }
+
+spec fn Listed.has_row(self, row: Original) -> Bool {
+  @file.size == row.size
+    and @file.clip?.key == row.clip?.key
+    and any known in @rows { known.0 == row.checksums }
+}
+
+fn Listed.add(edit self, again: Original, line: Line) {
+  claim if succeeds { @has_row(again) }
+  claim every row: Original {
+    if (old self).has_row(row) { @has_row(row) }
+  }
+
+  claim @file.card == old @file.card and @file.path == old @file.path
+  claim every checksum in @file.checksums {
+    (old @file).checksums.has(checksum) or (succeeds and again.checksums.has(checksum))
   }
 
   // Each row is compared, since two that share no algorithm may be about two loads of the card.
-  edit kept = card.files[seen.index]
-  for (earlier, earlier_line) in seen.rows {
-    if not file.is_listed_like(kept, earlier) {
-      message =
-        "{file.card.shown}/{file.path.shown} is listed differently at {earlier_line.text()}. "
-          + "If the card was reused, give each load its own name"
+  for (earlier, earlier_line) in @rows {
+    if not again.is_listed_like(@file, earlier) {
+      message = "{again.card.shown}/{again.path.shown} is listed differently at "
+        + "{earlier_line.text()}. If the card was reused, give each load its own name"
       fail BadInput { line, message }
     }
   }
 
-  if seen.rows.any(row => row.0 == file.checksums) { return }
+  if @rows.any(row => row.0 == again.checksums) { return }
 
-  checksums.add_all(edit kept.checksums, file.checksums)
-  seen.rows.push((file.checksums, line))
+  checksums.add_all(edit @file.checksums, again.checksums)
+  @rows.push((again.checksums, line))
 }
 
 // Returns none for a blank name, or one with a character that has another use: a slash comes

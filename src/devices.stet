@@ -141,21 +141,15 @@ fn Devices.new(entries: [Entry], cards: [Text]) -> Devices {
     }
   }
 
-  read_back = Set.of(entries.filter(entry => entry.is_read_back).map(entry => entry.volume.key))
-  for entry in entries {
-    if not entry.is_read_back and read_back.has(entry.volume.key) {
-      fail entry.mistake(
-        "{entry.volume.shown} has yes under read_back in another row, but not here"
-      )
-    }
-  }
-
+  read_back = read_back_volumes(entries)
   var spellings = Map<Text, Text>()
   for entry in entries {
     _ = spellings.get_or_insert(entry.device.key, entry.device.shown)
   }
 
   card_devices = cards.filter_map(card => by_volume.get(card).map(device => device.key))
+  prove every key in card_devices { is_card_media(entries, cards, key) }
+
   card_keys = Set.of(cards + card_devices)
   Devices {
     entries: proof_only(entries),
@@ -165,6 +159,31 @@ fn Devices.new(entries: [Entry], cards: [Text]) -> Devices {
     spellings,
     card_keys,
   }
+}
+
+fn read_back_volumes(entries: [Entry]) -> Set<Text> {
+  claim succeeds == has_one_answer_each(entries)
+  claim if succeeds {
+    every volume: Text {
+      result.has(volume)
+        == any entry in entries { entry.volume.key == volume and entry.is_read_back }
+    }
+  }
+
+  var volumes = Set<Text>()
+  for entry in entries {
+    if entry.is_read_back { volumes.add(entry.volume.key) }
+  }
+
+  for entry in entries {
+    if not entry.is_read_back and volumes.has(entry.volume.key) {
+      fail entry.mistake(
+        "{entry.volume.shown} has yes under read_back in another row, but not here"
+      )
+    }
+  }
+
+  volumes
 }
 
 fn Entry.mistake(self, message: Str) -> BadInput { BadInput { line: @line, message } }

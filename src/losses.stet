@@ -21,6 +21,12 @@ pub spec fn is_below(backup: Backup, volume: Name, folder: Name) -> Bool {
   backup.volume.key == volume.key and folders_of(backup.path.key).has(folder.key.trim())
 }
 
+spec fn has_only_losses(losses: Losses) -> Bool {
+  every _, rows in losses {
+    every row in rows { row.is_loss() }
+  }
+}
+
 pub fn spread_to_copies(edit backups: List<Backup>) {
   claim backups.size == (old backups).size
   claim every position, backup in backups {
@@ -28,6 +34,13 @@ pub fn spread_to_copies(edit backups: List<Backup>) {
     backup.volume == earlier.volume
       and backup.path == earlier.path
       and every record in earlier.records { backup.records.has(record) }
+  }
+
+  // Only losses are added.
+  claim every position, backup in backups {
+    every record in backup.records {
+      record.is_loss() or (old backups)[position].records.has(record)
+    }
   }
 
   claim every folder in old backups {
@@ -49,6 +62,10 @@ pub fn spread_to_copies(edit backups: List<Backup>) {
 fn add_folders_rows(edit backup: Backup, losses: Losses) {
   claim backup.volume == (old backup).volume and backup.path == (old backup).path
   claim every record in (old backup).records { backup.records.has(record) }
+  claim if has_only_losses(losses) {
+    every record in backup.records { record.is_loss() or (old backup).records.has(record) }
+  }
+
   claim every place, rows in losses {
     if place.0 == backup.volume.key and folders_of(backup.path.key).has(place.1) {
       every row in rows { backup.records.has(row) }
@@ -61,6 +78,7 @@ fn add_folders_rows(edit backup: Backup, losses: Losses) {
 }
 
 fn find_losses(backups: [Backup]) -> Losses {
+  claim has_only_losses(result)
   claim every backup in backups {
     every record in backup.records {
       if record.is_loss() {
@@ -87,6 +105,7 @@ fn find_losses(backups: [Backup]) -> Losses {
 // Keeps at most four rows for a folder, since each goes to every copy below it.
 fn add_loss(edit rows: List<Record>, loss: Record) {
   claim has_loss(rows, loss)
+  claim every row in rows { row == loss or (old rows).has(row) }
   claim every other: Record {
     if has_loss(old rows, other) { has_loss(rows, other) }
   }

@@ -2,7 +2,7 @@
 import ./backups { Backup, Record }
 import ./cards { Cards, Original }
 import ./checksums { are_matching }
-import ./contents { Content, Contents }
+import ./contents { Contents }
 import ./names { Name, endings, ends_in }
 import ./sheets { Line }
 
@@ -97,13 +97,13 @@ spec fn Listing.is_within(self, files: [Original]) -> Bool {
 fn Listing.new(files: [Original]) -> Listing {
   claim result.is_within(files)
 
-  var paths = Set<Text>(), path_endings = Set<Text>(), held = Set<Content>()
+  var paths = Set<Text>(), path_endings = Set<Text>()
   for file in files {
     paths.add(file.path.key)
     for ending in endings(file.path.key) { path_endings.add(ending) }
-    if file.size > 0 { held.add((file.size, file.checksums)) }
   }
 
+  held = Set.of(files.filter(file => file.size > 0).map(file => (file.size, file.checksums)))
   Listing { paths, endings: path_endings, contents: Contents(held.keys()) }
 }
 

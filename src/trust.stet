@@ -33,6 +33,12 @@ pub fn weigh(manifests: [Sheet], read_back: Set<Text>) -> List<Trust> {
   places = lists_by_text(manifests)
   var trusts = List<Trust>()
   for at, manifest in manifests {
+    invariant trusts.size == at
+    invariant every done, earlier in manifests[..at] {
+      (trusts[done] is :carried(_)) == is_in_two_places(manifests, done)
+        and if not is_hash_list(earlier.name) { trusts[done] is :as_written }
+    }
+
     trusts.push(
       if not is_hash_list(manifest.name) {
         :as_written
@@ -51,6 +57,18 @@ pub fn weigh(manifests: [Sheet], read_back: Set<Text>) -> List<Trust> {
 
 // Returns the positions of the hash lists that have each text, in order of path.
 fn lists_by_text(manifests: [Sheet]) -> Map<Str, List<Size>> {
+  claim every at, manifest in manifests {
+    if is_hash_list(manifest.name) {
+      result.get(manifest.text) is some(positions) and positions.has(at)
+    }
+  }
+
+  claim every text, positions in result {
+    every at in positions {
+      manifests.get(at) is some(list) and is_hash_list(list.name) and list.text == text
+    }
+  }
+
   var places = Map<Str, List<Size>>()
   for at, manifest in manifests {
     if is_hash_list(manifest.name) { places.get_or_insert(manifest.text, []).push(at) }
