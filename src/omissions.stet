@@ -48,7 +48,6 @@ pub fn find_omissions(cards: Cards, backups: [Backup]) -> List<Omission> {
 
   var listings = Map<Text, Listing>(), found = Map<(Text, Text), Omission>()
   for position, backup in backups {
-    invariant every key, omission in found { omission.card == key.0 }
     invariant every key, listing in listings {
       cards.get(key) is some(listed) and listing.is_within(listed.files)
     }

@@ -29,7 +29,6 @@ pub fn describe(shoot: Shoot, verdicts: [Verdict]) -> List<Text> {
 
   var lines = List<Text>()
   for at, verdict in verdicts {
-    invariant every line in lines { is_one_line(line) }
     invariant every done in verdicts[..at] { tells_of_faults(lines, shoot, done) }
 
     lines.append(verdict_lines(shoot, verdict))

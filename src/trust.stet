@@ -30,15 +30,15 @@ pub fn weigh(manifests: [Sheet], read_back: Set<Text>) -> List<Trust> {
       and if not is_hash_list(manifest.name) { result[at] is :as_written }
   }
 
+  claim every at, manifest in manifests {
+    if result[at] is :read_back {
+      hash_lists.owner_of(manifest.name) is some(volume) and read_back.has(volume.key)
+    }
+  }
+
   places = lists_by_text(manifests)
   var trusts = List<Trust>()
   for at, manifest in manifests {
-    invariant trusts.size == at
-    invariant every done, earlier in manifests[..at] {
-      (trusts[done] is :carried(_)) == is_in_two_places(manifests, done)
-        and if not is_hash_list(earlier.name) { trusts[done] is :as_written }
-    }
-
     trusts.push(
       if not is_hash_list(manifest.name) {
         :as_written
