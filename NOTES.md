@@ -64,7 +64,7 @@
 - Only a `failed` or `missing` row reaches below a folder. Verifying the folder brings no copy back.
 - A renamed copy is verified only if a row for its new path says so.
 - Without times, a renamed file's old path doesn't count, and it's named if a row shows it bad. If it's
-  only unverified, it's taken for the file that was renamed, unless the rename has another checksum.
+  only unverified, it's taken for the file that was renamed, unless a checksum of the rename differs.
   So a second unverified copy of the same file at the old path isn't named.
 - A backup whose `source`, or else path, ends in a listed CARD/PATH is taken for that file alone.
   Any other is taken for the file that it matches. If it matches several, the path
@@ -86,7 +86,7 @@
 - In a hash list, a `hash` is a row at any depth, and its cells are its own children. An `action` or a
   `hashdate` attribute counts anywhere in it, even on a checksum that's ignored, such as `c4`. Outside a
   `hash` they're ignored, and so are namespaces.
-- A list is malformed if a `hash` is inside another, or has two paths, sizes or times. An `action` has to
+- A list is malformed if a `hash` is inside another, or has two elements for one cell. An `action` has to
   be in lower case. A path is absolute if it begins with either slash or a drive letter.
 - A list below `cards/` has no use for times or previous paths, as a CSV listing hasn't.
 - `ascmhl` and `ascmhl_chain.xml` may be in any case. `cards/ascmhl/` and `backups/ascmhl/` are not a CARD

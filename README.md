@@ -39,19 +39,23 @@ count as two.
 
 ## The shoot's folder
 
-Each input is a CSV file in UTF-8, with a header row. Other columns are ignored. Each of the three
-folders may hold any number of files, and [example/](example) has a small shoot.
+Each input is a CSV file in UTF-8, with a header row, or a [hash list](#hash-lists). Other columns are
+ignored. Each of the three folders may hold any number of files, and [example/](example) has a small
+shoot.
 
 | Where | One row for each | Columns | Optional columns |
 |-|-|-|-|
 | `cards/` | file on a card | `card`, `path`, `size`, `checksum` | `clip` |
 | `reports/` | clip that was shot | `clip`, `card` | |
 | `backups/` | copy that was made or checked | `volume`, `path`, `size`, `checksum`, `status` | `source`, `renamed_from`, `time` |
-| `devices.csv` | backup volume | `volume`, `device` | |
+| `devices.csv` | backup volume | `volume`, `device` | `read_back` |
 
 - **A card's name** stands for one load, so a reused card needs a new one, as a roll number is.
 - **A size** is in bytes. **A checksum** is `ALGORITHM:HEX`, with md5, sha1, sha256, sha512, xxh64,
-  xxh3 or xxh128. A copy needs the same algorithm as its original.
+  xxh3 or xxh128. A row may have one in each algorithm, with spaces between them.
+- **A row matches a file** if their sizes agree, they share an algorithm, and every shared one agrees.
+- **A file that's listed several times** has all of those rows' checksums. Every two of the rows have to
+  match or be identical, and have the same `clip`, or else the card may have been reused, and it's refused.
 - **A backup's path** starts at the top of its volume, or else with `/Volumes/VOLUME/` or a drive
   letter. Rows that start anywhere else aren't known to be about the same copy.
 - **A status** is `verified` (read back from the volume), `unverified` or blank, `failed` or `missing`.
@@ -65,7 +69,7 @@ folders may hold any number of files, and [example/](example) has a small shoot.
 - **A proxy** doesn't show that a clip is on a card, even with a `clip`, but it still needs its copies.
   That's any file below a folder named Proxy, Proxies, Sub, Thumbnails or THMBNL, in any case. A proxy
   or sound file elsewhere is still taken for its clip.
-- **A renamed copy** is known by its size and checksum. To have a damaged one named too, give its
+- **A renamed copy** is known by the file that it matches. To have a damaged one named too, give its
   `source` as `CARD/PATH`. If it's renamed later on its volume, add a row with the new `path`, and the
   old one in `renamed_from`.
 - **A listing has to be whole.** If a `source` is a file that its card's listing lacks, the card is
@@ -76,6 +80,55 @@ folders may hold any number of files, and [example/](example) has a small shoot.
 - **Every backup volume** has to be in `devices.csv`, even one that has a device to itself. A
   device's name can't be only punctuation and spaces, as `?` is.
 
+### Hash lists
+
+A file that ends in `.mhl` is a Media Hash List, of version 1.x or 2.x. It's a listing below
+`cards/CARD/`, and a manifest below `backups/VOLUME/`. Any further folders say where it sat on that card
+or volume. Its paths start from its own folder, or from the one above if that's named `ascmhl`. Lists
+and CSV files mix freely. [example-lists/](example-lists) has these:
+
+    cards/A001/card.mhl                       the card, with md5 and xxh64
+    reports/day1.csv
+    backups/Media/day1/A001/ascmhl/0001.mhl   xxh64, with action="verified"
+    backups/Tape/A001/tape.mhl                md5, with no action
+    backups/Shuttle/A001/a.mhl                xxh64, with action="verified"
+    backups/Spare/A001/a.mhl                  the same text as Shuttle's
+    devices.csv                               Tape has yes under read_back
+
+`tmp/safe-to-wipe example-lists` prints:
+
+    SAFE TO WIPE  A001: 1 file with at least 2 copies
+      counted on LTO (1 file), RAID (1 file)
+      CLIPS/A001C001.mov has 2 copies, which is enough
+        Shuttle:A001/CLIPS/A001C001.mov was never verified: its list is also at backups/Spare/A001/a.mhl (backups/Shuttle/A001/a.mhl:4)
+        Spare:A001/CLIPS/A001C001.mov was never verified: its list is also at backups/Shuttle/A001/a.mhl (backups/Spare/A001/a.mhl:4)
+
+    1 of 1 card can be wiped.
+
+**Keep each list only under the volume that it was made on.** Lists get dragged along with footage, and
+then say nothing of the new drive. If several below `backups/` have exactly the same text, none of them
+verifies a copy. But one that was carried from a card, or from a volume outside the shoot, is taken at
+its word.
+
+Each `hash` element is a row, cited by the line where it starts. Other elements, such as folders' hashes,
+are ignored, and so is `ascmhl_chain.xml`.
+
+| Cell | Version 1.x | Version 2.x |
+|-|-|-|
+| path | `file` | `path` |
+| size | `size` | the `size` attribute of `path` |
+| checksums | `md5`, `sha1`, `xxhash64be` (xxh64) | `md5`, `sha1`, `xxh64`, `xxh3`, `xxh128` |
+| time | `hashdate` | its latest `hashdate` attribute |
+| renamed_from | | `previousPath` |
+
+- **A row's status** is `failed` if any `action` in it is, and else `verified` if one is. With only
+  `original`, or none, it's unverified, unless its volume has `yes` under `read_back`.
+- **`read_back`** is your word that the volume's tool reads every copy back. It's yes, no or blank (no),
+  and changes no CSV row.
+- **A list is refused** if it's malformed or cut short, has no CARD or VOLUME folder, or has another
+  version, another `action` or an absolute path. Below `cards/`, so is one with a failed row or a
+  `hashlistreference`, since that listing may be wrong or partial.
+
 [NOTES.md](NOTES.md) has the finer rules.
 
 ## What's proved, and what's tested
@@ -85,6 +138,13 @@ folders may hold any number of files, and [example/](example) has a small shoot.
 - **Every row is kept.** Each sheet is read to its end, and each row that isn't blank is in the shoot,
   with all the rows about one path on one volume together. If a file or a row can't be read, no verdict
   is printed.
+- **A listed file has just its rows' checksums.** Every two of those rows match, or have the same size and
+  checksums.
+- **A hash list that's in two places verifies no copy.** No row is kept as verified unless its file is a
+  CSV file, or a list whose text no other list below `backups/` has. Which files are lists is only tested.
+- **Only a hash list is chosen for `read_back`,** and only if its volume has yes in the device list. A
+  volume with both answers is refused. Telling a list's volume from its folder, and what `read_back` then
+  does to its rows, are only tested.
 - **A folder's loss reaches its copies.** Each backup below a folder that's missing or failed has that
   row too, or one with its status that stands at least as long. Which folders a path is below, and that
   the row brings nothing else and reaches no other backup, are only tested.
@@ -94,15 +154,16 @@ folders may hold any number of files, and [example/](example) has a small shoot.
   every one of its cards, and all of that clip's files have to have enough copies. A card is also held
   if its listing was found to lack a file.
 - **A listing is found to lack a file** whenever any row's `source` is CARD/PATH or /Volumes/CARD/PATH,
-  and no file in that card's listing has the row's content, or a path that ends in PATH or that PATH
+  and no file in that card's listing is matched by the row, or has a path that ends in PATH or that PATH
   ends in.
 - **A card does pass** if the backups that were traced to those files meet that rule.
 - **The devices that are counted for a card** are exactly those on which a backup that was traced to
   one of its own files counts, each with the number of those files. Their spelling and order, and the
   line that shows them, are only tested.
 - **A backup that's traced to a file counts exactly when** it's on a drive, one of its standing rows
-  says that it was verified, and all of them give the original's size and checksum and show no failure,
-  loss or renaming of that path. A row stands unless a later one has replaced it. Each `failed` or
+  says that it was verified, and all of them match the original and show no failure, loss or renaming
+  of that path. So a checksum that matches never outweighs one that differs, in any standing row.
+  A row stands unless a later one has replaced it. Each `failed` or
   `missing` row, standing or not, also needs a `verified` one with a later time.
 - **A volume's drive is the one that the device list gives it.** A list that puts a volume on two
   devices, or a device on another, is refused. No copy counts on a card that a listing or a report
@@ -116,7 +177,7 @@ folders may hold any number of files, and [example/](example) has a small shoot.
 - **Each fault gets a line,** even if the card passes: every missing piece of its clips, every stray
   with the name of one of its files, and every backup traced to its files that disagrees, failed, is
   missing or was never verified. The exception is a path that a rename has left, which needs a line
-  only if a standing row shows it bad, or it was never verified and the rename has another checksum.
+  only if a standing row shows it bad, or it was never verified and a checksum of the rename differs.
 - The program changes no files.
 
 ### Only tested
@@ -124,6 +185,9 @@ folders may hold any number of files, and [example/](example) has a small shoot.
 - Finding the files in the folder, splitting them into rows, reading each cell, telling when two names
   or paths are the same, and that the shoot has nothing but its rows. Generated rows are saved as
   many kinds of CSV file and read back.
+- That any other hash list gets the verdicts that its rows would get in CSV, and which lists are refused.
+  Generated rows are written both ways, and the answers are compared line by line.
+- That rows which list one file are accepted whenever every two of them match.
 - Which file any other backup is traced to. A wrong guess can't make a bad copy count, but it could hold
   a card, or leave a bad copy unnamed. One test acts out generated days on set, in which copies are
   overwritten, renamed and lost, alone or with their folders. Another lays copies out by source, path,
@@ -132,8 +196,9 @@ folders may hold any number of files, and [example/](example) has a small shoot.
 - Finding a clip's files, and telling footage from sidecars and proxies.
 - That a listing is found short for no other reason, and naming each file that it lacks.
 - The wording of each line, apart from a ruling and its card, and how lines are ordered and joined.
-- Speed. A script checks 400 cards with 600,000 copies, which takes about 3 seconds and 600 MB,
-  and again with a whole volume lost. Another has 160,000 files with one name and content.
+- Speed. A script checks 400 cards with 600,000 copies, which takes about 4 seconds and 650 MB,
+  and again with a whole volume lost. As many in hash lists take about 5 seconds and 800 MB. Another
+  script has 160,000 files with one name and content.
 
 Indexes and sums are checked as the program runs. The proofs are about runs that finish, and one that
 fails such a check stops with the exit code 101.

@@ -139,6 +139,16 @@ test "the README's example" with scenarios {
   })
 }
 
+const lists_example = embed "../example-lists/"
+const lists_output: [u8] = embed "../test/example-lists.out"
+
+test "the README's example with hash lists" with scenarios {
+  scenarios.run(main, autostart: false, files: lists_example, () => {
+    result = run_command(".")
+    expect result.exit_code == 0 and result.stdout.bytes == lists_output
+  })
+}
+
 test "a manifest that isn't text stops the run, and isn't passed over" with scenarios {
   with_shoot(() => {
     write_file("shoot/backups/audit.csv", concat([

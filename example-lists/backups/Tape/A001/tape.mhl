@@ -1,0 +1,9 @@
+<?xml version="1.0" encoding="UTF-8"?>
+<hashlist version="1.1">
+  <hash>
+    <file>CLIPS/A001C001.mov</file>
+    <size>8412330112</size>
+    <md5>9db0fc9f30f5ee70041a7538809e2858</md5>
+    <hashdate>2026-05-04T11:00:00Z</hashdate>
+  </hash>
+</hashlist>

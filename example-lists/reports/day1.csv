@@ -1,0 +1,2 @@
+clip,card
+A001C001,A001
