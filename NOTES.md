@@ -88,6 +88,7 @@
   `hash` they're ignored, and so are namespaces.
 - A list is malformed if a `hash` is inside another, or has two elements for one cell. An `action` has to
   be in lower case. A path is absolute if it begins with either slash or a drive letter.
+- A list is read as UTF-8, whatever it declares. It's refused if it has a DOCTYPE with declarations.
 - A list below `cards/` has no use for times or previous paths, as a CSV listing hasn't.
 - `ascmhl` and `ascmhl_chain.xml` may be in any case. `cards/ascmhl/` and `backups/ascmhl/` are not a CARD
   or VOLUME folder for the lists in them. A `.mhl` file below `reports/` is read as CSV.

@@ -186,7 +186,8 @@ are ignored, and so is `ascmhl_chain.xml`.
   or paths are the same, and that the shoot has nothing but its rows. Generated rows are saved as
   many kinds of CSV file and read back.
 - That any other hash list gets the verdicts that its rows would get in CSV, and which lists are refused.
-  Generated rows are written both ways, and the answers are compared line by line.
+  Generated rows are written both ways, and the answers are compared line by line. The XML is read by
+  src/tags.stet, since this copy of Stet has no library for it.
 - That rows which list one file are accepted whenever every two of them match.
 - Which file any other backup is traced to. A wrong guess can't make a bad copy count, but it could hold
   a card, or leave a bad copy unnamed. One test acts out generated days on set, in which copies are

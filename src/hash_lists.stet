@@ -1,12 +1,11 @@
 // Reads a Media Hash List as the rows that a CSV listing or manifest would have, so that one set of
 // rules reads the cells of both.
-import scan
 import time
 import unicode
-import xml
 import ./checksums { Algorithm }
 import ./names { Name }
 import ./sheets { BadInput, Row, Sheet }
+import ./tags
 
 // Both take a sheet's name, which is its path in the shoot's folder.
 pub fn is_hash_list(name: Str) -> Bool {
@@ -26,7 +25,7 @@ const headings: List<Text> = [
 // Calls `handle` for each `hash` element.
 pub fn each_row(list: Sheet, handle: fn(Row) fails BadInput) fails BadInput {
   // It reads to the end, and each `hash` that it reads is made into a Row.
-  claim if succeeds { last xml.Reader.next returned none }
+  claim if succeeds { last tags.Reader.next returned none }
   claim if succeeds { Reader.read_hash.calls.size == Sheet.row_at.calls.size }
 
   place = place_of(list.name)
@@ -76,19 +75,18 @@ table algorithm_in(version: Version, element: Str) -> Algorithm? {
   _    | _            => none
 }
 
-type Reader { list: read Sheet, is_listing: Bool, events: xml.Reader, lines: scan.LineIndex }
+type Reader { list: read Sheet, is_listing: Bool, events: tags.Reader }
 
 fn Reader.new(list: Sheet, is_listing: Bool) -> Reader {
-  events = xml.new_reader(list.text, xml.Limits {})
-  Reader { list, is_listing, events, lines: scan.LineIndex(list.text) }
+  events = tags.Reader(list.text) catch e { fail list.mistake(e.line, e.message) }
+  Reader { list, is_listing, events }
 }
 
-fn Reader.name(self) -> Str { @events.local_name }
-fn Reader.line(self) -> Int { @lines.line_at(@events.tag_offset()) }
-fn Reader.mistake(self, message: Str) -> BadInput { @list.mistake(@line(), message) }
+fn Reader.name(self) -> Str { @events.name }
+fn Reader.mistake(self, message: Str) -> BadInput { @list.mistake(@events.line, message) }
 
-fn Reader.next(edit self) -> xml.EventKind? {
-  event = @events.next() catch e { fail @list.mistake(e.line, "{e.kind.message}") }
+fn Reader.next(edit self) -> tags.Event? {
+  event = @events.next() catch e { fail @list.mistake(e.line, e.message) }
   if @is_listing and event is some(:open) and @name() == "hashlistreference" {
     fail @mistake("this listing refers to another hash list, so it may be partial")
   }
@@ -122,7 +120,7 @@ data Child { name: Text, size: Text, text: Text = "" }
 // Reads from a `hash` element's start tag to its end tag.
 fn Reader.read_hash(edit self) -> Hash {
   depth = @events.depth()
-  var hash = Hash { line: @line() }
+  var hash = Hash { line: @events.line }
   @add_attributes(edit hash)
   while @next() is some(event) and @events.depth() >= depth {
     is_in_child = @events.depth() == depth + 1
@@ -135,9 +133,7 @@ fn Reader.read_hash(edit self) -> Hash {
           hash.children.push(Child { name: @name(), size: @events.attribute("size") else "" })
         }
       }
-      :text => if is_in_child {
-        hash.children[hash.children.size - 1].text.add(@events.text())
-      }
+      :text => if is_in_child { hash.children[hash.children.size - 1].text.add(@events.text) }
       :close => {}
     }
   }
@@ -146,7 +142,7 @@ fn Reader.read_hash(edit self) -> Hash {
 }
 
 fn Reader.add_attributes(self, edit hash: Hash) {
-  for attribute in @events.attributes() {
+  for attribute in @events.attributes {
     if attribute.name == "action" { hash.actions.push(attribute.value) }
     if attribute.name == "hashdate" { hash.dates.push(attribute.value) }
   }
