@@ -2,9 +2,10 @@
 
 ## Open questions about the spec
 
-- **Should a hash list be able to list a file that a CSV listing gives a `clip`?** A list has no such
-  cell, and a file with a clip in one row and none in another has always been refused as listed
-  differently. It still is, so such a card can have the CSV listing or the list, but not both.
+- **Should one file do for two reported clips, when one's name is the other's and then an underscore?**
+  It does, as the rule for short names says. With Take and Take_2 on a card's report, Take_2.mov is part
+  of both, so the card isn't held if Take.mov is missing from its listing. Giving Take_2.mov a `clip`
+  tells them apart.
 
 ## Rules that must always hold
 
@@ -24,6 +25,8 @@
 8. A passing card names exactly the devices on which its files' copies count.
 9. A hash list that's in two places among my backups verifies no copy.
 10. Any other hash list gets the verdicts that its rows would get in CSV.
+11. A clip's short name never finds a name that goes on with anything but an underscore or its extension.
+12. A file's `clip`, from any of its rows, outranks its name.
 
 ## Other rules
 
@@ -49,12 +52,16 @@
 - A copy that disagrees in several algorithms is shown with the alphabetically first.
 - Every two rows that list one file have to match or be identical, so a third row with both md5 and
   xxh64 doesn't join a row with only one to a row with only the other.
+- A file that's listed differently is refused with the first earlier row that differs. A row with no
+  `clip` doesn't differ from one that has one.
 - A volume that's left off the device list is taken as unknown, and its copies don't count.
 - A volume is a camera card if it or its device has a card's name, or it shares a device with a card.
 - A card needs no camera report. It can pass on its listing alone, with a warning.
 - Each row of a report is a clip of its own, so two rows with one name don't make a span. One file does
   for both if they have one card. So a card that's reused under its old name, with the same clip names
   and no new listing, passes on its old one.
+- A name's extension starts at its last dot, so C1 doesn't find C1.old.mov. Anything, or nothing, may
+  follow the underscore after a short name. A file with no `clip` is part of every clip that finds it.
 - A clip that spans cards holds all of them until each piece has enough copies. The pieces needn't be
   on the same devices.
 - An empty or hidden file, or a sidecar such as an .xml, doesn't show that a clip is on a card. It
