@@ -65,7 +65,12 @@ shoot.
   name with a comma, semicolon or ampersand is refused. A span that's joined in any other way, as in
   `A002 A003`, is one unknown card, so A002 and A003 are judged without that clip.
 - **A clip's files** are those named after it, or in a folder that is, with or without an extension.
-  If your camera names them otherwise, fill in the listing's `clip` column.
+- **A clip's short name will do.** It also finds a file or a folder whose name goes on with an
+  underscore. So A001C001 finds A001C001_260504_R1AB.mxf, or the frames in A001C001_260504_R1AB, but not
+  A001C0010_260504.mxf, A001C001-2.mov or XA001C001_260504.mxf. A clip is looked for only on the cards
+  that its report gives.
+- **A file that has a `clip`** belongs to that clip alone, whatever its name. Fill in that column of the
+  listing if your camera names its files in some other way.
 - **A proxy** doesn't show that a clip is on a card, even with a `clip`, but it still needs its copies.
   That's any file below a folder named Proxy, Proxies, Sub, Thumbnails or THMBNL, in any case. A proxy
   or sound file elsewhere is still taken for its clip.

@@ -50,10 +50,16 @@ pub fn Clip.is_on(self, card: Name) -> Bool {
 }
 
 // Unless its listing names a clip, a file is part of the clip that it or one of its folders is
-// named after, with or without the extension.
+// named after.
 pub fn Clip.includes(self, file: Original) -> Bool {
   if file.clip is some(named) { return named.key == @name.key }
-  file.path.key.split('/').any(name => name == @name.key or name.cut_last('.').0 == @name.key)
+  file.path.key.split('/').any(name => is_named_after(name, @name.key))
+}
+
+// A camera may add an extension to the clip's name, or an underscore and then a date or an ID.
+fn is_named_after(name: Str, clip: Str) -> Bool {
+  rest = name.strip_prefix(clip) else return false
+  rest.is_empty() or rest.starts_with("_") or rest.find_last('.') == 0
 }
 
 // What cameras and computers write beside a clip, often under its name or in its folder.

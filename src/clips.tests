@@ -64,6 +64,63 @@ test is_included {
   "C1", "clips/C1.mov,5,C2"    => false
 }
 
+test "a short name finds a file or a folder that goes on with an underscore" {
+  expect is_included("A001C001", "Clip/A001C001_260504_R1AB.mxf,5,")
+  expect is_included("A001C001", "A001C001_260504_R1AB/0000001.dng,5,")
+  expect is_included("A001_C001", "A001_0504XY.RDM/A001_C001_0504AB.RDC/001.R3D,5,")
+}
+
+test "a short name finds no name that goes on in another way, or only contains it" {
+  path = each(
+    "A001C0010_260504.mxf",
+    "A001C001-2.mov",
+    "A001C001 _2.mov",
+    "A001C001.old.mov",
+    "A001C001.2_260504.mxf",
+    "XA001C001_260504.mxf",
+    "X_A001C001_260504.mxf",
+    "._A001C001_260504.mxf",
+  )
+
+  expect not is_included("A001C001", "{path}{each("", "/0000001.dng")},5,")
+}
+
+test "a short name is compared as any name is" {
+  expect is_included(" a001c001 ", "CLIP\\A001\u{200b}C001_260504.MXF,5,")
+  expect is_included("CAFÉ  1", "cafe\u{301}\u{a0}1_260504.mxf,5,")
+  expect is_included("ΟΔΟΣ", "{each("ΟΔΟΣ", "οδος", "οδοσ")}_A.mxf,5,")
+  expect not is_included("Cafe", "cafe\u{301}_260504.mxf,5,")
+}
+
+test "a file's clip outranks its name" {
+  row = "C1_260504.mxf,5,Interview_2"
+  expect is_included("interview_2", row)
+  expect not is_included(each("C1", "C1_260504", "Interview"), row)
+}
+
+table Sign   | text: Str {
+  letter     | "c"
+  digit      | "1"
+  underscore | "_"
+  dot        | "."
+  dash       | "-"
+}
+
+fn spelled(signs: [Sign]) -> Text { signs.map(sign => sign.text).join("") }
+
+test "a clip finds its own name, with or without an extension, or with an underscore after it" (
+  stem: List<Sign>,
+  front: Sign?,
+  ending: List<Sign>,
+  is_folder: Bool,
+) {
+  short = "c{spelled(stem.first_items(3))}"
+  name = "{front?.text else ""}{short}{spelled(ending.first_items(4))}"
+  path = if is_folder { "x/{name}/x.dng" } else { "x/{name}" }
+  expect is_included(short, "{path},5,")
+    == (name == short or name.cut_last('.').0 == short or name.starts_with("{short}_"))
+}
+
 test "sidecars and empty files aren't footage" {
   expect is_footage(file(each("C1.mov,5,", "C1,5,", "xml/C1,5,")))
   expect not is_footage(file(each("C1.XML,5,", "C1.mov,0,")))

@@ -664,3 +664,152 @@ test "a list that's also below cards/ is taken at its word" with scenarios {
   files: List<(Text, Text)> = [("cards/A001/a.mhl", list), ("backups/Media/A001/a.mhl", list)]
   expect_shoot(three_devices, files, one_short("C1.mov", ["Media:A001/C1.mov counts, on RAID"]))
 }
+
+// A file on a card, with a verified copy on each of `volumes`. Its place among the shots decides
+// its size and checksum.
+data Shot { card: Text = "A001", path: Text, volumes: List<Text> = ["R", "S"] }
+
+fn size_and_checksum(at: Int) -> Text { "{101 + at},xxh64:{"{at + 1}".repeat(16)}" }
+
+fn listing_of(shots: [Shot]) -> (Text, Text) {
+  var listing = "{listing_header}"
+  for at, shot in shots {
+    listing.add("{shot.card},{shot.path},{size_and_checksum(at)}\n")
+  }
+
+  ("cards/c.csv", listing)
+}
+
+fn list_of(shots: [Shot]) -> (Text, Text) {
+  var rows = List<Text>()
+  for at, shot in shots {
+    rows.push(row_1(shot.path, 101 + at, "<xxhash64be>{"{at + 1}".repeat(16)}</xxhash64be>", 8))
+  }
+
+  ("cards/A001/card.mhl", version_1(rows))
+}
+
+fn expect_clips(report: [Str], shots: [Shot], listings: [(Text, Text)], expected: CommandResult) {
+  var manifest = "{manifest_header}"
+  for at, shot in shots {
+    for volume in shot.volumes {
+      manifest.add("{volume},{shot.card}/{shot.path},{size_and_checksum(at)},verified\n")
+    }
+  }
+
+  files: List<(Text, Text)> = [
+    ("reports/r.csv", "clip,card\n{report.join("\n")}\n"),
+    ("backups/b.csv", manifest),
+  ]
+
+  expect_shoot("volume,device\nR,RAID\nS,SSD\n", files + listings, expected)
+}
+
+test "a report's short names find the files of a card's hash list" with scenarios {
+  shots = [
+    Shot { path: "A001R1AB/A001C001_260504_R1AB.mxf" },
+    Shot { path: "A001R1AB/A001C002_260504_R1AB.mxf" },
+  ]
+
+  stdout = """
+    SAFE TO WIPE  A001: 2 files with at least 2 copies
+      counted on RAID (2 files), SSD (2 files)
+
+    1 of 1 card can be wiped.
+
+    """
+
+  report = ["A001C001,A001", "A001C002,A001"]
+  expect_clips(report, shots, [list_of(shots)], CommandResult { stdout })
+}
+
+test "a short name finds what's in a clip's folder" with scenarios {
+  shots = [
+    Shot { path: "A001_0504XY.RDM/A001_C001_0504AB.RDC/A001_C001_0504AB_001.R3D" },
+    Shot { card: "B001", path: "B001C001_260504_R2CD/0000001.dng" },
+    Shot { card: "B001", path: "B001C001_260504_R2CD/0000002.dng" },
+  ]
+
+  stdout = """
+    SAFE TO WIPE  A001: 1 file with at least 2 copies
+      counted on RAID (1 file), SSD (1 file)
+
+    SAFE TO WIPE  B001: 2 files with at least 2 copies
+      counted on RAID (2 files), SSD (2 files)
+
+    2 of 2 cards can be wiped.
+
+    """
+
+  report = ["a001_c001,A001", "B001C001,B001"]
+  expect_clips(report, shots, [listing_of(shots)], CommandResult { stdout })
+}
+
+test "a short name finds no near miss, and nothing on another card" with scenarios {
+  shots = [
+    Shot { path: "A001C0010_260504.mxf" },
+    Shot { path: "A001C001-2.mov" },
+    Shot { path: "XA001C001_260504.mxf" },
+    Shot { card: "A002", path: "A001C001_260504_R1AB.mxf" },
+    Shot { card: "A002", path: "A002C001_260504_R1AB.mxf" },
+  ]
+
+  stdout = """
+    DO NOT WIPE   A001: 1 gap in its clips; 3 files with at least 2 copies
+      clip A001C001 is missing its piece on A001: that card's listing has no footage for it (reports/r.csv:2)
+
+    SAFE TO WIPE  A002: 2 files with at least 2 copies
+      counted on RAID (2 files), SSD (2 files)
+
+    1 of 2 cards can be wiped.
+
+    """
+
+  report = ["A001C001,A001", "A002C001,A002"]
+  expect_clips(report, shots, [listing_of(shots)], CommandResult { exit_code: 1, stdout })
+}
+
+test "a sidecar that a short name finds holds each of the clip's cards until it's copied"
+    with scenarios {
+  shots = [
+    Shot { path: "A001C009_260504_R1AB.mxf" },
+    Shot { card: "A002", path: "A001C009_260504_R1AB.mxf" },
+    Shot { card: "A002", path: "A001C009_260504_R1AB.xml", volumes: ["R"] },
+  ]
+
+  stdout = """
+    DO NOT WIPE   A001: 1 gap in its clips; 1 file with at least 2 copies
+      clip A001C009 has a piece on A002 that's short of 2 copies (reports/r.csv:2)
+        A002/A001C009_260504_R1AB.xml
+
+    DO NOT WIPE   A002: 1 of 2 files short of 2 copies
+      A001C009_260504_R1AB.xml has 1 copy, and needs 2
+        R:A002/A001C009_260504_R1AB.xml counts, on RAID
+
+    0 of 2 cards can be wiped.
+
+    """
+
+  report = ["A001C009,A001+A002"]
+  expect_clips(report, shots, [listing_of(shots)], CommandResult { exit_code: 1, stdout })
+}
+
+test "a sidecar or a proxy that a short name finds doesn't show that the clip is there"
+    with scenarios {
+  shots = [
+    Shot { path: "Clip/A001C001_260504_R1AB.xml" },
+    Shot { path: "Proxy/A001C001_260504_R1AB.mov" },
+    Shot { path: "Clip/A001C002_260504_R1AB.mxf" },
+  ]
+
+  stdout = """
+    DO NOT WIPE   A001: 1 gap in its clips; 3 files with at least 2 copies
+      clip A001C001 is missing its piece on A001: that card's listing has no footage for it (reports/r.csv:2)
+
+    0 of 1 card can be wiped.
+
+    """
+
+  report = ["A001C001,A001", "A001C002,A001"]
+  expect_clips(report, shots, [listing_of(shots)], CommandResult { exit_code: 1, stdout })
+}

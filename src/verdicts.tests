@@ -101,6 +101,8 @@ table Stored   | path: Str                      | is_footage: Bool {
   frame        | "C1/000001.ari"                | true
   in_subway    | "Subway/C1.mov"                | true
   not_proxy    | "no proxy/C1.mov"              | true
+  dated        | "Clip/C1_260504_R1AB.mxf"      | true
+  dated_frame  | "C1_260504_R1AB/000001.dng"    | true
   named_proxy  | "C1/Proxy"                     | true
   proxy        | "Proxy/C1.mp4"                 | false
   spaced_proxy | "Proxy /C1.mp4"                | false
@@ -110,6 +112,9 @@ table Stored   | path: Str                      | is_footage: Bool {
   thumbnail    | "Thumbnails/C1.jpg"            | false
   sony_picture | "PRIVATE/M4ROOT/THMBNL/C1.JPG" | false
   sidecar      | "C1.xml"                       | false
+  dated_proxy  | "Proxy/C1_260504_R1AB.mov"     | false
+  dated_xml    | "Clip/C1_260504_R1AB.xml"      | false
+  dated_hidden | "C1_260504_R1AB/.DS_Store"     | false
 }
 
 data Listed { stored: Stored, names_clip: Bool, is_copied: Bool }
