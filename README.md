@@ -55,7 +55,9 @@ shoot.
   xxh3 or xxh128. A row may have one in each algorithm, with spaces between them.
 - **A row matches a file** if their sizes agree, they share an algorithm, and every shared one agrees.
 - **A file that's listed several times** has all of those rows' checksums. Every two of the rows have to
-  match or be identical, and have the same `clip`, or else the card may have been reused, and it's refused.
+  match or be identical, or else the card may have been reused, and it's refused. If only some of them
+  give a `clip`, as when a CSV listing sits beside a hash list, the file takes that clip, whichever row
+  comes first. Two different clips are refused.
 - **A backup's path** starts at the top of its volume, or else with `/Volumes/VOLUME/` or a drive
   letter. Rows that start anywhere else aren't known to be about the same copy.
 - **A status** is `verified` (read back from the volume), `unverified` or blank, `failed` or `missing`.

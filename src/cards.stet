@@ -3,7 +3,7 @@ import ./checksums { Checksum, Checksums, are_matching }
 import ./names { Name }
 import ./sheets { BadInput, Line, Row, Sheet }
 
-// `clip` is the clip that the file is part of, if the listing says.
+// `clip` is the clip that the file is part of, if any of its rows says.
 pub data Original { card: Name, path: Name, size: Int, checksums: Checksums, clip: Name? = none }
 
 // One load of a card, from when it was formatted until it's wiped.
@@ -24,14 +24,18 @@ pub spec fn Original.has_key(self, key: Text) -> Bool {
 }
 
 // Whether the file is on its card, however its path is spelled there. Other rows may have added to
-// its checksums.
+// its checksums, or given it a clip.
 pub spec fn is_listed(cards: Cards, file: Original) -> Bool {
   cards.get(file.card.key) is some(card) and any kept in card.files {
     kept.path.key == file.path.key
       and kept.size == file.size
       and (every checksum in file.checksums { kept.checksums.has(checksum) })
-      and kept.clip?.key == file.clip?.key
+      and keeps_clip(kept, file)
   }
+}
+
+spec fn keeps_clip(kept: Original, row: Original) -> Bool {
+  row.clip is none or kept.clip?.key == row.clip?.key
 }
 
 spec fn is_same_place(file: Original, other: Original) -> Bool {
@@ -139,7 +143,7 @@ fn Catalog.add(edit self, take file: Original, line: Line) {
   if edit @files.get(place) is some(listed) {
     listed.add(file, line)
   } else {
-    @files[place] = Listed { rows: [(file.checksums, line)], file }
+    @files[place] = Listed { rows: [file.row_at(line)], file }
   }
 
   @rows = proof_only(@rows + [old file])
@@ -166,20 +170,30 @@ fn Catalog.cards(take self) -> Cards {
   cards
 }
 
-// A file, with the first row that gave it each set of checksums.
-type Listed { file: Original, rows: List<(Checksums, Line)> }
+// What can differ between the rows of one file. A row that has a clip has the file's.
+data ListedRow { checksums: Checksums, has_clip: Bool, line: Line }
+
+fn Original.row_at(self, line: Line) -> ListedRow {
+  ListedRow { checksums: @checksums, has_clip: @clip is not none, line }
+}
+
+// A file, with each of its rows that doesn't repeat an earlier one.
+type Listed { file: Original, rows: List<ListedRow> }
+  claim (@file.clip is not none) == any row in @rows { row.has_clip }
   claim @rows.size > 0
   claim every row in @rows {
-    every checksum in row.0 { @file.checksums.has(checksum) }
+    every checksum in row.checksums { @file.checksums.has(checksum) }
   }
   claim every row in @rows {
-    every other in @rows { row.0 == other.0 or are_matching(row.0, other.0) }
+    every other in @rows {
+      row.checksums == other.checksums or are_matching(row.checksums, other.checksums)
+    }
   }
 
 spec fn Listed.has_row(self, row: Original) -> Bool {
   @file.size == row.size
-    and @file.clip?.key == row.clip?.key
-    and any known in @rows { known.0 == row.checksums }
+    and keeps_clip(@file, row)
+    and any known in @rows { known.checksums == row.checksums }
 }
 
 fn Listed.add(edit self, again: Original, line: Line) {
@@ -194,18 +208,22 @@ fn Listed.add(edit self, again: Original, line: Line) {
   }
 
   // Each row is compared, since two that share no algorithm may be about two loads of the card.
-  for (earlier, earlier_line) in @rows {
+  for earlier in @rows {
     if not again.is_listed_like(@file, earlier) {
       message = "{again.card.shown}/{again.path.shown} is listed differently at "
-        + "{earlier_line.text()}. If the card was reused, give each load its own name"
+        + "{earlier.line.text()}. If the card was reused, give each load its own name"
       fail BadInput { line, message }
     }
   }
 
-  if @rows.any(row => row.0 == again.checksums) { return }
+  added = again.row_at(line)
+  if @rows.any(row => row.checksums == added.checksums and row.has_clip == added.has_clip) {
+    return
+  }
 
   checksums.add_all(edit @file.checksums, again.checksums)
-  @rows.push((again.checksums, line))
+  if @file.clip is none { @file.clip = again.clip }
+  @rows.push(added)
 }
 
 // Returns none for a blank name, or one with a character that has another use: a slash comes
@@ -226,9 +244,9 @@ fn read_original(row: Row) -> Original {
   Original { card, path: row.path("path"), size: row.size(), checksums: row.checksums(), clip }
 }
 
-// `earlier` has the checksums of one of the rows that `kept` was made from.
-fn Original.is_listed_like(self, kept: Original, earlier: Checksums) -> Bool {
+// `earlier` is one of the rows that `kept` was made from.
+fn Original.is_listed_like(self, kept: Original, earlier: ListedRow) -> Bool {
   @size == kept.size
-    and @clip?.key == kept.clip?.key
-    and (@checksums == earlier or checksums.agree(@checksums, earlier))
+    and (@clip is none or not earlier.has_clip or @clip?.key == kept.clip?.key)
+    and (@checksums == earlier.checksums or checksums.agree(@checksums, earlier.checksums))
 }

@@ -75,8 +75,72 @@ test "a file's rows are accepted just when every two of them match or are identi
 }
 
 test "a file can't be in two clips" {
-  listing = sheet(["{header},clip", "A001,a.mov,5,,C1", "A001,a.mov,5,,{each("C2", "")}"])
+  listing = sheet(["{header},clip", "A001,a.mov,5,,C1", "A001,a.mov,5,,C2"])
   expect refusal(() => { _ = read_listings([listing]) }).contains("is listed differently")
+}
+
+// Lists one file once for each size, checksum and clip. Returns its clip, or the lines that differ.
+fn clip_of(rows: [Text]) -> Text {
+  listing = sheet(["{header},clip", rows.map(row => "A001,a.mov,{row}").join("\n")])
+  cards = read_listings([listing]) catch e {
+    return "{e.line.text()}: {e.message.cut_text(". If").0}"
+  }
+
+  cards["a001"].files[0].clip?.key else "no clip"
+}
+
+fn differs(line: Int, earlier_line: Int) -> Text {
+  "test.csv:{line}: A001/a.mov is listed differently at test.csv:{earlier_line}"
+}
+
+test "a file takes the clip that some of its rows give, whichever comes first" {
+  (named, blank) = ("5,{xxh(1)},C1", "5,{each("", "{md5(1)} ")}{xxh(1)},{each("", "\u{a0}")}")
+  expect clip_of([named, blank]) == "c1"
+  expect clip_of([blank, named]) == "c1"
+  expect clip_of([blank, named, blank, "5,{xxh(1)},c1"]) == "c1"
+  expect clip_of([blank, blank]) == "no clip"
+}
+
+test "a second clip is refused with the row that gave the first" {
+  expect clip_of(["5,,", "5,,C1", "5,,C2"]) == differs(4, 3)
+  expect clip_of(["5,,C1", "5,,", "5,,C2"]) == differs(4, 2)
+}
+
+test "a row with no clip still has to match the others" {
+  other = each("6,{xxh(1)},", "5,{xxh(2)},", "5,{md5(1)},", "5,,")
+  expect clip_of(["5,{xxh(1)},C1", other]) == differs(3, 2)
+  expect clip_of([other, "5,{xxh(1)},C1"]) == differs(3, 2)
+}
+
+data ClipRow { clip: Bit?, has_md5: Bool, has_xxh: Bool }
+
+fn ClipRow.cells(self) -> Text {
+  sums = "{if @has_md5 { md5(1) } else { "" }} {if @has_xxh { xxh(1) } else { "" }}"
+  "5,{sums},{@clip.map(number => "c{number}") else ""}"
+}
+
+fn ClipRow.goes_with(self, other: ClipRow) -> Bool {
+  are_alike = @has_md5 == other.has_md5 and @has_xxh == other.has_xxh
+  (are_alike or (@has_md5 and other.has_md5) or (@has_xxh and other.has_xxh))
+    and (@clip is none or other.clip is none or @clip == other.clip)
+}
+
+fn expected_clip(rows: [ClipRow]) -> Text {
+  for at, row in rows {
+    if rows[..at].find_where(earlier => not row.goes_with(earlier)) is some(earlier) {
+      return differs(at + 2, earlier + 2)
+    }
+  }
+
+  rows.filter_map(row => row.clip).first().map(number => "c{number}") else "no clip"
+}
+
+test "a file has its rows' one clip, or is refused at the first two rows that differ" (
+  first: ClipRow,
+  more: List<ClipRow>,
+) {
+  rows = [first] + more.first_items(4)
+  expect clip_of(rows.map(row => row.cells())) == expected_clip(rows)
 }
 
 test "a card's name can't be mistaken for a path or for two cards" {

@@ -813,3 +813,47 @@ test "a sidecar or a proxy that a short name finds doesn't show that the clip is
   report = ["A001C001,A001", "A001C002,A001"]
   expect_clips(report, shots, [listing_of(shots)], CommandResult { exit_code: 1, stdout })
 }
+
+// Lists the first shot once for each cell of the `clip` column.
+fn clip_rows(path: Str, cells: [Str]) -> Text {
+  rows = cells.map(cell => "A001,{path},{size_and_checksum(0)},{cell}\n")
+  "card,path,size,checksum,clip\n{rows.join("")}"
+}
+
+test "a CSV listing gives a clip to a hash list's file, whichever is read first" with scenarios {
+  shots = [Shot { path: "00001.MTS" }]
+  listing: (Text, Text) = ("cards/{each("0", "c")}.csv", clip_rows("00001.MTS", ["Interview"]))
+  stdout = """
+    SAFE TO WIPE  A001: 1 file with at least 2 copies
+      counted on RAID (1 file), SSD (1 file)
+
+    1 of 1 card can be wiped.
+
+    """
+
+  expect_clips(["Interview,A001"], shots, [listing, list_of(shots)], CommandResult { stdout })
+}
+
+test "a clip in any of a file's rows outranks its name" with scenarios {
+  path = "A001C001_260504_R1AB.mxf"
+  listing = clip_rows(path, each(["Interview", ""], ["", "Interview"]))
+  stdout = """
+    DO NOT WIPE   A001: 1 gap in its clips; 1 file with at least 2 copies
+      clip A001C001 is missing its piece on A001: that card's listing has no footage for it (reports/r.csv:2)
+
+    0 of 1 card can be wiped.
+
+    """
+
+  report = ["A001C001,A001", "Interview,A001"]
+  expected = CommandResult { exit_code: 1, stdout }
+  expect_clips(report, [Shot { path }], [("cards/c.csv", listing)], expected)
+}
+
+test "two clips for one file are refused, even after a row with none" with scenarios {
+  path = "00001.MTS"
+  listing = clip_rows(path, ["", "Interview", "Cutaway"])
+  message = "cards/c.csv:4: A001/00001.MTS is listed differently at cards/c.csv:3. "
+    + "If the card was reused, give each load its own name"
+  expect_clips(["Interview,A001"], [Shot { path }], [("cards/c.csv", listing)], refused(message))
+}
