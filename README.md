@@ -147,6 +147,12 @@ are ignored, and so is `ascmhl_chain.xml`.
   is printed.
 - **A listed file has just its rows' checksums.** Every two of those rows match, or have the same size and
   checksums.
+- **A listed file has the `clip` that any of its rows gives,** and has none unless one does. So rows that
+  give it two different clips are refused.
+- **A file that has a `clip` is part of that clip and no other,** whatever its name.
+- **Any other file is part of a clip exactly when** its name, or a folder's, is the clip's name and then
+  nothing, an extension, or an underscore and anything. So a short name never finds a name that goes on
+  in another way. Ignoring case and the like in those names is only tested.
 - **A hash list that's in two places verifies no copy.** No row is kept as verified unless its file is a
   CSV file, or a list whose text no other list below `backups/` has. Which files are lists is only tested.
 - **Only a hash list is chosen for `read_back`,** and only if its volume has yes in the device list. A
@@ -195,13 +201,14 @@ are ignored, and so is `ascmhl_chain.xml`.
 - That any other hash list gets the verdicts that its rows would get in CSV, and which lists are refused.
   Generated rows are written both ways, and the answers are compared line by line. The XML is read by
   src/tags.stet, since this copy of Stet has no library for it.
-- That rows which list one file are accepted whenever every two of them match.
+- That rows which list one file are accepted whenever every two of them match and they give no more
+  than one clip, and which rows a refusal cites.
 - Which file any other backup is traced to. A wrong guess can't make a bad copy count, but it could hold
   a card, or leave a bad copy unnamed. One test acts out generated days on set, in which copies are
   overwritten, renamed and lost, alone or with their folders. Another lays copies out by source, path,
   name or content alone, with identical files and sidecars. Both compare the answer with what's really
   on their pretend drives.
-- Finding a clip's files, and telling footage from sidecars and proxies.
+- Telling footage from sidecars and proxies.
 - That a listing is found short for no other reason, and naming each file that it lacks.
 - The wording of each line, apart from a ruling and its card, and how lines are ordered and joined.
 - Speed. A script checks 400 cards with 600,000 copies, which takes about 4 seconds and 650 MB,

@@ -80,8 +80,31 @@ pub fn read_listings(listings: [Sheet]) -> Cards {
     }
   }
 
+  // A file has the clip that any of its rows gave, and has none unless one of them did.
   claim if succeeds {
-    every key, card in result { card.name.key == key }
+    every read_original(_) returned file {
+      every _, card in result {
+        every kept in card.files {
+          if is_same_place(file, kept) { keeps_clip(kept, file) }
+        }
+      }
+    }
+  }
+
+  claim if succeeds {
+    every _, card in result {
+      every kept in card.files {
+        kept.clip is none or any read_original(_) returned file {
+          is_same_place(file, kept) and file.clip == kept.clip
+        }
+      }
+    }
+  }
+
+  claim if succeeds {
+    every key, card in result {
+      card.name.key == key and every kept in card.files { kept.card.key == key }
+    }
   }
 
   var catalog = Catalog {}
@@ -109,9 +132,14 @@ type Catalog {
   claim every _, listed in @files {
     every checksum in listed.file.checksums { gives_checksum(@rows, listed.file, checksum) }
   }
+  claim every _, listed in @files { listed.file.clip is none or gives_clip(@rows, listed.file) }
 
 spec fn gives_checksum(rows: [Original], file: Original, checksum: Checksum) -> Bool {
   any row in rows { is_same_place(row, file) and row.checksums.has(checksum) }
+}
+
+spec fn gives_clip(rows: [Original], file: Original) -> Bool {
+  any row in rows { is_same_place(row, file) and row.clip == file.clip }
 }
 
 fn Catalog.add_listing(edit self, listing: Sheet) {
@@ -150,7 +178,10 @@ fn Catalog.add(edit self, take file: Original, line: Line) {
 }
 
 fn Catalog.cards(take self) -> Cards {
-  claim every key, card in result { card.name.key == key }
+  claim every key, card in result {
+    card.name.key == key and every kept in card.files { kept.card.key == key }
+  }
+
   claim every _, listed in (old self).files {
     result.get(listed.file.card.key) is some(card) and card.files.has(listed.file)
   }
@@ -203,6 +234,7 @@ fn Listed.add(edit self, again: Original, line: Line) {
   }
 
   claim @file.card == old @file.card and @file.path == old @file.path
+  claim @file.clip == old @file.clip or (succeeds and @file.clip == again.clip)
   claim every checksum in @file.checksums {
     (old @file).checksums.has(checksum) or (succeeds and again.checksums.has(checksum))
   }

@@ -52,12 +52,32 @@ pub fn Clip.is_on(self, card: Name) -> Bool {
 // Unless its listing names a clip, a file is part of the clip that it or one of its folders is
 // named after.
 pub fn Clip.includes(self, file: Original) -> Bool {
+  claim if file.clip is some(named) { result == (named.key == @name.key) }
+  claim if file.clip is none {
+    result == any name in file.path.key.parts('/') { is_found_by(name, @name.key) }
+  }
+
   if file.clip is some(named) { return named.key == @name.key }
   file.path.key.split('/').any(name => is_named_after(name, @name.key))
 }
 
+// Whether the name is the clip's, and then nothing, an underscore and anything, or one extension.
+spec fn is_found_by(name: [u8], clip: [u8]) -> Bool {
+  name.starts_with(clip)
+    and (name.size == clip.size
+      or name[clip.size] == '_'
+      or (name[clip.size] == '.' and every at in clip.size + 1..name.size { name[at] != '.' }))
+}
+
 // A camera may add an extension to the clip's name, or an underscore and then a date or an ID.
 fn is_named_after(name: Str, clip: Str) -> Bool {
+  claim result == is_found_by(name, clip)
+
+  // C1 is never taken for C10, C1-2 or XC1.
+  claim if result {
+    name == clip or name.starts_with(clip + "_") or name.cut_last('.').0 == clip
+  }
+
   rest = name.strip_prefix(clip) else return false
   rest.is_empty() or rest.starts_with("_") or rest.find_last('.') == 0
 }
