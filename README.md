@@ -212,8 +212,8 @@ are ignored, and so is `ascmhl_chain.xml`.
 - That a listing is found short for no other reason, and naming each file that it lacks.
 - The wording of each line, apart from a ruling and its card, and how lines are ordered and joined.
 - Speed. A script checks 400 cards with 600,000 copies, which takes about 4 seconds and 650 MB,
-  and again with a whole volume lost. As many in hash lists take about 5 seconds and 800 MB. Another
-  script has 160,000 files with one name and content.
+  and again with a whole volume lost. As many in hash lists take about 5 seconds and 800 MB. Other
+  scripts have 160,000 files with one name and content, and 100,000 clips with only their short names.
 
 Indexes and sums are checked as the program runs. The proofs are about runs that finish, and one that
 fails such a check stops with the exit code 101.
