@@ -142,9 +142,52 @@ are ignored, and so is `ascmhl_chain.xml`.
 
 ### Proved
 
-- **Every row is kept.** Each sheet is read to its end, and each row that isn't blank is in the shoot,
-  with all the rows about one path on one volume together. If a file or a row can't be read, no verdict
-  is printed.
+The proofs are about the rows as they were read. Reading cells, telling when two names or paths are the
+same, and what a line says beyond its ruling and card are [only tested](#only-tested). A *backup* is one path
+on one volume, with all of its rows. *Tracing* works out which listed file it's a copy of.
+
+**When a card passes**
+
+- **A card passes only if** all of these hold:
+  - It has a listing, which wasn't found to lack a file.
+  - Each listed file has a copy that counts on as many different devices as were asked for. So if fewer
+    devices than that are lost, such a copy is left.
+  - Each clip that a report puts on it has footage on every one of the clip's cards, and all of the clip's
+    listed files have enough copies. A piece that another card's listing lacks doesn't hold this card, even
+    if a `source` shows it ([bug 2](REVIEWS.md#bugs-worst-first)).
+- **A card does pass** if those hold with the backups that were traced to the files.
+- **A listing is found to lack a file** whenever a row's `source` is CARD/PATH or /Volumes/CARD/PATH, and
+  nothing in that card's listing could be that file. A listed file could be if the row matches it, if
+  its path ends in PATH, or if PATH ends in its path.
+
+**When a copy counts**
+
+- **A backup that's traced to a file counts exactly when** all of these hold. A row *stands* unless another
+  about that backup has a later time, so one with no time always stands.
+  - Its volume is in the device list, and isn't a camera card or on a device with one.
+  - A standing row says that it was verified.
+  - Every standing row matches the original, and none says that it failed, is missing or was renamed away.
+    So in those rows, a checksum that matches never outweighs one that differs.
+  - Each `failed` or `missing` row, standing or not, has a `verified` one with a later time.
+- **That doesn't rule out every overwritten copy.** If a `verified` row has no time, it still counts after
+  rows with times show the copy overwritten or renamed away, and then made again unverified
+  ([bug 1](REVIEWS.md#bugs-worst-first)). To be safe, give a time to all of a copy's rows, or to none.
+- **A volume's device is the one that the device list gives it.** A list that puts a volume on two
+  devices, or a device on another, is refused. No copy counts on a card that a listing or a report
+  names, or on a device that such a card is on.
+- **A folder's loss reaches its copies.** A `failed` or `missing` row for a folder counts against each
+  backup below it on that volume. Which folders a path is below, and that the row brings nothing else and
+  reaches no other backup, are only tested.
+- **A hash list verifies no copy if another below `backups/` has exactly the same text.** Which files are
+  lists is only tested.
+- **Only a hash list is chosen for `read_back`,** and only if its volume has yes in the device list. A
+  volume with both answers is refused. Telling a list's volume from its folder, and what `read_back` then
+  does to its rows, are only tested.
+
+**Files and clips**
+
+- **Every row that's read is kept,** unless it's blank, and each input file that's found is read to its end.
+  If a file or a row can't be read, no verdict is printed.
 - **A listed file has just its rows' checksums.** Every two of those rows match, or have the same size and
   checksums.
 - **A listed file has the `clip` that any of its rows gives,** and has none unless one does. So rows that
@@ -152,65 +195,48 @@ are ignored, and so is `ascmhl_chain.xml`.
 - **A file that has a `clip` is part of that clip and no other,** whatever its name.
 - **Any other file is part of a clip exactly when** its name, or a folder's, is the clip's name and then
   nothing, an extension, or an underscore and anything. So a short name never finds a name that goes on
-  in another way. Ignoring case and the like in those names is only tested.
-- **A hash list that's in two places verifies no copy.** No row is kept as verified unless its file is a
-  CSV file, or a list whose text no other list below `backups/` has. Which files are lists is only tested.
-- **Only a hash list is chosen for `read_back`,** and only if its volume has yes in the device list. A
-  volume with both answers is refused. Telling a list's volume from its folder, and what `read_back` then
-  does to its rows, are only tested.
-- **A folder's loss reaches its copies.** Each backup below a folder that's missing or failed has that
-  row too, or one with its status that stands at least as long. Which folders a path is below, and that
-  the row brings nothing else and reaches no other backup, are only tested.
-- **A card passes only if** it has a listing, and each of its files has a copy that counts on as many
-  different devices as were asked for. So whichever devices are lost, a good copy of each file is left
-  as long as fewer than that many are. Each clip that a report puts on it also has to have footage on
-  every one of its cards, and all of that clip's files have to have enough copies. A card is also held
-  if its listing was found to lack a file.
-- **A listing is found to lack a file** whenever any row's `source` is CARD/PATH or /Volumes/CARD/PATH,
-  and no file in that card's listing is matched by the row, or has a path that ends in PATH or that PATH
-  ends in.
-- **A card does pass** if the backups that were traced to those files meet that rule.
+  in another way.
+- **Each backup is traced to a listed file, or else is kept as a *stray*.** One whose `source`, or with no
+  source its path, is exactly a listed CARD/PATH is traced to that file.
+
+**What you're told**
+
+- **Each card that's judged gets a ruling.** Those are the cards that were asked for, or else all that a
+  row of a listing or a report names. A line begins with SAFE TO WIPE only for a card that passes, and no
+  name can add a line of its own.
+- **The exit code is 0 exactly when** all of those cards pass and the answer was printed, apart from `--help`.
 - **The devices that are counted for a card** are exactly those on which a backup that was traced to
   one of its own files counts, each with the number of those files. Their spelling and order, and the
   line that shows them, are only tested.
-- **A backup that's traced to a file counts exactly when** it's on a drive, one of its standing rows
-  says that it was verified, and all of them match the original and show no failure, loss or renaming
-  of that path. So a checksum that matches never outweighs one that differs, in any standing row.
-  A row stands unless a later one has replaced it. Each `failed` or
-  `missing` row, standing or not, also needs a `verified` one with a later time.
-- **A volume's drive is the one that the device list gives it.** A list that puts a volume on two
-  devices, or a device on another, is refused. No copy counts on a card that a listing or a report
-  names, or on a device that such a card is on.
-- **Tracing loses no backup.** Each is traced to a listed file, or is a stray. One whose `source`, or
-  with no source its path, is exactly a listed CARD/PATH is traced to that file.
-- **Each card that's judged gets a ruling.** A line begins with SAFE TO WIPE only for a card that
-  passes, and no name can add a line of its own. Apart from `--help`, the exit code is 0 exactly when
-  all of those cards pass and the answer was printed. They're the cards that were asked for, or else
-  all of them.
-- **Each fault gets a line,** even if the card passes: every missing piece of its clips, every stray
-  with the name of one of its files, and every backup traced to its files that disagrees, failed, is
-  missing or was never verified. The exception is a path that a rename has left, which needs a line
-  only if a standing row shows it bad, or it was never verified and a checksum of the rename differs.
-- The program changes no files.
+- **These faults each get a line,** even if the card passes:
+  - Each card on which one of its clips has no footage listed.
+  - Each backup traced to its files that disagrees, failed, is missing or was never verified. At a path that
+    a rename has left, that's only if a standing row shows it bad, or it was never verified and a checksum
+    of the rename differs.
+  - Each stray with the name of one of its files.
+- **Other faults may get no line.** A row that a later one replaced may not. Nor does a lost folder's row
+  that reaches no backup, as when its volume is misspelled, so the copies that it meant still count.
+- **The program changes no files.**
 
 ### Only tested
 
 - Finding the files in the folder, splitting them into rows, reading each cell, telling when two names
   or paths are the same, and that the shoot has nothing but its rows. Generated rows are saved as
   many kinds of CSV file and read back.
-- That any other hash list gets the verdicts that its rows would get in CSV, and which lists are refused.
-  Generated rows are written both ways, and the answers are compared line by line. The XML is read by
-  src/tags.stet, since this copy of Stet has no library for it.
+- That a hash list that's in only one place gets the verdicts that its rows would get in CSV, and which
+  lists are refused. Generated rows are written both ways, and the answers are compared line by line. The
+  XML is read by src/tags.stet, since this copy of Stet has no library for it.
 - That rows which list one file are accepted whenever every two of them match and they give no more
   than one clip, and which rows a refusal cites.
-- Which file any other backup is traced to. A wrong guess can't make a bad copy count, but it could hold
-  a card, or leave a bad copy unnamed. One test acts out generated days on set, in which copies are
-  overwritten, renamed and lost, alone or with their folders. Another lays copies out by source, path,
-  name or content alone, with identical files and sidecars. Both compare the answer with what's really
-  on their pretend drives.
+- Which file a backup is traced to, unless it gives an exact CARD/PATH. A wrong guess can't make a bad copy
+  count, but it could hold a card, or leave a bad copy unnamed. One test acts out generated days on set,
+  in which copies are overwritten, renamed and lost, alone or with their folders. Another lays copies out
+  by source, path, name or content alone, with identical files and sidecars. Both compare the answer with
+  what's really on their pretend drives.
 - Telling footage from sidecars and proxies.
-- That a listing is found short for no other reason, and naming each file that it lacks.
-- The wording of each line, apart from a ruling and its card, and how lines are ordered and joined.
+- That a listing is found short only by the rule above, and naming each file that it lacks.
+- What each line says, apart from a ruling and its card, such as which backup it names and why, and how
+  lines are ordered and joined.
 - Speed. A script checks 400 cards with 600,000 copies, which takes about 4 seconds and 650 MB,
   and again with a whole volume lost. As many in hash lists take about 5 seconds and 800 MB. Other
   scripts have 160,000 files with one name and content, and 100,000 clips with only their short names.
