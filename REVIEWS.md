@@ -100,3 +100,100 @@ passed with no warning, unless one is mentioned.
 - **Some input is passed over:** a hidden manifest with a `missing` row, and a folder's hash with
   `action="failed"`. A card whose hash list has no rows isn't judged unless it's reported or asked for, so
   the run can exit with 0.
+
+## 2027-01-09, again, of 0dd3794
+
+The code is as it was, so bugs 1 to 4 stand, and I number on from them. I ran about 75 small shoots where the
+first review didn't look: spaces inside paths, paths that are used twice, odd headers and line endings, odd
+times, file names that aren't UTF-8, a full disk, and CSV files cut at each byte. I also acted out 4,000 random
+days, with a time on every row, and with renames, overwrites and lost folders. No card passed without two good
+copies on the pretend drives, and neither shuffling the rows nor asking for one card changed a ruling.
+
+Each case starts from the first review's shoot, and uses its shorthand.
+
+### More bugs, worst first
+
+**5. A lost copy counts if its volume's name begins or ends with a space.** A Mac allows such a name, and
+then writes it in every path. Add:
+
+    Shuttle ,/Volumes/Shuttle /A001,,,missing,,,
+
+- Right: A001 is held, since Shuttle's copy is missing (NOTES.md's rule 3). The path is README.md's
+  `/Volumes/VOLUME/`, spelled just as the row spells its volume, and NOTES.md says that spaces at either end
+  of a name don't matter. The card is held if the path is `/Volumes/Shuttle/A001`, with the same `volume`.
+- Got: `SAFE TO WIPE  A001`, `counted on RAID (1 file), SSD (1 file)`, no warning, and the exit code 0.
+- With the file's own path, the program prints `was found to be missing`, and still counts SSD.
+- A card's name does the same. `Media,A001/C2.mov,100,X2,failed,,/Volumes/A001 /C2.mov,` shows a file that
+  the listing lacks and that has no good copy, but A001 passes with no warning. Without the space, it's held.
+
+**6. A lost copy counts if a hash list verified it and its name begins with a space.** Take Shuttle's row out
+of m.csv, and write `backups/Shuttle/A001/a.mhl`:
+
+    <hashlist version="2.0"><hash><path size="100"> C1.mov</path>
+    <xxh64 action="verified">0000000000000001</xxh64></hash></hashlist>
+
+Then add:
+
+    Shuttle,A001/ C1.mov,,,missing,,,
+
+- Right: A001 is held, by rules 3 and 10. Both rows are about the file " C1.mov" in Shuttle's A001. It's held
+  if the list's row is in CSV, or if the list is at the top of the volume and says `A001/ C1.mov`.
+- Got: `SAFE TO WIPE  A001`, counted on SSD, no warning, and the exit code 0. A `failed` row does the same.
+
+**7. A good, unrelated file is called a bad copy if it went through the same temporary name.** Add these,
+where T12 is an hour after T11:
+
+    Tape,offload.tmp,100,X1,unverified,T9,,
+    Tape,A001/C1.mov,100,X1,verified,T10,,offload.tmp
+    Tape,offload.tmp,7,X2,unverified,T11,,
+    Tape,notes.pdf,7,X2,verified,T12,,offload.tmp
+
+- Right: notes.pdf is ignored. The times show that C1.mov had left that path before it came, so it never had
+  the name or the content of a listed file, and NOTES.md says that such a backup is ignored.
+- Got: the right ruling, but under C1.mov, `Tape:notes.pdf disagrees: it has 7 bytes, and the card has 100`.
+- Each such file is blamed on each of the card's. With 1,000 frames and 1,000 other files, all of them good,
+  that's 1,000,000 false lines and 92 MB, in which a real bad copy couldn't be found.
+
+**8. A card whose files all went through one temporary name takes minutes.** List 100,000 frames on A001, each
+with a checksum of its own and a verified copy on Media. For each frame, add these, a second apart:
+
+    Tape,offload.tmp,100,CHECKSUM,unverified,TIME,,
+    Tape,A001/C2/f{N}.dng,100,CHECKSUM,verified,TIME,,offload.tmp
+
+- Right: a verdict in seconds. It takes 1.7 if each frame has a temporary name of its own.
+- Got: the right verdict after 173 seconds. 32,000 frames take 21. Unlike bug 4, there's no chain of renames,
+  and every row matches a listed file.
+
+**9. A column that should be ignored can stop the run.** Replace the report with:
+
+    clip,card,filter,filter
+    C1,A001,ND3,Pola
+
+- Right: A001 passes. README.md says that other columns are ignored, and a camera can have two filters.
+- Got: `reports/r.csv:1: two columns have the same name`, and the exit code 2. `Notes,notes` is refused too.
+- The header `clip;card;scene, shot, take, cam`, over the row `C1;A001;1, 2, 3, A`, is refused with
+  `there's no clip column`, though NOTES.md allows semicolons.
+
+### More gaps, for the owner to decide
+
+I ran each, and the card passed. It passed with no warning, unless one is mentioned.
+
+- **A path on another volume counts for the row's own.** Change the path of Media's row to
+  `/Volumes/Shuttle/A001/C1.mov`, as when a column is filled down, and one file counts as two copies. So does
+  `/Volumes/A001/C1.mov`, which is the card itself. And a copy on Media that's `renamed_from`
+  `/Volumes/Shuttle/A001/C1.mov` leaves Shuttle's counting. Of these gaps, I'd close this one first.
+- **A CSV file that's cut short can be taken as whole,** even in the middle of a row. `…,X1,failed` cut after
+  its last comma is an unverified row, and `C1,A001+A002` cut at the plus is no span. Zero bytes, such as a
+  crash leaves, are taken for invisible characters, so 4,096 of them in a report's notes are accepted.
+- **A clock that's behind hides a failure.** With T9 on the verified rows, a `failed` row dated 1970 or 0001
+  is taken as mended, and gets no line. Only a time in the future is refused.
+- **A span that's reported as two rows,** `C1,A001` and `C1,A002`, lets A001 pass while the piece on A002 has
+  no copies. Asked about A001 alone, the program says nothing of A002.
+- **A hash list's status and time can come from different elements.** A checksum that was verified at T9,
+  beside a `c4` that's `original` at T11, mends a failure at T10. An `action="verified"` in a tool's own
+  `metadata`, in another namespace, verifies a copy whose checksum is only `original`.
+- **A failed list that's filed in the wrong folder spoils nothing.** With a re-check of A001 saved as
+  `backups/Shuttle/A001/MHL/a.mhl`, its failed row is named, but SSD still counts.
+- **A misspelled optional heading is ignored.** Under `renamed-from`, a copy that's renamed and then found
+  missing still counts at its old path. The missing file is named.
+- **`unknown` and `#N/A` are taken for devices,** though `?` is refused. They show in the `counted on` line.
