@@ -857,3 +857,52 @@ test "two clips for one file are refused, even after a row with none" with scena
     + "If the card was reused, give each load its own name"
   expect_clips(["Interview,A001"], [Shot { path }], [("cards/c.csv", listing)], refused(message))
 }
+
+test "a pickup doesn't stand in for its scene, if both are reported on the card" with scenarios {
+  shots = [
+    Shot { path: "SC12_PU_260504.mov" },
+    Shot { card: "A002", path: "SC14_260504.mov" },
+    Shot { card: "A002", path: "SC14_PU.mov" },
+    Shot { card: "A003", path: "SC12_PU.mov" },
+  ]
+
+  stdout = """
+    DO NOT WIPE   A001: 1 gap in its clips; 1 file with at least 2 copies
+      clip SC12 is missing its piece on A001: that card's listing has no footage for it (reports/r.csv:2)
+
+    SAFE TO WIPE  A002: 2 files with at least 2 copies
+      counted on RAID (2 files), SSD (2 files)
+
+    SAFE TO WIPE  A003: 1 file with at least 2 copies
+      counted on RAID (1 file), SSD (1 file)
+
+    2 of 3 cards can be wiped.
+
+    """
+
+  report = ["SC12,A001", "SC12_PU,A001", "SC14,A002", "SC14_PU,A002", "SC12,A003"]
+  expect_clips(report, shots, [listing_of(shots)], CommandResult { exit_code: 1, stdout })
+}
+
+test "a pickup's copies hold none of its scene's other cards" with scenarios {
+  shots = [
+    Shot { path: "SC12.mov" },
+    Shot { card: "A002", path: "SC12_2.mov" },
+    Shot { card: "A002", path: "SC12_PU.mov", volumes: ["R"] },
+  ]
+
+  stdout = """
+    SAFE TO WIPE  A001: 1 file with at least 2 copies
+      counted on RAID (1 file), SSD (1 file)
+
+    DO NOT WIPE   A002: 1 of 2 files short of 2 copies
+      SC12_PU.mov has 1 copy, and needs 2
+        R:A002/SC12_PU.mov counts, on RAID
+
+    1 of 2 cards can be wiped.
+
+    """
+
+  report = ["SC12,A001+A002", "SC12_PU,A002"]
+  expect_clips(report, shots, [listing_of(shots)], CommandResult { exit_code: 1, stdout })
+}
