@@ -1,0 +1,86 @@
+// Shoots clips whose names begin alike, and compares each verdict with what became of the files
+// that were really shot for the card's clips.
+import ./helpers { sheet, today, xxh }
+import ./shoot { Paperwork }
+import ./verdicts
+
+table Scene | clip: Str {
+  master    | "SC1"
+  pickup    | "SC1_PU"
+  again     | "SC1_PU_2"
+  pull_back | "SC1_PULL"
+  tenth     | "SC10"
+}
+
+// How a camera names the file of a clip. With `numbered`, only its `clip` says whose it is, and
+// with `misnamed`, that has to outrank another clip's name.
+type Naming = plain | dated | folder | in_scene_folder | numbered | misnamed
+
+type Fate = copied | not_copied | unlisted
+
+data Piece { naming: Naming, fate: Fate }
+
+// A clip is reported on each card that has a piece of it.
+data Take { scene: Scene, on_a: Piece?, on_b: Piece? }
+
+fn Take.pieces(self) -> List<(Text, Piece)> {
+  var pieces = List<(Text, Piece)>()
+  if @on_a is some(piece) { pieces.push(("A", piece)) }
+  if @on_b is some(piece) { pieces.push(("B", piece)) }
+  pieces
+}
+
+fn Take.path(self, naming: Naming) -> Text {
+  match naming {
+    :plain => "{@scene.clip}.mov"
+    :dated => "clip/{@scene.clip}_260504.mov"
+    :folder => "{@scene.clip}.RDC/001.R3D"
+    :in_scene_folder => "{@scene.clip.cut('_').0}/{@scene.clip}.mov"
+    :numbered => "{Int(@scene)}.MTS"
+    :misnamed => "SC1_PU_2_{Int(@scene)}.mov"
+  }
+}
+
+fn shoot_of(takes: [Take]) -> Shoot {
+  // Each card has one file that's in no clip, so that it always has a listing.
+  var listing: List<Text> = ["A,notes,5,{xxh(99)},", "B,notes,5,{xxh(99)},"]
+  var manifest: List<Text> = ["V,notes,5,{xxh(99)},verified"], report = List<Text>()
+  for shot in takes {
+    report.push("{shot.scene.clip},{shot.pieces().map(((card, _)) => card).join("+")}")
+    for (card, piece) in shot.pieces() {
+      if piece.fate is :unlisted { continue }
+
+      cells = "{shot.path(piece.naming)},5,{xxh(listing.size)}"
+      clip = if piece.naming is :numbered | :misnamed { shot.scene.clip } else { "" }
+      listing.push("{card},{cells},{clip}")
+      if piece.fate is :copied { manifest.push("V,{card}/{cells},verified") }
+    }
+  }
+
+  paperwork = Paperwork {
+    listings: [sheet(["card,path,size,checksum,clip", listing.join("\n")])],
+    reports: [sheet(["clip,card", report.join("\n")])],
+    manifests: [sheet(["volume,path,size,checksum,status", manifest.join("\n")])],
+    device_list: sheet(["volume,device", "V,RAID"]),
+  }
+
+  shoot.read_shoot(paperwork, today())
+}
+
+test "a card passes just when every piece of its own clips is listed and copied" (
+  drawn: List<Take>,
+) {
+  var takes = List<Take>()
+  for shot in drawn {
+    if not shot.pieces().is_empty() and takes.all(other => other.scene != shot.scene) {
+      takes.push(shot)
+    }
+  }
+
+  known = shoot_of(takes)
+  for card in ["A", "B"] {
+    own = takes.filter(shot => shot.pieces().any(((on, _)) => on == card))
+    expect verdicts.judge(known, Name(card), 1).is_safe()
+      == own.all(shot => shot.pieces().all(((_, piece)) => piece.fate is :copied))
+  }
+}
