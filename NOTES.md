@@ -2,10 +2,7 @@
 
 ## Open questions about the spec
 
-- **Should one file do for two reported clips, when one's name is the other's and then an underscore?**
-  It does, as the rule for short names says. With Take and Take_2 on a card's report, Take_2.mov is part
-  of both, so the card isn't held if Take.mov is missing from its listing. Giving Take_2.mov a `clip`
-  tells them apart.
+None.
 
 ## Rules that must always hold
 
@@ -61,7 +58,8 @@
   for both if they have one card. So a card that's reused under its old name, with the same clip names
   and no new listing, passes on its old one.
 - A name's extension starts at its last dot, so C1 doesn't find C1.old.mov. Anything, or nothing, may
-  follow the underscore after a short name. A file with no `clip` is part of every clip that finds it.
+  follow the underscore after a short name. A file with no `clip` is part of every clip that finds it,
+  unless it belongs to a longer one. So SC12/SC12_PU.mov is only SC12_PU's, but SC12/SC14.mov is part of both.
 - A clip that spans cards holds all of them until each piece has enough copies. The pieces needn't be
   on the same devices.
 - An empty or hidden file, or a sidecar such as an .xml, doesn't show that a clip is on a card. It

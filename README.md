@@ -71,6 +71,11 @@ shoot.
   underscore. So A001C001 finds A001C001_260504_R1AB.mxf, or the frames in A001C001_260504_R1AB, but not
   A001C0010_260504.mxf, A001C001-2.mov or XA001C001_260504.mxf. A clip is looked for only on the cards
   that its report gives.
+- **A pickup doesn't stand in for its scene.** Where two clips are reported on a card, and one's name begins
+  with the other's and an underscore, a file there that both find belongs only to the longer. So with SC12
+  and SC12_PU reported, SC12_PU.mov doesn't show that SC12 is there, or hold SC12's other cards.
+- **Report each clip under one name.** A clip that's reported by both its short and its full name will be
+  held, since its files belong to the full name, and the short one is left with no footage.
 - **A file that has a `clip`** belongs to that clip alone, whatever its name. Fill in that column of the
   listing if your camera names its files in some other way.
 - **A proxy** doesn't show that a clip is on a card, even with a `clip`, but it still needs its copies.
@@ -194,8 +199,8 @@ on one volume, with all of its rows. *Tracing* works out which listed file it's 
   give it two different clips are refused.
 - **A file that has a `clip` is part of that clip and no other,** whatever its name.
 - **Any other file is part of a clip exactly when** its name, or a folder's, is the clip's name and then
-  nothing, an extension, or an underscore and anything. So a short name never finds a name that goes on
-  in another way.
+  nothing, an extension, or an underscore and anything, and no clip on that card whose name goes on from
+  this one's with an underscore finds it too. So a short name never finds a name that goes on in another way.
 - **Each backup is traced to a listed file, or else is kept as a *stray*.** One whose `source`, or with no
   source its path, is exactly a listed CARD/PATH is traced to that file.
 

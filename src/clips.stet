@@ -49,9 +49,9 @@ pub fn Clip.is_on(self, card: Name) -> Bool {
   @cards.any(each => each.key == card.key)
 }
 
-// Unless its listing names a clip, a file is part of the clip that it or one of its folders is
+// Unless its listing names a clip, a file is found by each clip that it or one of its folders is
 // named after.
-pub fn Clip.includes(self, file: Original) -> Bool {
+pub fn Clip.finds(self, file: Original) -> Bool {
   claim if file.clip is some(named) { result == (named.key == @name.key) }
   claim if file.clip is none {
     result == any name in file.path.key.parts('/') { is_found_by(name, @name.key) }
@@ -80,6 +80,71 @@ fn is_named_after(name: Str, clip: Str) -> Bool {
 
   rest = name.strip_prefix(clip) else return false
   rest.is_empty() or rest.starts_with("_") or rest.find_last('.') == 0
+}
+
+// Whether one clip's name begins with the other's and an underscore, as a pickup's does.
+spec fn goes_on_from(longer: [u8], shorter: [u8]) -> Bool {
+  longer.starts_with(shorter) and longer.size > shorter.size and longer[shorter.size] == '_'
+}
+
+// The rule for a file on this card. If two of the card's clips find it, and one's name goes on from
+// the other's, it belongs only to the longer.
+pub spec fn belongs_to(file: Original, clip: Clip, card: Name, clips: [Clip]) -> Bool {
+  clip.finds(file) and not any longer in clips {
+    longer.is_on(card) and goes_on_from(longer.name.key, clip.name.key) and longer.finds(file)
+  }
+}
+
+// The keys of each card and each clip that's reported on it.
+pub type Roster { pub readonly clips: ProofOnly<List<Clip>>, names: Set<(Text, Text)> }
+  claim every clip in @clips {
+    every card in clip.cards { @names.has((card.key, clip.name.key)) }
+  }
+  claim every pair in @names {
+    any clip in @clips {
+      clip.name.key == pair.1 and any card in clip.cards { card.key == pair.0 }
+    }
+  }
+
+pub fn Roster.new(clips: [Clip]) -> Roster {
+  claim result.clips == clips
+
+  var names = Set<(Text, Text)>()
+  for clip in clips {
+    for card in clip.cards { names.add((card.key, clip.name.key)) }
+  }
+
+  Roster { clips: proof_only(clips), names }
+}
+
+pub fn Roster.is_part_of(self, file: Original, clip: Clip, card: Name) -> Bool {
+  claim result == belongs_to(file, clip, card, @clips)
+  claim if file.clip is some(named) { result == (named.key == clip.name.key) }
+
+  if not clip.finds(file) { return false }
+  file.clip is not none
+    or not file.path.key.split('/').any(name => @has_longer_clip(card.key, clip.name.key, name))
+}
+
+// Whether a clip on the card goes on from this one, and finds the name. It looks up each beginning
+// of the name, since a card may have thousands of clips.
+fn Roster.has_longer_clip(self, card: Str, clip: Str, name: Str) -> Bool {
+  claim result == any pair in @names {
+    pair.0 == card and goes_on_from(pair.1, clip) and is_found_by(name, pair.1)
+  }
+
+  if not name.starts_with(clip) or name.get(clip.size) != '_' { return false }
+
+  for end in clip.size + 1..name.size + 1 {
+    invariant every pair in @names {
+      if pair.0 == card and clip.size < pair.1.size < end { not is_found_by(name, pair.1) }
+    }
+
+    longer = name.slice(0, end) else continue
+    if is_named_after(name, longer) and @names.has((card, longer)) { return true }
+  }
+
+  false
 }
 
 // What cameras and computers write beside a clip, often under its name or in its folder.

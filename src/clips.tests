@@ -50,7 +50,7 @@ test "a list of cards is read as each of them, or refused, and is never one card
   expect refusal(() => { _ = cards.read_listings([listing]) }).starts_with("test.csv:2: a card ")
 }
 
-fn is_included(clip_name: Str, row: Str) -> Bool { clip("{clip_name},A").includes(file(row)) }
+fn is_included(clip_name: Str, row: Str) -> Bool { clip("{clip_name},A").finds(file(row)) }
 
 test is_included {
   "C1", "clips/c1.MOV,5,"      => true

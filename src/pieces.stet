@@ -1,5 +1,5 @@
 // Checks that a clip is whole, and safe, across all of its cards.
-import ./clips { Clip, is_footage }
+import ./clips { Clip, belongs_to, is_footage }
 import ./names { Name }
 import ./shoot { Shoot }
 import ./tallies { Needed, has_traced_copies, is_backed_up }
@@ -10,13 +10,14 @@ pub type Lack = listing | footage | copies(List<Name>)
 pub data Gap { clip: Clip, card: Name, lack: Lack }
 
 pub spec fn has_piece(shoot: Shoot, clip: Clip, card: Name) -> Bool {
-  shoot.cards.get(card.key) is some(listed)
-    and any file in listed.files { clip.includes(file) and is_footage(file) }
+  shoot.cards.get(card.key) is some(listed) and any file in listed.files {
+    belongs_to(file, clip, card, shoot.clips) and is_footage(file)
+  }
 }
 
 pub spec fn is_piece_backed_up(shoot: Shoot, clip: Clip, card: Name, needed: Int) -> Bool {
   shoot.cards.get(card.key) is some(listed) and every file in listed.files {
-    if clip.includes(file) { is_backed_up(shoot, file, needed) }
+    if belongs_to(file, clip, card, shoot.clips) { is_backed_up(shoot, file, needed) }
   }
 }
 
@@ -31,7 +32,7 @@ pub spec fn is_whole_and_safe(shoot: Shoot, clip: Clip, own_card: Name, needed: 
 // When a piece has to pass.
 pub spec fn has_traced_piece(shoot: Shoot, clip: Clip, card: Name, needed: Int) -> Bool {
   has_piece(shoot, clip, card) and every file in shoot.files_on(card) {
-    if clip.includes(file) { has_traced_copies(shoot, file, needed) }
+    if belongs_to(file, clip, card, shoot.clips) { has_traced_copies(shoot, file, needed) }
   }
 }
 
@@ -68,12 +69,16 @@ fn lack_of(shoot: Shoot, clip: Clip, card: Name, own_card: Name, needed: Needed)
   claim if has_traced_piece(shoot, clip, card, needed) { result is none }
 
   listed = shoot.cards.get(card.key) else return :listing
-  if not listed.files.any(file => clip.includes(file) and is_footage(file)) { return :footage }
+  if not listed.files.any(file => shoot.roster.is_part_of(file, clip, card) and is_footage(file)) {
+    return :footage
+  }
+
   if card.key == own_card.key { return none }
 
   var short = List<Name>()
   for file in listed.files {
-    if clip.includes(file) and not tallies.tally(shoot, file).is_enough(needed) {
+    if shoot.roster.is_part_of(file, clip, card)
+        and not tallies.tally(shoot, file).is_enough(needed) {
       short.push(file.path)
     }
   }

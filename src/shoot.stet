@@ -1,7 +1,7 @@
 // All that's known about a shoot, read from its sheets.
 import ./backups { Backup }
 import ./cards { Cards, Original }
-import ./clips { Clip }
+import ./clips { Clip, Roster }
 import ./devices { Devices }
 import ./names { Name }
 import ./omissions { Omission }
@@ -18,11 +18,14 @@ pub data Paperwork {
 pub type Shoot {
   pub readonly cards: Cards,
   pub readonly clips: List<Clip>,
+  pub readonly roster: Roster,
   pub readonly backups: List<Backup>,
   pub readonly devices: Devices,
   pub readonly trails: Trails,
   pub readonly omissions: List<Omission>,
 }
+  claim @roster.clips == @clips
+
   // The device list knows of every card, and takes nothing else for one.
   claim every key: Text { @devices.cards.has(key) == is_card(@cards, @clips, key) }
   claim every position, backup in @backups { @trails.follows_paths(@cards, backup, position) }
@@ -61,6 +64,7 @@ pub fn read_shoot(paperwork: Paperwork, now: Moment) -> Shoot {
   Shoot {
     cards: listed,
     clips: reported,
+    roster: Roster(reported),
     backups: found,
     devices: drives,
     trails,
