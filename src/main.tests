@@ -906,3 +906,54 @@ test "a pickup's copies hold none of its scene's other cards" with scenarios {
   report = ["SC12,A001+A002", "SC12_PU,A002"]
   expect_clips(report, shots, [listing_of(shots)], CommandResult { exit_code: 1, stdout })
 }
+
+// The rows for a verified copy of each CARD/PATH on Media and on Shuttle, with the checksums
+// `xxh(1)`, `xxh(2)` and so on. `more_cells` ends each row.
+fn on_both_drives(files: [Str], more_cells: Str = "") -> List<Text> {
+  var rows = List<Text>()
+  for at, file in files {
+    for volume in ["Media", "Shuttle"] {
+      rows.push("{volume},{file},100,{xxh(at + 1)},verified{more_cells}")
+    }
+  }
+
+  rows
+}
+
+test "a copy that was overwritten or renamed away counts only once a later row verifies it"
+    with scenarios {
+  (ten, eleven) = ("2026-05-04T10:00:00Z", "2026-05-04T11:00:00Z")
+  small = Small {
+    listing: ["A001,C1.mov,100,{xxh(1)}", "A001,C2.mov,100,{xxh(2)}", "A002,C3.mov,100,{xxh(3)}"],
+    report: ["C1,A001", "C2,A001", "C3,A002"],
+    manifest: ["volume,path,size,checksum,status,time,renamed_from"]
+      + on_both_drives(["A001/C1.mov", "A001/C2.mov", "A002/C3.mov"], ",,")
+      + [
+        "Shuttle,A001/C1.mov,50,{xxh(5)},verified,{ten},",
+        "Shuttle,A001/C1.mov,100,{xxh(1)},unverified,{eleven},",
+        "Shuttle,b.mov,100,{xxh(2)},unverified,{ten},A001/C2.mov",
+        "Shuttle,A001/C2.mov,100,{xxh(2)},unverified,{eleven},",
+        "Shuttle,A002/C3.mov,50,{xxh(6)},verified,{ten},",
+        "Shuttle,A002/C3.mov,100,{xxh(3)},verified,{eleven},",
+      ],
+  }
+
+  stdout = """
+    DO NOT WIPE   A001: 2 of 2 files short of 2 copies
+      C1.mov has 1 copy, and needs 2
+        Media:A001/C1.mov counts, on RAID
+        Shuttle:A001/C1.mov was never verified (backups/b.csv:9)
+      C2.mov has 1 copy, and needs 2
+        Media:A001/C2.mov counts, on RAID
+        Shuttle:A001/C2.mov was never verified (backups/b.csv:11)
+        Shuttle:b.mov was never verified (backups/b.csv:10)
+
+    SAFE TO WIPE  A002: 1 file with at least 2 copies
+      counted on RAID (1 file), SSD (1 file)
+
+    1 of 2 cards can be wiped.
+
+    """
+
+  small.expect_run("shoot", CommandResult { exit_code: 1, stdout })
+}
