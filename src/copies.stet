@@ -23,6 +23,13 @@ pub type Fault =
 // A backup counts toward the device that it's on, or is refused because of one of its rows.
 pub type Standing = counts(device: Name) | refused(Fault, Line)
 
+// Whether the row says that the original is at its path.
+spec fn shows_original(record: Record, file: Original) -> Bool {
+  record.size == file.size
+    and are_matching(record.checksums, file.checksums)
+    and record.status is :verified | :unverified
+}
+
 // The rule for a copy, wherever it's kept.
 pub spec fn is_verified_copy(backup: Backup, file: Original) -> Bool {
   backup.is_verified_since_losses()
@@ -68,11 +75,15 @@ pub fn standing(backup: Backup, file: Original, devices: Devices) -> Standing {
   claim if result is :counts(device) { devices.home(backup.volume) == :drive(device) }
   claim if must_be_named(backup, file) { result is :refused(fault, _) and fault is not :renamed }
 
-  // The harm to rule out, whichever rows stand: nobody has read the copy back since it was lost.
-  claim every loss in backup.records {
-    if result is :counts(_) and loss.status is :failed | :missing {
-      loss.time is some(lost) and any record in backup.records {
-        record.status is :verified and record.time is some(verified) and lost < verified
+  // The harm to rule out, whichever rows stand: a row didn't find the original at this path, and
+  // nobody has read the original back from there since.
+  claim every row in backup.records {
+    if result is :counts(_) and not shows_original(row, file) {
+      row.time is some(lost) and any record in backup.records {
+        record.status is :verified
+          and shows_original(record, file)
+          and record.time is some(verified)
+          and lost < verified
       }
     }
   }
