@@ -10,9 +10,8 @@ None.
 2. A copy counts only if it matches the card's original, however many other copies agree with it: their
    sizes agree, they share an algorithm, and every shared one agrees. A checksum that matches never
    outweighs one that differs.
-3. A copy that was never verified doesn't count, and nor does one that has since been overwritten.
-   One that was found missing or failed, alone or with its folder, doesn't count unless a later row
-   verifies it.
+3. A copy that was never verified doesn't count. One that was overwritten, renamed away, or found missing
+   or failed, alone or with its folder, doesn't count until a later row verifies it.
 4. Two copies on one physical device count as one, and a copy on a camera card doesn't count. So
    with two copies, losing any one drive after a wipe loses no footage.
 5. A card never passes while a piece of one of its clips is missing or falls short, even if that
@@ -67,6 +66,8 @@ None.
 - A copy's own rows are cited before its folders'. Of a folder's rows with one status, only the latest,
   and the first with no time, are cited.
 - Only a `failed` or `missing` row reaches below a folder. Verifying the folder brings no copy back.
+- A copy that's stopped only by an overwrite or a rename that no later row verifies "was never verified".
+  That cites its latest row, or the first of several with that time.
 - A renamed copy is verified only if a row for its new path says so.
 - Without times, a renamed file's old path doesn't count, and it's named if a row shows it bad. If it's
   only unverified, it's taken for the file that was renamed, unless a checksum of the rename differs.

@@ -88,7 +88,8 @@ shoot.
   held.
 - **Several rows about one copy** all have to agree with the original, and one has to be verified. To
   let a later row replace an earlier one, as when a failed copy is made again, give both a `time`,
-  such as `2026-05-04T18:30:00+02:00`.
+  such as `2026-05-04T18:30:00+02:00`. Each row that failed, is missing, doesn't match the original or
+  renames the copy away needs a `verified` row with a later time.
 - **Every backup volume** has to be in `devices.csv`, even one that has a device to itself. A
   device's name can't be only punctuation and spaces, as `?` is.
 
@@ -173,10 +174,8 @@ on one volume, with all of its rows. *Tracing* works out which listed file it's 
   - A standing row says that it was verified.
   - Every standing row matches the original, and none says that it failed, is missing or was renamed away.
     So in those rows, a checksum that matches never outweighs one that differs.
-  - Each `failed` or `missing` row, standing or not, has a `verified` one with a later time.
-- **That doesn't rule out every overwritten copy.** If a `verified` row has no time, it still counts after
-  rows with times show the copy overwritten or renamed away, and then made again unverified
-  ([bug 1](REVIEWS.md#bugs-worst-first)). To be safe, give a time to all of a copy's rows, or to none.
+  - Each row, standing or not, that failed, is missing, doesn't match the original or renames the copy away
+    has a `verified` one with a later time, which does match.
 - **A volume's device is the one that the device list gives it.** A list that puts a volume on two
   devices, or a device on another, is refused. No copy counts on a card that a listing or a report
   names, or on a device that such a card is on.

@@ -58,23 +58,34 @@ pub fn Backup.current_records(self) -> List<Record> {
   @records.filter(record => record.time is none or record.time == latest)
 }
 
-// Any later row replaces a loss, but only a later verification makes it good.
-pub spec fn Backup.is_verified_since_losses(self) -> Bool {
-  every loss in @records {
-    if loss.is_loss() {
-      any record in @records { record.status is :verified and loss.is_before(record) }
-    }
-  }
+// Any later row replaces a bad one, but only a later verification makes it good.
+pub spec fn Backup.is_verified_since(self, row: Record) -> Bool {
+  any record in @records { record.status is :verified and row.is_before(record) }
 }
 
 pub fn Backup.unmended_loss(self) -> Record? {
-  claim (result is none) == @is_verified_since_losses()
+  claim (result is none) == every row in @records {
+    if row.is_loss() { @is_verified_since(row) }
+  }
 
-  latest =
-    @records.filter(record => record.status is :verified).filter_map(record => record.time).max()
-  @records.first_where(record => {
-    record.is_loss()
-      and not (record.time is some(lost) and latest is some(verified) and lost < verified)
+  @first_unmended(row => row.is_loss())
+}
+
+// Whether nobody has read the copy back since a row that renamed it away, or that doesn't match a
+// file with this size and these checksums.
+pub fn Backup.has_unmended_change(self, size: Int, original: Checksums) -> Bool {
+  claim result == any row in @records {
+    (row.status is :renamed or not row.matches(size, original)) and not @is_verified_since(row)
+  }
+
+  @first_unmended(row => row.status is :renamed or not row.matches(size, original)) is not none
+}
+
+fn Backup.first_unmended(self, is_bad: fn(Record) -> Bool) -> Record? {
+  latest = @records.filter_map(row => if row.status is :verified { row.time } else { none }).max()
+  @records.first_where(row => {
+    is_bad(row)
+      and not (row.time is some(written) and latest is some(verified) and written < verified)
   })
 }
 

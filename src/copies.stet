@@ -32,14 +32,9 @@ spec fn shows_original(record: Record, file: Original) -> Bool {
 
 // The rule for a copy, wherever it's kept.
 pub spec fn is_verified_copy(backup: Backup, file: Original) -> Bool {
-  backup.is_verified_since_losses()
-    and (any record in backup.records { backup.stands(record) and record.status is :verified })
+  (any record in backup.records { backup.stands(record) and record.status is :verified })
     and every record in backup.records {
-      if backup.stands(record) {
-        record.size == file.size
-          and are_matching(record.checksums, file.checksums)
-          and record.status is :verified | :unverified
-      }
+      shows_original(record, file) or backup.is_verified_since(record)
     }
 }
 
@@ -134,6 +129,11 @@ pub fn standing(backup: Backup, file: Original, devices: Devices) -> Standing {
   }
 
   match devices.home(backup.volume) {
+    // It may also be from before the copy was overwritten or renamed away, and then made again.
+    :drive(_) if backup.has_unmended_change(file.size, file.checksums) => {
+      latest = records.first_where(record => record.time is not none)
+      unverified(latest else panic("only a row with a time can have replaced the change"))
+    }
     :drive(device) => :counts(device)
     :camera_card => :refused(:on_camera_card, verified.line)
     :unlisted => :refused(:unlisted_volume, verified.line)

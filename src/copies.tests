@@ -86,3 +86,23 @@ test "a checksum that matches never outweighs one that differs, and the first of
   expect judged(["5,{xxh(2)} {md5(2)},verified"], original: both) == "{md5(2)} at 2"
   expect judged(["5,{md5(1)},verified", "5,{xxh(2)},"], original: both) == "{xxh(2)} at 3"
 }
+
+test "any row that doesn't match needs a later verified one, or else the latest row is cited" {
+  (early, late) = ("2026-05-04T09:00:00Z", "2026-05-04T10:00:00Z")
+  change = "{each("4,{xxh(1)}", "5,{xxh(2)}", "5,", "5,{md5(1)}")},{each("verified", "")},{early}"
+  rows: List<Text> = ["5,{xxh(1)},unverified", "5,{xxh(1)},verified", change]
+  expect judged(rows + ["5,{xxh(1)},unverified,{late}"]) == "never_verified at 5"
+  expect judged(rows + ["5,{xxh(1)},verified,{late}"]) == "counts on RAID"
+
+  // A row with the same time isn't a later one.
+  expect judged(rows + ["5,{xxh(1)},verified,{early}", "5,{xxh(1)},,{late}"])
+    == "never_verified at 6"
+}
+
+test "an overwritten copy that has another fault too is refused for that one" {
+  (early, late) = ("2026-05-04T09:00:00Z", "2026-05-04T10:00:00Z")
+  rows: List<Text> = ["5,{xxh(1)},verified", "4,,,{early}", "5,{xxh(1)},unverified,{late}"]
+  expect judged(rows + [",,failed,{early}"]) == "failed at 5"
+  expect judged(rows, volume: "Medai") == "unlisted_volume at 2"
+  expect judged(rows, volume: "A001") == "on_camera_card at 2"
+}

@@ -88,6 +88,13 @@ pub fn tally(shoot: Shoot, file: Original) -> Tally {
     backups.push(Judged { backup, standing })
   }
 
+  prove every position, backup in shoot.backups {
+    if shoot.trails.is_traced_to(position, file)
+        and copies.standing(backup, file, shoot.devices) is :counts(device) {
+      devices.has(device.key)
+    }
+  }
+
   prove every device: Text {
     if holds_traced_copy(shoot, device, file) { devices.has(device) }
   }

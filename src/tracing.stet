@@ -243,7 +243,9 @@ fn is_verified_as(backup: Backup, content: Content) -> Bool {
     }
   }
 
-  if backup.unmended_loss() is not none { return false }
+  if backup.unmended_loss() is not none or backup.has_unmended_change(content.0, content.1) {
+    return false
+  }
 
   records = backup.current_records()
   records.any(record => record.status is :verified) and records.all(record => {
