@@ -957,3 +957,67 @@ test "a copy that was overwritten or renamed away counts only once a later row v
 
   small.expect_run("shoot", CommandResult { exit_code: 1, stdout })
 }
+
+// A shoot whose one clip is A001/C1.mov.
+fn one_clip(manifest: [Text]) -> Small {
+  Small { listing: ["A001,C1.mov,100,{xxh(1)}"], report: ["C1,A001"], manifest }
+}
+
+test "a path on another volume, or on the card, isn't a second copy" with scenarios {
+  path = "/Volumes/{each("Shuttle", "A001")}/A001/C1.mov"
+  small = one_clip([
+    "volume,path,size,checksum,status",
+    "Shuttle,/Volumes/Shuttle/A001/C1.mov,100,{xxh(1)},verified",
+    "Media,{path},100,{xxh(1)},verified",
+  ])
+
+  small.expect_run(
+    "shoot",
+    refused("backups/b.csv:3: the path \"{path}\" isn't on the volume Media"),
+  )
+}
+
+test "a space after a volume's name doesn't hide a loss, and a tape may keep another drive's paths"
+    with scenarios {
+  small = one_clip([
+    "volume,path,size,checksum,status,source",
+    "Media,/Volumes/MEDIA/A001/C1.mov,100,{xxh(1)},verified,/Volumes/A001/C1.mov",
+    "Shuttle,A001/C1.mov,100,{xxh(1)},verified,",
+    "Tape,Volumes/Media/A001/C1.mov,100,{xxh(1)},verified,",
+    "Shuttle ,/Volumes/Shuttle /A001,,,missing,",
+  ])
+
+  stdout = """
+    DO NOT WIPE   A001: 1 of 1 file short of 3 copies
+      C1.mov has 2 copies, and needs 3
+        Media:Volumes/MEDIA/A001/C1.mov counts, on RAID
+        Shuttle:A001/C1.mov was found to be missing (backups/b.csv:5)
+        Tape:Volumes/Media/A001/C1.mov counts, on LTO
+
+    0 of 1 card can be wiped.
+
+    """
+
+  Small { ..small, devices: small.devices + ["Tape,LTO"] }.expect_run(
+    "shoot --copies 3",
+    CommandResult { exit_code: 1, stdout },
+  )
+}
+
+test "a space after a card's name doesn't hide a source that its listing lacks" with scenarios {
+  small = one_clip(
+    ["volume,path,size,checksum,status,source"]
+      + on_both_drives(["A001/C1.mov"], ",")
+      + ["Media,A001/C2.mov,100,{xxh(2)},verified,/Volumes/A001 /C2.mov"]
+  )
+
+  stdout = """
+    DO NOT WIPE   A001: 1 file missing from its listing; 1 file with at least 2 copies
+      Volumes/A001 /C2.mov isn't in the listing, but Media:A001/C2.mov was copied from it (backups/b.csv:4)
+
+    0 of 1 card can be wiped.
+
+    """
+
+  small.expect_run("shoot", CommandResult { exit_code: 1, stdout })
+}
