@@ -63,3 +63,69 @@ test "a rename leaves its old path, unless only the case changed" {
     == ["RAID:a.mov verified renamed", "RAID:b.mov failed", "RAID:C.mov verified"]
   expect mistake_in("RAID,a.mov,5,,renamed").contains("isn't verified, unverified")
 }
+
+table Mounted | name: Str {
+  shuttle     | "Shuttle"
+  second      | "Shuttle 1"
+  longer      | "Shuttle2"
+  card        | "A001"
+}
+
+// What a name may have at either end, and still be the same name.
+table Margin | text: Str {
+  bare       | ""
+  space      | " "
+  no_break   | "\u{a0} "
+  invisible  | "\u{200b}"
+}
+
+data Spelling { mounted: Mounted, before: Margin, after: Margin, is_upper_case: Bool }
+
+fn Spelling.text(self) -> Text {
+  name = "{@before.text}{@mounted.name}{@after.text}"
+  if @is_upper_case { name.upper_ascii() } else { name }
+}
+
+table Start | text: Str           | is_from_root: Bool {
+  slash     | "/Volumes/"         | true
+  backslash | `\volumes\`         | true
+  doubled   | "//VOLUMES//"       | true
+  unseen    | "\u{200b}/Volumes/" | true
+  kept      | "Volumes/"          | false
+  dotted    | "./Volumes/"        | false
+}
+
+type Column = path | renamed_from | source
+
+test "a path from /Volumes is a place on the row's own volume, or else is refused" (
+  volume: Spelling,
+  start: Start,
+  named: Spelling,
+  is_top: Bool,
+  column: Column,
+) {
+  path = "{start.text}{named.text()}{if is_top { "" } else { "/A001/x" }}"
+  cells = match column {
+    :path => "{path},,"
+    :renamed_from => "y,{path},"
+    :source => "y,,{path}"
+  }
+
+  manifest =
+    sheet(["volume,size,checksum,status,path,renamed_from,source", "{volume.text()},5,,,{cells}"])
+  is_own = named.mounted == volume.mounted
+  if start.is_from_root and not is_own and column is not :source {
+    expect refusal(() => { _ = read_manifests([manifest], today()) })
+      .starts_with("test.csv:2: the {column.name} ")
+    return
+  }
+
+  place = read_manifests([manifest], today())[0].path.key
+  if column is :source {
+    expect place == "y"
+  } else if is_own {
+    expect place == if is_top { "" } else { "a001/x" }
+  } else {
+    expect place.starts_with("volumes/")
+  }
+}

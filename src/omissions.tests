@@ -82,3 +82,9 @@ test "just the sources that a listing lacks are found, whatever else their rows 
   expect omitted.map(omission => omission.source.shown).sorted()
     == unlisted.map(file => "A/{file.name}")
 }
+
+test "a source's card is known by its name, whatever spaces are around that" {
+  (before, after) = (each("", " ", "\u{a0}"), each("", " ", "\u{200b} "))
+  card = "{each("", "/Volumes/", `\Volumes\`)}{before}a{after}"
+  expect is_omitted("{card}/m/clip/C2.mp4", 9) and not is_omitted("{card}/m/clip/C1.mp4", 9)
+}
