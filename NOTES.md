@@ -28,6 +28,8 @@ None.
 
 - Names, paths and headings are compared without regard to case, how accents are encoded, invisible
   characters or spaces at either end. Any run of spaces, of any kind, is one space.
+- Spaces around the NAME of /Volumes/NAME, or around a source's CARD, don't matter. Around any other folder
+  or file in the middle of a path, they do.
 - A path may use either slash, and can't contain `..`. In a listing or a report, a card's name has no
   slash, plus, comma, semicolon or ampersand.
 - Cells may be separated by commas, semicolons, tabs or bars. A cell that looks blank is blank.

@@ -60,6 +60,9 @@ shoot.
   comes first. Two different clips are refused.
 - **A backup's path** starts at the top of its volume, or else with `/Volumes/VOLUME/` or a drive
   letter. Rows that start anywhere else aren't known to be about the same copy.
+- **A row is refused if its `path` or `renamed_from` begins with `/Volumes/NAME`,** with either slash, and
+  NAME isn't its volume. A `source` may. A tape that keeps another drive's paths can leave off the first
+  slash, as in `Volumes/Media/A001/C1.mov`.
 - **A status** is `verified` (read back from the volume), `unverified` or blank, `failed` or `missing`.
 - **A `failed` or `missing` row for a folder** is also a row about each copy below it on that volume,
   with just its status, line and time. For a whole volume, write `/Volumes/VOLUME` or a drive letter.
@@ -237,6 +240,7 @@ on one volume, with all of its rows. *Tracing* works out which listed file it's 
   in which copies are overwritten, renamed and lost, alone or with their folders. Another lays copies out
   by source, path, name or content alone, with identical files and sidecars. Both compare the answer with
   what's really on their pretend drives.
+- That a path below another volume's `/Volumes/NAME` is refused. Generated names are spelled in many ways.
 - Telling footage from sidecars and proxies.
 - That a listing is found short only by the rule above, and naming each file that it lacks.
 - What each line says, apart from a ruling and its card, such as which backup it names and why, and how

@@ -287,10 +287,20 @@ fn read_entry(row: Row, trusted: Trust, now: Moment) -> Entry {
   volume = row.name("volume")
   Entry {
     volume,
-    path: names.within_volume(row.path("path"), volume),
+    path: read_place(row, "path", volume),
     record: read_record(row, trusted, now),
-    old_path: row.optional_path("renamed_from").map(path => names.within_volume(path, volume)),
+    old_path: row.cell("renamed_from").map(_ => read_place(row, "renamed_from", volume)),
   }
+}
+
+// A file on another volume, or on a card, mustn't be counted for this one too.
+fn read_place(row: Row, column: Str, volume: Name) -> Name {
+  (written, path) = (row.required_cell(column), row.path(column))
+  if names.is_on_another_volume(written, path, volume) {
+    fail row.mistake("the {column} \"{written}\" isn't on the volume {volume.shown}")
+  }
+
+  names.within_volume(path, volume)
 }
 
 fn read_record(row: Row, trusted: Trust, now: Moment) -> Record {

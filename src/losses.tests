@@ -1,4 +1,4 @@
-import ./helpers { sheet, today, xxh }
+import ./helpers { refusal, sheet, today, xxh }
 
 const header = "volume,path,size,checksum,status,source,renamed_from,time"
 
@@ -26,10 +26,16 @@ test is_lost_with {
   "A001.mov", "A001"                       => false
   "day 1/A001/x.mov", "A001"               => false
   "A001/x.mov", "A001/CLIP"                => false
-  "x.mov", "/Volumes/Media"                => false
-  "x.mov", "/Volumes/Shuttle 2"            => false
+  "x.mov", "Volumes/Media"                 => false
+  "x.mov", "Volumes/Shuttle 2"             => false
   "x.mov", `E:\Volumes\Shuttle`            => false
   "x.mov", "Shuttle"                       => false
+}
+
+test "a loss of another volume's mount point is refused" {
+  folder = each("/Volumes/Media", "/Volumes/Shuttle 2")
+  expect refusal(() => { _ = is_lost_with("x.mov", folder) })
+    == "test.csv:3: the path \"{folder}\" isn't on the volume Shuttle"
 }
 
 test "a folder's row brings its status, line and time, and nothing else" {

@@ -73,9 +73,25 @@ fn is_drive(key: Str) -> Bool { key.bytes is ['a'..='z', ':'] }
 pub fn within_volume(path: Name, volume: Name) -> Name {
   (drive, rest) = path.key.cut('/')
   if is_drive(drive) { return Name { ..path, key: rest else "" } }
-  if path.key == "volumes/{volume.key}" { return Name { ..path, key: "" } }
 
-  Name { ..path, key: path.key.trim_prefix("volumes/{volume.key}/") }
+  Name { ..path, key: below_mount(path.key, volume) else path.key }
+}
+
+// Whether the path begins with /Volumes/ and a name that isn't the volume's. Without the first
+// slash, as `written` shows, those may be folders of the volume's own.
+pub fn is_on_another_volume(written: Str, path: Name, volume: Name) -> Bool {
+  path.key.starts_with("volumes/")
+    and below_mount(path.key, volume) is none
+    and is_absolute(written)
+}
+
+// Returns what follows volumes/VOLUME. Like any name, that may have spaces at either end.
+fn below_mount(path: Str, volume: Name) -> Str? {
+  from path
+
+  mounted = try path.strip_prefix("volumes/")
+  rest = (try mounted.trim_start().strip_prefix(volume.key)).trim_start()
+  if rest.is_empty() { rest } else { rest.strip_prefix("/") }
 }
 
 pub fn file_name(path: Str) -> Str { path.cut_last('/').1 else path }

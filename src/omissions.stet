@@ -21,7 +21,8 @@ spec fn may_be(file: Original, path: Str, record: Record) -> Bool {
 // The card that the row's source begins with, if its listing has nothing that could be that file.
 spec fn short_card(cards: Cards, record: Record) -> Str? {
   source = try record.source
-  (card, some(path)) = source.key.trim_prefix("volumes/").cut('/') else return none
+  (folder, some(path)) = source.key.trim_prefix("volumes/").cut('/') else return none
+  card = folder.trim()
   listed = try cards.get(card)
   if any file in listed.files { may_be(file, path, record) } { none } else { card }
 }
@@ -63,7 +64,8 @@ pub fn find_omissions(cards: Cards, backups: [Backup]) -> List<Omission> {
       }
 
       source = record.source else continue
-      (card, some(path)) = source.key.trim_prefix("volumes/").cut('/') else continue
+      (folder, some(path)) = source.key.trim_prefix("volumes/").cut('/') else continue
+      card = folder.trim()
       listed = cards.get(card) else continue
       if not listings.get_or_insert_by(card, () => Listing(listed.files)).may_have(path, record) {
         omission = Omission { card, source, backup: position, line: record.line }
