@@ -1021,3 +1021,39 @@ test "a space after a card's name doesn't hide a source that its listing lacks" 
 
   small.expect_run("shoot", CommandResult { exit_code: 1, stdout })
 }
+
+test "a loss on a volume that the device list lacks is refused" with scenarios {
+  small = one_clip(
+    ["volume,path,size,checksum,status"]
+      + on_both_drives(["A001/C1.mov"])
+      + ["Shutle,A001,,,missing"]
+  )
+
+  message = "backups/b.csv:4: this row says missing, but its volume Shutle isn't in the device list"
+  small.expect_run("shoot", refused(message))
+}
+
+test "a loss that reaches no copy is named, and changes no ruling" with scenarios {
+  small = one_clip(
+    ["volume,path,size,checksum,status"] + on_both_drives(["A001/C1.mov"]) + [
+      "Shuttle,/mnt/shuttle/A001,,,missing",
+      "Media,edit/cut.prproj,7,{xxh(5)},verified",
+      "Media,edit,,,missing",
+      "Media,A001/C2.mov,100,{xxh(2)},failed",
+    ]
+  )
+
+  stdout = """
+    SAFE TO WIPE  A001: 1 file with at least 2 copies
+      counted on RAID (1 file), SSD (1 file)
+
+    These rows say that something failed or is missing, but reach no copy:
+      Shuttle:mnt/shuttle/A001 (missing at backups/b.csv:4)
+      Media:A001/C2.mov (failed at backups/b.csv:7)
+
+    1 of 1 card can be wiped.
+
+    """
+
+  small.expect_run("shoot", CommandResult { stdout })
+}
