@@ -1,0 +1,106 @@
+// Draws rows that go wherever a wrangler might send them, and checks that no loss is dropped
+// without a word.
+import ./answers
+import ./helpers { hash_list, refusal, sheet, today, xxh }
+import ./names { Name }
+import ./sheets { Sheet }
+import ./shoot { Paperwork }
+
+// Card A has a.mov, and both B and C have a twin.mov. Only A is judged.
+fn lines_for(manifests: [Sheet]) -> List<Text> {
+  files = ["A,a.mov,5,{xxh(1)}", "B,twin.mov,5,{xxh(2)}", "C,twin.mov,5,{xxh(3)}"]
+  paperwork = Paperwork {
+    listings: [sheet(["card,path,size,checksum", files.join("\n")])],
+    manifests,
+    device_list: sheet(["volume,device", "Media,RAID", "Shuttle,SSD", "B,CFast"]),
+  }
+
+  answers.answer(shoot.read_shoot(paperwork, today()), [Name("A")], 1).lines
+}
+
+const heading = "These rows say that something failed or is missing, but reach no copy:"
+
+// Returns the lines under the heading, which a blank line and the total have to follow.
+fn named_in(manifests: [Sheet]) -> List<Text> {
+  lines = lines_for(manifests)
+  at = lines.find(heading) else return []
+  expect at + 1 < lines.size - 2 and lines[lines.size - 2] == ""
+  lines[at + 1..lines.size - 2]
+}
+
+type Outcome = verified | unverified | failed | missing
+
+fn Outcome.is_loss(self) -> Bool { self is :failed | :missing }
+
+// A path is known if it's a listed file's, or has the name of one.
+table Spot  | path: Str      | is_known: Bool {
+  top       | "E:"           | false
+  card      | "A"            | false
+  clip      | "A/a.mov"      | true
+  unlisted  | "A/b.mov"      | false
+  neighbor  | "A0"           | false
+  mount     | "mnt/ssd"      | false
+  mounted   | "mnt/ssd/A"    | false
+  ambiguous | "mnt/twin.mov" | true
+}
+
+fn Spot.holds(self, other: Spot) -> Bool { self is :top or "{other.path}/".starts_with("{@path}/") }
+
+table Volume | is_listed: Bool {
+  media      | true
+  shuttle    | true
+  b          | true
+  shutle     | false
+  ssd        | false
+  c          | false
+}
+
+type Few = Int where 0 <= it <= 2
+
+// A row that `is_clip` has the content of a.mov.
+data Drawn { volume: Volume, spot: Spot, outcome: Outcome, is_clip: Bool, hours_ago: Few? }
+
+fn Drawn.text(self) -> Text {
+  time = @hours_ago.map(hours => "{today() - 1h * hours}") else ""
+  "{@volume.name},{@spot.path},5,{xxh(if @is_clip { 1 } else { 9 })},{@outcome.name},{time}"
+}
+
+// The manifests aren't in order of name, since that needn't be the order in which they're read.
+fn as_manifests(first: [Drawn], second: [Drawn]) -> List<Sheet> {
+  [("z.csv", first), ("a.csv", second)].map(((name, rows)) => Sheet {
+    name,
+    text: "volume,path,size,checksum,status,time\n{rows.map(row => row.text()).join("\n")}",
+  })
+}
+
+test "the first loss on a volume that the device list lacks is refused, and no other row is" (
+  rows: List<Drawn>,
+) {
+  message = refusal(() => { _ = lines_for(as_manifests(rows, [])) })
+  if rows.find_where(row => row.outcome.is_loss() and not row.volume.is_listed) is some(at) {
+    expect message.starts_with("z.csv:{at + 2}: ")
+  } else {
+    expect message == "nothing was refused"
+  }
+}
+
+test "each loss is about a listed file, or reaches another row's copy, or is named once, in order" (
+  earlier: List<Drawn>,
+  later: List<Drawn>,
+) {
+  first = earlier.filter(row => row.volume.is_listed)
+  second = later.filter(row => row.volume.is_listed)
+  all_rows = first + second
+  var expected = List<Text>()
+  for (name, rows) in [("z.csv", first), ("a.csv", second)] {
+    for at, row in rows {
+      below = all_rows.filter(other => other.volume == row.volume and row.spot.holds(other.spot))
+      is_known = row.spot.is_known or below.any(other => other.spot == row.spot and other.is_clip)
+      if not is_known and below.all(other => other.outcome.is_loss()) {
+        expected.push("  {row.volume.name}:{row.spot.path} ({row.outcome.name} at {name}:{at + 2})")
+      }
+    }
+  }
+
+  expect named_in(as_manifests(first, second)) == expected
+}
