@@ -52,7 +52,8 @@ None.
   xxh64 doesn't join a row with only one to a row with only the other.
 - A file that's listed differently is refused with the first earlier row that differs. A row with no
   `clip` doesn't differ from one that has one.
-- A volume that's left off the device list is taken as unknown, and its copies don't count.
+- A volume that's left off the device list is taken as unknown, and its copies don't count. Its first
+  `failed` or `missing` row is refused, even in a hash list, or if the volume has a card's or a device's name.
 - A volume is a camera card if it or its device has a card's name, or it shares a device with a card.
 - A card needs no camera report. It can pass on its listing alone, with a warning.
 - Each row of a report is a clip of its own, so two rows with one name don't make a span. One file does

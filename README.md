@@ -93,8 +93,9 @@ shoot.
   let a later row replace an earlier one, as when a failed copy is made again, give both a `time`,
   such as `2026-05-04T18:30:00+02:00`. Each row that failed, is missing, doesn't match the original or
   renames the copy away needs a `verified` row with a later time.
-- **Every backup volume** has to be in `devices.csv`, even one that has a device to itself. A
-  device's name can't be only punctuation and spaces, as `?` is.
+- **Every backup volume** has to be in `devices.csv`, even one that has a device to itself. A `failed` or
+  `missing` row for any other volume is refused. A device's name can't be only punctuation and spaces, as
+  `?` is.
 
 ### Hash lists
 
@@ -185,6 +186,7 @@ on one volume, with all of its rows. *Tracing* works out which listed file it's 
 - **A folder's loss reaches its copies.** A `failed` or `missing` row for a folder counts against each
   backup below it on that volume. Which folders a path is below, and that the row brings nothing else and
   reaches no other backup, are only tested.
+- **A `failed` or `missing` row is refused** if the device list lacks its volume.
 - **A hash list verifies no copy if another below `backups/` has exactly the same text.** Which files are
   lists is only tested.
 - **Only a hash list is chosen for `read_back`,** and only if its volume has yes in the device list. A
@@ -222,7 +224,7 @@ on one volume, with all of its rows. *Tracing* works out which listed file it's 
     of the rename differs.
   - Each stray with the name of one of its files.
 - **Other faults may get no line.** A row that a later one replaced may not. Nor does a lost folder's row
-  that reaches no backup, as when its volume is misspelled, so the copies that it meant still count.
+  that reaches no backup, as when its path is misspelled, so the copies that it meant still count.
 - **The program changes no files.**
 
 ### Only tested

@@ -10,9 +10,11 @@ import ./trust { Trust, is_in_two_places, trusted_status }
 // No row says `renamed`, which is recorded for the path that a file has left.
 pub type Status = verified | unverified | failed | missing | renamed
 
-// One row of a manifest.
+// One row of a manifest. `order` is how many rows were read before it. It's none where the row is
+// repeated for another path: one that a rename left, or a copy below a lost folder.
 pub data Record {
   line: Line,
+  order: Int? = none,
   status: Status,
   size: Int? = none,
   checksums: Checksums = [],
@@ -153,7 +155,7 @@ pub fn read_manifests(
   }
 
   claim if succeeds {
-    every read_entry(_, _, _) returned entry { is_recorded(result, entry) }
+    every read_entry(_, _, _, _) returned entry { is_recorded(result, entry) }
   }
 
   claim if succeeds { has_each_place_once(result) }
@@ -167,7 +169,7 @@ pub fn read_manifests(
 
   // A row that finds a folder missing or failed is also kept with each copy below it.
   claim if succeeds {
-    every read_entry(_, _, _) returned entry {
+    every read_entry(_, _, _, _) returned entry {
       every backup in result {
         if entry.record.is_loss() and is_below(backup, entry.volume, entry.path) {
           has_loss(backup.records, entry.record)
@@ -179,7 +181,7 @@ pub fn read_manifests(
   var catalog = Catalog {}
   trusts = trust.weigh(manifests, read_back)
   for at, manifest in manifests {
-    invariant every read_entry(_, _, _) returned entry { catalog.entries.has(entry) }
+    invariant every read_entry(_, _, _, _) returned entry { catalog.entries.has(entry) }
     invariant every sheet: Text {
       if verifies(sheet, catalog.backups) { is_in_one_place(manifests, sheet) }
     }
@@ -195,6 +197,7 @@ pub fn read_manifests(
 type Catalog {
   backups: List<Backup> = [],
   positions: Map<(Text, Text), Size> = Map(),
+  rows_read: Int = 0,
   entries: ProofOnly<List<Entry>> = proof_only([]),
 }
   claim every entry in @entries { is_recorded(@backups, entry) }
@@ -212,7 +215,7 @@ fn Catalog.add_manifest(edit self, manifest: Sheet, trusted: Trust, now: Moment)
   }
 
   claim if succeeds {
-    every read_entry(_, _, _) returned entry { @entries.has(entry) }
+    every read_entry(_, _, _, _) returned entry { @entries.has(entry) }
   }
 
   claim if succeeds {
@@ -224,7 +227,8 @@ fn Catalog.add_manifest(edit self, manifest: Sheet, trusted: Trust, now: Moment)
   }
 
   manifest.each_row(["volume", "path", "size", "checksum", "status"], row => {
-    @add_entry(read_entry(row, trusted, now))
+    @add_entry(read_entry(row, @rows_read, trusted, now))
+    @rows_read += 1
   })
 }
 
@@ -280,15 +284,18 @@ fn Catalog.add(edit self, volume: Name, path: Name, take record: Record) -> Size
   position
 }
 
-fn read_entry(row: Row, trusted: Trust, now: Moment) -> Entry {
-  claim if succeeds { result.record.line == row.line }
+fn read_entry(row: Row, order: Int, trusted: Trust, now: Moment) -> Entry {
+  claim if succeeds {
+    result.record.line == row.line and result.record.order == order
+  }
+
   claim if succeeds and trusted is :carried(_) { result.record.status is not :verified }
 
   volume = row.name("volume")
   Entry {
     volume,
     path: read_place(row, "path", volume),
-    record: read_record(row, trusted, now),
+    record: read_record(row, order, trusted, now),
     old_path: row.cell("renamed_from").map(_ => read_place(row, "renamed_from", volume)),
   }
 }
@@ -303,7 +310,7 @@ fn read_place(row: Row, column: Str, volume: Name) -> Name {
   names.within_volume(path, volume)
 }
 
-fn read_record(row: Row, trusted: Trust, now: Moment) -> Record {
+fn read_record(row: Row, order: Int, trusted: Trust, now: Moment) -> Record {
   status = trusted_status(read_status(row), trusted)
 
   // A file that couldn't be found or read may have no size.
@@ -311,6 +318,7 @@ fn read_record(row: Row, trusted: Trust, now: Moment) -> Record {
   size = if is_sizeless { none } else { some(row.size()) }
   Record {
     line: row.line,
+    order,
     status,
     size,
     checksums: row.checksums(),

@@ -69,6 +69,12 @@ pub fn Devices.home(self, volume: Name) -> Home {
   if @card_keys.has(device.key) { :camera_card } else { :drive(device) }
 }
 
+pub fn Devices.lists(self, volume: Name) -> Bool {
+  claim result == any entry in @entries { entry.volume.key == volume.key }
+
+  @by_volume.has(volume.key)
+}
+
 // How the list first spells a device, which has to be one of its own.
 pub fn Devices.spelling(self, device: Text) -> Text { @spellings[device] }
 

@@ -1,6 +1,61 @@
-// Applies what the manifests say of a lost or failed folder to the copies below it.
-import ./backups { Backup, Record }
+// Gathers the rows that say that something failed or is missing, and applies a folder's to the
+// copies below it.
+import ./backups { Backup, Record, Status }
+import ./devices { Devices }
 import ./names { Name, folders_of }
+import ./sheets { BadInput, Line }
+
+// A failed or missing row. `backup` is the position of the one that has the row's own path.
+pub data LossRow { backup: Size, order: Int, status: Status, line: Line }
+
+// Whether each loss that was read for this very backup is among the rows.
+pub spec fn has_losses_of(rows: [LossRow], position: Int, backup: Backup) -> Bool {
+  every record in backup.records {
+    if record.is_loss() and record.order is not none {
+      any row in rows {
+        row.backup == position and row.status == record.status and row.line == record.line
+      }
+    }
+  }
+}
+
+pub fn in_order_read(backups: [Backup]) -> List<LossRow> {
+  claim every position, backup in backups { has_losses_of(result, position, backup) }
+
+  var rows = List<LossRow>()
+  for position, backup in backups {
+    for record in backup.records {
+      if record.is_loss() and record.order is some(order) {
+        rows.push(LossRow { backup: position, order, status: record.status, line: record.line })
+      }
+    }
+  }
+
+  rows.sort_by_int(row => row.order)
+  rows
+}
+
+pub spec fn are_on_listed_volumes(backups: [Backup], devices: Devices) -> Bool {
+  every backup in backups {
+    every record in backup.records {
+      if record.is_loss() and record.order is not none { devices.lists(backup.volume) }
+    }
+  }
+}
+
+// If a loss's volume is misspelled, the copies that it was meant for would go on counting.
+pub fn check_volumes(backups: [Backup], devices: Devices) {
+  claim if succeeds { are_on_listed_volumes(backups, devices) }
+
+  for row in in_order_read(backups) {
+    volume = backups[row.backup].volume
+    if not devices.lists(volume) {
+      message =
+        "this row says {row.status.name}, but its volume {volume.shown} isn't in the device list"
+      fail BadInput { line: row.line, message }
+    }
+  }
+}
 
 // Rows about losses, by the keys of their volume and their path.
 type Losses = Map<(Text, Text), List<Record>>

@@ -79,6 +79,15 @@ fn Day.spelled(self, volume: Volume, path: Str) -> Text {
   }
 }
 
+// Whether the step writes a failed or missing row for `stray`, which the program would refuse.
+fn Step.is_refused(self) -> Bool {
+  match self {
+    :fail_check(place) | :lose(place) => place.volume is :stray
+    :fail_folder(volume, _) | :lose_folder(volume, _) => volume is :stray
+    :write(_, _) | :verify(_) | :rename(_, _) => false
+  }
+}
+
 fn Day.act(edit self, step: Step) {
   match step {
     :write(place, stored) => @store(place, stored)
@@ -127,7 +136,9 @@ fn day_of(steps: [Step], has_times: Bool, roots: [Root] = []) -> Day {
     }
   }
 
-  for step in steps { day.act(step) }
+  for step in steps {
+    if not step.is_refused() { day.act(step) }
+  }
 
   day
 }

@@ -3,6 +3,7 @@ import ./backups { Backup }
 import ./cards { Cards, Original }
 import ./clips { Clip, Roster }
 import ./devices { Devices }
+import ./losses
 import ./names { Name }
 import ./omissions { Omission }
 import ./sheets { Sheet }
@@ -28,6 +29,7 @@ pub type Shoot {
 
   // The device list knows of every card, and takes nothing else for one.
   claim every key: Text { @devices.cards.has(key) == is_card(@cards, @clips, key) }
+  claim losses.are_on_listed_volumes(@backups, @devices)
   claim every position, backup in @backups { @trails.follows_paths(@cards, backup, position) }
   claim every position, backup in @backups { @trails.accounts_for(@cards, backup, position) }
 
@@ -59,6 +61,7 @@ pub fn read_shoot(paperwork: Paperwork, now: Moment) -> Shoot {
   drives =
     devices.read_devices(paperwork.device_list, card_names(listed, reported).map(name => name.key))
   found = backups.read_manifests(paperwork.manifests, now, drives.read_back)
+  losses.check_volumes(found, drives)
   trails = tracing.trace_backups(listed, found)
   omitted = omissions.find_omissions(listed, found)
   Shoot {

@@ -74,7 +74,7 @@ fn read_back(subfolder: Str, rows: [Placed], style: Style) -> Shoot {
     }
   }
 
-  io.save("shoot/devices.csv", "volume,device")
+  io.save("shoot/devices.csv", "volume,device\nn0,RAID\nn1,RAID\nn2,SSD")
   read_shoot(folder.read_paperwork("shoot"), today())
 }
 

@@ -104,3 +104,12 @@ test "each loss is about a listed file, or reaches another row's copy, or is nam
 
   expect named_in(as_manifests(first, second)) == expected
 }
+
+test "a hash list's failed row is refused too, if the device list lacks its volume" {
+  rows = ["original", "failed"].map(
+    action => "<hash><path size='5'>x</path><md5 action='{action}'/></hash>"
+  )
+  expect refusal(() => {
+    _ = lines_for([hash_list("backups/Shutle/a.mhl", "2.0", rows)])
+  }).starts_with("backups/Shutle/a.mhl:3: this row says failed, but its volume Shutle ")
+}
