@@ -71,6 +71,9 @@ None.
 - Only a `failed` or `missing` row reaches below a folder. Verifying the folder brings no copy back.
 - A copy that's stopped only by an overwrite or a rename that no later row verifies "was never verified".
   That cites its latest row, or the first of several with that time.
+- A row that reaches no copy is named even if a later one replaced it, and with its path as the first row
+  about that path spells it. A `renamed_from` isn't a status at that path, so it doesn't keep a row unnamed.
+  It's named like a listed file if its path, its `source` or a name that it had is, on any card.
 - A renamed copy is verified only if a row for its new path says so.
 - Without times, a renamed file's old path doesn't count, and it's named if a row shows it bad. If it's
   only unverified, it's taken for the file that was renamed, unless a checksum of the rename differs.

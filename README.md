@@ -66,6 +66,15 @@ shoot.
 - **A status** is `verified` (read back from the volume), `unverified` or blank, `failed` or `missing`.
 - **A `failed` or `missing` row for a folder** is also a row about each copy below it on that volume,
   with just its status, line and time. For a whole volume, write `/Volumes/VOLUME` or a drive letter.
+- **A `failed` or `missing` row that reaches no copy is named, but holds no card.** That's one that's taken
+  for no listed file and isn't named like one, if its volume has only such statuses at or below its path.
+  Whichever cards are judged, these come just before the total:
+
+      These rows say that something failed or is missing, but reach no copy:
+        Shuttle:mnt/shuttle/A001 (missing at backups/b.csv:4)
+
+  This changes no ruling or exit code. A path can't be guessed, so if that row meant Shuttle's `A001`,
+  **the copies there still count** until you correct it.
 - **A clip that spans cards** has them all in its report's `card` cell, as in `A002+A003`. A card's
   name with a comma, semicolon or ampersand is refused. A span that's joined in any other way, as in
   `A002 A003`, is one unknown card, so A002 and A003 are judged without that clip.
@@ -223,8 +232,9 @@ on one volume, with all of its rows. *Tracing* works out which listed file it's 
     a rename has left, that's only if a standing row shows it bad, or it was never verified and a checksum
     of the rename differs.
   - Each stray with the name of one of its files.
-- **Other faults may get no line.** A row that a later one replaced may not. Nor does a lost folder's row
-  that reaches no backup, as when its path is misspelled, so the copies that it meant still count.
+- **Each `failed` or `missing` row that reaches no copy gets a line,** unless its backup was traced to a listed
+  file, or is a stray with the name of one. The copies that it meant still count.
+- **Other faults may get no line.** A row that a later one replaced may not.
 - **The program changes no files.**
 
 ### Only tested
@@ -243,6 +253,7 @@ on one volume, with all of its rows. *Tracing* works out which listed file it's 
   by source, path, name or content alone, with identical files and sidecars. Both compare the answer with
   what's really on their pretend drives.
 - That a path below another volume's `/Volumes/NAME` is refused. Generated names are spelled in many ways.
+- That no other row is said to reach no copy, and that each is named once, in the order read.
 - Telling footage from sidecars and proxies.
 - That a listing is found short only by the rule above, and naming each file that it lacks.
 - What each line says, apart from a ruling and its card, such as which backup it names and why, and how

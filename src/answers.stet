@@ -77,6 +77,7 @@ pub fn answer(shoot: Shoot, cards: [Name], needed: Needed) -> Answer {
   claim every card in cards { names_bad_backups(result.lines, shoot, card) }
   claim every card in cards { names_strays(result.lines, shoot, card) }
   claim every card in cards { names_gaps(result.lines, shoot, card, needed) }
+  claim output.tells_of_unreached(result.lines, shoot)
 
   judged = cards.map(card => verdicts.judge(shoot, card, needed))
   lines = output.describe(shoot, judged)

@@ -1,6 +1,6 @@
 // Puts verdicts into words.
 import printf
-import ./backups { Backup }
+import ./backups { Backup, Status }
 import ./cards { Original }
 import ./checksums { Algorithm }
 import ./copies { Fault, Standing }
@@ -9,6 +9,7 @@ import ./pieces { Gap }
 import ./sheets { Line }
 import ./shoot { Shoot }
 import ./tallies { Needed, Tally }
+import ./unreached { reaches_nothing }
 import ./verdicts { Verdict }
 import ./names { Name }
 
@@ -26,6 +27,7 @@ pub fn describe(shoot: Shoot, verdicts: [Verdict]) -> List<Text> {
 
   claim every verdict in verdicts { tells_of_faults(result, shoot, verdict) }
   claim every verdict in verdicts { tells_of_strays(result, shoot, verdict) }
+  claim tells_of_unreached(result, shoot)
 
   var lines = List<Text>()
   for at, verdict in verdicts {
@@ -35,6 +37,7 @@ pub fn describe(shoot: Shoot, verdicts: [Verdict]) -> List<Text> {
   }
 
   lines.append(stray_lines(shoot, verdicts))
+  lines.append(unreached_lines(shoot))
 
   lines.push(total_line(verdicts.count(verdict => verdict.is_safe()), verdicts.size))
   lines
@@ -97,6 +100,23 @@ pub spec fn tells_of_strays(lines: [Text], shoot: Shoot, verdict: Verdict) -> Bo
       if shoot.trails.is_stray(position, tally.file.path) { names_stray(lines, backup) }
     }
   }
+}
+
+// Whether there's a line for each failed or missing row that reaches no copy.
+pub spec fn tells_of_unreached(lines: [Text], shoot: Shoot) -> Bool {
+  every position, backup in shoot.backups {
+    every record in backup.records {
+      if record.is_loss()
+          and record.order is not none
+          and reaches_nothing(shoot, position, backup) {
+        names_loss(lines, backup, record.status, record.line)
+      }
+    }
+  }
+}
+
+spec fn names_loss(lines: [Text], backup: Backup, status: Status, row: Line) -> Bool {
+  loss_line(backup, status, row) returns _ and lines.has(loss_line(backup, status, row))
 }
 
 // Names come from files, so one with a line break or an escape mustn't be able to fake a verdict.
@@ -300,6 +320,31 @@ fn stray_lines(shoot: Shoot, verdicts: [Verdict]) -> List<Text> {
 fn stray_line(backup: Backup) -> Text {
   rows = backup.current_records().map(record => "{record.status.name} at {record.line.text()}")
   indented(1, "{place_of(backup)} ({rows.join(", ")})")
+}
+
+fn unreached_lines(shoot: Shoot) -> List<Text> {
+  claim every line in result { is_remark(line) }
+  claim tells_of_unreached(result, shoot)
+
+  rows = unreached.find_unreached(shoot)
+  if rows.is_empty() { return [] }
+
+  var lines: List<Text> = ["These rows say that something failed or is missing, but reach no copy:"]
+  for at, row in rows {
+    invariant every done in rows[..at] {
+      shoot.backups.get(done.backup) is some(backup)
+        and names_loss(lines, backup, done.status, done.line)
+    }
+
+    lines.push(loss_line(shoot.backups[row.backup], row.status, row.line))
+  }
+
+  lines.push("")
+  lines
+}
+
+fn loss_line(backup: Backup, status: Status, row: Line) -> Text {
+  indented(1, "{place_of(backup)} ({status.name} at {row.text()})")
 }
 
 fn place_of(backup: Backup) -> Text { "{backup.volume.shown}:{backup.path.shown}" }

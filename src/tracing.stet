@@ -79,6 +79,34 @@ pub fn Trails.strays_named_like(self, files: [Name]) -> List<Size> {
   found.keys().sorted()
 }
 
+// Whether the backup is traced to a listed file, or is a stray with the name of one.
+pub spec fn Trails.is_explained(self, cards: Cards, position: Size) -> Bool {
+  any _, card in cards {
+    any file in card.files {
+      @is_traced_to(position, file) or @is_stray(position, file.path)
+    }
+  }
+}
+
+pub fn Trails.explained(self, cards: Cards) -> Set<Size> {
+  claim every position in result { @is_explained(cards, position) }
+
+  var found = Set<Size>(), seen = Set<Text>()
+  for _, card in cards {
+    invariant every position in found { @is_explained(cards, position) }
+
+    for file in card.files {
+      invariant every position in found { @is_explained(cards, position) }
+
+      found.extend(@of(file))
+      name = file_name(file.path.key)
+      if seen.add(name) and @strays.get(name) is some(positions) { found.extend(positions) }
+    }
+  }
+
+  found
+}
+
 pub fn trace_backups(cards: Cards, backups: [Backup]) -> Trails {
   claim every position, backup in backups { result.follows_paths(cards, backup, position) }
   claim every position, backup in backups { result.accounts_for(cards, backup, position) }

@@ -113,3 +113,36 @@ test "a hash list's failed row is refused too, if the device list lacks its volu
     _ = lines_for([hash_list("backups/Shutle/a.mhl", "2.0", rows)])
   }).starts_with("backups/Shutle/a.mhl:3: this row says failed, but its volume Shutle ")
 }
+
+fn manifest(rows: [Str]) -> List<Sheet> {
+  [sheet(["volume,path,size,checksum,status,source,renamed_from"] + rows)]
+}
+
+test "a loss isn't named here if its source or an old name is a listed file's" {
+  origin = each("A/a.mov,", "twin.mov,", ",A/a.mov", ",old/twin.mov")
+  expect named_in(manifest(["Media,take 1,,,failed,{origin}"])).is_empty()
+}
+
+test "a path that a rename has left holds no copy, unless a row put one there" {
+  rows = ["Media,new/x,5,,verified,,old/x", "Media,old,,,missing,,"]
+  expect named_in(manifest(rows)) == ["  Media:old (missing at test.csv:3)"]
+  expect named_in(manifest(rows + ["Media,old/x,5,,,,"])).is_empty()
+}
+
+test "the rows of a hash list are named in order, even if they share a line" {
+  rows = ["x", "y", "x"].map(path => "<hash><path>{path}</path><md5 action='failed'/></hash>")
+  expect named_in([hash_list("backups/Media/a.mhl", "2.0", [rows.join("")])])
+    == ["x", "y", "x"].map(path => "  Media:{path} (failed at backups/Media/a.mhl:2)")
+}
+
+test "the rows come after the strays, just before the total" {
+  expect lines_for(manifest(["Media,x,,,failed,,", "Media,B/a.mov,,,missing,,"])).last_items(7) == [
+    "These backups are named like files on these cards, but match none and don't count:",
+    "  Media:B/a.mov (missing at test.csv:3)",
+    "",
+    heading,
+    "  Media:x (failed at test.csv:2)",
+    "",
+    "0 of 1 card can be wiped.",
+  ]
+}
