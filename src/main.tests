@@ -1057,3 +1057,38 @@ test "a loss that reaches no copy is named, and changes no ruling" with scenario
 
   small.expect_run("shoot", CommandResult { stdout })
 }
+
+test "a piece that only a source shows holds its clip's other cards, and no others" with scenarios {
+  small = Small {
+    listing: [
+      "A001,C1.mov,100,{xxh(1)}",
+      "A002,C1_2.mov,100,{xxh(2)}",
+      "A002,C2.mov,100,{xxh(3)}",
+      "A003,C2_2.mov,100,{xxh(4)}",
+    ],
+    report: ["C1,A001+A002", "C2,A002+A003"],
+    manifest: ["volume,path,size,checksum,status,source"]
+      + on_both_drives(["A001/C1.mov", "A002/C1_2.mov", "A002/C2.mov", "A003/C2_2.mov"], ",")
+      + ["Media,A002/C1_3.mov,100,{xxh(5)},failed,A002/C1_3.mov"],
+  }
+
+  stdout = """
+    DO NOT WIPE   A001: 1 gap in its clips; 1 file with at least 2 copies
+      clip C1 has a piece on A002 that's short of 2 copies (reports/r.csv:2)
+        A002/C1_3.mov
+
+    DO NOT WIPE   A002: 1 file missing from its listing; 2 files with at least 2 copies
+      A002/C1_3.mov isn't in the listing, but Media:A002/C1_3.mov was copied from it (backups/b.csv:10)
+
+    SAFE TO WIPE  A003: 1 file with at least 2 copies
+      counted on RAID (1 file), SSD (1 file)
+
+    These rows say that something failed or is missing, but reach no copy:
+      Media:A002/C1_3.mov (failed at backups/b.csv:10)
+
+    1 of 3 cards can be wiped.
+
+    """
+
+  small.expect_run("shoot", CommandResult { exit_code: 1, stdout })
+}
