@@ -18,7 +18,10 @@ type Naming = plain | dated | folder | in_scene_folder | numbered | misnamed
 
 type Fate = copied | not_copied | unlisted
 
-data Piece { naming: Naming, fate: Fate }
+// A piece may have another file, which its listing lacks, and which only a `source` shows.
+type Extra = mov | xml
+
+data Piece { naming: Naming, fate: Fate, extra: Extra? }
 
 // A clip is reported on each card that has a piece of it.
 data Take { scene: Scene, on_a: Piece?, on_b: Piece? }
@@ -44,23 +47,28 @@ fn Take.path(self, naming: Naming) -> Text {
 fn shoot_of(takes: [Take]) -> Shoot {
   // Each card has one file that's in no clip, so that it always has a listing.
   var listing: List<Text> = ["A,notes,5,{xxh(99)},", "B,notes,5,{xxh(99)},"]
-  var manifest: List<Text> = ["V,notes,5,{xxh(99)},verified"], report = List<Text>()
+  var manifest: List<Text> = ["V,notes,5,{xxh(99)},verified,"], report = List<Text>()
   for shot in takes {
     report.push("{shot.scene.clip},{shot.pieces().map(((card, _)) => card).join("+")}")
     for (card, piece) in shot.pieces() {
+      if piece.extra is some(extra) {
+        source = "{card}/{shot.scene.clip}_more.{extra.name}"
+        manifest.push("V,{source},5,{xxh(98)},verified,{source}")
+      }
+
       if piece.fate is :unlisted { continue }
 
       cells = "{shot.path(piece.naming)},5,{xxh(listing.size)}"
       clip = if piece.naming is :numbered | :misnamed { shot.scene.clip } else { "" }
       listing.push("{card},{cells},{clip}")
-      if piece.fate is :copied { manifest.push("V,{card}/{cells},verified") }
+      if piece.fate is :copied { manifest.push("V,{card}/{cells},verified,") }
     }
   }
 
   paperwork = Paperwork {
     listings: [sheet(["card,path,size,checksum,clip", listing.join("\n")])],
     reports: [sheet(["clip,card", report.join("\n")])],
-    manifests: [sheet(["volume,path,size,checksum,status", manifest.join("\n")])],
+    manifests: [sheet(["volume,path,size,checksum,status,source", manifest.join("\n")])],
     device_list: sheet(["volume,device", "V,RAID"]),
   }
 
@@ -80,7 +88,8 @@ test "a card passes just when every piece of its own clips is listed and copied"
   known = shoot_of(takes)
   for card in ["A", "B"] {
     own = takes.filter(shot => shot.pieces().any(((on, _)) => on == card))
-    expect verdicts.judge(known, Name(card), 1).is_safe()
-      == own.all(shot => shot.pieces().all(((_, piece)) => piece.fate is :copied))
+    expect verdicts.judge(known, Name(card), 1).is_safe() == own.all(
+      shot => shot.pieces().all(((_, piece)) => piece.fate is :copied and piece.extra is none)
+    )
   }
 }
