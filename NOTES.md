@@ -92,6 +92,7 @@ None.
 - A `source` of the form CARD/PATH or /Volumes/CARD/PATH holds that card if its listing lacks the
   file. It has it if one path ends in the other, or the row matches a file that isn't empty.
   A source under `/mnt` or a drive letter holds no card.
+- Under a clip's other cards, such a file comes after the listed ones, as its card and the rest of its `source`.
 - Any other backup with neither the name nor the content of a listed file, such as an editor's
   project, is ignored. So is a renamed one with no `source` that agrees with a file in one algorithm and
   differs in another, since it doesn't match.

@@ -97,7 +97,8 @@ shoot.
   `source` as `CARD/PATH`. If it's renamed later on its volume, add a row with the new `path`, and the
   old one in `renamed_from`.
 - **A listing has to be whole.** If a `source` is a file that its card's listing lacks, the card is
-  held.
+  held. So are the other cards of a clip that the file is part of, for which it's like a listed file with
+  no `clip` and no copies. It never shows that a clip is on a card.
 - **Several rows about one copy** all have to agree with the original, and one has to be verified. To
   let a later row replace an earlier one, as when a failed copy is made again, give both a `time`,
   such as `2026-05-04T18:30:00+02:00`. Each row that failed, is missing, doesn't match the original or
@@ -172,8 +173,8 @@ on one volume, with all of its rows. *Tracing* works out which listed file it's 
   - Each listed file has a copy that counts on as many different devices as were asked for. So if fewer
     devices than that are lost, such a copy is left.
   - Each clip that a report puts on it has footage on every one of the clip's cards, and all of the clip's
-    listed files have enough copies. A piece that another card's listing lacks doesn't hold this card, even
-    if a `source` shows it ([bug 2](REVIEWS.md#bugs-worst-first)).
+    listed files have enough copies. None of those cards' listings was found to lack a file that's
+    part of the clip.
 - **A card does pass** if those hold with the backups that were traced to the files.
 - **A listing is found to lack a file** whenever a row's `source` is CARD/PATH or /Volumes/CARD/PATH, and
   nothing in that card's listing could be that file. A listed file could be if the row matches it, if

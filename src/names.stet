@@ -127,6 +127,14 @@ pub fn endings(path: Str) -> List<Str> {
   found
 }
 
+// Returns the end of the path that has this key, spelled as the path is.
+pub fn ending_of(path: Name, key: Str) -> Name {
+  claim result.key == key.trim()
+
+  parts = path.shown.split('/').list()
+  Name { key: key.trim(), shown: parts.last_items(key.count("/") + 1).join("/").trim() }
+}
+
 test "spellings of one name have one key" {
   expect Name(" Shuttle 1 ") == Name { key: "shuttle 1", shown: "Shuttle 1" }
   expect Name("CAFÉ").key == Name("cafe\u{301}").key

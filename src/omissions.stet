@@ -7,7 +7,12 @@ import ./names { Name, endings, ends_in }
 import ./sheets { Line }
 
 // `card` is the key of the card's name, and `backup` is the position of the file's first backup.
-pub data Omission { card: Text, source: Name, backup: Size, line: Line }
+// Nothing is known of the `file` but where it is, so it has no size, checksum or clip.
+pub data Omission { card: Text, file: Original, source: Name, backup: Size, line: Line }
+
+spec fn Omission.is_at(self, card: Str, path: Str) -> Bool {
+  @card == card and @file.path.key == path.trim() and @file.clip is none
+}
 
 // Whether the row may be about this file, since one path ends in the other or the row matches it.
 spec fn may_be(file: Original, path: Str, record: Record) -> Bool {
@@ -18,19 +23,19 @@ spec fn may_be(file: Original, path: Str, record: Record) -> Bool {
       and are_matching(record.checksums, file.checksums))
 }
 
-// The card that the row's source begins with, if its listing has nothing that could be that file.
-spec fn short_card(cards: Cards, record: Record) -> Str? {
+// The card and the path of the row's source, if that listing has nothing that could be the file.
+spec fn unlisted_source(cards: Cards, record: Record) -> (Str, Str)? {
   source = try record.source
   (folder, some(path)) = source.key.trim_prefix("volumes/").cut('/') else return none
   card = folder.trim()
   listed = try cards.get(card)
-  if any file in listed.files { may_be(file, path, record) } { none } else { card }
+  if any file in listed.files { may_be(file, path, record) } { none } else { (card, path) }
 }
 
 spec fn are_found(found: Map<(Text, Text), Omission>, cards: Cards, records: [Record]) -> Bool {
   every record in records {
-    if short_card(cards, record) is some(card) {
-      any key, _ in found { key.0 == card }
+    if unlisted_source(cards, record) is some((card, path)) {
+      any key, _ in found { key.0 == card and key.1 == path }
     }
   }
 }
@@ -41,8 +46,8 @@ pub fn find_omissions(cards: Cards, backups: [Backup]) -> List<Omission> {
   // Any row can show that a listing is short, whatever its status and whichever rows came before.
   claim every backup in backups {
     every record in backup.records {
-      if short_card(cards, record) is some(card) {
-        any omission in result { omission.card == card }
+      if unlisted_source(cards, record) is some((card, path)) {
+        any omission in result { omission.is_at(card, path) }
       }
     }
   }
@@ -58,7 +63,7 @@ pub fn find_omissions(cards: Cards, backups: [Backup]) -> List<Omission> {
     for at, record in backup.records {
       invariant every done in backups[..position] { are_found(found, cards, done.records) }
       invariant are_found(found, cards, backup.records[..at])
-      invariant every key, omission in found { omission.card == key.0 }
+      invariant every key, omission in found { omission.is_at(key.0, key.1) }
       invariant every key, listing in listings {
         cards.get(key) is some(listed) and listing.is_within(listed.files)
       }
@@ -68,7 +73,14 @@ pub fn find_omissions(cards: Cards, backups: [Backup]) -> List<Omission> {
       card = folder.trim()
       listed = cards.get(card) else continue
       if not listings.get_or_insert_by(card, () => Listing(listed.files)).may_have(path, record) {
-        omission = Omission { card, source, backup: position, line: record.line }
+        file = Original {
+          card: listed.name,
+          path: names.ending_of(source, path),
+          size: 0,
+          checksums: [],
+        }
+
+        omission = Omission { card, file, source, backup: position, line: record.line }
         _ = found.get_or_insert((card, path), omission)
       }
     }

@@ -204,3 +204,30 @@ test "a copy is shown with the checksum that differs, or with the algorithms tha
     "    Shuttle:x has only sha1, and the card has only md5+xxh64 (test.csv:3)",
   ]
 }
+
+// The lines about card A, whose clip x goes on to B, when these files were copied from B.
+fn with_sources(files_on_b: [Str], sources: [Str]) -> List<Text> {
+  listing: List<Text> = ["A,x,5,{xxh(1)}"] + files_on_b.map(path => "B,{path},5,{xxh(2)}")
+  manifest = backed_up_x().map(row => "{row},")
+    + sources.map(source => "Media,take,5,{xxh(9)},verified,{source}")
+  described([listing.join("\n")], manifest, ["x,A+B", "x_PU,B"], more_columns: ",source")
+}
+
+test "a clip's unlisted files are shown after its listed ones, as a listing would spell them" {
+  sources = [`\Volumes\b\Clip\X_3.mov`, "B/x_PU.mov", "B/y.mov", "b/X/1.xml", "B/clip/x_3.mov"]
+  expect with_sources(["x_9.mov"], sources)[..6] == [
+    "DO NOT WIPE   A: 1 gap in its clips; 1 file with at least 2 copies",
+    "  clip x has a piece on B that's short of 2 copies (test.csv:2)",
+    "    B/x_9.mov",
+    "    B/Clip/X_3.mov",
+    "    B/X/1.xml",
+    "",
+  ]
+}
+
+test "an unlisted file doesn't show that a clip is on a card" {
+  expect with_sources(["y.mov"], ["B/x_2.mov"])[1..3] == [
+    "  clip x is missing its piece on B: that card's listing has no footage for it (test.csv:2)",
+    "",
+  ]
+}

@@ -15,10 +15,19 @@ pub spec fn has_piece(shoot: Shoot, clip: Clip, card: Name) -> Bool {
   }
 }
 
-pub spec fn is_piece_backed_up(shoot: Shoot, clip: Clip, card: Name, needed: Int) -> Bool {
-  shoot.cards.get(card.key) is some(listed) and every file in listed.files {
-    if belongs_to(file, clip, card, shoot.clips) { is_backed_up(shoot, file, needed) }
+// Whether none of the files that the card's listing was found to lack is part of the clip.
+spec fn is_piece_listed(shoot: Shoot, clip: Clip, card: Name) -> Bool {
+  every omission in shoot.omissions {
+    if omission.card == card.key { not belongs_to(omission.file, clip, card, shoot.clips) }
   }
+}
+
+pub spec fn is_piece_backed_up(shoot: Shoot, clip: Clip, card: Name, needed: Int) -> Bool {
+  is_piece_listed(shoot, clip, card)
+    and shoot.cards.get(card.key) is some(listed)
+    and every file in listed.files {
+      if belongs_to(file, clip, card, shoot.clips) { is_backed_up(shoot, file, needed) }
+    }
 }
 
 // The rule for a clip, leaving aside the copies of the piece on `own_card`.
@@ -31,9 +40,11 @@ pub spec fn is_whole_and_safe(shoot: Shoot, clip: Clip, own_card: Name, needed: 
 
 // When a piece has to pass.
 pub spec fn has_traced_piece(shoot: Shoot, clip: Clip, card: Name, needed: Int) -> Bool {
-  has_piece(shoot, clip, card) and every file in shoot.files_on(card) {
-    if belongs_to(file, clip, card, shoot.clips) { has_traced_copies(shoot, file, needed) }
-  }
+  has_piece(shoot, clip, card)
+    and is_piece_listed(shoot, clip, card)
+    and every file in shoot.files_on(card) {
+      if belongs_to(file, clip, card, shoot.clips) { has_traced_copies(shoot, file, needed) }
+    }
 }
 
 pub spec fn names_missing_pieces(gaps: [Gap], shoot: Shoot, clip: Clip) -> Bool {
@@ -75,13 +86,42 @@ fn lack_of(shoot: Shoot, clip: Clip, card: Name, own_card: Name, needed: Needed)
 
   if card.key == own_card.key { return none }
 
-  var short = List<Name>()
-  for file in listed.files {
-    if shoot.roster.is_part_of(file, clip, card)
-        and not tallies.tally(shoot, file).is_enough(needed) {
-      short.push(file.path)
+  (short, unlisted) = (short_files(shoot, clip, card, needed), unlisted_files(shoot, clip, card))
+  if short.is_empty() and unlisted.is_empty() { none } else { :copies(short + unlisted) }
+}
+
+fn short_files(shoot: Shoot, clip: Clip, card: Name, needed: Needed) -> List<Name> {
+  claim every file in shoot.files_on(card) {
+    if result.is_empty() and belongs_to(file, clip, card, shoot.clips) {
+      is_backed_up(shoot, file, needed)
     }
   }
 
-  if short.is_empty() { none } else { :copies(short) }
+  claim if has_traced_piece(shoot, clip, card, needed) { result.is_empty() }
+
+  var paths = List<Name>()
+  for file in shoot.files_on(card) {
+    if shoot.roster.is_part_of(file, clip, card)
+        and not tallies.tally(shoot, file).is_enough(needed) {
+      paths.push(file.path)
+    }
+  }
+
+  paths
+}
+
+// No copy can count for these, since there's nothing to match it with.
+fn unlisted_files(shoot: Shoot, clip: Clip, card: Name) -> List<Name> {
+  claim result.is_empty() == is_piece_listed(shoot, clip, card)
+
+  omitted = shoot.omitted_from(card)
+  var paths = List<Name>()
+  for at, omission in omitted {
+    invariant paths.is_empty()
+      == every done in omitted[..at] { not belongs_to(done.file, clip, card, shoot.clips) }
+
+    if shoot.roster.is_part_of(omission.file, clip, card) { paths.push(omission.file.path) }
+  }
+
+  paths
 }

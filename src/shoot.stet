@@ -23,8 +23,15 @@ pub type Shoot {
   pub readonly backups: List<Backup>,
   pub readonly devices: Devices,
   pub readonly trails: Trails,
-  pub readonly omissions: List<Omission>,
+  pub readonly omissions: ProofOnly<List<Omission>>,
+  omissions_by_card: Map<Text, List<Omission>>,
 }
+  claim every omission in @omissions {
+    @omissions_by_card.get(omission.card) is some(group) and group.has(omission)
+  }
+  claim every card, group in @omissions_by_card {
+    every omission in group { omission.card == card and @omissions.has(omission) }
+  }
   claim @roster.clips == @clips
 
   // The device list knows of every card, and takes nothing else for one.
@@ -71,7 +78,8 @@ pub fn read_shoot(paperwork: Paperwork, now: Moment) -> Shoot {
     backups: found,
     devices: drives,
     trails,
-    omissions: omitted,
+    omissions: proof_only(omitted),
+    omissions_by_card: omitted.group_by(omission => omission.card),
   }
 }
 
@@ -87,6 +95,15 @@ fn card_names(listed: Cards, reported: [Clip]) -> List<Name> {
 // A card that no listing has is given no files.
 pub fn Shoot.files_on(self, card: Name) -> [Original] {
   if @cards.get(card.key) is some(listed) { listed.files } else { [] }
+}
+
+pub fn Shoot.omitted_from(self, card: Name) -> [Omission] {
+  claim every omission in result { omission.card == card.key and @omissions.has(omission) }
+  claim every omission in @omissions {
+    if omission.card == card.key { result.has(omission) }
+  }
+
+  if @omissions_by_card.get(card.key) is some(group) { group } else { [] }
 }
 
 // Returns the cards that were asked for, or else all of them, once each and in order of name.

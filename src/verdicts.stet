@@ -96,6 +96,5 @@ pub fn judge(shoot: Shoot, card: Name, needed: Needed) -> Verdict {
     gaps.append(pieces.gaps_in(shoot, clip, card, needed))
   }
 
-  omitted = shoot.omissions.filter(omission => omission.card == card.key)
-  Verdict { card, needed, files, counted, gaps, omissions: omitted, is_reported }
+  Verdict { card, needed, files, counted, gaps, omissions: shoot.omitted_from(card), is_reported }
 }
