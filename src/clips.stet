@@ -117,7 +117,8 @@ pub fn Roster.new(clips: [Clip]) -> Roster {
   Roster { clips: proof_only(clips), names }
 }
 
-pub fn Roster.is_part_of(self, file: Original, clip: Clip, card: Name) -> Bool {
+// It's inline, since it's asked of every clip and file on a card, and few get past its first test.
+pub inline fn Roster.is_part_of(self, file: Original, clip: Clip, card: Name) -> Bool {
   claim result == belongs_to(file, clip, card, @clips)
   claim if file.clip is some(named) { result == (named.key == clip.name.key) }
 
