@@ -2,7 +2,13 @@
 
 ## Open questions about the spec
 
-None.
+- **Should a space at the start of a name matter in the middle of a path?** It does, though a hash list's
+  path is trimmed before its folder is put in front. So if a list in `A001` verifies " C1.mov", a `missing`
+  row for `A001/ C1.mov` is about another path. That row is named as reaching no copy, but the copy still
+  counts, against rules 3 and 10. Ignoring such spaces everywhere would make one file of two that differ.
+- **Should renaming a folder take away the copies below it?** It doesn't, since only a `failed` or `missing`
+  row reaches below a folder. They count under their old paths, even if the new folder is then found missing.
+  Rule 3 holds for a rename only if each file has its own row.
 
 ## Rules that must always hold
 
@@ -92,7 +98,7 @@ None.
 - A `source` of the form CARD/PATH or /Volumes/CARD/PATH holds that card if its listing lacks the
   file. It has it if one path ends in the other, or the row matches a file that isn't empty.
   A source under `/mnt` or a drive letter holds no card.
-- Under a clip's other cards, such a file comes after the listed ones, as its card and the rest of its `source`.
+- Under a clip's other cards, an unlisted file comes after the listed ones, spelled as its `source` has it.
 - Any other backup with neither the name nor the content of a listed file, such as an editor's
   project, is ignored. So is a renamed one with no `source` that agrees with a file in one algorithm and
   differs in another, since it doesn't match.

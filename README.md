@@ -61,8 +61,8 @@ shoot.
 - **A backup's path** starts at the top of its volume, or else with `/Volumes/VOLUME/` or a drive
   letter. Rows that start anywhere else aren't known to be about the same copy.
 - **A row is refused if its `path` or `renamed_from` begins with `/Volumes/NAME`,** with either slash, and
-  NAME isn't its volume. A `source` may. A tape that keeps another drive's paths can leave off the first
-  slash, as in `Volumes/Media/A001/C1.mov`.
+  NAME isn't its volume. That doesn't apply to a `source`. A tape that keeps another drive's paths can leave
+  off the first slash, as in `Volumes/Media/A001/C1.mov`.
 - **A status** is `verified` (read back from the volume), `unverified` or blank, `failed` or `missing`.
 - **A `failed` or `missing` row for a folder** is also a row about each copy below it on that volume,
   with just its status, line and time. For a whole volume, write `/Volumes/VOLUME` or a drive letter.
@@ -102,7 +102,8 @@ shoot.
 - **Several rows about one copy** all have to agree with the original, and one has to be verified. To
   let a later row replace an earlier one, as when a failed copy is made again, give both a `time`,
   such as `2026-05-04T18:30:00+02:00`. Each row that failed, is missing, doesn't match the original or
-  renames the copy away needs a `verified` row with a later time.
+  renames the copy away needs a `verified` row with a later time. A folder's rename doesn't reach the copies
+  below it, so give each of those a row.
 - **Every backup volume** has to be in `devices.csv`, even one that has a device to itself. A `failed` or
   `missing` row for any other volume is refused. A device's name can't be only punctuation and spaces, as
   `?` is.
@@ -254,14 +255,16 @@ on one volume, with all of its rows. *Tracing* works out which listed file it's 
   by source, path, name or content alone, with identical files and sidecars. Both compare the answer with
   what's really on their pretend drives.
 - That a path below another volume's `/Volumes/NAME` is refused. Generated names are spelled in many ways.
-- That no other row is said to reach no copy, and that each is named once, in the order read.
+- That a loss isn't refused if its volume is listed, and which row that refusal cites. That only the rows
+  that reach no copy are said to, each of them once, in the order read.
 - Telling footage from sidecars and proxies.
 - That a listing is found short only by the rule above, and naming each file that it lacks.
 - What each line says, apart from a ruling and its card, such as which backup it names and why, and how
   lines are ordered and joined.
 - Speed. A script checks 400 cards with 600,000 copies, which takes about 4 seconds and 650 MB,
   and again with a whole volume lost. As many in hash lists take about 5 seconds and 800 MB. Other
-  scripts have 160,000 files with one name and content, and 100,000 clips with only their short names.
+  scripts have 160,000 files with one name and content, 100,000 clips with only their short names, and
+  50,000 spans that each have a pickup and an unlisted piece.
 
 Indexes and sums are checked as the program runs. The proofs are about runs that finish, and one that
 fails such a check stops with the exit code 101.

@@ -1,5 +1,9 @@
 # Reviews
 
+Each review is of the program as it was then. Bugs 1, 2 and 5 have since been fixed, and so have the gaps about
+a loss that reaches no copy, Take_2.mov, and a path on another volume. Bug 6's row is now named, but its copy
+still counts. The others are open.
+
 ## 2027-01-09, of fb3ce6e
 
 I read the code, and ran the built program on about 90 small shoots: rows with and without times, renames,
