@@ -182,6 +182,8 @@ pub fn read_manifests(
   trusts = trust.weigh(manifests, read_back)
   for at, manifest in manifests {
     invariant every read_entry(_, _, _, _) returned entry { catalog.entries.has(entry) }
+
+    // No list that's been read so far verifies a copy if it's in two places.
     invariant every sheet: Text {
       if verifies(sheet, catalog.backups) { is_in_one_place(manifests, sheet) }
     }

@@ -99,6 +99,7 @@ pub fn tally(shoot: Shoot, file: Original) -> Tally {
     if holds_traced_copy(shoot, device, file) { devices.has(device) }
   }
 
+  // Any set of devices that hold traced copies is part of this one, and so is no larger.
   prove every others: Set<Text> {
     if every device in others { devices.has(device) } { others.size <= devices.size }
   } by {

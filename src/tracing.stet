@@ -93,11 +93,7 @@ pub fn Trails.explained(self, cards: Cards) -> Set<Size> {
 
   var found = Set<Size>(), seen = Set<Text>()
   for _, card in cards {
-    invariant every position in found { @is_explained(cards, position) }
-
     for file in card.files {
-      invariant every position in found { @is_explained(cards, position) }
-
       found.extend(@of(file))
       name = file_name(file.path.key)
       if seen.add(name) and @strays.get(name) is some(positions) { found.extend(positions) }

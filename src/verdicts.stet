@@ -87,9 +87,19 @@ pub fn judge(shoot: Shoot, card: Name, needed: Needed) -> Verdict {
     if tally.is_enough(needed) { is_backed_up(shoot, tally.file, needed) }
   }
 
+  // The files and the listing are settled first, which leaves only the clips for the claims.
+  prove if must_pass(shoot, card, needed) {
+    files.all(tally => tally.is_enough(needed)) and shoot.omitted_from(card).is_empty()
+  }
+
   counted = tallies.count_by_device(files)
   var gaps = List<Gap>(), is_reported = false
-  for clip in shoot.clips {
+  for at, clip in shoot.clips {
+    // With no gap so far, each of the card's clips so far is whole and safe.
+    invariant every done in shoot.clips[..at] {
+      if gaps.is_empty() and done.is_on(card) { is_whole_and_safe(shoot, done, card, needed) }
+    }
+
     if not clip.is_on(card) { continue }
 
     is_reported = true
