@@ -159,6 +159,44 @@ are ignored, and so is `ascmhl_chain.xml`.
 
 [NOTES.md](NOTES.md) has the finer rules.
 
+## Known limits
+
+### A card can pass when it shouldn't
+
+Read all that's printed, even when a card passes. Some of these leave a line, and others leave no sign.
+
+| How | What to do |
+|-|-|
+| A misspelled device counts as a second one, so RAID and RIAD are two. `unknown` and `#N/A` count too. | Read the card's `counted on` line. |
+| A card that's reused under its old name passes on its old listing, if its clips' names repeat. | Give each load its own name. |
+| A `failed` or `missing` row misses the copies that it meant if its path starts elsewhere, as `/mnt/shuttle/A001` does, has a wildcard, or is in a hash list that's filed in the wrong folder. It's named, but they still count. | Correct each such row, and run again. |
+| A space at the start of a name matters in the middle of a path, but a hash list's path loses it. If a list in `A001` verifies " C1.mov", a `missing` row for `A001/ C1.mov` is named as reaching no copy, and the copy still counts. | Write that row without the space, or for the folder. |
+| Renaming a folder doesn't take away the copies below it. They count under their old paths, even if the new folder is then found missing. | Give each file a row with `renamed_from`. |
+| A row from a clock that's behind looks older than it is, so its failure seems to have been mended. | Set the clocks, or leave that row's `time` blank. |
+| A hash list that was carried from a card or from outside the shoot, or whose twin differs even in line endings, is taken at its word. | Keep each list only under the volume that it was made on. |
+| Any `action` or `hashdate` in a `hash` counts, even on an ignored checksum or in a tool's own metadata. So an old check can seem to mend a newer failure. | If your tool writes those, add the failure as a CSV row with no `time`, which outranks them. |
+| A listing that lacks a file is taken as whole, unless a report or a `source` shows the gap. A hash list has no `source`, and its `ignore` patterns aren't read. A source such as `A001/101/C1.mov` is taken for a listed `C1.mov`. | List the whole card with nothing ignored, and compare the number of files with the card's. |
+| Other files can stand in for a clip's footage: a proxy or a sound file outside the proxy folders, `C1_thumb.jpg`, or a file in a hidden folder such as `.Trashes`. | Give those files a `clip` that's in no report. |
+| A span that's written as `A002 A003`, or as two rows, doesn't tie its cards together. | Write `A002+A003` in one row. |
+| A CSV file that's cut short, even within a row, or padded with zero bytes, can be taken as whole. Two lone `"` marks, such as ditto marks, hide the rows after the first up to the second. | Check each file's last row, and use no ditto marks. |
+| A hidden file, a misspelled optional heading such as `renamed-from`, and a folder's hash that failed are passed over. | Check the names, and give a failed folder a CSV row. |
+| A card whose hash list has no rows isn't judged unless it's reported or asked for, so the run can exit with 0. | Name the card on the command line. |
+
+### Limits that pass no card wrongly
+
+- **These hold a card.** A folder's `source`, such as `A001/CLIPS`, is taken for a file that the listing
+  lacks, so leave it blank. If the folder is named after a clip, that clip's other cards are held too. A clip
+  that's reported under both its short and its full name leaves the short one with no footage, so use one.
+- **These refuse input.** Two columns can't have the same name, even if both would be ignored. A header with
+  semicolons can be misread if a heading has several commas.
+- **These blame the wrong file.** A wiped card's backups may be named as bad copies of newer files with the
+  same names, so keep its listing. A good, unrelated file is named as a bad copy of each file that went through
+  the same temporary name.
+- **These are slow.** Renumbering 32,000 frames by one, so that each takes the next one's name, takes about
+  three minutes. So do 100,000 files that went through one temporary name. A bad copy is named under each
+  identical file that it could be, so 2,500 identical sidecars that are renamed, unverified and have no `source`
+  print 400 MB.
+
 ## What's proved, and what's tested
 
 ### Proved
