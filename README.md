@@ -1,16 +1,54 @@
 # Safe to Wipe the Card
 
-Says whether a camera card can be erased: whether everything on it has enough complete, independent,
-verified copies. It works from card listings, camera reports, backup manifests and a list of devices.
-It never reads the footage and writes no files, so it knows only what those say.
+This command tells a media wrangler whether a camera card can be erased. A card is safe to wipe when
+everything on it has enough complete, verified copies on different physical devices. The program works from
+card listings, camera reports, backup manifests and a list of devices. It never reads the footage and writes
+no files, so it knows only what those say. Read its [known limits](#known-limits) before you rely on it.
+
+## Check a first card
+
+Build the program, and ask it about card A001 of the small shoot in [example/](example):
 
     stet build -o tmp/safe-to-wipe
-    tmp/safe-to-wipe example                     # every card
-    tmp/safe-to-wipe example A001                # just these cards
-    tmp/safe-to-wipe example A001 --copies 3     # the default is 2
+    tmp/safe-to-wipe example A001
 
-It exits with 0 if every card that it judged is safe, 1 if one isn't, 2 if the input can't be used,
-and 3 if the verdicts couldn't be printed. The first of those runs prints:
+It prints:
+
+    SAFE TO WIPE  A001: 2 files with at least 2 copies
+      counted on RAID (2 files), SSD 1 (2 files)
+
+    1 of 1 card can be wiped.
+
+The second line names each device on which copies of the card's own files count, and how many of those files
+count there. Check that they really are different devices.
+
+To check a card of your own, make a folder like that one. Each file in it is a CSV file in UTF-8, with a
+header row, or a [hash list](#hash-lists) from your offload tool. Each of the three folders may hold any
+number of files, and other columns are ignored.
+
+| Where | One row for each | Columns | Optional columns |
+|-|-|-|-|
+| `cards/` | file on a card | `card`, `path`, `size`, `checksum` | `clip` |
+| `reports/` | clip that was shot | `clip`, `card` | |
+| `backups/` | copy that was made or checked | `volume`, `path`, `size`, `checksum`, `status` | `source`, `renamed_from`, `time` |
+| `devices.csv` | backup volume | `volume`, `device` | `read_back` |
+
+- **A status** is `verified` if the copy was read back from its volume. Otherwise it's `unverified` (or
+  blank), `failed` or `missing`. Only a verified copy counts.
+- **A size** is in bytes. **A checksum** is `ALGORITHM:HEX`, with md5, sha1, sha256, sha512, xxh64,
+  xxh3 or xxh128. A row may have one in each algorithm, with spaces between them.
+- **A copy has to match the card's file.** It does if their sizes agree, they share an algorithm, and every
+  shared one agrees.
+- **A path** starts at the top of its card or its volume, as `CLIPS/A001C001.mov` and
+  `A001/CLIPS/A001C001.mov` do.
+- **Every backup volume** has to be in `devices.csv`, even one that has a device to itself, or its copies
+  don't count. Copies on one device count as one.
+- **A card's name** stands for one load, as a roll number does, so a reused card needs a new one.
+
+## Read the answer
+
+Name as many cards as you like, or none to judge all that a listing or a report names. Each file needs two
+copies, unless you ask for another number, as in `--copies 3`. So `tmp/safe-to-wipe example` prints:
 
     SAFE TO WIPE  A001: 2 files with at least 2 copies
       counted on RAID (2 files), SSD 1 (2 files)
@@ -33,80 +71,75 @@ and 3 if the verdicts couldn't be printed. The first of those runs prints:
 
     1 of 4 cards can be wiped.
 
-A card that passes names each device on which copies of its own files count, and how many of those
-files count there. Read that line: **a misspelled device is shown but not caught,** so RAID and RIAD
-count as two.
+A bad copy is named, with the file and line of its row, but it doesn't hold a card that has enough good ones.
+One mistake in any input file stops the run with its file and line, and no card gets a verdict.
 
-## The shoot's folder
+The program exits with 0 if every card that it judged is safe, 1 if one isn't, 2 if the input can't be used,
+and 3 if the verdicts couldn't be printed.
 
-Each input is a CSV file in UTF-8, with a header row, or a [hash list](#hash-lists). Other columns are
-ignored. Each of the three folders may hold any number of files, and [example/](example) has a small
-shoot.
+## The rules for the input
 
-| Where | One row for each | Columns | Optional columns |
-|-|-|-|-|
-| `cards/` | file on a card | `card`, `path`, `size`, `checksum` | `clip` |
-| `reports/` | clip that was shot | `clip`, `card` | |
-| `backups/` | copy that was made or checked | `volume`, `path`, `size`, `checksum`, `status` | `source`, `renamed_from`, `time` |
-| `devices.csv` | backup volume | `volume`, `device` | `read_back` |
+These are grouped by subject, and [NOTES.md](NOTES.md) has the finer ones.
 
-- **A card's name** stands for one load, so a reused card needs a new one, as a roll number is.
-- **A size** is in bytes. **A checksum** is `ALGORITHM:HEX`, with md5, sha1, sha256, sha512, xxh64,
-  xxh3 or xxh128. A row may have one in each algorithm, with spaces between them.
-- **A row matches a file** if their sizes agree, they share an algorithm, and every shared one agrees.
+### Card listings
+
+- **A listing has to be whole.** If a backup's `source` is a file that its card's listing lacks, the card is
+  held. So are the other cards of a clip that the file is part of, for which it's like a listed file with
+  no `clip` and no copies. It never shows that a clip is on a card.
 - **A file that's listed several times** has all of those rows' checksums. Every two of the rows have to
   match or be identical, or else the card may have been reused, and it's refused. If only some of them
   give a `clip`, as when a CSV listing sits beside a hash list, the file takes that clip, whichever row
   comes first. Two different clips are refused.
-- **A backup's path** starts at the top of its volume, or else with `/Volumes/VOLUME/` or a drive
-  letter. Rows that start anywhere else aren't known to be about the same copy.
-- **A row is refused if its `path` or `renamed_from` begins with `/Volumes/NAME`,** with either slash, and
-  NAME isn't its volume. That doesn't apply to a `source`. A tape that keeps another drive's paths can leave
-  off the first slash, as in `Volumes/Media/A001/C1.mov`.
-- **A status** is `verified` (read back from the volume), `unverified` or blank, `failed` or `missing`.
-- **A `failed` or `missing` row for a folder** is also a row about each copy below it on that volume,
-  with just its status, line and time. For a whole volume, write `/Volumes/VOLUME` or a drive letter.
-- **A `failed` or `missing` row that reaches no copy is named, but holds no card.** That's one that's taken
+- **A card's name** is refused if it has a slash, a plus, a comma, a semicolon or an ampersand.
+
+### Clips
+
+- **A clip's files** are those named after it, or in a folder that is, with or without an extension. A clip is
+  looked for only on the cards that its report gives.
+- **A clip that spans cards** has them all in its report's `card` cell, as in `A002+A003`. It holds all of them
+  until each piece has enough copies.
+- **A clip's short name will do.** It also finds a file or a folder whose name goes on with an
+  underscore. So A001C001 finds A001C001_260504_R1AB.mxf, or the frames in A001C001_260504_R1AB, but not
+  A001C0010_260504.mxf, A001C001-2.mov or XA001C001_260504.mxf.
+- **A pickup doesn't stand in for its scene.** Where two clips are reported on a card, and one's name begins
+  with the other's and an underscore, a file there that both find belongs only to the longer. So with SC12
+  and SC12_PU reported, SC12_PU.mov doesn't show that SC12 is there, or hold SC12's other cards.
+- **A file that has a `clip`** belongs to that clip alone, whatever its name. Fill in that column of the
+  listing if your camera names its files in some other way.
+- **Only footage shows that a clip is on a card.** An empty or hidden file, a sidecar or a proxy doesn't, even
+  with a `clip`, but it still needs its copies. A sidecar has one of the extensions in src/clips.stet, such as
+  .xml. A proxy is any file below a folder named Proxy, Proxies, Sub, Thumbnails or THMBNL, in any case.
+
+### Copies that are checked again or renamed
+
+- **Several rows about one copy** all have to agree with the original, and one has to be verified. To
+  let a later row replace an earlier one, as when a failed copy is made again, give both a `time`,
+  such as `2026-05-04T18:30:00+02:00`. Each row that failed, is missing, doesn't match the original or
+  renames the copy away needs a `verified` row with a later time.
+- **A renamed copy** is known by the file that it matches. To have a damaged one named too, give its
+  `source` as `CARD/PATH`. If it's renamed later on its volume, add a row with the new `path`, and the
+  old one in `renamed_from`.
+
+### Copies that failed or are missing
+
+- **A `failed` or `missing` row** needs no size or checksum. It's refused if its volume isn't in `devices.csv`.
+- **Such a row for a folder** is also a row about each copy below it on that volume, with just its status,
+  line and time. For a whole volume, write `/Volumes/VOLUME` or a drive letter.
+- **Such a row that reaches no copy is named, but changes no ruling or exit code.** That's one that's taken
   for no listed file and isn't named like one, if its volume has only such statuses at or below its path.
   Whichever cards are judged, these come just before the total:
 
       These rows say that something failed or is missing, but reach no copy:
         Shuttle:mnt/shuttle/A001 (missing at backups/b.csv:4)
 
-  This changes no ruling or exit code. A path can't be guessed, so if that row meant Shuttle's `A001`,
-  **the copies there still count** until you correct it.
-- **A clip that spans cards** has them all in its report's `card` cell, as in `A002+A003`. A card's
-  name with a comma, semicolon or ampersand is refused. A span that's joined in any other way, as in
-  `A002 A003`, is one unknown card, so A002 and A003 are judged without that clip.
-- **A clip's files** are those named after it, or in a folder that is, with or without an extension.
-- **A clip's short name will do.** It also finds a file or a folder whose name goes on with an
-  underscore. So A001C001 finds A001C001_260504_R1AB.mxf, or the frames in A001C001_260504_R1AB, but not
-  A001C0010_260504.mxf, A001C001-2.mov or XA001C001_260504.mxf. A clip is looked for only on the cards
-  that its report gives.
-- **A pickup doesn't stand in for its scene.** Where two clips are reported on a card, and one's name begins
-  with the other's and an underscore, a file there that both find belongs only to the longer. So with SC12
-  and SC12_PU reported, SC12_PU.mov doesn't show that SC12 is there, or hold SC12's other cards.
-- **Report each clip under one name.** A clip that's reported by both its short and its full name will be
-  held, since its files belong to the full name, and the short one is left with no footage.
-- **A file that has a `clip`** belongs to that clip alone, whatever its name. Fill in that column of the
-  listing if your camera names its files in some other way.
-- **A proxy** doesn't show that a clip is on a card, even with a `clip`, but it still needs its copies.
-  That's any file below a folder named Proxy, Proxies, Sub, Thumbnails or THMBNL, in any case. A proxy
-  or sound file elsewhere is still taken for its clip.
-- **A renamed copy** is known by the file that it matches. To have a damaged one named too, give its
-  `source` as `CARD/PATH`. If it's renamed later on its volume, add a row with the new `path`, and the
-  old one in `renamed_from`.
-- **A listing has to be whole.** If a `source` is a file that its card's listing lacks, the card is
-  held. So are the other cards of a clip that the file is part of, for which it's like a listed file with
-  no `clip` and no copies. It never shows that a clip is on a card.
-- **Several rows about one copy** all have to agree with the original, and one has to be verified. To
-  let a later row replace an earlier one, as when a failed copy is made again, give both a `time`,
-  such as `2026-05-04T18:30:00+02:00`. Each row that failed, is missing, doesn't match the original or
-  renames the copy away needs a `verified` row with a later time. A folder's rename doesn't reach the copies
-  below it, so give each of those a row.
-- **Every backup volume** has to be in `devices.csv`, even one that has a device to itself. A `failed` or
-  `missing` row for any other volume is refused. A device's name can't be only punctuation and spaces, as
-  `?` is.
+### Volumes and devices
+
+- **A backup's path** may also start with `/Volumes/VOLUME/` or a drive letter. Rows that start anywhere else
+  aren't known to be about the same copy.
+- **A row is refused if its `path` or `renamed_from` begins with `/Volumes/NAME`,** with either slash, and
+  NAME isn't its volume. That doesn't apply to a `source`. A tape that keeps another drive's paths can leave
+  off the first slash, as in `Volumes/Media/A001/C1.mov`.
+- **A device's name** can't be only punctuation and spaces, as `?` is.
 
 ### Hash lists
 
@@ -135,8 +168,7 @@ and CSV files mix freely. [example-lists/](example-lists) has these:
 
 **Keep each list only under the volume that it was made on.** Lists get dragged along with footage, and
 then say nothing of the new drive. If several below `backups/` have exactly the same text, none of them
-verifies a copy. But one that was carried from a card, or from a volume outside the shoot, is taken at
-its word.
+verifies a copy.
 
 Each `hash` element is a row, cited by the line where it starts. Other elements, such as folders' hashes,
 are ignored, and so is `ascmhl_chain.xml`.
@@ -156,8 +188,6 @@ are ignored, and so is `ascmhl_chain.xml`.
 - **A list is refused** if it's malformed or cut short, has no CARD or VOLUME folder, or has another
   version, another `action` or an absolute path. Below `cards/`, so is one with a failed row or a
   `hashlistreference`, since that listing may be wrong or partial.
-
-[NOTES.md](NOTES.md) has the finer rules.
 
 ## Known limits
 
