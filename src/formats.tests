@@ -1,12 +1,11 @@
 // Writes generated rows both as hash lists and as the CSV files that they stand for, and compares
 // the two answers line by line.
 import ./answers
-import ./helpers { hash_list, md5, sheet, today, xxh }
+import ./helpers { Few, hash_list, md5, sheet, time_cell, today, xxh }
 import ./names { Name }
 import ./sheets { Sheet }
 import ./shoot { Paperwork }
 
-type Few = Int where 0 <= it <= 2
 type Action = original | verified | failed
 
 // Only Media's tool reads its copies back.
@@ -43,21 +42,19 @@ fn Drawn.path(self) -> Text {
   if @is_renamed { "take" } else { "R&D {@file}" }
 }
 
-fn hours_back(hours: Few?) -> Text { hours.map(count => "{today() - 1h * count}") else "" }
-
 fn Drawn.element(self, is_new: Bool) -> Text {
   path = @path().replace("&", "&amp;")
   var inside = if is_new {
     "<path size='5'>{path}</path>"
   } else {
-    "<file>{path}</file><size>5</size><hashdate>{hours_back(@hours_ago[0])}</hashdate>"
+    "<file>{path}</file><size>5</size><hashdate>{time_cell(@hours_ago[0])}</hashdate>"
   }
 
   if is_new and @is_renamed { inside.add("<previousPath>R&amp;D {@file}</previousPath>") }
   for at, checksum in @checksums() {
     name = if at == 0 { "md5" } else if is_new { "xxh64" } else { "xxhash64be" }
     action = @actions[at].map(given => " action='{given.name}'") else ""
-    date = @hours_ago[at].map(hours => " hashdate='{hours_back(hours)}'") else ""
+    date = @hours_ago[at].map(hours => " hashdate='{time_cell(hours)}'") else ""
     inside.add("<{name}{action}{date}>{checksum?.cut(':').1 else ""}</{name}>")
   }
 
@@ -73,7 +70,7 @@ fn Listed.places(self) -> List<Place> {
 
 const folders: [Str] = ["", "A/", "day 1/A/"]
 
-// The row that the ticket gives for this one, in a manifest with the columns of `Day.paperwork`.
+// The CSV row that stands for this one, in a manifest with the columns of `Day.paperwork`.
 fn Listed.csv_row(self, row: Drawn, place: Place) -> Text {
   is_verified = row.actions.has(some(:verified)) or place.volume is :media
   status = if row.actions.has(some(:failed)) {
@@ -88,7 +85,7 @@ fn Listed.csv_row(self, row: Drawn, place: Place) -> Text {
   hours = if @is_new { row.hours_ago.filter_map(given => given).min() } else { row.hours_ago[0] }
   old_path = if @is_new and row.is_renamed { "{folder}R&D {row.file}" } else { "" }
   checksums = row.checksums().filter_map(checksum => checksum).join(" ")
-  "{place.volume.name},{folder}{row.path()},5,{checksums},{status},{hours_back(hours)},{old_path}"
+  "{place.volume.name},{folder}{row.path()},5,{checksums},{status},{time_cell(hours)},{old_path}"
 }
 
 // The card is listed in one hash list, or one CSV file.

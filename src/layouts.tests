@@ -2,7 +2,7 @@
 // with what each copy really is. model.tests is about what later happens at one path, and this is
 // about knowing a copy for what it is, with or without a source.
 import ./answers { Answer }
-import ./helpers { md5, sheet, today, xxh }
+import ./helpers { CopyCount, md5, sheet, today, xxh }
 import ./names { Name }
 import ./shoot { Paperwork, Shoot }
 
@@ -158,7 +158,7 @@ fn Day.copies(self) -> List<Copied> {
   copies + @more.map(copied => copied.settled())
 }
 
-fn Day.answer(self, card: Str, needed: Few, unlisted: [File] = []) -> Answer {
+fn Day.answer(self, card: Str, needed: CopyCount, unlisted: [File] = []) -> Answer {
   listed = File.all.filter(file => not unlisted.has(file))
   files = listed.map(
     file => "{file.card},clip/{file.file_name},{file.size},{md5(file.digest)} {xxh(file.digest)}"
@@ -178,11 +178,9 @@ fn Day.answer(self, card: Str, needed: Few, unlisted: [File] = []) -> Answer {
   answers.answer(shoot.read_shoot(paperwork, today()), [Name(card)], needed)
 }
 
-type Few = Int where 1 <= it <= 3
-
 test "however its copies are laid out, a card passes just when they're on enough drives" (
   day: Day,
-  needed: Few,
+  needed: CopyCount,
 ) {
   good = day.copies().filter(copied => copied.state is :good)
   for card in ["A", "B"] {
@@ -197,7 +195,7 @@ test "however its copies are laid out, a card passes just when they're on enough
 
 test "a card that passes names just the drives that have its own files, and a held one names none" (
   day: Day,
-  needed: Few,
+  needed: CopyCount,
 ) {
   good = day.copies().filter(copied => copied.state is :good)
   for card in ["A", "B"] {
@@ -224,7 +222,7 @@ fn Copied.expected_words(self, card: Str) -> Str? {
 
 test "however they're laid out, just the bad copies of a card's files are named as bad" (
   day: Day,
-  needed: Few,
+  needed: CopyCount,
 ) {
   for card in ["A", "B"] {
     lines = day.answer(card, needed).lines

@@ -1,6 +1,6 @@
 // Acts out a day on set with pretend drives, writes the manifest that each step would leave, and
 // compares the verdicts with what's really on the drives at the end.
-import ./helpers { sheet, today, xxh }
+import ./helpers { CopyCount, sheet, today, xxh }
 import ./names { Name }
 import ./output
 import ./shoot { Paperwork, Shoot }
@@ -174,11 +174,9 @@ fn Day.is_covered(self, card: Str, needed: Int, must_be_verified: Bool) -> Bool 
   })
 }
 
-type Few = Int where 1 <= it <= 3
-
 test "with times, a card passes just when its footage is verified on enough drives" (
   steps: List<Step>,
-  needed: Few,
+  needed: CopyCount,
   is_reversed: Bool,
   roots: List<Root>,
 ) {
@@ -193,7 +191,7 @@ test "with times, a card passes just when its footage is verified on enough driv
 // Without times, nothing shows whether a good copy was written again after it was verified.
 test "without times, a card still never passes unless its footage is on enough drives" (
   steps: List<Step>,
-  needed: Few,
+  needed: CopyCount,
   is_reversed: Bool,
   roots: List<Root>,
 ) {
@@ -206,7 +204,10 @@ test "without times, a card still never passes unless its footage is on enough d
   }
 }
 
-test "every damaged or unverified copy is named under its card" (steps: List<Step>, needed: Few) {
+test "every damaged or unverified copy is named under its card" (
+  steps: List<Step>,
+  needed: CopyCount,
+) {
   day = day_of(steps, has_times: true)
   known = day.as_shoot(is_reversed: false)
   for place, stored in day.drives {

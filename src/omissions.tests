@@ -1,4 +1,4 @@
-import ./helpers { md5, sha1, sheet, today, xxh }
+import ./helpers { Few, Outcome, md5, sha1, sheet, time_cell, today, xxh }
 
 // Whether a copy from this source shows that card A's listing is short. A digest of 9 is no file's.
 fn is_omitted(source: Str, digest: Int) -> Bool {
@@ -47,8 +47,6 @@ test "a source that no path explains is listed only if its row matches a file" {
 
 // Card A's listing has only the first of these.
 type Source = listed | first_unlisted | second_unlisted
-type Outcome = verified | unverified | failed | missing
-type Few = Int where 0 <= it <= 2
 
 data CopyRow {
   path: Few,
@@ -63,8 +61,7 @@ fn CopyRow.text(self) -> Text {
   size = if @has_size or @outcome is :verified | :unverified { "5" } else { "" }
   checksum = if not @has_checksum { "" } else if @source is some(:listed) { xxh(1) } else { xxh(9) }
   source = @source.map(file => "A/{file.name}") else ""
-  time = @hours_ago.map(hours => "{today() - 1h * hours}") else ""
-  "V,{@path},{size},{checksum},{@outcome.name},{source},{time}"
+  "V,{@path},{size},{checksum},{@outcome.name},{source},{time_cell(@hours_ago)}"
 }
 
 test "just the sources that a listing lacks are found, whatever else their rows say" (

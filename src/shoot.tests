@@ -4,11 +4,9 @@ import io
 import system { FakeDisk }
 import ./checksums { Checksum }
 import ./folder
-import ./helpers { today, xxh }
+import ./helpers { Few, Outcome, time_cell, today, xxh }
 
 with Fs, Disk, FileInfo, FileControl = FakeDisk.new()
-
-type Few = Int where 0 <= it <= 2
 
 table Separator | text: Str {
   comma         | ","
@@ -123,8 +121,6 @@ test "every clip of a report reaches the shoot" (rows: List<ClipRow>, style: Sty
   expect found.sorted() == written.sorted()
 }
 
-type Outcome = verified | unverified | failed | missing
-
 data CopyRow {
   sheet: Few,
   volume: Spelled,
@@ -138,7 +134,7 @@ data CopyRow {
 }
 
 fn CopyRow.checksum(self) -> Text { @digest.map(digest => xxh(digest + 1)) else "" }
-fn CopyRow.time(self) -> Text { @hours_ago.map(hours => "{today() - 1h * hours}") else "" }
+fn CopyRow.time(self) -> Text { time_cell(@hours_ago) }
 
 test "every row of a manifest reaches its backup" (rows: List<CopyRow>, style: Style) {
   var placed = List<Placed>(), written = List<Text>()

@@ -1,7 +1,7 @@
 // Draws rows that go wherever a wrangler might send them, and checks that no loss is dropped
 // without a word.
 import ./answers
-import ./helpers { hash_list, refusal, sheet, today, xxh }
+import ./helpers { Few, Outcome, hash_list, refusal, sheet, time_cell, today, xxh }
 import ./names { Name }
 import ./sheets { Sheet }
 import ./shoot { Paperwork }
@@ -28,10 +28,6 @@ fn named_in(manifests: [Sheet]) -> List<Text> {
   lines[at + 1..lines.size - 2]
 }
 
-type Outcome = verified | unverified | failed | missing
-
-fn Outcome.is_loss(self) -> Bool { self is :failed | :missing }
-
 // A path is known if it's a listed file's, or has the name of one.
 table Spot  | path: Str      | is_known: Bool {
   top       | "E:"           | false
@@ -55,14 +51,12 @@ table Volume | is_listed: Bool {
   c          | false
 }
 
-type Few = Int where 0 <= it <= 2
-
 // A row that `is_clip` has the content of a.mov.
 data Drawn { volume: Volume, spot: Spot, outcome: Outcome, is_clip: Bool, hours_ago: Few? }
 
 fn Drawn.text(self) -> Text {
-  time = @hours_ago.map(hours => "{today() - 1h * hours}") else ""
-  "{@volume.name},{@spot.path},5,{xxh(if @is_clip { 1 } else { 9 })},{@outcome.name},{time}"
+  checksum = xxh(if @is_clip { 1 } else { 9 })
+  "{@volume.name},{@spot.path},5,{checksum},{@outcome.name},{time_cell(@hours_ago)}"
 }
 
 // The manifests aren't in order of name, since that needn't be the order in which they're read.

@@ -1,4 +1,4 @@
-import ./helpers { sheet, today, xxh }
+import ./helpers { Few, Outcome, sheet, time_cell, today, xxh }
 import ./shoot { Paperwork }
 
 // Card A has the files 1.mov and 2.mov, and card B has 3.mov, which continues clip 2. Media and
@@ -146,13 +146,10 @@ test "a clip passes just when each card has its footage, and all of its files ar
   for card in ["A", "B"] { expect judge(known, Name(card), 1).is_safe() == is_safe }
 }
 
-type Outcome = verified | unverified | failed | missing
-type Few = Int where 0 <= it <= 2
 data Check { outcome: Outcome, is_intact: Bool, hours_ago: Few? }
 
 fn Check.cells(self) -> Text {
-  time = @hours_ago.map(hours => "{today() - 1h * hours}") else ""
-  "5,{xxh(if @is_intact { 1 } else { 9 })},{@outcome.name},{time}"
+  "5,{xxh(if @is_intact { 1 } else { 9 })},{@outcome.name},{time_cell(@hours_ago)}"
 }
 
 test "a good copy of identical files counts for each, whatever became of the others" (
