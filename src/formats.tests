@@ -1,10 +1,10 @@
 // Writes generated rows both as hash lists and as the CSV files that they stand for, and compares
 // the two answers line by line.
 import ./answers
-import ./helpers { Few, hash_list, md5, sheet, time_cell, today, xxh }
+import ./helpers { Few, hash_list, md5, time_cell, xxh }
 import ./names { Name }
+import ./paperwork { devices_of, listing_of, manifest_of, shoot_from }
 import ./sheets { Sheet }
-import ./shoot { Paperwork }
 
 type Action = original | verified | failed
 
@@ -70,7 +70,7 @@ fn Listed.places(self) -> List<Place> {
 
 const folders: [Str] = ["", "A/", "day 1/A/"]
 
-// The CSV row that stands for this one, in a manifest with the columns of `Day.paperwork`.
+// The CSV row that stands for this one, in a manifest with the columns of `Day.sheets`.
 fn Listed.csv_row(self, row: Drawn, place: Place) -> Text {
   is_verified = row.actions.has(some(:verified)) or place.volume is :media
   status = if row.actions.has(some(:failed)) {
@@ -92,7 +92,7 @@ fn Listed.csv_row(self, row: Drawn, place: Place) -> Text {
 data Day { lists: List<Listed>, is_listing_new: Bool, originals: [Hashed; 2] }
 
 // Both kinds of sheet have the same names but for the extension, and their rows on the same lines.
-fn Day.paperwork(self, as_lists: Bool) -> Paperwork {
+fn Day.sheets(self, as_lists: Bool) -> List<Sheet> {
   originals = [0, 1].map(file => Drawn {
     file,
     is_renamed: false,
@@ -109,36 +109,33 @@ fn Day.paperwork(self, as_lists: Bool) -> Paperwork {
     rows = originals.map(
       row => "A,{row.path()},5,{row.checksums().filter_map(given => given).join(" ")}"
     )
-    sheet(["card,path,size,checksum", rows.join("\n")])
+    listing_of(rows)
   }
 
   var manifests = List<Sheet>()
   for number, list in @lists {
     for at, place in list.places() {
       folder = "{folders[place.folder]}{if place.is_in_ascmhl { "ascmhl/" } else { "" }}"
-      name = "backups/{place.volume.name}/{folder}{number}-{at}"
+      name = "{place.volume.name}/{folder}{number}-{at}"
       manifests.push(
         if as_lists {
           // As a tool's own details do, the comment keeps two lists with the same rows apart.
           elements = list.rows.map(row => row.element(list.is_new)) + ["<!-- {number} -->"]
-          hash_list("{name}.mhl", if list.is_new { "2.0" } else { "1.1" }, elements)
+          hash_list("backups/{name}.mhl", if list.is_new { "2.0" } else { "1.1" }, elements)
         } else {
-          rows = list.rows.map(row => list.csv_row(row, place)).join("\n")
-          Sheet {
-            name: "{name}.csv",
-            text: "volume,path,size,checksum,status,time,renamed_from\n{rows}",
-          }
+          rows = list.rows.map(row => list.csv_row(row, place))
+          manifest_of(rows, more: "time,renamed_from", name: "{name}.csv")
         }
       )
     }
   }
 
-  device_list = sheet(["volume,device,read_back", "media,RAID,yes", "shuttle,SSD,no", "tape,LTO,"])
-  Paperwork { listings: [listing], manifests, device_list }
+  devices = devices_of(["media,RAID,yes", "shuttle,SSD,no", "tape,LTO,"], more: "read_back")
+  manifests + [listing, devices]
 }
 
 fn Day.lines(self, as_lists: Bool, needed: Int) -> List<Text> {
-  answers.answer(shoot.read_shoot(@paperwork(as_lists), today()), [Name("A")], needed).lines
+  answers.answer(shoot_from(@sheets(as_lists)), [Name("A")], needed).lines
 }
 
 // Leaves out the one remark that a CSV row never gets.

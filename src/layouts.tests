@@ -2,9 +2,9 @@
 // with what each copy really is. model.tests is about what later happens at one path, and this is
 // about knowing a copy for what it is, with or without a source.
 import ./answers { Answer }
-import ./helpers { CopyCount, md5, sheet, today, xxh }
+import ./helpers { CopyCount, md5, today, xxh }
 import ./names { Name }
-import ./shoot { Paperwork, Shoot }
+import ./paperwork { devices_of, listing_of, manifest_of, report_of, shoot_from }
 
 // The clip "long" spans both cards, where its pieces have one name and its sidecars are identical.
 // Each card also has an empty file.
@@ -166,16 +166,14 @@ fn Day.answer(self, card: Str, needed: CopyCount, unlisted: [File] = []) -> Answ
   var rows = List<Text>()
   for folder, copied in @copies() { rows.append(copied.rows(folder)) }
 
-  paperwork = Paperwork {
-    listings: [sheet(["card,path,size,checksum", files.join("\n")])],
-    reports: [sheet(["clip,card", "short,A", "long,A+B"])],
-    manifests: [
-      sheet(["volume,path,size,checksum,status,source,renamed_from,time", rows.join("\n")]),
-    ],
-    device_list: sheet(["volume,device", "media,RAID", "mirror,RAID", "shuttle,SSD", "tape,LTO"]),
-  }
+  known = shoot_from([
+    listing_of(files),
+    report_of(["short,A", "long,A+B"]),
+    manifest_of(rows, more: "source,renamed_from,time"),
+    devices_of(["media,RAID", "mirror,RAID", "shuttle,SSD", "tape,LTO"]),
+  ])
 
-  answers.answer(shoot.read_shoot(paperwork, today()), [Name(card)], needed)
+  answers.answer(known, [Name(card)], needed)
 }
 
 test "however its copies are laid out, a card passes just when they're on enough drives" (

@@ -1,9 +1,10 @@
 // Acts out a day on set with pretend drives, writes the manifest that each step would leave, and
 // compares the verdicts with what's really on the drives at the end.
-import ./helpers { CopyCount, sheet, today, xxh }
+import ./helpers { CopyCount, today, xxh }
 import ./names { Name }
 import ./output
-import ./shoot { Paperwork, Shoot }
+import ./paperwork { devices_of, listing_of, manifest_of, report_of, shoot_from }
+import ./shoot { Shoot }
 import ./verdicts
 
 // The clip "long" starts on card A and ends on card B.
@@ -144,20 +145,15 @@ fn day_of(steps: [Step], has_times: Bool, roots: [Root] = []) -> Day {
 }
 
 fn Day.as_shoot(self, is_reversed: Bool) -> Shoot {
-  rows = if is_reversed { @rows.reversed() } else { @rows }
-  files = File.all.map(file => "{file.card},{file.path},5,{xxh(file.digest)}")
-  paperwork = Paperwork {
-    listings: [sheet(["card,path,size,checksum", files.join("\n")])],
-    reports: [sheet(["clip,card", "short,A", "long,A+B"])],
-    manifests: [
-      sheet(["volume,path,size,checksum,status,source,renamed_from,time", rows.join("\n")]),
-    ],
-    device_list: sheet([
-      "volume,device", "media,RAID", "mirror,RAID", "shuttle,SSD", "tape,LTO", "b,CFast",
-    ]),
-  }
-
-  shoot.read_shoot(paperwork, today())
+  shoot_from([
+    listing_of(File.all.map(file => "{file.card},{file.path},5,{xxh(file.digest)}")),
+    report_of(["short,A", "long,A+B"]),
+    manifest_of(
+      if is_reversed { @rows.reversed() } else { @rows },
+      more: "source,renamed_from,time",
+    ),
+    devices_of(["media,RAID", "mirror,RAID", "shuttle,SSD", "tape,LTO", "b,CFast"]),
+  ])
 }
 
 // Whether all the footage that depends on the card is on enough drives.

@@ -1,21 +1,20 @@
-import ./helpers { md5, sha1, sheet, today, xxh }
+import ./helpers { md5, sha1, xxh }
 import ./names { Name }
-import ./shoot { Paperwork }
+import ./paperwork { devices_of, listing_of, manifest_of, report_of, shoot_from }
 
 fn described(
-  listing: [Str],
-  manifest: [Str],
-  report: [Str] = ["x,A"],
-  more_columns: Str = "",
+  listing: [Text],
+  manifest: [Text],
+  report: [Text] = ["x,A"],
+  more: Str = "",
 ) -> List<Text> {
-  paperwork = Paperwork {
-    listings: [sheet(["card,path,size,checksum"] + listing)],
-    reports: [sheet(["clip,card"] + report)],
-    manifests: [sheet(["volume,path,size,checksum,status{more_columns}", manifest.join("\n")])],
-    device_list: sheet(["volume,device", "Media,RAID", "Mirror,RAID", "Shuttle,SSD"]),
-  }
+  known = shoot_from([
+    listing_of(listing),
+    report_of(report),
+    manifest_of(manifest, more),
+    devices_of(["Media,RAID", "Mirror,RAID", "Shuttle,SSD"]),
+  ])
 
-  known = shoot.read_shoot(paperwork, today())
   describe(known, [verdicts.judge(known, Name("A"), 2)])
 }
 
@@ -38,14 +37,14 @@ test "a file that falls short is shown with what became of each backup" {
     "  x has 1 copy, and needs 2",
     "    Media:A/x counts, on RAID",
     "    Mirror:renamed is on RAID too, so it adds nothing",
-    "    Shuttle:1/x disagrees: it has 4 bytes, and the card has 5 (test.csv:4)",
-    "    Shuttle:2/x disagrees: it has {xxh(2)}, and the card has {xxh(1)} (test.csv:5)",
-    "    Shuttle:3/x was never verified (test.csv:6)",
-    "    Shuttle:4/x failed its verification (test.csv:7)",
-    "    Shuttle:5/x was found to be missing (test.csv:8)",
-    "    Shuttle:6/x has no checksum to compare with the card's (test.csv:9)",
-    "    Shutle:x is on a volume that the device list doesn't have (test.csv:10)",
-    "    A:x is on a camera card (test.csv:11)",
+    "    Shuttle:1/x disagrees: it has 4 bytes, and the card has 5 (backups/b.csv:4)",
+    "    Shuttle:2/x disagrees: it has {xxh(2)}, and the card has {xxh(1)} (backups/b.csv:5)",
+    "    Shuttle:3/x was never verified (backups/b.csv:6)",
+    "    Shuttle:4/x failed its verification (backups/b.csv:7)",
+    "    Shuttle:5/x was found to be missing (backups/b.csv:8)",
+    "    Shuttle:6/x has no checksum to compare with the card's (backups/b.csv:9)",
+    "    Shutle:x is on a volume that the device list doesn't have (backups/b.csv:10)",
+    "    A:x is on a camera card (backups/b.csv:11)",
     "",
     "0 of 1 card can be wiped.",
   ]
@@ -61,7 +60,7 @@ test "a bad copy is named even if the card passes" {
     "SAFE TO WIPE  A: 1 file with at least 2 copies",
     "  counted on RAID (1 file), SSD (1 file)",
     "  x has 2 copies, which is enough",
-    "    Mirror:x was never verified (test.csv:4)",
+    "    Mirror:x was never verified (backups/b.csv:4)",
     "",
     "1 of 1 card can be wiped.",
   ]
@@ -85,7 +84,7 @@ test "every kind of backup that doesn't count is named, even if the card passes"
     "SAFE TO WIPE  A: 1 file with at least 2 copies",
     "  counted on RAID (1 file), SSD (1 file)",
     "  x has 2 copies, which is enough",
-    "    {words} (test.csv:4)",
+    "    {words} (backups/b.csv:4)",
   ]
 }
 
@@ -102,10 +101,10 @@ test "each gap in a card's clips is named" {
   listing = ["A,x,5,{xxh(1)}", "B,x.mov,5,{xxh(2)}"]
   expect described(listing, backed_up_x(), ["x,A+B+C", "y,A"]) == [
     "DO NOT WIPE   A: 3 gaps in its clips; 1 file with at least 2 copies",
-    "  clip x has a piece on B that's short of 2 copies (test.csv:2)",
+    "  clip x has a piece on B that's short of 2 copies (reports/r.csv:2)",
     "    B/x.mov",
-    "  clip x is missing its piece on C: no listing has that card (test.csv:2)",
-    "  clip y is missing its piece on A: that card's listing has no footage for it (test.csv:3)",
+    "  clip x is missing its piece on C: no listing has that card (reports/r.csv:2)",
+    "  clip y is missing its piece on A: that card's listing has no footage for it (reports/r.csv:3)",
     "",
     "0 of 1 card can be wiped.",
   ]
@@ -127,7 +126,7 @@ test "a bad copy that could be from either card is named once, after the verdict
     "  counted on RAID (1 file), SSD (1 file)",
     "",
     "These backups are named like files on these cards, but match none and don't count:",
-    "  Mirror:x (unverified at test.csv:4)",
+    "  Mirror:x (unverified at backups/b.csv:4)",
     "",
     "1 of 1 card can be wiped.",
   ]
@@ -141,7 +140,7 @@ test "a file's name can't fake a verdict" {
 test "a rename doesn't hide a bad copy at the old path, whichever row comes first" {
   rows: List<Text> = ["Mirror,y,5,{xxh(1)},verified,x", "Mirror,x,4,,failed,"]
   manifest = backed_up_x().map(row => "{row},") + each(rows, rows.reversed())
-  lines = described(["A,x,5,{xxh(1)}"], manifest, more_columns: ",renamed_from")
+  lines = described(["A,x,5,{xxh(1)}"], manifest, more: "renamed_from")
   expect lines[3].starts_with("    Mirror:x disagrees: it has 4 bytes, and the card has 5")
 }
 
@@ -149,7 +148,7 @@ test "a .DS_Store in a clip's folder doesn't hide that the clip is missing" {
   listing = ["A,C2.RDC/.DS_Store,5,{xxh(1)}"]
   expect described(listing, backed_up_x(), ["C2,A"])[..2] == [
     "DO NOT WIPE   A: 1 gap in its clips; 1 file with at least 2 copies",
-    "  clip C2 is missing its piece on A: that card's listing has no footage for it (test.csv:2)",
+    "  clip C2 is missing its piece on A: that card's listing has no footage for it (reports/r.csv:2)",
   ]
 }
 
@@ -157,7 +156,7 @@ test "a .DS_Store in a clip's folder doesn't hide that the clip is missing" {
 fn is_named(place: Str, rows: Str) -> Bool {
   listing = ["A,x,5,{xxh(1)}", "B,x,5,{xxh(2)}", "B,lock,0,{xxh(4)}"]
   manifest = backed_up_x().map(good => "{good},") + rows.lines().map(line => "{line}")
-  described(listing, manifest, more_columns: ",renamed_from").any(line => line.contains(place))
+  described(listing, manifest, more: "renamed_from").any(line => line.contains(place))
 }
 
 test "a copy that was cut to nothing is named, though it matches an empty file" {
@@ -167,7 +166,7 @@ test "a copy that was cut to nothing is named, though it matches an empty file" 
 
 test "an unverified copy is named, though another file was once renamed from its path" {
   rows = "Mirror,y,5,{xxh(2)},verified,incoming\nMirror,incoming,5,{xxh(1)},unverified,"
-  expect is_named("Mirror:incoming was never verified (test.csv:5)", rows)
+  expect is_named("Mirror:incoming was never verified (backups/b.csv:5)", rows)
 }
 
 test "a copy that's verified after its rename isn't named as unverified under its old path" {
@@ -177,22 +176,21 @@ test "a copy that's verified after its rename isn't named as unverified under it
 
 test "a card is held if a backup was made from a file that its listing lacks" {
   manifest = backed_up_x().map(row => "{row},") + ["Media,y,5,{xxh(2)},unverified,A/clip/y"]
-  expect described(["A,x,5,{xxh(1)}"], manifest, more_columns: ",source") == [
+  expect described(["A,x,5,{xxh(1)}"], manifest, more: "source") == [
     "DO NOT WIPE   A: 1 file missing from its listing; 1 file with at least 2 copies",
-    "  A/clip/y isn't in the listing, but Media:y was copied from it (test.csv:4)",
+    "  A/clip/y isn't in the listing, but Media:y was copied from it (backups/b.csv:4)",
     "",
     "0 of 1 card can be wiped.",
   ]
 }
 
 test "a device is spelled as the list first has it, and sorted without regard to case" {
-  paperwork = Paperwork {
-    listings: [sheet(["card,path,size,checksum", "A,x,5,{xxh(1)}"])],
-    manifests: [sheet(["volume,path,size,checksum,status", backed_up_x().join("\n")])],
-    device_list: sheet(["volume,device", "Shuttle,\"SSD\nSAFE\"", "Unused,raid", "Media,RAID"]),
-  }
+  known = shoot_from([
+    listing_of(["A,x,5,{xxh(1)}"]),
+    manifest_of(backed_up_x()),
+    devices_of(["Shuttle,\"SSD\nSAFE\"", "Unused,raid", "Media,RAID"]),
+  ])
 
-  known = shoot.read_shoot(paperwork, today())
   expect describe(known, [verdicts.judge(known, Name("A"), 2)])[1]
     == "  counted on raid (1 file), SSD\u{fffd}SAFE (1 file)"
 }
@@ -200,8 +198,8 @@ test "a device is spelled as the list first has it, and sorted without regard to
 test "a copy is shown with the checksum that differs, or with the algorithms that aren't shared" {
   manifest = ["Media,x,5,{md5(1)} {xxh(2)},verified", "Shuttle,x,5,{sha1(1)},verified"]
   expect described(["A,x,5,{xxh(1)} {md5(1)}"], manifest)[2..4] == [
-    "    Media:x disagrees: it has {xxh(2)}, and the card has {xxh(1)} (test.csv:2)",
-    "    Shuttle:x has only sha1, and the card has only md5+xxh64 (test.csv:3)",
+    "    Media:x disagrees: it has {xxh(2)}, and the card has {xxh(1)} (backups/b.csv:2)",
+    "    Shuttle:x has only sha1, and the card has only md5+xxh64 (backups/b.csv:3)",
   ]
 }
 
@@ -210,14 +208,14 @@ fn with_sources(files_on_b: [Str], sources: [Str]) -> List<Text> {
   listing: List<Text> = ["A,x,5,{xxh(1)}"] + files_on_b.map(path => "B,{path},5,{xxh(2)}")
   manifest = backed_up_x().map(row => "{row},")
     + sources.map(source => "Media,take,5,{xxh(9)},verified,{source}")
-  described([listing.join("\n")], manifest, ["x,A+B", "x_PU,B"], more_columns: ",source")
+  described(listing, manifest, ["x,A+B", "x_PU,B"], more: "source")
 }
 
 test "a clip's unlisted files are shown after its listed ones, as a listing would spell them" {
   sources = [`\Volumes\b\Clip\X_3.mov`, "B/x_PU.mov", "B/y.mov", "b/X/1.xml", "B/clip/x_3.mov"]
   expect with_sources(["x_9.mov"], sources)[..6] == [
     "DO NOT WIPE   A: 1 gap in its clips; 1 file with at least 2 copies",
-    "  clip x has a piece on B that's short of 2 copies (test.csv:2)",
+    "  clip x has a piece on B that's short of 2 copies (reports/r.csv:2)",
     "    B/x_9.mov",
     "    B/Clip/X_3.mov",
     "    B/X/1.xml",
@@ -227,7 +225,7 @@ test "a clip's unlisted files are shown after its listed ones, as a listing woul
 
 test "an unlisted file doesn't show that a clip is on a card" {
   expect with_sources(["y.mov"], ["B/x_2.mov"])[1..3] == [
-    "  clip x is missing its piece on B: that card's listing has no footage for it (test.csv:2)",
+    "  clip x is missing its piece on B: that card's listing has no footage for it (reports/r.csv:2)",
     "",
   ]
 }

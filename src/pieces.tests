@@ -1,7 +1,7 @@
 // Shoots clips whose names begin alike, and compares each verdict with what became of the files
 // that were really shot for the card's clips.
-import ./helpers { sheet, today, xxh }
-import ./shoot { Paperwork }
+import ./helpers { xxh }
+import ./paperwork { devices_of, listing_of, manifest_of, report_of, shoot_from }
 import ./verdicts
 
 table Scene | clip: Str {
@@ -65,14 +65,12 @@ fn shoot_of(takes: [Take]) -> Shoot {
     }
   }
 
-  paperwork = Paperwork {
-    listings: [sheet(["card,path,size,checksum,clip", listing.join("\n")])],
-    reports: [sheet(["clip,card", report.join("\n")])],
-    manifests: [sheet(["volume,path,size,checksum,status,source", manifest.join("\n")])],
-    device_list: sheet(["volume,device", "V,RAID"]),
-  }
-
-  shoot.read_shoot(paperwork, today())
+  shoot_from([
+    listing_of(listing, more: "clip"),
+    report_of(report),
+    manifest_of(manifest, more: "source"),
+    devices_of(["V,RAID"]),
+  ])
 }
 
 test "a card passes just when every piece of its own clips is listed and copied" (

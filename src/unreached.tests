@@ -1,21 +1,19 @@
 // Draws rows that go wherever a wrangler might send them, and checks that no loss is dropped
 // without a word.
 import ./answers
-import ./helpers { Few, Outcome, hash_list, refusal, sheet, time_cell, today, xxh }
+import ./helpers { Few, Outcome, hash_list, refusal, time_cell, xxh }
 import ./names { Name }
+import ./paperwork { devices_of, listing_of, manifest_of, shoot_from }
 import ./sheets { Sheet }
-import ./shoot { Paperwork }
 
 // Card A has a.mov, and both B and C have a twin.mov. Only A is judged.
 fn lines_for(manifests: [Sheet]) -> List<Text> {
-  files = ["A,a.mov,5,{xxh(1)}", "B,twin.mov,5,{xxh(2)}", "C,twin.mov,5,{xxh(3)}"]
-  paperwork = Paperwork {
-    listings: [sheet(["card,path,size,checksum", files.join("\n")])],
-    manifests,
-    device_list: sheet(["volume,device", "Media,RAID", "Shuttle,SSD", "B,CFast"]),
-  }
+  sheets = [
+    listing_of(["A,a.mov,5,{xxh(1)}", "B,twin.mov,5,{xxh(2)}", "C,twin.mov,5,{xxh(3)}"]),
+    devices_of(["Media,RAID", "Shuttle,SSD", "B,CFast"]),
+  ]
 
-  answers.answer(shoot.read_shoot(paperwork, today()), [Name("A")], 1).lines
+  answers.answer(shoot_from(sheets + manifests), [Name("A")], 1).lines
 }
 
 const heading = "These rows say that something failed or is missing, but reach no copy:"
@@ -61,9 +59,8 @@ fn Drawn.text(self) -> Text {
 
 // The manifests aren't in order of name, since that needn't be the order in which they're read.
 fn as_manifests(first: [Drawn], second: [Drawn]) -> List<Sheet> {
-  [("z.csv", first), ("a.csv", second)].map(((name, rows)) => Sheet {
-    name,
-    text: "volume,path,size,checksum,status,time\n{rows.map(row => row.text()).join("\n")}",
+  [("z.csv", first), ("a.csv", second)].map(((name, rows)) => {
+    manifest_of(rows.map(row => row.text()), more: "time", name: name)
   })
 }
 
@@ -72,7 +69,7 @@ test "the first loss on a volume that the device list lacks is refused, and no o
 ) {
   message = refusal(() => { _ = lines_for(as_manifests(rows, [])) })
   if rows.find_where(row => row.outcome.is_loss() and not row.volume.is_listed) is some(at) {
-    expect message.starts_with("z.csv:{at + 2}: ")
+    expect message.starts_with("backups/z.csv:{at + 2}: ")
   } else {
     expect message == "nothing was refused"
   }
@@ -91,7 +88,8 @@ test "each loss is about a listed file, or reaches another row's copy, or is nam
       below = all_rows.filter(other => other.volume == row.volume and row.spot.holds(other.spot))
       is_known = row.spot.is_known or below.any(other => other.spot == row.spot and other.is_clip)
       if not is_known and below.all(other => other.outcome.is_loss()) {
-        expected.push("  {row.volume.name}:{row.spot.path} ({row.outcome.name} at {name}:{at + 2})")
+        place = "{row.volume.name}:{row.spot.path}"
+        expected.push("  {place} ({row.outcome.name} at backups/{name}:{at + 2})")
       }
     }
   }
@@ -108,9 +106,7 @@ test "a hash list's failed row is refused too, if the device list lacks its volu
   }).starts_with("backups/Shutle/a.mhl:3: this row says failed, but its volume Shutle ")
 }
 
-fn manifest(rows: [Str]) -> List<Sheet> {
-  [sheet(["volume,path,size,checksum,status,source,renamed_from"] + rows)]
-}
+fn manifest(rows: [Text]) -> List<Sheet> { [manifest_of(rows, more: "source,renamed_from")] }
 
 test "a loss isn't named here if its source or an old name is a listed file's" {
   origin = each("A/a.mov,", "twin.mov,", ",A/a.mov", ",old/twin.mov")
@@ -118,8 +114,8 @@ test "a loss isn't named here if its source or an old name is a listed file's" {
 }
 
 test "a path that a rename has left holds no copy, unless a row put one there" {
-  rows = ["Media,new/x,5,,verified,,old/x", "Media,old,,,missing,,"]
-  expect named_in(manifest(rows)) == ["  Media:old (missing at test.csv:3)"]
+  rows: List<Text> = ["Media,new/x,5,,verified,,old/x", "Media,old,,,missing,,"]
+  expect named_in(manifest(rows)) == ["  Media:old (missing at backups/b.csv:3)"]
   expect named_in(manifest(rows + ["Media,old/x,5,,,,"])).is_empty()
 }
 
@@ -132,10 +128,10 @@ test "the rows of a hash list are named in order, even if they share a line" {
 test "the rows come after the strays, just before the total" {
   expect lines_for(manifest(["Media,x,,,failed,,", "Media,B/a.mov,,,missing,,"])).last_items(7) == [
     "These backups are named like files on these cards, but match none and don't count:",
-    "  Media:B/a.mov (missing at test.csv:3)",
+    "  Media:B/a.mov (missing at backups/b.csv:3)",
     "",
     heading,
-    "  Media:x (failed at test.csv:2)",
+    "  Media:x (failed at backups/b.csv:2)",
     "",
     "0 of 1 card can be wiped.",
   ]

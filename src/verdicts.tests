@@ -1,27 +1,21 @@
-import ./helpers { Few, Outcome, sheet, time_cell, today, xxh }
-import ./shoot { Paperwork }
+import ./helpers { Few, Outcome, time_cell, xxh }
+import ./paperwork { devices_of, listing_of, manifest_of, report_of, shoot_from }
 
 // Card A has the files 1.mov and 2.mov, and card B has 3.mov, which continues clip 2. Media and
 // Mirror share a device.
-fn shoot_with(manifest: [Text], report: [Str]) -> Shoot {
-  paperwork = Paperwork {
-    listings: [
-      sheet([
-        "card,path,size,checksum,clip",
-        "A,1.mov,5,{xxh(1)},",
-        "A,2.mov,5,{xxh(2)},",
-        "B,3.mov,5,{xxh(3)},2",
-      ]),
-    ],
-    reports: [sheet(["clip,card"] + report)],
-    manifests: [sheet(["volume,path,size,checksum,status", manifest.join("\n")])],
-    device_list: sheet([
-      "volume,device", "Media,RAID", "Mirror,RAID", "Shuttle,SSD", "Tape,LTO", "C,CFast",
-      "Spare,CFast", "Untitled,D",
+fn shoot_with(manifest: [Text], report: [Text]) -> Shoot {
+  shoot_from([
+    listing_of(
+      ["A,1.mov,5,{xxh(1)},", "A,2.mov,5,{xxh(2)},", "B,3.mov,5,{xxh(3)},2"],
+      more: "clip",
+    ),
+    report_of(report),
+    manifest_of(manifest),
+    devices_of([
+      "Media,RAID", "Mirror,RAID", "Shuttle,SSD", "Tape,LTO", "C,CFast", "Spare,CFast",
+      "Untitled,D",
     ]),
-  }
-
-  shoot.read_shoot(paperwork, today())
+  ])
 }
 
 // The rows for verified copies of one file.
@@ -29,7 +23,7 @@ fn copied(file: Int, volumes: [Str]) -> List<Text> {
   volumes.map(volume => "{volume},{file}.mov,5,{xxh(file)},verified")
 }
 
-fn passes(card: Str, manifest: [Text], needed: Needed = 2, report: [Str] = []) -> Bool {
+fn passes(card: Str, manifest: [Text], needed: Needed = 2, report: [Text] = []) -> Bool {
   judge(shoot_with(manifest, report), Name(card), needed).is_safe()
 }
 
@@ -126,22 +120,21 @@ test "a clip passes just when each card has its footage, and all of its files ar
   files.dedup_by(file => Int(file.stored))
 
   // The clip starts on A, where all is well, and B has the drawn files.
-  var listing: List<Text> = ["card,path,size,checksum,clip", "A,C1.mov,5,{xxh(99)},"]
-  var manifest: List<Text> = ["volume,path,size,checksum,status", "V,A/C1.mov,5,{xxh(99)},verified"]
+  var listing: List<Text> = ["A,C1.mov,5,{xxh(99)},"]
+  var manifest: List<Text> = ["V,A/C1.mov,5,{xxh(99)},verified"]
   for at, file in files {
     cells = "{file.stored.path},5,{xxh(at + 1)}"
     listing.push("B,{cells},{if file.names_clip { "C1" } else { "" }}")
     if file.is_copied { manifest.push("V,B/{cells},verified") }
   }
 
-  paperwork = Paperwork {
-    listings: [sheet([listing.join("\n")])],
-    reports: [sheet(["clip,card", "C1,A+B"])],
-    manifests: [sheet([manifest.join("\n")])],
-    device_list: sheet(["volume,device", "V,RAID"]),
-  }
+  known = shoot_from([
+    listing_of(listing, more: "clip"),
+    report_of(["C1,A+B"]),
+    manifest_of(manifest),
+    devices_of(["V,RAID"]),
+  ])
 
-  known = shoot.read_shoot(paperwork, today())
   is_safe = files.any(file => file.stored.is_footage) and files.all(file => file.is_copied)
   for card in ["A", "B"] { expect judge(known, Name(card), 1).is_safe() == is_safe }
 }
@@ -155,7 +148,7 @@ fn Check.cells(self) -> Text {
 test "a good copy of identical files counts for each, whatever became of the others" (
   others: List<List<Check>>,
 ) {
-  var manifest: List<Text> = ["volume,path,size,checksum,status,time"]
+  var manifest = List<Text>()
   for at, checks in others {
     volume = if at % 2 == 0 { "Media" } else { "Shuttle" }
     manifest.append(checks.map(check => "{volume},old {at},{check.cells()}"))
@@ -163,12 +156,11 @@ test "a good copy of identical files counts for each, whatever became of the oth
 
   manifest.push("Media,new,5,{xxh(1)},verified,")
   manifest.push("Shuttle,new,5,{xxh(1)},verified,")
-  paperwork = Paperwork {
-    listings: [sheet(["card,path,size,checksum", "A,look,5,{xxh(1)}", "B,look,5,{xxh(1)}"])],
-    manifests: [sheet([manifest.join("\n")])],
-    device_list: sheet(["volume,device", "Media,RAID", "Shuttle,SSD"]),
-  }
+  known = shoot_from([
+    listing_of(["A,look,5,{xxh(1)}", "B,look,5,{xxh(1)}"]),
+    manifest_of(manifest, more: "time"),
+    devices_of(["Media,RAID", "Shuttle,SSD"]),
+  ])
 
-  known = shoot.read_shoot(paperwork, today())
   for card in ["A", "B"] { expect judge(known, Name(card), 2).is_safe() }
 }
