@@ -1,6 +1,27 @@
 // These tests run the real main on a simulated machine.
 import server/scenarios { CommandResult, run_command, start_command, write_file }
 import ./helpers { md5, sha1, xxh }
+import ./sheets { Sheet }
+import ./command/samples { on_both_drives }
+
+// Plays the scene on a machine that has the sheets in the folder `shoot`.
+pub fn in_shoot(sheets: [Sheet], scene: fn()) {
+  scenarios.run(main, autostart: false, () => {
+    for sheet in sheets { add_to_shoot(sheet) }
+    scene()
+  })
+}
+
+// This replaces any sheet with the same name.
+pub fn add_to_shoot(sheet: Sheet) { write_file("shoot/{sheet.name}", sheet.text) }
+
+pub fn expect_run(sheets: [Sheet], args: Str, expected: CommandResult) {
+  in_shoot(sheets, () => { expect run_command(args) == expected })
+}
+
+pub fn refused(message: Str) -> CommandResult {
+  CommandResult { exit_code: 2, stderr: "safe-to-wipe: {message}\n" }
+}
 
 const listing_header = "card,path,size,checksum\n"
 const manifest_header = "volume,path,size,checksum,status\n"
@@ -31,10 +52,6 @@ const a_is_safe = """
   1 of 1 card can be wiped.
 
   """
-
-fn refused(message: Str) -> CommandResult {
-  CommandResult { exit_code: 2, stderr: "safe-to-wipe: {message}\n" }
-}
 
 test "every card gets a verdict, and one that isn't safe makes the exit code 1" with scenarios {
   stdout = """
@@ -192,112 +209,6 @@ fn Small.expect_run(self, args: Str, expected: CommandResult) {
     write_file("shoot/devices.csv", "volume,device\n" + @devices.join("\n"))
     expect run_command(args) == expected
   })
-}
-
-test "a question mark isn't a second device" with scenarios {
-  small = Small {
-    listing: ["A001,C1.mov,100,{xxh(1)}"],
-    report: ["C1,A001"],
-    manifest: [
-      "volume,path,size,checksum,status",
-      "Media,A001/C1.mov,100,{xxh(1)},verified",
-      "Mirror,A001/C1.mov,100,{xxh(1)},verified",
-    ],
-    devices: ["Media,RAID", "Mirror,?"],
-  }
-
-  small.expect_run(
-    "shoot",
-    refused(`devices.csv:3: the device "?" has only punctuation for a name`),
-  )
-}
-
-test "a card that passes shows the devices that were counted, even a misspelled one"
-    with scenarios {
-  small = Small {
-    listing: ["A001,C1.mov,100,{xxh(1)}", "A001,C2.mov,100,{xxh(2)}"],
-    report: ["C1,A001", "C2,A001"],
-    manifest: [
-      "volume,path,size,checksum,status",
-      "Scratch,A001/C1.mov,100,{xxh(1)},verified",
-      "Media,A001/C1.mov,100,{xxh(1)},verified",
-      "Mirror,A001/C1.mov,100,{xxh(1)},verified",
-      "Media,A001/C2.mov,100,{xxh(2)},verified",
-      "Tape,A001/C2.mov,100,{xxh(2)},verified",
-      "Shuttle,A001/C2.mov,100,{xxh(2)},unverified",
-    ],
-    devices: ["Media,RAID", "Scratch,raid", "Mirror,RIAD", "Shuttle,SSD", "Tape,LTO"],
-  }
-
-  stdout = """
-    SAFE TO WIPE  A001: 2 files with at least 2 copies
-      counted on LTO (1 file), RAID (2 files), RIAD (1 file)
-      C2.mov has 2 copies, which is enough
-        Shuttle:A001/C2.mov was never verified (backups/b.csv:7)
-
-    1 of 1 card can be wiped.
-
-    """
-
-  small.expect_run("shoot", CommandResult { stdout })
-}
-
-test "a lost folder takes its copies with it, and no others" with scenarios {
-  small = Small {
-    listing: ["A001,CLIP/C1.mov,100,{xxh(1)}", "A0010,CLIP/C2.mov,100,{xxh(2)}"],
-    report: ["C1,A001", "C2,A0010"],
-    manifest: [
-      "volume,path,size,checksum,status",
-      "Media,A001/CLIP/C1.mov,100,{xxh(1)},verified",
-      "Shuttle,A001/CLIP/C1.mov,100,{xxh(1)},verified",
-      "Media,A0010/CLIP/C2.mov,100,{xxh(2)},verified",
-      "Shuttle,A0010/CLIP/C2.mov,100,{xxh(2)},verified",
-      "Shuttle,A001,,,missing",
-    ],
-  }
-
-  stdout = """
-    DO NOT WIPE   A001: 1 of 1 file short of 2 copies
-      CLIP/C1.mov has 1 copy, and needs 2
-        Media:A001/CLIP/C1.mov counts, on RAID
-        Shuttle:A001/CLIP/C1.mov was found to be missing (backups/b.csv:6)
-
-    SAFE TO WIPE  A0010: 1 file with at least 2 copies
-      counted on RAID (1 file), SSD (1 file)
-
-    1 of 2 cards can be wiped.
-
-    """
-
-  small.expect_run("shoot", CommandResult { exit_code: 1, stdout })
-}
-
-test "after a whole volume fails, just the copies that are verified again count" with scenarios {
-  small = Small {
-    listing: ["A001,CLIP/C1.mov,100,{xxh(1)}", "A001,CLIP/C2.mov,100,{xxh(2)}"],
-    report: ["C1,A001", "C2,A001"],
-    manifest: [
-      "volume,path,size,checksum,status,time",
-      "Media,A001/CLIP/C1.mov,100,{xxh(1)},verified,2026-05-04T10:00:00Z",
-      "Media,A001/CLIP/C2.mov,100,{xxh(2)},verified,2026-05-04T10:00:00Z",
-      "Shuttle,A001/CLIP/C1.mov,100,{xxh(1)},verified,2026-05-04T10:00:00Z",
-      "Shuttle,A001/CLIP/C2.mov,100,{xxh(2)},verified,2026-05-04T10:00:00Z",
-      "Shuttle,/Volumes/Shuttle,4096,,failed,2026-05-04T12:00:00Z",
-      "Shuttle,A001/CLIP/C1.mov,100,{xxh(1)},verified,2026-05-04T14:00:00Z",
-    ],
-  }
-
-  stdout = """
-    DO NOT WIPE   A001: 1 of 2 files short of 2 copies
-      CLIP/C2.mov has 1 copy, and needs 2
-        Media:A001/CLIP/C2.mov counts, on RAID
-        Shuttle:A001/CLIP/C2.mov failed its verification (backups/b.csv:6)
-
-    0 of 1 card can be wiped.
-
-    """
-
-  small.expect_run("shoot", CommandResult { exit_code: 1, stdout })
 }
 
 test "a span that's written with a comma doesn't let its first card pass" with scenarios {
@@ -907,19 +818,6 @@ test "a pickup's copies hold none of its scene's other cards" with scenarios {
   expect_clips(report, shots, [listing_of(shots)], CommandResult { exit_code: 1, stdout })
 }
 
-// The rows for a verified copy of each CARD/PATH on Media and on Shuttle, with the checksums
-// `xxh(1)`, `xxh(2)` and so on. `more_cells` ends each row.
-fn on_both_drives(files: [Str], more_cells: Str = "") -> List<Text> {
-  var rows = List<Text>()
-  for at, file in files {
-    for volume in ["Media", "Shuttle"] {
-      rows.push("{volume},{file},100,{xxh(at + 1)},verified{more_cells}")
-    }
-  }
-
-  rows
-}
-
 test "a copy that was overwritten or renamed away counts only once a later row verifies it"
     with scenarios {
   (ten, eleven) = ("2026-05-04T10:00:00Z", "2026-05-04T11:00:00Z")
@@ -963,47 +861,6 @@ fn one_clip(manifest: [Text]) -> Small {
   Small { listing: ["A001,C1.mov,100,{xxh(1)}"], report: ["C1,A001"], manifest }
 }
 
-test "a path on another volume, or on the card, isn't a second copy" with scenarios {
-  path = "/Volumes/{each("Shuttle", "A001")}/A001/C1.mov"
-  small = one_clip([
-    "volume,path,size,checksum,status",
-    "Shuttle,/Volumes/Shuttle/A001/C1.mov,100,{xxh(1)},verified",
-    "Media,{path},100,{xxh(1)},verified",
-  ])
-
-  small.expect_run(
-    "shoot",
-    refused("backups/b.csv:3: the path \"{path}\" isn't on the volume Media"),
-  )
-}
-
-test "a space after a volume's name doesn't hide a loss, and a tape may keep another drive's paths"
-    with scenarios {
-  small = one_clip([
-    "volume,path,size,checksum,status,source",
-    "Media,/Volumes/MEDIA/A001/C1.mov,100,{xxh(1)},verified,/Volumes/A001/C1.mov",
-    "Shuttle,A001/C1.mov,100,{xxh(1)},verified,",
-    "Tape,Volumes/Media/A001/C1.mov,100,{xxh(1)},verified,",
-    "Shuttle ,/Volumes/Shuttle /A001,,,missing,",
-  ])
-
-  stdout = """
-    DO NOT WIPE   A001: 1 of 1 file short of 3 copies
-      C1.mov has 2 copies, and needs 3
-        Media:Volumes/MEDIA/A001/C1.mov counts, on RAID
-        Shuttle:A001/C1.mov was found to be missing (backups/b.csv:5)
-        Tape:Volumes/Media/A001/C1.mov counts, on LTO
-
-    0 of 1 card can be wiped.
-
-    """
-
-  Small { ..small, devices: small.devices + ["Tape,LTO"] }.expect_run(
-    "shoot --copies 3",
-    CommandResult { exit_code: 1, stdout },
-  )
-}
-
 test "a space after a card's name doesn't hide a source that its listing lacks" with scenarios {
   small = one_clip(
     ["volume,path,size,checksum,status,source"]
@@ -1020,42 +877,6 @@ test "a space after a card's name doesn't hide a source that its listing lacks" 
     """
 
   small.expect_run("shoot", CommandResult { exit_code: 1, stdout })
-}
-
-test "a loss on a volume that the device list lacks is refused" with scenarios {
-  small = one_clip(
-    ["volume,path,size,checksum,status"]
-      + on_both_drives(["A001/C1.mov"])
-      + ["Shutle,A001,,,missing"]
-  )
-
-  message = "backups/b.csv:4: this row says missing, but its volume Shutle isn't in the device list"
-  small.expect_run("shoot", refused(message))
-}
-
-test "a loss that reaches no copy is named, and changes no ruling" with scenarios {
-  small = one_clip(
-    ["volume,path,size,checksum,status"] + on_both_drives(["A001/C1.mov"]) + [
-      "Shuttle,/mnt/shuttle/A001,,,missing",
-      "Media,edit/cut.prproj,7,{xxh(5)},verified",
-      "Media,edit,,,missing",
-      "Media,A001/C2.mov,100,{xxh(2)},failed",
-    ]
-  )
-
-  stdout = """
-    SAFE TO WIPE  A001: 1 file with at least 2 copies
-      counted on RAID (1 file), SSD (1 file)
-
-    These rows say that something failed or is missing, but reach no copy:
-      Shuttle:mnt/shuttle/A001 (missing at backups/b.csv:4)
-      Media:A001/C2.mov (failed at backups/b.csv:7)
-
-    1 of 1 card can be wiped.
-
-    """
-
-  small.expect_run("shoot", CommandResult { stdout })
 }
 
 test "a piece that only a source shows holds its clip's other cards, and no others" with scenarios {
