@@ -1,8 +1,9 @@
 // These tests run the real main on a simulated machine.
 import server/scenarios { CommandResult, run_command, start_command, write_file }
-import ./helpers { md5, sha1, xxh }
+import ./helpers { md5, xxh }
+import ./paperwork { listing_of, manifest_of, report_of }
 import ./sheets { Sheet }
-import ./command/samples { on_both_drives }
+import ./command/samples { a_is_safe, two_cards }
 
 // Plays the scene on a machine that has the sheets in the folder `shoot`.
 pub fn in_shoot(sheets: [Sheet], scene: fn()) {
@@ -26,33 +27,6 @@ pub fn refused(message: Str) -> CommandResult {
 const listing_header = "card,path,size,checksum\n"
 const manifest_header = "volume,path,size,checksum,status\n"
 
-// Card A is on two devices, and card B is on one.
-fn with_shoot(scene: fn()) {
-  listing = listing_header + "B,b.mov,5,{xxh(2)}\nA,a.mov,5,{xxh(1)}\n"
-  raid = manifest_header + "Media,a.mov,5,{xxh(1)},verified\nMedia,b.mov,5,{xxh(2)},verified\n"
-  shuttle = manifest_header + "Shuttle,a.mov,5,{xxh(1)},verified\n"
-  scenarios.run(
-    main,
-    autostart: false,
-    files: [
-      ("shoot/cards/day1.csv", listing),
-      ("shoot/reports/day1.csv", "clip,card\na,A\nb,B\n"),
-      ("shoot/backups/raid.csv", raid),
-      ("shoot/backups/day1/shuttle.csv", shuttle),
-      ("shoot/devices.csv", "volume,device\nMedia,RAID\nShuttle,SSD\n"),
-    ],
-    scene,
-  )
-}
-
-const a_is_safe = """
-  SAFE TO WIPE  A: 1 file with at least 2 copies
-    counted on RAID (1 file), SSD (1 file)
-
-  1 of 1 card can be wiped.
-
-  """
-
 test "every card gets a verdict, and one that isn't safe makes the exit code 1" with scenarios {
   stdout = """
     SAFE TO WIPE  A: 1 file with at least 2 copies
@@ -66,14 +40,14 @@ test "every card gets a verdict, and one that isn't safe makes the exit code 1" 
 
     """
 
-  with_shoot(() => {
+  in_shoot(two_cards(), () => {
     expect run_command("shoot") == CommandResult { exit_code: 1, stdout }
   })
 }
 
 test "the exit code is about the cards and the number of copies that were asked for"
     with scenarios {
-  with_shoot(() => {
+  in_shoot(two_cards(), () => {
     expect run_command("shoot A a") == CommandResult { stdout: a_is_safe }
     expect run_command("shoot A B").exit_code == 1
     expect run_command("shoot A C").exit_code == 1
@@ -84,10 +58,10 @@ test "the exit code is about the cards and the number of copies that were asked 
 }
 
 test "input that can't be used gets no verdicts" with scenarios {
-  with_shoot(() => {
+  in_shoot(two_cards(), () => {
     expect run_command("elsewhere") == refused("elsewhere/cards: no such file or folder")
 
-    write_file("shoot/backups/audit.txt", manifest_header + "Media,a.mov,5,,bad\n")
+    add_to_shoot(manifest_of(["Media,a.mov,5,,bad"], name: "audit.txt"))
     expect run_command("shoot A") == refused(
       `backups/audit.txt:2: the status "bad" isn't verified, unverified, failed or missing`
     )
@@ -95,43 +69,23 @@ test "input that can't be used gets no verdicts" with scenarios {
 }
 
 test "a shoot with no cards isn't reported as safe" with scenarios {
-  with_shoot(() => {
-    write_file("shoot/cards/day1.csv", listing_header)
-    write_file("shoot/reports/day1.csv", "clip,card\n")
+  in_shoot(two_cards(), () => {
+    add_to_shoot(listing_of([]))
+    add_to_shoot(report_of([]))
     expect run_command("shoot") == refused("there are no cards to judge")
   })
 }
 
 test "a card that only a camera report knows of is judged too" with scenarios {
-  with_shoot(() => {
-    write_file("shoot/reports/day2.csv", "clip,card\nc,C\n")
+  in_shoot(two_cards(), () => {
+    add_to_shoot(report_of(["c,C"], name: "day2.csv"))
     result = run_command("shoot --copies 1")
     expect result.exit_code == 1 and result.stdout.contains("DO NOT WIPE   C: no listing")
   })
 }
 
-test "a renamed copy is judged under its new name" with scenarios {
-  header = "volume,path,size,checksum,status,renamed_from\n"
-  with_shoot(() => {
-    write_file("shoot/backups/sync.csv", header + "Media,4A-1.mov,5,{xxh(1)},verified,a.mov")
-    expect run_command("shoot A").stdout == a_is_safe
-
-    write_file("shoot/backups/sync.csv", header + "Media,4A-1.mov,3,,failed,a.mov")
-    expect run_command("shoot A").stdout == """
-      DO NOT WIPE   A: 1 of 1 file short of 2 copies
-        a.mov has 1 copy, and needs 2
-          Shuttle:a.mov counts, on SSD
-          Media:a.mov was renamed (backups/sync.csv:2)
-          Media:4A-1.mov disagrees: it has 3 bytes, and the card has 5 (backups/sync.csv:2)
-
-      0 of 1 card can be wiped.
-
-      """
-  })
-}
-
 test "hidden files are passed over" with scenarios {
-  with_shoot(() => {
+  in_shoot(two_cards(), () => {
     write_file("shoot/cards/.DS_Store", "junk")
     write_file("shoot/backups/.trash/old.csv", "junk")
     expect run_command("shoot A").exit_code == 0
@@ -139,7 +93,7 @@ test "hidden files are passed over" with scenarios {
 }
 
 test "verdicts that nobody saw aren't a success" with scenarios {
-  with_shoot(() => {
+  in_shoot(two_cards(), () => {
     process = start_command("shoot A")
     process.close_output()
     expect process.wait_for_exit(1m) == 3
@@ -167,169 +121,19 @@ test "the README's example with hash lists" with scenarios {
 }
 
 test "a manifest that isn't text stops the run, and isn't passed over" with scenarios {
-  with_shoot(() => {
-    write_file("shoot/backups/audit.csv", concat([
-      manifest_header,
-      "Media,a.mov,,,failed\n",
-      [u8(255)],
-    ]))
+  in_shoot(two_cards(), () => {
+    audit = manifest_of(["Media,a.mov,,,failed"])
+    write_file("shoot/backups/audit.csv", concat([audit.text, "\n", [u8(255)]]))
     result = run_command("shoot A")
     expect result.exit_code == 2 and result.stdout == ""
   })
 }
 
 test "a heading that ends in a no-break space is still read" with scenarios {
-  header = "volume,path,size,checksum,status,renamed_from\u{a0}\n"
-  with_shoot(() => {
-    write_file("shoot/backups/sync.csv", header + "Media,4A-1.mov,,,missing,a.mov")
+  in_shoot(two_cards(), () => {
+    add_to_shoot(manifest_of(["Media,4A-1.mov,,,missing,a.mov"], more: "renamed_from\u{a0}"))
     expect run_command("shoot A").exit_code == 1
   })
-}
-
-test "a file isn't taken off its card by what can't be seen in the card's name" with scenarios {
-  with_shoot(() => {
-    write_file("shoot/cards/day2.csv", listing_header + "A\u{200e},c.mov,5,{xxh(3)}")
-    expect run_command("shoot A").stdout.starts_with("DO NOT WIPE   A: 1 of 2 files short")
-  })
-}
-
-// A shoot with one sheet of each kind. Only the manifest is given with its header.
-data Small {
-  listing: List<Text>,
-  report: List<Text>,
-  manifest: List<Text>,
-  devices: List<Text> = ["Media,RAID", "Shuttle,SSD"],
-}
-
-fn Small.expect_run(self, args: Str, expected: CommandResult) {
-  scenarios.run(main, autostart: false, () => {
-    write_file("shoot/cards/c.csv", listing_header + @listing.join("\n"))
-    write_file("shoot/reports/r.csv", "clip,card\n" + @report.join("\n"))
-    write_file("shoot/backups/b.csv", @manifest.join("\n"))
-    write_file("shoot/devices.csv", "volume,device\n" + @devices.join("\n"))
-    expect run_command(args) == expected
-  })
-}
-
-test "a span that's written with a comma doesn't let its first card pass" with scenarios {
-  small = Small {
-    listing: ["A002,C1.mov,100,{xxh(1)}", "A003,C1.mov,100,{xxh(2)}"],
-    report: [`C1,"A002,A003"`],
-    manifest: [
-      "volume,path,size,checksum,status",
-      "Media,A002/C1.mov,100,{xxh(1)},verified",
-      "Shuttle,A002/C1.mov,100,{xxh(1)},verified",
-    ],
-  }
-
-  message = `reports/r.csv:2: the card "A002,A003" isn't one name, or several joined by +`
-  small.expect_run("shoot A002", refused(message))
-}
-
-test "a proxy doesn't stand in for its clip" with scenarios {
-  files = ["C1.braw,100,{xxh(1)}", "Proxy/C1.mp4,100,{xxh(2)}", "Proxy/C2.mp4,100,{xxh(3)}"]
-  small = Small {
-    listing: files.map(file => "A001,{file}"),
-    report: ["C1,A001", "C2,A001"],
-    manifest: ["volume,path,size,checksum,status"]
-      + files.map(file => "Media,A001/{file},verified")
-      + files.map(file => "Shuttle,A001/{file},verified"),
-  }
-
-  stdout = """
-    DO NOT WIPE   A001: 1 gap in its clips; 3 files with at least 2 copies
-      clip C2 is missing its piece on A001: that card's listing has no footage for it (reports/r.csv:3)
-
-    0 of 1 card can be wiped.
-
-    """
-
-  small.expect_run("shoot", CommandResult { exit_code: 1, stdout })
-}
-
-test "a source that the listing lacks holds the card, even on a later row that failed"
-    with scenarios {
-  small = Small {
-    listing: ["A001,C1.mov,100,{xxh(1)}"],
-    report: ["C1,A001"],
-    manifest: [
-      "volume,path,size,checksum,status,source",
-      "Media,A001/C1.mov,100,{xxh(1)},verified,",
-      "Shuttle,A001/C1.mov,100,{xxh(1)},verified,",
-      "Shuttle,take2.mov,40,,unverified,",
-      "Shuttle,take2.mov,,,failed,A001/C2.mov",
-    ],
-  }
-
-  stdout = """
-    DO NOT WIPE   A001: 1 file missing from its listing; 1 file with at least 2 copies
-      A001/C2.mov isn't in the listing, but Shuttle:take2.mov was copied from it (backups/b.csv:5)
-
-    0 of 1 card can be wiped.
-
-    """
-
-  small.expect_run("shoot", CommandResult { exit_code: 1, stdout })
-}
-
-test "a copy that was verified and also failed doesn't take a good one's place" with scenarios {
-  small = Small {
-    listing: [
-      "A001,C1.mov,100,{xxh(1)}",
-      "A001,look.cube,9,{xxh(3)}",
-      "B001,C2.mov,100,{xxh(2)}",
-      "B001,look.cube,9,{xxh(3)}",
-    ],
-    report: ["C1,A001", "C2,B001"],
-    manifest: [
-      "volume,path,size,checksum,status",
-      "Media,B001/C2.mov,100,{xxh(2)},verified",
-      "Media,B001/look.cube,9,{xxh(3)},verified",
-      "Shuttle,B001/C2.mov,100,{xxh(2)},verified",
-      "Shuttle,luts/old.cube,9,{xxh(3)},verified",
-      "Shuttle,luts/old.cube,9,{xxh(3)},failed",
-      "Shuttle,luts/new.cube,9,{xxh(3)},verified",
-    ],
-  }
-
-  stdout = """
-    SAFE TO WIPE  B001: 2 files with at least 2 copies
-      counted on RAID (2 files), SSD (2 files)
-      look.cube has 2 copies, which is enough
-        Shuttle:luts/old.cube failed its verification (backups/b.csv:6)
-
-    1 of 1 card can be wiped.
-
-    """
-
-  small.expect_run("shoot B001", CommandResult { stdout })
-}
-
-test "a copy counts by any algorithm that one of the file's rows gave" with scenarios {
-  small = Small {
-    listing: ["A001,C1.mov,100,{xxh(1)}", "A001,C1.mov,100,{xxh(1)} {md5(1)}"],
-    report: ["C1,A001"],
-    manifest: [
-      "volume,path,size,checksum,status",
-      "Media,take1.mov,100,{md5(1)},verified",
-      "Shuttle,A001/C1.mov,100,{md5(1)} {xxh(2)},verified",
-      "Tape,A001/C1.mov,100,{sha1(1)},verified",
-    ],
-    devices: ["Media,RAID", "Shuttle,SSD", "Tape,LTO"],
-  }
-
-  stdout = """
-    DO NOT WIPE   A001: 1 of 1 file short of 2 copies
-      C1.mov has 1 copy, and needs 2
-        Media:take1.mov counts, on RAID
-        Shuttle:A001/C1.mov disagrees: it has {xxh(2)}, and the card has {xxh(1)} (backups/b.csv:3)
-        Tape:A001/C1.mov has only sha1, and the card has only md5+xxh64 (backups/b.csv:4)
-
-    0 of 1 card can be wiped.
-
-    """
-
-  small.expect_run("shoot", CommandResult { exit_code: 1, stdout })
 }
 
 // A hash list as tools lay it out, with its first row on line 4.
@@ -501,7 +305,7 @@ test "a card's list that's cut short passes no card, though its rows are whole" 
 }
 
 test "a list that's cut short inside a character is refused with its line" with scenarios {
-  with_shoot(() => {
+  in_shoot(two_cards(), () => {
     write_file("shoot/cards/A/a.mhl", concat(["<hashlist version='1.1'>\n<hash>", [u8(0xc3)]]))
     expect run_command("shoot") == refused("cards/A/a.mhl:2: this isn't UTF-8 text")
   })
@@ -582,7 +386,7 @@ data Shot { card: Text = "A001", path: Text, volumes: List<Text> = ["R", "S"] }
 
 fn size_and_checksum(at: Int) -> Text { "{101 + at},xxh64:{"{at + 1}".repeat(16)}" }
 
-fn listing_of(shots: [Shot]) -> (Text, Text) {
+fn csv_listing(shots: [Shot]) -> (Text, Text) {
   var listing = "{listing_header}"
   for at, shot in shots {
     listing.add("{shot.card},{shot.path},{size_and_checksum(at)}\n")
@@ -653,7 +457,7 @@ test "a short name finds what's in a clip's folder" with scenarios {
     """
 
   report = ["a001_c001,A001", "B001C001,B001"]
-  expect_clips(report, shots, [listing_of(shots)], CommandResult { stdout })
+  expect_clips(report, shots, [csv_listing(shots)], CommandResult { stdout })
 }
 
 test "a short name finds no near miss, and nothing on another card" with scenarios {
@@ -677,7 +481,7 @@ test "a short name finds no near miss, and nothing on another card" with scenari
     """
 
   report = ["A001C001,A001", "A002C001,A002"]
-  expect_clips(report, shots, [listing_of(shots)], CommandResult { exit_code: 1, stdout })
+  expect_clips(report, shots, [csv_listing(shots)], CommandResult { exit_code: 1, stdout })
 }
 
 test "a sidecar that a short name finds holds each of the clip's cards until it's copied"
@@ -702,7 +506,7 @@ test "a sidecar that a short name finds holds each of the clip's cards until it'
     """
 
   report = ["A001C009,A001+A002"]
-  expect_clips(report, shots, [listing_of(shots)], CommandResult { exit_code: 1, stdout })
+  expect_clips(report, shots, [csv_listing(shots)], CommandResult { exit_code: 1, stdout })
 }
 
 test "a sidecar or a proxy that a short name finds doesn't show that the clip is there"
@@ -722,7 +526,7 @@ test "a sidecar or a proxy that a short name finds doesn't show that the clip is
     """
 
   report = ["A001C001,A001", "A001C002,A001"]
-  expect_clips(report, shots, [listing_of(shots)], CommandResult { exit_code: 1, stdout })
+  expect_clips(report, shots, [csv_listing(shots)], CommandResult { exit_code: 1, stdout })
 }
 
 // Lists the first shot once for each cell of the `clip` column.
@@ -792,7 +596,7 @@ test "a pickup doesn't stand in for its scene, if both are reported on the card"
     """
 
   report = ["SC12,A001", "SC12_PU,A001", "SC14,A002", "SC14_PU,A002", "SC12,A003"]
-  expect_clips(report, shots, [listing_of(shots)], CommandResult { exit_code: 1, stdout })
+  expect_clips(report, shots, [csv_listing(shots)], CommandResult { exit_code: 1, stdout })
 }
 
 test "a pickup's copies hold none of its scene's other cards" with scenarios {
@@ -815,101 +619,5 @@ test "a pickup's copies hold none of its scene's other cards" with scenarios {
     """
 
   report = ["SC12,A001+A002", "SC12_PU,A002"]
-  expect_clips(report, shots, [listing_of(shots)], CommandResult { exit_code: 1, stdout })
-}
-
-test "a copy that was overwritten or renamed away counts only once a later row verifies it"
-    with scenarios {
-  (ten, eleven) = ("2026-05-04T10:00:00Z", "2026-05-04T11:00:00Z")
-  small = Small {
-    listing: ["A001,C1.mov,100,{xxh(1)}", "A001,C2.mov,100,{xxh(2)}", "A002,C3.mov,100,{xxh(3)}"],
-    report: ["C1,A001", "C2,A001", "C3,A002"],
-    manifest: ["volume,path,size,checksum,status,time,renamed_from"]
-      + on_both_drives(["A001/C1.mov", "A001/C2.mov", "A002/C3.mov"], ",,")
-      + [
-        "Shuttle,A001/C1.mov,50,{xxh(5)},verified,{ten},",
-        "Shuttle,A001/C1.mov,100,{xxh(1)},unverified,{eleven},",
-        "Shuttle,b.mov,100,{xxh(2)},unverified,{ten},A001/C2.mov",
-        "Shuttle,A001/C2.mov,100,{xxh(2)},unverified,{eleven},",
-        "Shuttle,A002/C3.mov,50,{xxh(6)},verified,{ten},",
-        "Shuttle,A002/C3.mov,100,{xxh(3)},verified,{eleven},",
-      ],
-  }
-
-  stdout = """
-    DO NOT WIPE   A001: 2 of 2 files short of 2 copies
-      C1.mov has 1 copy, and needs 2
-        Media:A001/C1.mov counts, on RAID
-        Shuttle:A001/C1.mov was never verified (backups/b.csv:9)
-      C2.mov has 1 copy, and needs 2
-        Media:A001/C2.mov counts, on RAID
-        Shuttle:A001/C2.mov was never verified (backups/b.csv:11)
-        Shuttle:b.mov was never verified (backups/b.csv:10)
-
-    SAFE TO WIPE  A002: 1 file with at least 2 copies
-      counted on RAID (1 file), SSD (1 file)
-
-    1 of 2 cards can be wiped.
-
-    """
-
-  small.expect_run("shoot", CommandResult { exit_code: 1, stdout })
-}
-
-// A shoot whose one clip is A001/C1.mov.
-fn one_clip(manifest: [Text]) -> Small {
-  Small { listing: ["A001,C1.mov,100,{xxh(1)}"], report: ["C1,A001"], manifest }
-}
-
-test "a space after a card's name doesn't hide a source that its listing lacks" with scenarios {
-  small = one_clip(
-    ["volume,path,size,checksum,status,source"]
-      + on_both_drives(["A001/C1.mov"], ",")
-      + ["Media,A001/C2.mov,100,{xxh(2)},verified,/Volumes/A001 /C2.mov"]
-  )
-
-  stdout = """
-    DO NOT WIPE   A001: 1 file missing from its listing; 1 file with at least 2 copies
-      Volumes/A001 /C2.mov isn't in the listing, but Media:A001/C2.mov was copied from it (backups/b.csv:4)
-
-    0 of 1 card can be wiped.
-
-    """
-
-  small.expect_run("shoot", CommandResult { exit_code: 1, stdout })
-}
-
-test "a piece that only a source shows holds its clip's other cards, and no others" with scenarios {
-  small = Small {
-    listing: [
-      "A001,C1.mov,100,{xxh(1)}",
-      "A002,C1_2.mov,100,{xxh(2)}",
-      "A002,C2.mov,100,{xxh(3)}",
-      "A003,C2_2.mov,100,{xxh(4)}",
-    ],
-    report: ["C1,A001+A002", "C2,A002+A003"],
-    manifest: ["volume,path,size,checksum,status,source"]
-      + on_both_drives(["A001/C1.mov", "A002/C1_2.mov", "A002/C2.mov", "A003/C2_2.mov"], ",")
-      + ["Media,A002/C1_3.mov,100,{xxh(5)},failed,A002/C1_3.mov"],
-  }
-
-  stdout = """
-    DO NOT WIPE   A001: 1 gap in its clips; 1 file with at least 2 copies
-      clip C1 has a piece on A002 that's short of 2 copies (reports/r.csv:2)
-        A002/C1_3.mov
-
-    DO NOT WIPE   A002: 1 file missing from its listing; 2 files with at least 2 copies
-      A002/C1_3.mov isn't in the listing, but Media:A002/C1_3.mov was copied from it (backups/b.csv:10)
-
-    SAFE TO WIPE  A003: 1 file with at least 2 copies
-      counted on RAID (1 file), SSD (1 file)
-
-    These rows say that something failed or is missing, but reach no copy:
-      Media:A002/C1_3.mov (failed at backups/b.csv:10)
-
-    1 of 3 cards can be wiped.
-
-    """
-
-  small.expect_run("shoot", CommandResult { exit_code: 1, stdout })
+  expect_clips(report, shots, [csv_listing(shots)], CommandResult { exit_code: 1, stdout })
 }

@@ -1,6 +1,6 @@
 // Sheets that the tests of several subjects share.
 import ../helpers { xxh }
-import ../paperwork { devices_of, listing_of, report_of }
+import ../paperwork { devices_of, listing_of, manifest_of, report_of }
 import ../sheets { Sheet }
 
 pub fn two_drives() -> Sheet { devices_of(["Media,RAID", "Shuttle,SSD"]) }
@@ -22,3 +22,23 @@ pub fn on_both_drives(files: [Str], more_cells: Str = "") -> List<Text> {
 
   rows
 }
+
+// Card A is on two devices, and card B is on one.
+pub fn two_cards() -> List<Sheet> {
+  on_raid = ["Media,a.mov,5,{xxh(1)},verified", "Media,b.mov,5,{xxh(2)},verified"]
+  [
+    listing_of(["B,b.mov,5,{xxh(2)}", "A,a.mov,5,{xxh(1)}"]),
+    report_of(["a,A", "b,B"]),
+    manifest_of(on_raid, name: "raid.csv"),
+    manifest_of(["Shuttle,a.mov,5,{xxh(1)},verified"], name: "day1/shuttle.csv"),
+    two_drives(),
+  ]
+}
+
+pub const a_is_safe = """
+  SAFE TO WIPE  A: 1 file with at least 2 copies
+    counted on RAID (1 file), SSD (1 file)
+
+  1 of 1 card can be wiped.
+
+  """
