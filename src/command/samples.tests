@@ -42,3 +42,25 @@ pub const a_is_safe = """
   1 of 1 card can be wiped.
 
   """
+
+// A hash list as tools lay it out, with its first row on line 4.
+pub fn version_1(rows: [Text]) -> Text {
+  """
+    <?xml version="1.0" encoding="UTF-8"?>
+    <hashlist version="1.1">
+      <creatorinfo><tool>Offloader</tool></creatorinfo>
+    {rows.join("\n")}
+    </hashlist>
+    """
+}
+
+pub fn row_1(path: Str, size: Int, checksums: Str, hour: Int) -> Text {
+  """
+    <hash>
+      <file>{path}</file>
+      <size>{size}</size>
+      {checksums}
+      <hashdate>2026-05-04T{hour.zero_pad(2)}:00:00Z</hashdate>
+    </hash>
+    """
+}
