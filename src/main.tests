@@ -30,6 +30,20 @@ const example_output: [u8] = embed "../test/example.out"
 const lists_example = embed "../example-lists/"
 const lists_output: [u8] = embed "../test/example-lists.out"
 
+test "the README's first card" with scenarios {
+  stdout = """
+    SAFE TO WIPE  A001: 2 files with at least 2 copies
+      counted on RAID (2 files), SSD 1 (2 files)
+
+    1 of 1 card can be wiped.
+
+    """
+
+  scenarios.run(main, autostart: false, files: example, () => {
+    expect run_command(". A001") == CommandResult { stdout }
+  })
+}
+
 test "the README's example" with scenarios {
   scenarios.run(main, autostart: false, files: example, () => {
     result = run_command(".")

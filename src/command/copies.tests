@@ -1,9 +1,9 @@
 // Whether a copy counts, after it was renamed, overwritten or checked again.
 import server/scenarios { CommandResult, run_command }
 import ../helpers { md5, sha1, xxh }
-import ../main { add_to_shoot, expect_run, in_shoot }
+import ../main { add_to_shoot, expect_run, in_shoot, refused }
 import ../paperwork { devices_of, listing_of, manifest_of, report_of }
-import ./samples { a_is_safe, on_both_drives, two_cards, two_drives }
+import ./samples { a_is_safe, four_volumes, on_both_drives, two_cards, two_drives }
 
 test "a renamed copy is judged under its new name" with scenarios {
   in_shoot(two_cards(), () => {
@@ -133,4 +133,96 @@ test "a copy that was verified and also failed doesn't take a good one's place" 
     """
 
   expect_run(sheets, "shoot B001", CommandResult { stdout })
+}
+
+test "an overwritten copy is named for its volume or its loss, if that stops it too"
+    with scenarios {
+  rows: List<Text> = [
+    "Media,A001/C1.mov,100,{xxh(1)},verified,",
+    "Mirror,A001/C1.mov,100,{xxh(1)},verified,",
+    "Shutle,A001/C1.mov,100,{xxh(1)},verified,",
+    "Shutle,A001/C1.mov,50,{xxh(2)},verified,2026-05-04T10:00:00Z",
+    "Shutle,A001/C1.mov,100,{xxh(1)},unverified,2026-05-04T11:00:00Z",
+    "A001,C1.mov,100,{xxh(1)},verified,",
+    "Shuttle,A001/C1.mov,100,{xxh(1)},verified,",
+    "Shuttle,A001/C1.mov,50,{xxh(2)},verified,2026-05-04T09:00:00Z",
+    "Shuttle,A001/C1.mov,,,missing,2026-05-04T10:00:00Z",
+    "Shuttle,A001/C1.mov,100,{xxh(1)},unverified,2026-05-04T11:00:00Z",
+  ]
+
+  sheets = [
+    listing_of(["A001,C1.mov,100,{xxh(1)}"]),
+    report_of(["C1,A001"]),
+    manifest_of(rows, more: "time"),
+    four_volumes(),
+  ]
+
+  stdout = """
+    DO NOT WIPE   A001: 1 of 1 file short of 2 copies
+      C1.mov has 1 copy, and needs 2
+        Media:A001/C1.mov counts, on RAID
+        Mirror:A001/C1.mov is on RAID too, so it adds nothing
+        Shutle:A001/C1.mov is on a volume that the device list doesn't have (backups/b.csv:4)
+        A001:C1.mov is on a camera card (backups/b.csv:7)
+        Shuttle:A001/C1.mov was found to be missing (backups/b.csv:10)
+
+    0 of 1 card can be wiped.
+
+    """
+
+  expect_run(sheets, "shoot", CommandResult { exit_code: 1, stdout })
+}
+
+test "a copy that was overwritten and made again doesn't take a good one's place" with scenarios {
+  rows: List<Text> = [
+    "Media,B001/C2.mov,100,{xxh(2)},verified,",
+    "Media,B001/look.cube,9,{xxh(3)},verified,",
+    "Shuttle,B001/C2.mov,100,{xxh(2)},verified,",
+    "Shuttle,luts/old.cube,9,{xxh(3)},verified,",
+    "Shuttle,luts/old.cube,4,{xxh(9)},verified,2026-05-04T10:00:00Z",
+    "Shuttle,luts/old.cube,9,{xxh(3)},unverified,2026-05-04T11:00:00Z",
+    "Shuttle,luts/new.cube,9,{xxh(3)},verified,",
+  ]
+
+  sheets = [
+    listing_of([
+      "A001,C1.mov,100,{xxh(1)}",
+      "A001,look.cube,9,{xxh(3)}",
+      "B001,C2.mov,100,{xxh(2)}",
+      "B001,look.cube,9,{xxh(3)}",
+    ]),
+    report_of(["C1,A001", "C2,B001"]),
+    manifest_of(rows, more: "time"),
+    four_volumes(),
+  ]
+
+  stdout = """
+    SAFE TO WIPE  B001: 2 files with at least 2 copies
+      counted on RAID (2 files), SSD (2 files)
+      look.cube has 2 copies, which is enough
+        Shuttle:luts/old.cube was never verified (backups/b.csv:7)
+
+    1 of 1 card can be wiped.
+
+    """
+
+  expect_run(sheets, "shoot B001", CommandResult { stdout })
+}
+
+test "no row can have renamed as its status" with scenarios {
+  rows: List<Text> = [
+    "Media,A001/C1.mov,100,{xxh(1)},verified",
+    "Shuttle,A001/C1.mov,100,{xxh(1)},verified",
+    "Tape,A001/C1.mov,100,{xxh(1)},renamed",
+  ]
+
+  sheets = [
+    listing_of(["A001,C1.mov,100,{xxh(1)}"]),
+    report_of(["C1,A001"]),
+    manifest_of(rows),
+    four_volumes(),
+  ]
+
+  message = `backups/b.csv:4: the status "renamed" isn't verified, unverified, failed or missing`
+  expect_run(sheets, "shoot", refused(message))
 }

@@ -5,6 +5,10 @@ import ../sheets { Sheet }
 
 pub fn two_drives() -> Sheet { devices_of(["Media,RAID", "Shuttle,SSD"]) }
 
+pub fn four_volumes() -> Sheet {
+  devices_of(["Media,RAID", "Mirror,RAID", "Shuttle,SSD", "Tape,LTO"])
+}
+
 // The listing and the report of a card whose one clip is A001/C1.mov.
 pub fn one_clip() -> List<Sheet> {
   [listing_of(["A001,C1.mov,100,{xxh(1)}"]), report_of(["C1,A001"])]
