@@ -3,6 +3,7 @@
 # card uses the same file names, its last clip runs on to the next card, and one volume has all its
 # files renamed. A single copy is damaged.
 set -eu
+. "$(dirname "$0")/helpers.sh"
 
 mkdir -p shoot/cards shoot/reports shoot/backups
 printf 'volume,device\nMedia,RAID\nMirror,RAID\nShuttle,SSD\n' > shoot/devices.csv
@@ -31,9 +32,7 @@ awk -v cards="${CARDS:-400}" -v clips="${CLIPS:-250}" 'BEGIN {
   }
 }'
 
-code=0
-"$PROGRAM" shoot > out || code=$?
-test "$code" = 1
+expect_exit 1 "$PROGRAM" shoot
 
 # The damaged piece holds its own card, and the two whose clips have a piece in the same file.
 test "$(grep 'DO NOT WIPE' out | cut -d: -f1 | tr -s ' \n' ' ')" \
@@ -45,9 +44,7 @@ test "$(grep -c 'SAFE TO WIPE' out)" = $((${CARDS:-400} - 3))
 # The damaged copy is still named for its size.
 { echo volume,path,size,checksum,status; yes Shuttle,E:,,,missing | head -n 10000; } \
   > shoot/backups/audit.csv
-code=0
-timeout 60 "$PROGRAM" shoot > out || code=$?
-test "$code" = 1
+expect_exit 1 timeout 60 "$PROGRAM" shoot
 test "$(grep -c 'missing (backups/audit.csv:2)' out)" \
   = $(($(grep -c ^Shuttle shoot/backups/all.csv) - 1))
 rm shoot/backups/audit.csv
@@ -56,7 +53,5 @@ rm shoot/backups/audit.csv
 # Each is named once, and not once for every card.
 sed '/^Mirror/s/xxh64/xxh3/' shoot/backups/all.csv > rehashed
 mv rehashed shoot/backups/all.csv
-code=0
-"$PROGRAM" shoot > out || code=$?
-test "$code" = 1
+expect_exit 1 "$PROGRAM" shoot
 test "$(grep -c Mirror: out)" = "$(grep -c ^Mirror shoot/backups/all.csv)"

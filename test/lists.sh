@@ -2,6 +2,7 @@
 # Checks a feature film that's known only by its hash lists: 400 cards of 500 files, on three
 # volumes. The cards have two checksums, Media and Tape have one each, and Tape has one long list.
 set -eu
+. "$(dirname "$0")/helpers.sh"
 
 cards=${CARDS:-400}
 mkdir -p shoot/reports shoot/backups/Tape
@@ -43,15 +44,13 @@ awk -v cards="$cards" 'BEGIN {
 }'
 
 # Nothing says that Shuttle's copies were verified, but the other two are enough.
-timeout 60 "$PROGRAM" shoot > out
+expect_exit 0 timeout 60 "$PROGRAM" shoot
 test "$(grep -c 'counted on LTO (500 files), RAID (500 files)$' out)" = "$cards"
 test "$(grep -c 'Shuttle:.* was never verified (' out)" = $((cards * 500))
 
 # Media's lists are carried to Shuttle, and then verify neither.
 rm -r shoot/backups/Shuttle
 cp -R shoot/backups/Media shoot/backups/Shuttle
-code=0
-timeout 60 "$PROGRAM" shoot > out || code=$?
-test "$code" = 1
+expect_exit 1 timeout 60 "$PROGRAM" shoot
 test "$(grep -c 'DO NOT WIPE' out)" = "$cards"
 test "$(grep -c 'Media:.* its list is also at backups/Shuttle/' out)" = $((cards * 500))

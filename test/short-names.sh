@@ -2,6 +2,7 @@
 # Checks a feature film whose reports have only short names: 400 cards of 250 clips, each with a
 # sidecar, on three volumes. Many of a card's names begin with another, as A1C10 does with A1C1.
 set -eu
+. "$(dirname "$0")/helpers.sh"
 
 cards=${CARDS:-400}
 mkdir -p shoot/cards shoot/reports shoot/backups
@@ -27,15 +28,13 @@ awk -v cards="$cards" 'BEGIN {
   }
 }'
 
-timeout 60 "$PROGRAM" shoot > out
+expect_exit 0 timeout 60 "$PROGRAM" shoot
 test "$(grep -c 'SAFE TO WIPE' out)" = "$cards"
 
 # A second listing gives every file its clip, but puts the footage of A7C1 in another.
 awk -F, 'NR == 1 { print $0 ",clip"; next }
   { split($2, words, "[/_]"); print $0 "," ($2 ~ /A7C1_.*mxf/ ? "Interview" : words[2]) }' \
   shoot/cards/all.csv > shoot/cards/clips.csv
-code=0
-timeout 60 "$PROGRAM" shoot > out || code=$?
-test "$code" = 1
+expect_exit 1 timeout 60 "$PROGRAM" shoot
 test "$(grep -c 'SAFE TO WIPE' out)" = $((cards - 1))
 test "$(grep 'is missing its piece' out | cut -d: -f1)" = '  clip A7C1 is missing its piece on A7'

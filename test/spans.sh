@@ -2,6 +2,7 @@
 # Checks a feature film in which every scene spans two cards and has a pickup: 400 cards of 250
 # scenes. Then each scene gets a failed copy of a piece that no listing has.
 set -eu
+. "$(dirname "$0")/helpers.sh"
 
 cards=${CARDS:-400}
 scenes=${SCENES:-250}
@@ -35,13 +36,11 @@ BEGIN {
   }
 }'
 
-timeout 60 "$PROGRAM" shoot > out
+expect_exit 0 timeout 60 "$PROGRAM" shoot
 test "$(grep -c 'SAFE TO WIPE' out)" = "$cards"
 
 mv audit.csv shoot/backups
-code=0
-timeout 60 "$PROGRAM" shoot > out || code=$?
-test "$code" = 1
+expect_exit 1 timeout 60 "$PROGRAM" shoot
 test "$(grep -c 'DO NOT WIPE' out)" = "$cards"
 
 # Each piece is named once under the scene's other card, and each row once before the total.
