@@ -3,39 +3,9 @@ import time
 import ./checksums { Checksums }
 import ./losses { has_loss, is_below }
 import ./names { Name }
+import ./records { OwnRow, Record, Status }
 import ./sheets { Line, Row, Sheet }
 import ./trust { Trust, is_in_two_places, trusted_status }
-
-// How a copy stood when its row was written. It's `verified` if it was read back from the volume.
-// No row says `renamed`, which is recorded for the path that a file has left.
-pub type Status = verified | unverified | failed | missing | renamed
-
-// One row of a manifest. `order` is how many rows were read before it. It's none where the row is
-// repeated for another path: one that a rename left, or a copy below a lost folder.
-pub data Record {
-  line: Line,
-  order: Int? = none,
-  status: Status,
-  size: Int? = none,
-  checksums: Checksums = [],
-  time: Moment? = none,
-  source: Name? = none,        // The CARD/PATH that it was copied from.
-  renamed_from: Size? = none,  // The position of the backup that has its old path.
-  moved: Checksums = [],       // At a path that a rename left, the checksums that the rename gave.
-  also_at: Text? = none,       // The first other place that has its hash list.
-}
-
-pub fn Record.is_loss(self) -> Bool { @status is :failed | :missing }
-
-// Whether the row matches a file that has this size and these checksums.
-pub fn Record.matches(self, size: Int, original: Checksums) -> Bool {
-  @size == size and checksums.agree(@checksums, original)
-}
-
-// Only times can show this.
-pub fn Record.is_before(self, other: Record) -> Bool {
-  @time is some(written) and other.time is some(later) and written < later
-}
 
 // One path on one volume, with every row about it. They're judged together, since a row that says
 // "verified" is worth nothing once the file has been overwritten or has failed a check.
@@ -62,7 +32,7 @@ pub fn Backup.current_records(self) -> List<Record> {
 
 // Any later row replaces a bad one, but only a later verification makes it good.
 pub spec fn Backup.is_verified_since(self, row: Record) -> Bool {
-  any record in @records { record.status is :verified and row.is_before(record) }
+  any record in @records { record.status() is some(:verified) and row.is_before(record) }
 }
 
 pub fn Backup.unmended_loss(self) -> Record? {
@@ -77,14 +47,15 @@ pub fn Backup.unmended_loss(self) -> Record? {
 // file with this size and these checksums.
 pub fn Backup.has_unmended_change(self, size: Int, original: Checksums) -> Bool {
   claim result == any row in @records {
-    (row.status is :renamed or not row.matches(size, original)) and not @is_verified_since(row)
+    not row.matches(size, original) and not @is_verified_since(row)
   }
 
-  @first_unmended(row => row.status is :renamed or not row.matches(size, original)) is not none
+  @first_unmended(row => not row.matches(size, original)) is not none
 }
 
 fn Backup.first_unmended(self, is_bad: fn(Record) -> Bool) -> Record? {
-  latest = @records.filter_map(row => if row.status is :verified { row.time } else { none }).max()
+  latest =
+    @records.filter_map(row => if row.status() is some(:verified) { row.time } else { none }).max()
   @records.first_where(row => {
     is_bad(row)
       and not (row.time is some(written) and latest is some(verified) and written < verified)
@@ -92,23 +63,28 @@ fn Backup.first_unmended(self, is_bad: fn(Record) -> Bool) -> Record? {
 }
 
 // What one row says. `old_path` is its renamed_from cell.
-data Entry { volume: Name, path: Name, record: Record, old_path: Name? }
+data Entry { volume: Name, path: Name, line: Line, own: OwnRow, time: Moment?, old_path: Name? }
 
 // Whether a backup at this place has the record, whatever it was renamed from.
 spec fn is_kept(backups: [Backup], volume: Name, path: Name, record: Record) -> Bool {
   any backup in backups {
-    backup.volume.key == volume.key and backup.path.key == path.key and any kept in backup.records {
-      kept == Record { ..record, renamed_from: kept.renamed_from }
-    }
+    backup.volume.key == volume.key
+      and backup.path.key == path.key
+      and any kept in backup.records { without_old_path(kept) == without_old_path(record) }
   }
+}
+
+spec fn without_old_path(record: Record) -> Record {
+  :own(row) = record.kind else return record
+  Record { ..record, kind: :own(OwnRow { ..row, renamed_from: none }) }
 }
 
 // A row that renames a file also says that the old path is empty.
 spec fn is_recorded(backups: [Backup], entry: Entry) -> Bool {
-  is_kept(backups, entry.volume, entry.path, entry.record)
+  record = Record { line: entry.line, time: entry.time, kind: :own(entry.own) }
+  is_kept(backups, entry.volume, entry.path, record)
     and if entry.old_path is some(old_path) and old_path.key != entry.path.key {
-      Record { line, time: written, checksums: moved, .. } = entry.record
-      vacated = Record { line, status: :renamed, time: written, moved }
+      vacated = Record { ..record, kind: :renamed_away(entry.own.checksums) }
       is_kept(backups, entry.volume, old_path, vacated)
     }
 }
@@ -131,12 +107,12 @@ spec fn is_in_one_place(manifests: [Sheet], name: Text) -> Bool {
 // Whether a row of the manifest with this name is kept as verified.
 spec fn verifies(sheet: Text, backups: [Backup]) -> Bool {
   any backup in backups {
-    any record in backup.records { record.is_verified_by(sheet) }
+    any record in backup.records { is_verified_by(record, sheet) }
   }
 }
 
-spec fn Record.is_verified_by(self, sheet: Text) -> Bool {
-  @status is :verified and @line.sheet == sheet
+spec fn is_verified_by(record: Record, sheet: Text) -> Bool {
+  record.status() is some(:verified) and record.line.sheet == sheet
 }
 
 // `read_back` has the key of each volume whose tool reads every copy back.
@@ -171,8 +147,8 @@ pub fn read_manifests(
   claim if succeeds {
     every read_entry(_, _, _, _) returned entry {
       every backup in result {
-        if entry.record.is_loss() and is_below(backup, entry.volume, entry.path) {
-          has_loss(backup.records, entry.record)
+        if entry.own.status is :failed | :missing and is_below(backup, entry.volume, entry.path) {
+          has_loss(backup.records, entry.own.status, entry.time)
         }
       }
     }
@@ -238,24 +214,20 @@ fn Catalog.add_entry(edit self, take entry: Entry) {
   claim identical(@entries, old @entries + [old entry])
   claim every sheet: Text {
     if verifies(sheet, @backups) {
-      verifies(sheet, old @backups) or (old entry).record.is_verified_by(sheet)
+      verifies(sheet, old @backups)
+        or ((old entry).own.status is :verified and (old entry).line.sheet == sheet)
     }
   }
 
-  var record = take entry.record
+  var own = take entry.own
 
   // Whatever was said of the old path, the file isn't there any more.
   if entry.old_path is some(old_path) and old_path.key != entry.path.key {
-    vacated = Record {
-      line: record.line,
-      status: :renamed,
-      time: record.time,
-      moved: record.checksums,
-    }
-
-    record.renamed_from = @add(entry.volume, old_path, vacated)
+    vacated = Record { line: entry.line, time: entry.time, kind: :renamed_away(own.checksums) }
+    own.renamed_from = @add(entry.volume, old_path, vacated)
   }
 
+  record = Record { line: take entry.line, time: entry.time, kind: :own(own) }
   _ = @add(entry.volume, entry.path, record)
   @entries = proof_only(@entries + [old entry])
 }
@@ -272,7 +244,7 @@ fn Catalog.add(edit self, volume: Name, path: Name, take record: Record) -> Size
 
   claim every sheet: Text {
     if verifies(sheet, @backups) {
-      verifies(sheet, old @backups) or (old record).is_verified_by(sheet)
+      verifies(sheet, old @backups) or is_verified_by(old record, sheet)
     }
   }
 
@@ -287,17 +259,17 @@ fn Catalog.add(edit self, volume: Name, path: Name, take record: Record) -> Size
 }
 
 fn read_entry(row: Row, order: Int, trusted: Trust, now: Moment) -> Entry {
-  claim if succeeds {
-    result.record.line == row.line and result.record.order == order
-  }
+  claim if succeeds { result.line == row.line and result.own.order == order }
 
-  claim if succeeds and trusted is :carried(_) { result.record.status is not :verified }
+  claim if succeeds and trusted is :carried(_) { result.own.status is not :verified }
 
   volume = row.name("volume")
   Entry {
     volume,
     path: read_place(row, "path", volume),
-    record: read_record(row, order, trusted, now),
+    line: row.line,
+    own: read_own_row(row, order, trusted),
+    time: read_time(row, now),
     old_path: row.cell("renamed_from").map(_ => read_place(row, "renamed_from", volume)),
   }
 }
@@ -312,31 +284,26 @@ fn read_place(row: Row, column: Str, volume: Name) -> Name {
   names.within_volume(path, volume)
 }
 
-fn read_record(row: Row, order: Int, trusted: Trust, now: Moment) -> Record {
+fn read_own_row(row: Row, order: Int, trusted: Trust) -> OwnRow {
   status = trusted_status(read_status(row), trusted)
 
   // A file that couldn't be found or read may have no size.
   is_sizeless = status is :failed | :missing and row.cell("size") is none
   size = if is_sizeless { none } else { some(row.size()) }
-  Record {
-    line: row.line,
+  OwnRow {
     order,
     status,
     size,
     checksums: row.checksums(),
     source: row.optional_path("source"),
-    time: read_time(row, now),
     also_at: if trusted is :carried(path) { some(path) } else { none },
   }
 }
 
 fn read_status(row: Row) -> Status {
   word = row.cell("status") else return :unverified
-  if Status.from_name(word.lower_ascii()) is some(status) and status is not :renamed {
-    return status
-  }
-
-  fail row.mistake("the status \"{word}\" isn't verified, unverified, failed or missing")
+  Status.from_name(word.lower_ascii())
+    else fail row.mistake("the status \"{word}\" isn't verified, unverified, failed or missing")
 }
 
 // A row from a computer whose clock is ahead would outrank a failure that was found after it.

@@ -3,7 +3,7 @@ import ./helpers { refusal, sheet, today, xxh }
 const header = "volume,path,size,checksum,status"
 
 fn summary(backup: Backup) -> Text {
-  statuses = backup.records.map(record => record.status.name)
+  statuses = backup.records.map(record => record.word())
   "{backup.volume.shown}:{backup.path.shown} {statuses.join(" ")}"
 }
 

@@ -1,9 +1,10 @@
 // Decides whether one backup counts as a copy of one file on a card.
-import ./backups { Backup, Record }
+import ./backups { Backup }
 import ./cards { Original }
 import ./checksums { Algorithm, Checksum, are_at_odds, are_matching }
 import ./devices { Devices }
 import ./names { Name }
+import ./records { Record }
 import ./sheets { Line }
 
 // Why a backup doesn't count.
@@ -25,14 +26,15 @@ pub type Standing = counts(device: Name) | refused(Fault, Line)
 
 // Whether the row says that the original is at its path.
 spec fn shows_original(record: Record, file: Original) -> Bool {
-  record.size == file.size
-    and are_matching(record.checksums, file.checksums)
-    and record.status is :verified | :unverified
+  record.kind is :own(row)
+    and row.size == file.size
+    and are_matching(row.checksums, file.checksums)
+    and row.status is :verified | :unverified
 }
 
 // The rule for a copy, wherever it's kept.
 pub spec fn is_verified_copy(backup: Backup, file: Original) -> Bool {
-  (any record in backup.records { backup.stands(record) and record.status is :verified })
+  (any record in backup.records { backup.stands(record) and record.status() is some(:verified) })
     and every record in backup.records {
       shows_original(record, file) or backup.is_verified_since(record)
     }
@@ -43,25 +45,31 @@ pub spec fn is_verified_copy(backup: Backup, file: Original) -> Bool {
 pub spec fn must_be_named(backup: Backup, file: Original) -> Bool {
   (any record in backup.records { backup.stands(record) and is_bad_row(record, file) })
     or not (is_verified_copy(backup, file)
-      or any record in backup.records { backup.stands(record) and record.status is :renamed })
+      or any record in backup.records { backup.stands(record) and record.kind is :renamed_away(_) })
     or is_left_unverified(backup, file)
 }
 
 // Whether it was never verified, and all that was renamed from its path was some other file.
 spec fn is_left_unverified(backup: Backup, file: Original) -> Bool {
-  (any record in backup.records { backup.stands(record) and record.status is :unverified })
+  (any record in backup.records {
+    backup.stands(record) and record.status() is some(:unverified)
+  })
     and every record in backup.records {
       if backup.stands(record) {
-        record.status is :unverified
-          or (record.status is :renamed and are_at_odds(record.moved, file.checksums))
+        record.status() is some(:unverified)
+          or (record.kind is :renamed_away(moved) and are_at_odds(moved, file.checksums))
       }
     }
 }
 
 spec fn is_bad_row(record: Record, file: Original) -> Bool {
-  record.status is :failed | :missing
-    or (record.size is some(size)
-      and (size != file.size or are_at_odds(record.checksums, file.checksums)))
+  match record.kind {
+    :own(row) => row.status is :failed | :missing
+      or (row.size is some(size)
+        and (size != file.size or are_at_odds(row.checksums, file.checksums)))
+    :renamed_away(_) => false
+    :lost_with_folder(_) => true
+  }
 }
 
 pub fn standing(backup: Backup, file: Original, devices: Devices) -> Standing {
@@ -75,7 +83,7 @@ pub fn standing(backup: Backup, file: Original, devices: Devices) -> Standing {
   claim every row in backup.records {
     if result is :counts(_) and not shows_original(row, file) {
       row.time is some(lost) and any record in backup.records {
-        record.status is :verified
+        record.status() is some(:verified)
           and shows_original(record, file)
           and record.time is some(verified)
           and lost < verified
@@ -85,12 +93,10 @@ pub fn standing(backup: Backup, file: Original, devices: Devices) -> Standing {
 
   // Another harm: one algorithm shows that it's another file, whatever the others say.
   claim every record in backup.records {
-    every copied in record.checksums {
-      every original in file.checksums {
-        if result is :counts(_)
-            and backup.stands(record)
-            and copied.algorithm == original.algorithm {
-          copied.digest == original.digest
+    if result is :counts(_) and backup.stands(record) and record.kind is :own(row) {
+      every copied in row.checksums {
+        every original in file.checksums {
+          if copied.algorithm == original.algorithm { copied.digest == original.digest }
         }
       }
     }
@@ -103,29 +109,31 @@ pub fn standing(backup: Backup, file: Original, devices: Devices) -> Standing {
 
   // This comes after damage, since a row with no time may be about a file that was written to the
   // old path after the rename. If another file was renamed, an unverified row has to be.
-  if records.first_where(record => record.status is :renamed) is some(renaming) {
-    if records.all(record => record.status is :unverified or moves_another(record, file))
-        and records.first_where(record => record.status is :unverified) is some(written) {
+  if records.first_where(record => record.kind is :renamed_away(_)) is some(renaming) {
+    if records.all(record => record.status() is some(:unverified) or moves_another(record, file))
+        and records.first_where(record => record.status() is some(:unverified)) is some(written) {
       return unverified(written)
     }
 
     return :refused(:renamed, renaming.line)
   }
 
-  verified =
-    records.first_where(record => record.status is :verified) else return unverified(records[0])
+  verified = records.first_where(record => record.status() is some(:verified))
+    else return unverified(records[0])
 
-  if records.first_where(record => not record.matches(file.size, file.checksums)) is some(record) {
-    if record.checksums.is_empty() or file.checksums.is_empty() {
-      return :refused(:not_comparable, record.line)
+  for record in records {
+    if record.kind is :own(row) and not record.matches(file.size, file.checksums) {
+      if row.checksums.is_empty() or file.checksums.is_empty() {
+        return :refused(:not_comparable, record.line)
+      }
+
+      return :refused(:other_algorithms(checksums.algorithms_of(row.checksums)), record.line)
     }
-
-    return :refused(:other_algorithms(checksums.algorithms_of(record.checksums)), record.line)
   }
 
   // The verified row may have no time, and so be from before a loss that another row replaced.
   if backup.unmended_loss() is some(loss) {
-    return :refused(if loss.status is :missing { :missing } else { :failed }, loss.line)
+    return :refused(if loss.status() is some(:missing) { :missing } else { :failed }, loss.line)
   }
 
   match devices.home(backup.volume) {
@@ -141,21 +149,27 @@ pub fn standing(backup: Backup, file: Original, devices: Devices) -> Standing {
 }
 
 fn unverified(record: Record) -> Standing {
-  :refused(if record.also_at is some(path) { :carried(path) } else { :never_verified }, record.line)
+  if record.kind is :own(row) and row.also_at is some(path) {
+    return :refused(:carried(path), record.line)
+  }
+
+  :refused(:never_verified, record.line)
 }
 
 // Returns what this row shows to be wrong with the copy, if anything.
 fn damage(record: Record, file: Original) -> Fault? {
-  if record.status is :missing { return :missing }
-  if record.size is some(size) and size != file.size { return :wrong_size(size) }
-  if record.size is not none
-      and checksums.first_difference(record.checksums, file.checksums) is some((copied, original)) {
-    return :wrong_checksum(copied, original)
+  if record.status() is some(:missing) { return :missing }
+  if record.kind is :own(row) and row.size is some(size) {
+    if size != file.size { return :wrong_size(size) }
+    if checksums.first_difference(row.checksums, file.checksums) is some((copied, original)) {
+      return :wrong_checksum(copied, original)
+    }
   }
 
-  if record.status is :failed { :failed } else { none }
+  if record.status() is some(:failed) { :failed } else { none }
 }
 
 fn moves_another(record: Record, file: Original) -> Bool {
-  checksums.first_difference(record.moved, file.checksums) is not none
+  record.kind is :renamed_away(moved)
+    and checksums.first_difference(moved, file.checksums) is not none
 }

@@ -1,8 +1,9 @@
 // Gathers the rows that say that something failed or is missing, and applies a folder's to the
 // copies below it.
-import ./backups { Backup, Record, Status }
+import ./backups { Backup }
 import ./devices { Devices }
 import ./names { Name, folders_of }
+import ./records { Lost, Record, Status }
 import ./sheets { BadInput, Line }
 
 // A failed or missing row. `backup` is the position of the one that has the row's own path.
@@ -11,9 +12,9 @@ pub data LossRow { backup: Size, order: Int, status: Status, line: Line }
 // Whether each loss that was read for this very backup is among the rows.
 pub spec fn has_losses_of(rows: [LossRow], position: Int, backup: Backup) -> Bool {
   every record in backup.records {
-    if record.is_loss() and record.order is not none {
+    if record.is_own_loss() {
       any row in rows {
-        row.backup == position and row.status == record.status and row.line == record.line
+        row.backup == position and row.status == record.status() and row.line == record.line
       }
     }
   }
@@ -25,8 +26,13 @@ pub fn in_order_read(backups: [Backup]) -> List<LossRow> {
   var rows = List<LossRow>()
   for position, backup in backups {
     for record in backup.records {
-      if record.is_loss() and record.order is some(order) {
-        rows.push(LossRow { backup: position, order, status: record.status, line: record.line })
+      if record.kind is :own(own) and own.status is :failed | :missing {
+        rows.push(LossRow {
+          backup: position,
+          order: own.order,
+          status: own.status,
+          line: record.line,
+        })
       }
     }
   }
@@ -38,7 +44,7 @@ pub fn in_order_read(backups: [Backup]) -> List<LossRow> {
 pub spec fn are_on_listed_volumes(backups: [Backup], devices: Devices) -> Bool {
   every backup in backups {
     every record in backup.records {
-      if record.is_loss() and record.order is not none { devices.lists(backup.volume) }
+      if record.is_own_loss() { devices.lists(backup.volume) }
     }
   }
 }
@@ -60,11 +66,11 @@ pub fn check_volumes(backups: [Backup], devices: Devices) {
 // Rows about losses, by the keys of their volume and their path.
 type Losses = Map<(Text, Text), List<Record>>
 
-// Whether one of the records has the loss's status, and its time or a later one.
-pub spec fn has_loss(records: [Record], loss: Record) -> Bool {
+// Whether one of the records has this status, and this time or a later one.
+pub spec fn has_loss(records: [Record], status: Status, time: Moment?) -> Bool {
   any record in records {
-    record.status == loss.status
-      and if loss.time is some(lost) {
+    record.status() == status
+      and if time is some(lost) {
         record.time is some(written) and lost <= written
       } else {
         record.time is none
@@ -101,8 +107,10 @@ pub fn spread_to_copies(edit backups: List<Backup>) {
   claim every folder in old backups {
     every loss in folder.records {
       every backup in backups {
-        if loss.is_loss() and is_below(backup, folder.volume, folder.path) {
-          has_loss(backup.records, loss)
+        if loss.kind is :own(own)
+            and own.status is :failed | :missing
+            and is_below(backup, folder.volume, folder.path) {
+          has_loss(backup.records, own.status, loss.time)
         }
       }
     }
@@ -136,9 +144,9 @@ fn find_losses(backups: [Backup]) -> Losses {
   claim has_only_losses(result)
   claim every backup in backups {
     every record in backup.records {
-      if record.is_loss() {
+      if record.kind is :own(own) and own.status is :failed | :missing {
         result.get((backup.volume.key, backup.path.key.trim())) is some(rows)
-          and has_loss(rows, record)
+          and has_loss(rows, own.status, record.time)
       }
     }
   }
@@ -146,10 +154,11 @@ fn find_losses(backups: [Backup]) -> Losses {
   var losses: Losses = Map()
   for backup in backups {
     for record in backup.records {
-      if not record.is_loss() { continue }
+      :own(own) = record.kind else continue
+      status = Lost.of(own.status) else continue
 
       // A folder's size, checksum and source aren't those of the files in it.
-      loss = Record { line: record.line, status: record.status, time: record.time }
+      loss = Record { line: record.line, time: record.time, kind: :lost_with_folder(status) }
       add_loss(edit losses.get_or_insert((backup.volume.key, backup.path.key.trim()), []), loss)
     }
   }
@@ -159,10 +168,12 @@ fn find_losses(backups: [Backup]) -> Losses {
 
 // Keeps at most four rows for a folder, since each goes to every copy below it.
 fn add_loss(edit rows: List<Record>, loss: Record) {
-  claim has_loss(rows, loss)
+  claim if loss.status() is some(status) { has_loss(rows, status, loss.time) }
   claim every row in rows { row == loss or (old rows).has(row) }
-  claim every other: Record {
-    if has_loss(old rows, other) { has_loss(rows, other) }
+  claim every status: Status {
+    every time: Moment? {
+      if has_loss(old rows, status, time) { has_loss(rows, status, time) }
+    }
   }
 
   if rows.any(row => covers(row, loss)) { return }
@@ -173,5 +184,5 @@ fn add_loss(edit rows: List<Record>, loss: Record) {
 
 // Whether the row says what the other does, and stands for at least as long.
 fn covers(row: Record, other: Record) -> Bool {
-  row.status == other.status and (row.time == other.time or other.is_before(row))
+  row.status() == other.status() and (row.time == other.time or other.is_before(row))
 }

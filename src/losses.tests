@@ -41,7 +41,7 @@ test "a loss of another volume's mount point is refused" {
 test "a folder's row brings its status, line and time, and nothing else" {
   rows = added("A001/x.mov", ["Shuttle,A001,4096,{xxh(2)},failed,B001/y.mov,incoming,{today()}"])
   expect rows.map(row => row.line.number) == [3]
-  expect rows == [Record { line: rows[0].line, status: :failed, time: today() }]
+  expect rows == [Record { line: rows[0].line, time: today(), kind: :lost_with_folder(:failed) }]
 }
 
 test "only a loss on its own volume reaches a copy" {
@@ -58,7 +58,7 @@ test "only a loss on its own volume reaches a copy" {
 
 test "a folder that's found again doesn't bring its copies back" {
   rows = ["Shuttle,A001,,,missing,,,{today() - 1h}", "Shuttle,A001,0,,verified,,,{today()}"]
-  expect added("A001/x.mov", rows).map(row => row.status) == [:missing]
+  expect added("A001/x.mov", rows).map(row => row.kind) == [:lost_with_folder(:missing)]
 }
 
 test "of a folder's rows with one status, a copy gets the latest, and the first with no time" {

@@ -1,9 +1,10 @@
 // Finds the files that a manifest says were copied from a card, but that its listing lacks.
-import ./backups { Backup, Record }
+import ./backups { Backup }
 import ./cards { Cards, Original }
 import ./checksums { are_matching }
 import ./contents { Contents }
 import ./names { Name, endings, ends_in }
+import ./records { OwnRow, Record }
 import ./sheets { Line }
 
 // `card` is the key of the card's name, and `backup` is the position of the file's first backup.
@@ -15,21 +16,20 @@ spec fn Omission.is_at(self, card: Str, path: Str) -> Bool {
 }
 
 // Whether the row may be about this file, since one path ends in the other or the row matches it.
-spec fn may_be(file: Original, path: Str, record: Record) -> Bool {
+spec fn may_be(file: Original, path: Str, row: OwnRow) -> Bool {
   ends_in(file.path.key, path)
     or ends_in(path, file.path.key)
-    or (file.size > 0
-      and record.size == file.size
-      and are_matching(record.checksums, file.checksums))
+    or (file.size > 0 and row.size == file.size and are_matching(row.checksums, file.checksums))
 }
 
 // The card and the path of the row's source, if that listing has nothing that could be the file.
 spec fn unlisted_source(cards: Cards, record: Record) -> (Str, Str)? {
-  source = try record.source
+  :own(row) = record.kind else return none
+  source = try row.source
   (folder, some(path)) = source.key.trim_prefix("volumes/").cut('/') else return none
   card = folder.trim()
   listed = try cards.get(card)
-  if any file in listed.files { may_be(file, path, record) } { none } else { (card, path) }
+  if any file in listed.files { may_be(file, path, row) } { none } else { (card, path) }
 }
 
 spec fn are_found(found: Map<(Text, Text), Omission>, cards: Cards, records: [Record]) -> Bool {
@@ -68,11 +68,12 @@ pub fn find_omissions(cards: Cards, backups: [Backup]) -> List<Omission> {
         cards.get(key) is some(listed) and listing.is_within(listed.files)
       }
 
-      source = record.source else continue
+      :own(row) = record.kind else continue
+      source = row.source else continue
       (folder, some(path)) = source.key.trim_prefix("volumes/").cut('/') else continue
       card = folder.trim()
       listed = cards.get(card) else continue
-      if not listings.get_or_insert_by(card, () => Listing(listed.files)).may_have(path, record) {
+      if not listings.get_or_insert_by(card, () => Listing(listed.files)).may_have(path, row) {
         file = Original {
           card: listed.name,
           path: names.ending_of(source, path),
@@ -121,13 +122,13 @@ fn Listing.new(files: [Original]) -> Listing {
 }
 
 // A listing and a source may start their paths from different folders of the card.
-fn Listing.may_have(self, path: Str, record: Record) -> Bool {
+fn Listing.may_have(self, path: Str, row: OwnRow) -> Bool {
   claim every files: List<Original> {
     if result and @is_within(files) {
-      any file in files { may_be(file, path, record) }
+      any file in files { may_be(file, path, row) }
     }
   }
 
   if @endings.has(path) or endings(path).any(ending => @paths.has(ending)) { return true }
-  record.size is some(size) and not @contents.matching(size, record.checksums).is_empty()
+  row.size is some(size) and not @contents.matching(size, row.checksums).is_empty()
 }

@@ -1,11 +1,12 @@
 // Puts verdicts into words.
 import printf
-import ./backups { Backup, Status }
+import ./backups { Backup }
 import ./cards { Original }
 import ./checksums { Algorithm }
 import ./copies { Fault, Standing }
 import ./omissions { Omission }
 import ./pieces { Gap }
+import ./records { Status }
 import ./sheets { Line }
 import ./shoot { Shoot }
 import ./tallies { Needed, Tally }
@@ -106,10 +107,10 @@ pub spec fn tells_of_strays(lines: [Text], shoot: Shoot, verdict: Verdict) -> Bo
 pub spec fn tells_of_unreached(lines: [Text], shoot: Shoot) -> Bool {
   every position, backup in shoot.backups {
     every record in backup.records {
-      if record.is_loss()
-          and record.order is not none
+      if record.kind is :own(row)
+          and row.status is :failed | :missing
           and reaches_nothing(shoot, position, backup) {
-        names_loss(lines, backup, record.status, record.line)
+        names_loss(lines, backup, row.status, record.line)
       }
     }
   }
@@ -318,7 +319,7 @@ fn stray_lines(shoot: Shoot, verdicts: [Verdict]) -> List<Text> {
 }
 
 fn stray_line(backup: Backup) -> Text {
-  rows = backup.current_records().map(record => "{record.status.name} at {record.line.text()}")
+  rows = backup.current_records().map(record => "{record.word()} at {record.line.text()}")
   indented(1, "{place_of(backup)} ({rows.join(", ")})")
 }
 

@@ -154,17 +154,16 @@ test "every row of a manifest reaches its backup" (rows: List<CopyRow>, style: S
 
   found = read_back("backups", placed, style).backups
   records = found.flat_map(backup => backup.records.map(record => {
-    cells: List<Text> = [
-      backup.volume.key,
-      backup.path.key,
-      record.size.map(size => "{size}") else "",
-      cell_of(record.checksums),
-      record.status.name,
-      record.source?.key else "",
-      record.time.map(time => "{time}") else "",
-    ]
+    said = match record.kind {
+      :own(row) => {
+        size = row.size.map(bytes => "{bytes}") else ""
+        "{size},{cell_of(row.checksums)},{row.status.name},{row.source?.key else ""}"
+      }
+      :renamed_away(_) => ",,renamed,"
+      :lost_with_folder(_) => "lost with a folder"
+    }
 
-    cells.join(",")
+    "{backup.volume.key},{backup.path.key},{said},{record.time.map(time => "{time}") else ""}"
   }))
 
   expect records.sorted() == written.sorted()

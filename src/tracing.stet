@@ -1,12 +1,13 @@
 // Works out which file on a card each backup was meant to be, even if it was renamed or damaged.
 // This only proposes. Whether a backup counts is for the copies module to decide, so a wrong guess
 // here can't make a bad copy count.
-import ./backups { Backup, Record }
+import ./backups { Backup }
 import ./cards { Cards, Original }
 import ./contents { Content }
 import ./copies { is_verified_copy }
 import ./lookalikes { Lookalikes }
 import ./names { Name, file_name }
+import ./records { Record }
 import ./twins { Twins }
 
 // Both hold positions in the list of backups that was traced. `by_original` goes by an original's
@@ -34,7 +35,7 @@ pub spec fn Trails.follows_paths(self, cards: Cards, backup: Backup, position: S
   every record in backup.records {
     every _, card in cards {
       every file in card.files {
-        if file.has_key((record.source else backup.path).key) { @is_traced_to(position, file) }
+        if file.has_key((record.source() else backup.path).key) { @is_traced_to(position, file) }
       }
     }
   }
@@ -112,7 +113,7 @@ pub fn trace_backups(cards: Cards, backups: [Backup]) -> Trails {
   for position in 0..backups.size {
     invariant every done in 0..position {
       every record in backups[done].records {
-        path = (record.source else backups[done].path).key
+        path = (record.source() else backups[done].path).key
         if index.keys.has(path) { is_filed(trails.by_original, path, done) }
       }
     }
@@ -127,7 +128,7 @@ pub fn trace_backups(cards: Cards, backups: [Backup]) -> Trails {
     file_under(edit trails.by_original, originals, position)
     if originals.is_empty() {
       file_under(edit trails.strays, file_names(backups, history), position)
-    } else if backups[position].records.any(record => record.size == 0) {
+    } else if backups[position].records.any(record => record.kind is :own(row) and row.size == 0) {
       // Whatever is cut to nothing matches an empty file, so that doesn't explain its name.
       explained = Set.of(originals.map(key => "{file_name(key)}"))
       file_under(edit trails.strays, file_names(backups, history).difference(explained), position)
@@ -209,8 +210,9 @@ fn Index.history(self, backups: [Backup], position: Size) -> Set<Size> {
   var seen = Set.of([position]), waiting: List<Size> = [position]
   while waiting.pop() is some(next) {
     for record in backups[next].records {
-      earlier = record.renamed_from else continue
-      says_nothing = record.size == 0 or @by_content.group_of(record) is none
+      :own(row) = record.kind else continue
+      earlier = row.renamed_from else continue
+      says_nothing = row.size == 0 or @by_content.group_of(record) is none
       if says_nothing and seen.add(earlier) { waiting.push(earlier) }
     }
   }
@@ -272,8 +274,8 @@ fn is_verified_as(backup: Backup, content: Content) -> Bool {
   }
 
   records = backup.current_records()
-  records.any(record => record.status is :verified) and records.all(record => {
-    record.status is :verified | :unverified and record.matches(content.0, content.1)
+  records.any(record => record.status() is some(:verified)) and records.all(record => {
+    record.status() is some(:verified | :unverified) and record.matches(content.0, content.1)
   })
 }
 
@@ -285,7 +287,7 @@ fn file_names(backups: [Backup], history: Set<Size>) -> Set<Text> {
   for position in history {
     names.add(file_name(backups[position].path.key))
     for record in backups[position].records {
-      if record.source is some(source) { names.add(file_name(source.key)) }
+      if record.source() is some(source) { names.add(file_name(source.key)) }
     }
   }
 
@@ -310,7 +312,7 @@ fn Index.guess(self, backup: Backup, record: Record) -> Guess {
 
   path = path_to_trace(backup, record)
   if @key_at_end_of(path) is some(key) { return Guess { by_name: key } }
-  if record.source is none { return @guess_loosely(path, record) }
+  if record.source() is none { return @guess_loosely(path, record) }
   if @key_at_end_of(backup.path.key) is some(key) { return Guess { by_name: key } }
 
   by_source = @guess_loosely(path, record)
@@ -362,5 +364,5 @@ fn Index.closest_twins(self, group: Size?, card: Str?, path: Str) -> [Text] {
 }
 
 fn path_to_trace(backup: Backup, record: Record) -> Str {
-  if record.source is some(source) { source.key } else { backup.path.key }
+  if record.source() is some(source) { source.key } else { backup.path.key }
 }

@@ -1,7 +1,7 @@
 // Decides how far to take each manifest's word that its copies were verified.
-import ./backups { Status }
 import ./hash_lists { is_hash_list }
 import ./names { Name }
+import ./records { Status }
 import ./sheets { Sheet }
 
 pub type Trust =

@@ -1,4 +1,5 @@
 import ./helpers { hash_list, sheet, today }
+import ./backups
 
 // A list with a row for each kind of action. Lists with one label have the same text.
 fn list_at(path: Str, label: Str) -> Sheet {
@@ -10,7 +11,7 @@ fn list_at(path: Str, label: Str) -> Sheet {
 // Returns the statuses of each backup's rows, when Media's tool reads its copies back.
 fn statuses(manifests: [Sheet]) -> List<Text> {
   backups.read_manifests(manifests, today(), Set.of(["media"]))
-    .map(backup => { backup.records.map(record => record.status.name).join(" ") })
+    .map(backup => { backup.records.map(record => record.word()).join(" ") })
 }
 
 test "read_back verifies the rows of its own volume's lists, unless they failed" {

@@ -1,8 +1,9 @@
 // Groups the files that each row matches. They may have been listed with different algorithms, so
 // one file can be in several groups.
-import ./backups { Backup, Record }
+import ./backups { Backup }
 import ./contents { Content, Contents }
 import ./lookalikes { Lookalikes }
+import ./records { Record }
 
 // `contents` has the position of each way in which the files were listed.
 pub data Group { contents: List<Size>, files: Lookalikes }
@@ -21,12 +22,13 @@ pub fn Twins.new(files: Map<Content, List<Text>>, backups: [Backup]) -> Twins {
   var by_row = Map<Content, Size>(), positions = Map<List<Size>, Size>()
   for backup in backups {
     for record in backup.records {
-      size = record.size else continue
-      if by_row.has((size, record.checksums)) { continue }
+      :own(row) = record.kind else continue
+      size = row.size else continue
+      if by_row.has((size, row.checksums)) { continue }
 
-      matched = listed.matching(size, record.checksums)
+      matched = listed.matching(size, row.checksums)
       if not matched.is_empty() {
-        by_row[(size, record.checksums)] = positions.get_or_insert(matched, positions.size)
+        by_row[(size, row.checksums)] = positions.get_or_insert(matched, positions.size)
       }
     }
   }
@@ -41,7 +43,8 @@ pub fn Twins.new(files: Map<Content, List<Text>>, backups: [Backup]) -> Twins {
 // Returns a position in `groups`, or none if the row matches no file. It has to be one of the rows
 // that these were made from.
 pub fn Twins.group_of(self, record: Record) -> Size? {
-  @by_row.get((try record.size, record.checksums))
+  :own(row) = record.kind else return none
+  @by_row.get((try row.size, row.checksums))
 }
 
 pub fn Twins.all_contents(self, group: Size, accepts: fn(Content) -> Bool) -> Bool {

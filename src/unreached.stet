@@ -7,9 +7,9 @@ import ./shoot { Shoot }
 
 // Whether a row puts a file at the path. A rename only says that one has left.
 fn has_copy(backup: Backup) -> Bool {
-  claim result == any record in backup.records { record.status is :verified | :unverified }
+  claim result == any record in backup.records { record.status() is some(:verified | :unverified) }
 
-  backup.records.any(record => record.status is :verified | :unverified)
+  backup.records.any(record => record.status() is some(:verified | :unverified))
 }
 
 // The rule for the backup at this position: it isn't taken for a listed file or named like one, and
