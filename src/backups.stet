@@ -1,7 +1,7 @@
 // What the backup manifests say about the files on each volume.
 import time
 import ./checksums { Checksums }
-import ./losses { has_loss, is_below }
+import ./lost_folders { has_loss, is_below }
 import ./names { Name }
 import ./records { OwnRow, Record, Status }
 import ./sheets { Line, Row, Sheet }
@@ -168,7 +168,7 @@ pub fn read_manifests(
   }
 
   var backups = take catalog.backups
-  losses.spread_to_copies(edit backups)
+  lost_folders.spread_to_copies(edit backups)
   backups
 }
 

@@ -6,7 +6,7 @@ import ./devices { Devices }
 import ./losses
 import ./names { Name }
 import ./omissions { Omission }
-import ./sheets { Sheet }
+import ./sheets { BadInput, Sheet }
 import ./tracing { Trails }
 
 pub data Paperwork {
@@ -36,7 +36,7 @@ pub type Shoot {
 
   // The device list knows of every card, and takes nothing else for one.
   claim every key: Text { @devices.cards.has(key) == is_card(@cards, @clips, key) }
-  claim losses.are_on_listed_volumes(@backups, @devices)
+  claim are_losses_on_listed_volumes(@backups, @devices)
   claim every position, backup in @backups { @trails.follows_paths(@cards, backup, position) }
   claim every position, backup in @backups { @trails.accounts_for(@cards, backup, position) }
 
@@ -68,7 +68,7 @@ pub fn read_shoot(paperwork: Paperwork, now: Moment) -> Shoot {
   drives =
     devices.read_devices(paperwork.device_list, card_names(listed, reported).map(name => name.key))
   found = backups.read_manifests(paperwork.manifests, now, drives.read_back)
-  losses.check_volumes(found, drives)
+  check_volumes_of_losses(found, drives)
   trails = tracing.trace_backups(listed, found)
   omitted = omissions.find_omissions(listed, found)
   Shoot {
@@ -81,6 +81,25 @@ pub fn read_shoot(paperwork: Paperwork, now: Moment) -> Shoot {
     omissions: proof_only(omitted),
     omissions_by_card: omitted.group_by(omission => omission.card),
   }
+}
+
+spec fn are_losses_on_listed_volumes(found: [Backup], drives: Devices) -> Bool {
+  every backup in found {
+    every record in backup.records {
+      if record.is_own_loss() { drives.lists(backup.volume) }
+    }
+  }
+}
+
+// If a loss's volume is misspelled, the copies that it was meant for would go on counting.
+fn check_volumes_of_losses(found: [Backup], drives: Devices) {
+  claim if succeeds { are_losses_on_listed_volumes(found, drives) }
+
+  unlisted = losses.find_losses(found).filter(loss => not drives.lists(found[loss.backup].volume))
+  first = unlisted.min_by(loss => loss.order) else return
+  volume = found[first.backup].volume.shown
+  message = "this row says {first.status.name}, but its volume {volume} isn't in the device list"
+  fail BadInput { line: first.line, message }
 }
 
 // Every card that a listing or a camera report names, with repeats.

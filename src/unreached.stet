@@ -1,7 +1,8 @@
 // Finds the failed and missing rows that reach no copy. Their paths may be misspelled, and then the
 // copies that they were meant for still count.
 import ./backups { Backup }
-import ./losses { LossRow, has_losses_of, is_below }
+import ./losses { Loss, has_losses_of }
+import ./lost_folders { is_below }
 import ./names { folders_of }
 import ./shoot { Shoot }
 
@@ -23,21 +24,25 @@ pub spec fn reaches_nothing(shoot: Shoot, position: Size, backup: Backup) -> Boo
 }
 
 // Returns the rows in the order read.
-pub fn find_unreached(shoot: Shoot) -> List<LossRow> {
+pub fn find_unreached(shoot: Shoot) -> List<Loss> {
   claim every position, backup in shoot.backups {
     if reaches_nothing(shoot, position, backup) { has_losses_of(result, position, backup) }
   }
 
   has_copies = shoot.backups.map(backup => has_copy(backup))
-  rows = losses.in_order_read(shoot.backups).filter(row => not has_copies[row.backup])
-  if rows.is_empty() { return [] }
+  var found = losses.find_losses(shoot.backups)
+  found.retain(loss => not has_copies[loss.backup])
+  if found.is_empty() { return [] }
 
   explained = shoot.trails.explained(shoot.cards)
   filled = folders_with_copies(shoot.backups)
-  rows.filter(row => {
-    backup = shoot.backups[row.backup]
-    not explained.has(row.backup) and not filled.has((backup.volume.key, backup.path.key.trim()))
+  found.retain(loss => {
+    backup = shoot.backups[loss.backup]
+    not explained.has(loss.backup) and not filled.has((backup.volume.key, backup.path.key.trim()))
   })
+
+  found.sort_by_int(loss => loss.order)
+  found
 }
 
 // Returns the keys of each volume and each folder on it that a copy is below.
