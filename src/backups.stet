@@ -35,31 +35,33 @@ pub spec fn Backup.is_verified_since(self, row: Record) -> Bool {
   any record in @records { record.status() is some(:verified) and row.is_before(record) }
 }
 
-pub fn Backup.unmended_loss(self) -> Record? {
-  claim (result is none) == every row in @records {
-    if row.is_loss() { @is_verified_since(row) }
+// Returns the records that didn't find a file with this size and these checksums at the path, if
+// nobody has read the copy back since. Each is a loss, a rename, or a row that doesn't match.
+pub fn Backup.unmended(self, size: Int, original: Checksums) -> List<Record> {
+  claim every record: Record {
+    result.has(record)
+      == (@records.has(record)
+        and (record.is_loss() or not record.matches(size, original))
+        and not @is_verified_since(record))
   }
 
-  @first_unmended(row => row.is_loss())
-}
-
-// Whether nobody has read the copy back since a row that renamed it away, or that doesn't match a
-// file with this size and these checksums.
-pub fn Backup.has_unmended_change(self, size: Int, original: Checksums) -> Bool {
-  claim result == any row in @records {
-    not row.matches(size, original) and not @is_verified_since(row)
-  }
-
-  @first_unmended(row => not row.matches(size, original)) is not none
-}
-
-fn Backup.first_unmended(self, is_bad: fn(Record) -> Bool) -> Record? {
   latest =
     @records.filter_map(row => if row.status() is some(:verified) { row.time } else { none }).max()
-  @records.first_where(row => {
-    is_bad(row)
-      and not (row.time is some(written) and latest is some(verified) and written < verified)
+  @records.filter(record => {
+    (record.is_loss() or not record.matches(size, original))
+      and not (record.time is some(written) and latest is some(verified) and written < verified)
   })
+}
+
+// Returns the first of those with the latest time, or the very first if none has a time.
+pub fn Backup.latest_record(self) -> read Record {
+  var latest = 0
+  for at, record in @records {
+    is_first_time = record.time is not none and @records[latest].time is none
+    if is_first_time or @records[latest].is_before(record) { latest = at }
+  }
+
+  @records[latest]
 }
 
 // What one row says. `old_path` is its renamed_from cell.

@@ -1,7 +1,8 @@
 // Decides whether one backup counts as a copy of one file on a card.
 import ./backups { Backup }
 import ./cards { Original }
-import ./checksums { Algorithm, Checksum, are_at_odds, are_matching }
+import ./checksums { Algorithm, Checksum, Checksums, are_at_odds, are_matching }
+import ./contents { Content }
 import ./devices { Devices }
 import ./names { Name }
 import ./records { Record }
@@ -102,74 +103,112 @@ pub fn standing(backup: Backup, file: Original, devices: Devices) -> Standing {
     }
   }
 
+  match condition(backup, file.size, file.checksums) {
+    :bad(fault, line) => :refused(fault, line)
+    :good(verified) => placed(backup, verified, devices)
+
+    // The line for this says "never verified" of a copy that a row does call verified, and to read
+    // it back again wouldn't help on a card or an unlisted volume. So it's the last fault to be
+    // given.
+    :made_again(verified) => match placed(backup, verified, devices) {
+      :counts(_) => {
+        latest = backup.latest_record()
+        :refused(unverified(latest), latest.line)
+      }
+      refusal => refusal
+    }
+  }
+}
+
+// Whether the backup is a verified copy of whatever has this content, wherever it's kept.
+pub fn is_good_copy(backup: Backup, content: Content) -> Bool {
+  claim every file: Original {
+    if content.0 == file.size and content.1 == file.checksums {
+      result == is_verified_copy(backup, file)
+    }
+  }
+
+  condition(backup, content.0, content.1) is :good(_)
+}
+
+// What a backup's rows show of it. `verified` is the first standing row that says so.
+type Condition =
+  | good(verified: Line)
+  | made_again(verified: Line)  // It wasn't read back after an overwrite or a rename.
+  | bad(Fault, Line)
+
+// This is the only code that decides whether a copy is good. It gives the first fault that it
+// finds.
+fn condition(backup: Backup, size: Int, original: Checksums) -> Condition {
   records = backup.current_records()
   for record in records {
-    if damage(record, file) is some(fault) { return :refused(fault, record.line) }
+    if damage(record, size, original) is some(fault) { return :bad(fault, record.line) }
   }
 
   // This comes after damage, since a row with no time may be about a file that was written to the
   // old path after the rename. If another file was renamed, an unverified row has to be.
   if records.first_where(record => record.kind is :renamed_away(_)) is some(renaming) {
-    if records.all(record => record.status() is some(:unverified) or moves_another(record, file))
-        and records.first_where(record => record.status() is some(:unverified)) is some(written) {
-      return unverified(written)
+    if records.all(
+      record => record.status() is some(:unverified) or moves_another(record, original)
+    ) and records.first_where(record => record.status() is some(:unverified)) is some(written) {
+      return :bad(unverified(written), written.line)
     }
 
-    return :refused(:renamed, renaming.line)
+    return :bad(:renamed, renaming.line)
   }
 
   verified = records.first_where(record => record.status() is some(:verified))
-    else return unverified(records[0])
+    else return :bad(unverified(records[0]), records[0].line)
 
   for record in records {
-    if record.kind is :own(row) and not record.matches(file.size, file.checksums) {
-      if row.checksums.is_empty() or file.checksums.is_empty() {
-        return :refused(:not_comparable, record.line)
+    if record.kind is :own(row) and not record.matches(size, original) {
+      if row.checksums.is_empty() or original.is_empty() {
+        return :bad(:not_comparable, record.line)
       }
 
-      return :refused(:other_algorithms(checksums.algorithms_of(row.checksums)), record.line)
+      return :bad(:other_algorithms(checksums.algorithms_of(row.checksums)), record.line)
     }
   }
 
-  // The verified row may have no time, and so be from before a loss that another row replaced.
-  if backup.unmended_loss() is some(loss) {
-    return :refused(if loss.status() is some(:missing) { :missing } else { :failed }, loss.line)
+  // The standing rows are all good, but they may have replaced one that isn't mended.
+  unmended = backup.unmended(size, original)
+  if unmended.first_where(record => record.is_loss()) is some(loss) {
+    return :bad(if loss.status() is some(:missing) { :missing } else { :failed }, loss.line)
   }
 
+  if unmended.is_empty() { :good(verified.line) } else { :made_again(verified.line) }
+}
+
+// How a verified copy stands, by where it's kept.
+fn placed(backup: Backup, take verified: Line, devices: Devices) -> Standing {
   match devices.home(backup.volume) {
-    // It may also be from before the copy was overwritten or renamed away, and then made again.
-    :drive(_) if backup.has_unmended_change(file.size, file.checksums) => {
-      latest = records.first_where(record => record.time is not none)
-      unverified(latest else panic("only a row with a time can have replaced the change"))
-    }
     :drive(device) => :counts(device)
-    :camera_card => :refused(:on_camera_card, verified.line)
-    :unlisted => :refused(:unlisted_volume, verified.line)
+    :camera_card => :refused(:on_camera_card, verified)
+    :unlisted => :refused(:unlisted_volume, verified)
   }
 }
 
-fn unverified(record: Record) -> Standing {
+fn unverified(record: Record) -> Fault {
   if record.kind is :own(row) and row.also_at is some(path) {
-    return :refused(:carried(path), record.line)
+    :carried(path)
+  } else {
+    :never_verified
   }
-
-  :refused(:never_verified, record.line)
 }
 
 // Returns what this row shows to be wrong with the copy, if anything.
-fn damage(record: Record, file: Original) -> Fault? {
+fn damage(record: Record, size: Int, original: Checksums) -> Fault? {
   if record.status() is some(:missing) { return :missing }
-  if record.kind is :own(row) and row.size is some(size) {
-    if size != file.size { return :wrong_size(size) }
-    if checksums.first_difference(row.checksums, file.checksums) is some((copied, original)) {
-      return :wrong_checksum(copied, original)
+  if record.kind is :own(row) and row.size is some(copied_size) {
+    if copied_size != size { return :wrong_size(copied_size) }
+    if checksums.first_difference(row.checksums, original) is some((copied, listed)) {
+      return :wrong_checksum(copied, listed)
     }
   }
 
   if record.status() is some(:failed) { :failed } else { none }
 }
 
-fn moves_another(record: Record, file: Original) -> Bool {
-  record.kind is :renamed_away(moved)
-    and checksums.first_difference(moved, file.checksums) is not none
+fn moves_another(record: Record, original: Checksums) -> Bool {
+  record.kind is :renamed_away(moved) and checksums.first_difference(moved, original) is not none
 }

@@ -4,7 +4,7 @@
 import ./backups { Backup }
 import ./cards { Cards, Original }
 import ./contents { Content }
-import ./copies { is_verified_copy }
+import ./copies { is_good_copy }
 import ./lookalikes { Lookalikes }
 import ./names { Name, file_name }
 import ./records { Record }
@@ -225,7 +225,8 @@ type Tie = (Text, Size, Text, Text, Size)
 
 // A backup is traced through all of its rows, so one that was overwritten is still tied to the file
 // that it used to hold. `settled` has the ties that a good copy has been traced to. Another on the
-// same volume adds nothing, so it's traced to just one of the files, and not to thousands.
+// same volume adds nothing, so it's traced to just one of the files, and not to thousands. Only a
+// good one settles a tie, or one that doesn't count would take the place of one that does.
 fn Index.trace(
   self,
   backups: [Backup],
@@ -249,7 +250,7 @@ fn Index.trace(
       is_spare = twins is [first, .., last]
         and position == own_position
         and @by_content.group_of(record) is some(group)
-        and @by_content.all_contents(group, content => is_verified_as(backup, content))
+        and @by_content.all_contents(group, content => is_good_copy(backup, content))
         and not settled.add((backup.volume.key, group, first, last, twins.size))
 
       originals.extend(if is_spare { twins[..1] } else { twins })
@@ -258,25 +259,6 @@ fn Index.trace(
   }
 
   originals
-}
-
-// Whether the backup is a verified copy of whatever has this content.
-fn is_verified_as(backup: Backup, content: Content) -> Bool {
-  // One that passed here, and then didn't count, would take the place of one that does.
-  claim every file: Original {
-    if content.0 == file.size and content.1 == file.checksums {
-      result == is_verified_copy(backup, file)
-    }
-  }
-
-  if backup.unmended_loss() is not none or backup.has_unmended_change(content.0, content.1) {
-    return false
-  }
-
-  records = backup.current_records()
-  records.any(record => record.status() is some(:verified)) and records.all(record => {
-    record.status() is some(:verified | :unverified) and record.matches(content.0, content.1)
-  })
 }
 
 // Returns every name that these backups have, or were copied from.
