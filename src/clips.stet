@@ -1,6 +1,6 @@
 // The clips that the camera reports say were shot, and which files are theirs.
 import ./cards { Original }
-import ./names { Name, file_name, folders_of }
+import ./names { Name, file_name, folder_names }
 import ./sheets { Line, Row, Sheet }
 
 // A clip has a piece on each of its cards.
@@ -163,6 +163,6 @@ const proxy_folders: [Str] = ["proxies", "proxy", "sub", "thmbnl", "thumbnails"]
 pub fn is_footage(file: Original) -> Bool {
   name = file_name(file.path.key)
   is_sidecar = name.cut_last('.').1 is some(extension) and sidecar_extensions.has(extension)
-  is_proxy = folders_of(file.path.key).any(folder => proxy_folders.has(file_name(folder).trim()))
+  is_proxy = folder_names(file.path.key).any(folder => proxy_folders.has(folder))
   file.size > 0 and not is_sidecar and not is_proxy and not name.starts_with(".")
 }

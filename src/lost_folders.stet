@@ -1,7 +1,7 @@
 // Applies a folder's failed or missing rows to the copies below it.
 import ./backups { Backup }
 import ./losses { Loss }
-import ./names { Name, folders_of }
+import ./names { Name, folder_key, folders_of }
 import ./records { Record, Status }
 
 // Whether one of the records has this status, and this time or a later one.
@@ -15,6 +15,7 @@ spec fn is_no_earlier(time: Moment?, other: Moment?) -> Bool {
   if other is some(lost) { time is some(written) and lost <= written } else { time is none }
 }
 
+// Spaces at either end of a folder's path don't matter, even where a mount point came before it.
 pub spec fn is_below(backup: Backup, volume: Name, folder: Name) -> Bool {
   backup.volume.key == volume.key and folders_of(backup.path.key).has(folder.key.trim())
 }
@@ -82,7 +83,7 @@ fn losses_by_folder(backups: [Backup]) -> Map<(Text, Text), List<Loss>> {
   claim every backup in backups {
     every record in backup.records {
       if record.kind is :own(row) and row.status is :failed | :missing {
-        result.get((backup.volume.key, backup.path.key.trim())) is some(found)
+        result.get((backup.volume.key, folder_key(backup.path))) is some(found)
           and any loss in found {
             loss.status == row.status and is_no_earlier(loss.time, record.time)
           }
@@ -93,7 +94,7 @@ fn losses_by_folder(backups: [Backup]) -> Map<(Text, Text), List<Loss>> {
   var by_folder = Map<(Text, Text), List<Loss>>()
   for loss in losses.find_losses(backups) {
     folder = backups[loss.backup]
-    add_loss(edit by_folder.get_or_insert((folder.volume.key, folder.path.key.trim()), []), loss)
+    add_loss(edit by_folder.get_or_insert((folder.volume.key, folder_key(folder.path)), []), loss)
   }
 
   by_folder

@@ -85,27 +85,57 @@ pub fn is_on_another_volume(written: Str, path: Name, volume: Name) -> Bool {
     and is_absolute(written)
 }
 
-// Returns what follows volumes/VOLUME. Like any name, that may have spaces at either end.
+// Returns what follows volumes/VOLUME.
 fn below_mount(path: Str, volume: Name) -> Str? {
   from path
 
-  mounted = try path.strip_prefix("volumes/")
-  rest = (try mounted.trim_start().strip_prefix(volume.key)).trim_start()
-  if rest.is_empty() { rest } else { rest.strip_prefix("/") }
+  if not path.starts_with("volumes/") { return none }
+
+  (name, below) = split_mount(path, slashes: volume.key.count("/"))
+  if name == volume.key { below else "" } else { none }
 }
+
+// Takes volumes/NAME/PATH, or just NAME/PATH, apart into the key of NAME and any PATH. A volume's
+// name may have slashes of its own, though a card's can't.
+pub fn split_mount(path: Str, slashes: Size = 0) -> (Str, Str?) {
+  mounted = path.trim_prefix("volumes/")
+  (first, rest) = mounted.cut('/')
+  var name = first, below = rest
+  for _ in 0..slashes {
+    (part, further) = (below else break).cut('/')
+    name = mounted[..name.size + 1 + part.size]
+    below = further
+  }
+
+  (key_of_part(name), below)
+}
+
+// The rule for spaces in a path. Its key has none at either end, but keeps those in the middle,
+// since "a /b" and "a/b" can be two files. So a part that's cut from a key may begin or end with a
+// space, and has to lose it before it's compared with anything that was written by itself.
+fn key_of_part(part: Str) -> Str { part.trim() }
 
 pub fn file_name(path: Str) -> Str { path.cut_last('/').1 else path }
 
-// Returns each folder that the path is below, ending with "" for the top. Like any path, a folder's
-// has no spaces at either end.
+// Returns the key of each folder that the path is below, ending with "" for the top.
 pub fn folders_of(path: Str) -> List<Str> {
   var found = List<Str>(), inner = path
   while not inner.is_empty() {
     inner = if inner.cut_last('/') is (outer, some(_)) { outer } else { "" }
-    found.push(inner.trim())
+    found.push(key_of_part(inner))
   }
 
   found
+}
+
+// The key that `folders_of` gives this path. Its own may have been cut from a longer one, by
+// `within_volume`.
+pub fn folder_key(path: Name) -> Str { key_of_part(path.key) }
+
+// Returns the key of each folder's own name.
+pub fn folder_names(path: Str) -> List<Str> {
+  (folders, some(_)) = path.cut_last('/') else return []
+  folders.split('/').map(name => key_of_part(name))
 }
 
 // Whether the path is this ending, with any number of folders before it.
@@ -127,12 +157,12 @@ pub fn endings(path: Str) -> List<Str> {
   found
 }
 
-// Returns the end of the path that has this key, spelled as the path is.
-pub fn ending_of(path: Name, key: Str) -> Name {
-  claim result.key == key.trim()
+// Returns this part of the path's key as a path by itself, spelled as the whole one is.
+pub fn ending_of(path: Name, part: Str) -> Name {
+  claim result.key == part.trim()
 
-  parts = path.shown.split('/').list()
-  Name { key: key.trim(), shown: parts.last_items(key.count("/") + 1).join("/").trim() }
+  shown = path.shown.split('/').list().last_items(part.count("/") + 1).join("/")
+  Name { key: key_of_part(part), shown: shown.trim() }
 }
 
 test "spellings of one name have one key" {
@@ -154,4 +184,18 @@ test "only its own volume's mount point is left out of a path's key" {
   path = read_path("/Volumes/A001/a.mov") else panic("that's a path")
   expect within_volume(path, Name("a001")) == Name { key: "a.mov", shown: "Volumes/A001/a.mov" }
   expect within_volume(path, Name(each("A", "Media"))) == path
+}
+
+test "a volume's name in its mount point may have slashes, and spaces at either end" {
+  path = read_path("/Volumes/ A/B /x") else panic("that's a path")
+  expect within_volume(path, Name("A/B")).key == "x"
+  expect within_volume(path, Name("A")).key == "b /x"
+  expect within_volume(path, Name("A/B /x")).key == ""
+  expect within_volume(path, Name(each("A/B/x", "A/B /x/y"))) == path
+}
+
+test "a space in the middle of a path is kept, but not at the end of a folder's key or name" {
+  path = read_path("a / b /c") else panic("that's a path")
+  expect path.key == "a / b /c"
+  expect folders_of(path.key) == ["a / b", "a", ""] and folder_names(path.key) == ["a", "b"]
 }

@@ -23,6 +23,7 @@ spec fn may_be(file: Original, path: Str, row: OwnRow) -> Bool {
 }
 
 // The card and the path of the row's source, if that listing has nothing that could be the file.
+// Spaces around the card's name don't matter.
 spec fn unlisted_source(cards: Cards, record: Record) -> (Str, Str)? {
   :own(row) = record.kind else return none
   source = try row.source
@@ -70,8 +71,7 @@ pub fn find_omissions(cards: Cards, backups: [Backup]) -> List<Omission> {
 
       :own(row) = record.kind else continue
       source = row.source else continue
-      (folder, some(path)) = source.key.trim_prefix("volumes/").cut('/') else continue
-      card = folder.trim()
+      (card, some(path)) = names.split_mount(source.key) else continue
       listed = cards.get(card) else continue
       if not listings.get_or_insert_by(card, () => Listing(listed.files)).may_have(path, row) {
         file = Original {

@@ -3,7 +3,7 @@
 import ./backups { Backup }
 import ./losses { Loss, has_losses_of }
 import ./lost_folders { is_below }
-import ./names { folders_of }
+import ./names { folder_key, folders_of }
 import ./shoot { Shoot }
 
 // Whether a row puts a file at the path. A rename only says that one has left.
@@ -38,7 +38,7 @@ pub fn find_unreached(shoot: Shoot) -> List<Loss> {
   filled = folders_with_copies(shoot.backups)
   found.retain(loss => {
     backup = shoot.backups[loss.backup]
-    not explained.has(loss.backup) and not filled.has((backup.volume.key, backup.path.key.trim()))
+    not explained.has(loss.backup) and not filled.has((backup.volume.key, folder_key(backup.path)))
   })
 
   found.sort_by_int(loss => loss.order)
