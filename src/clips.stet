@@ -49,16 +49,11 @@ pub fn Clip.is_on(self, card: Name) -> Bool {
   @cards.any(each => each.key == card.key)
 }
 
-// Unless its listing names a clip, a file is found by each clip that it or one of its folders is
-// named after.
-pub fn Clip.finds(self, file: Original) -> Bool {
-  claim if file.clip is some(named) { result == (named.key == @name.key) }
-  claim if file.clip is none {
-    result == any name in file.path.key.parts('/') { is_found_by(name, @name.key) }
-  }
+// Whether the file at this path, or one of its folders, is named after the clip.
+pub fn Clip.finds(self, path: Name) -> Bool {
+  claim result == any name in path.key.parts('/') { is_found_by(name, @name.key) }
 
-  if file.clip is some(named) { return named.key == @name.key }
-  file.path.key.split('/').any(name => is_named_after(name, @name.key))
+  path.key.split('/').any(name => is_named_after(name, @name.key))
 }
 
 // Whether the name is the clip's, and then nothing, an underscore and anything, or one extension.
@@ -87,11 +82,20 @@ spec fn goes_on_from(longer: [u8], shorter: [u8]) -> Bool {
   longer.starts_with(shorter) and longer.size > shorter.size and longer[shorter.size] == '_'
 }
 
-// The rule for a file on this card. If two of the card's clips find it, and one's name goes on from
-// the other's, it belongs only to the longer.
+// The rule for a listed file on this card: its `clip` decides, or else its name.
 pub spec fn belongs_to(file: Original, clip: Clip, card: Name, clips: [Clip]) -> Bool {
-  clip.finds(file) and not any longer in clips {
-    longer.is_on(card) and goes_on_from(longer.name.key, clip.name.key) and longer.finds(file)
+  if file.clip is some(named) {
+    named.key == clip.name.key
+  } else {
+    belongs_by_name(file.path, clip, card, clips)
+  }
+}
+
+// If two of the card's clips find a path, and one's name goes on from the other's, it belongs only
+// to the longer.
+pub spec fn belongs_by_name(path: Name, clip: Clip, card: Name, clips: [Clip]) -> Bool {
+  clip.finds(path) and not any longer in clips {
+    longer.is_on(card) and goes_on_from(longer.name.key, clip.name.key) and longer.finds(path)
   }
 }
 
@@ -117,14 +121,21 @@ pub fn Roster.new(clips: [Clip]) -> Roster {
   Roster { clips: proof_only(clips), names }
 }
 
-// It's inline, since it's asked of every clip and file on a card, and few get past its first test.
+// These two are inline, since they're asked of every clip and file on a card, and few get past
+// their first test.
 pub inline fn Roster.is_part_of(self, file: Original, clip: Clip, card: Name) -> Bool {
   claim result == belongs_to(file, clip, card, @clips)
   claim if file.clip is some(named) { result == (named.key == clip.name.key) }
 
-  if not clip.finds(file) { return false }
-  file.clip is not none
-    or not file.path.key.split('/').any(name => @has_longer_clip(card.key, clip.name.key, name))
+  if file.clip is some(named) { return named.key == clip.name.key }
+  @is_part_by_name(file.path, clip, card)
+}
+
+pub inline fn Roster.is_part_by_name(self, path: Name, clip: Clip, card: Name) -> Bool {
+  claim result == belongs_by_name(path, clip, card, @clips)
+
+  clip.finds(path)
+    and not path.key.split('/').any(name => @has_longer_clip(card.key, clip.name.key, name))
 }
 
 // Whether a clip on the card goes on from this one, and finds the name. It looks up each beginning

@@ -50,9 +50,13 @@ test "a list of cards is read as each of them, or refused, and is never one card
   expect refusal(() => { _ = cards.read_listings([listing]) }).starts_with("test.csv:2: a card ")
 }
 
-fn is_included(clip_name: Str, row: Str) -> Bool { clip("{clip_name},A").finds(file(row)) }
+// Whether the file is part of this clip, when the card has no other.
+fn is_part_of(clip_name: Str, row: Str) -> Bool {
+  only = clip("{clip_name},A")
+  Roster([only]).is_part_of(file(row), only, Name("A"))
+}
 
-test is_included {
+test is_part_of {
   "C1", "clips/c1.MOV,5,"      => true
   "C1.mov", "clips/C1.mov,5,"  => true
   "C1", "C1/000001.ari,5,"     => true
@@ -65,9 +69,9 @@ test is_included {
 }
 
 test "a short name finds a file or a folder that goes on with an underscore" {
-  expect is_included("A001C001", "Clip/A001C001_260504_R1AB.mxf,5,")
-  expect is_included("A001C001", "A001C001_260504_R1AB/0000001.dng,5,")
-  expect is_included("A001_C001", "A001_0504XY.RDM/A001_C001_0504AB.RDC/001.R3D,5,")
+  expect is_part_of("A001C001", "Clip/A001C001_260504_R1AB.mxf,5,")
+  expect is_part_of("A001C001", "A001C001_260504_R1AB/0000001.dng,5,")
+  expect is_part_of("A001_C001", "A001_0504XY.RDM/A001_C001_0504AB.RDC/001.R3D,5,")
 }
 
 test "a short name finds no name that goes on in another way, or only contains it" {
@@ -82,20 +86,20 @@ test "a short name finds no name that goes on in another way, or only contains i
     "._A001C001_260504.mxf",
   )
 
-  expect not is_included("A001C001", "{path}{each("", "/0000001.dng")},5,")
+  expect not is_part_of("A001C001", "{path}{each("", "/0000001.dng")},5,")
 }
 
 test "a short name is compared as any name is" {
-  expect is_included(" a001c001 ", "CLIP\\A001\u{200b}C001_260504.MXF,5,")
-  expect is_included("CAFÉ  1", "cafe\u{301}\u{a0}1_260504.mxf,5,")
-  expect is_included("ΟΔΟΣ", "{each("ΟΔΟΣ", "οδος", "οδοσ")}_A.mxf,5,")
-  expect not is_included("Cafe", "cafe\u{301}_260504.mxf,5,")
+  expect is_part_of(" a001c001 ", "CLIP\\A001\u{200b}C001_260504.MXF,5,")
+  expect is_part_of("CAFÉ  1", "cafe\u{301}\u{a0}1_260504.mxf,5,")
+  expect is_part_of("ΟΔΟΣ", "{each("ΟΔΟΣ", "οδος", "οδοσ")}_A.mxf,5,")
+  expect not is_part_of("Cafe", "cafe\u{301}_260504.mxf,5,")
 }
 
 test "a file's clip outranks its name" {
   row = "C1_260504.mxf,5,Interview_2"
-  expect is_included("interview_2", row)
-  expect not is_included(each("C1", "C1_260504", "Interview"), row)
+  expect is_part_of("interview_2", row)
+  expect not is_part_of(each("C1", "C1_260504", "Interview"), row)
 }
 
 table Sign   | text: Str {
@@ -117,7 +121,7 @@ test "a clip finds its own name, with or without an extension, or with an unders
   short = "c{spelled(stem.first_items(3))}"
   name = "{front?.text else ""}{short}{spelled(ending.first_items(4))}"
   path = if is_folder { "x/{name}/x.dng" } else { "x/{name}" }
-  expect is_included(short, "{path},5,")
+  expect is_part_of(short, "{path},5,")
     == (name == short or name.cut_last('.').0 == short or name.starts_with("{short}_"))
 }
 
@@ -127,7 +131,7 @@ test "sidecars and empty files aren't footage" {
 }
 
 test "a clip cell that only looks blank doesn't take a file out of its clip" {
-  expect is_included("C1", "clips/C1.mov,5,\u{a0}")
+  expect is_part_of("C1", "clips/C1.mov,5,\u{a0}")
 }
 
 // How cameras store the clip C1.

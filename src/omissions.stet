@@ -3,16 +3,17 @@ import ./backups { Backup }
 import ./cards { Cards, Original }
 import ./checksums { are_matching }
 import ./contents { Contents }
-import ./names { Name, endings, ends_in }
+import ./names { Name, ending_of, endings, ends_in }
 import ./records { OwnRow, Record }
 import ./sheets { Line }
 
-// `card` is the key of the card's name, and `backup` is the position of the file's first backup.
-// Nothing is known of the `file` but where it is, so it has no size, checksum or clip.
-pub data Omission { card: Text, file: Original, source: Name, backup: Size, line: Line }
+// `card` is the key of the card's name, and `path` is where the file is on it, which is all that's
+// known of the file. `backup` is the position of its first backup.
+pub data Omission { card: Text, path: Name, source: Name, backup: Size, line: Line }
 
+// Like any other path, an omission's has no spaces at either end.
 spec fn Omission.is_at(self, card: Str, path: Str) -> Bool {
-  @card == card and @file.path.key == path.trim() and @file.clip is none
+  @card == card and @path.key == path.trim()
 }
 
 // Whether the row may be about this file, since one path ends in the other or the row matches it.
@@ -55,39 +56,57 @@ pub fn find_omissions(cards: Cards, backups: [Backup]) -> List<Omission> {
 
   var listings = Map<Text, Listing>(), found = Map<(Text, Text), Omission>()
   for position, backup in backups {
-    invariant every key, listing in listings {
-      cards.get(key) is some(listed) and listing.is_within(listed.files)
-    }
-
+    invariant are_listings_of(listings, cards)
     invariant every done in backups[..position] { are_found(found, cards, done.records) }
 
     for at, record in backup.records {
+      invariant are_listings_of(listings, cards)
       invariant every done in backups[..position] { are_found(found, cards, done.records) }
       invariant are_found(found, cards, backup.records[..at])
       invariant every key, omission in found { omission.is_at(key.0, key.1) }
-      invariant every key, listing in listings {
-        cards.get(key) is some(listed) and listing.is_within(listed.files)
-      }
 
       :own(row) = record.kind else continue
       source = row.source else continue
       (card, some(path)) = names.split_mount(source.key) else continue
-      listed = cards.get(card) else continue
-      if not listings.get_or_insert_by(card, () => Listing(listed.files)).may_have(path, row) {
-        file = Original {
-          card: listed.name,
-          path: names.ending_of(source, path),
-          size: 0,
-          checksums: [],
+      if listing_lacks(edit listings, cards, card, path, row) {
+        omission = Omission {
+          card,
+          path: ending_of(source, path),
+          source,
+          backup: position,
+          line: record.line,
         }
 
-        omission = Omission { card, file, source, backup: position, line: record.line }
         _ = found.get_or_insert((card, path), omission)
       }
     }
   }
 
   found.values()
+}
+
+spec fn are_listings_of(listings: Map<Text, Listing>, cards: Cards) -> Bool {
+  every key, listing in listings {
+    cards.get(key) is some(listed) and listing.is_within(listed.files)
+  }
+}
+
+// Whether the card is listed, with nothing that could be the file. `listings` keeps what was worked
+// out for each card that has been asked about.
+fn listing_lacks(
+  edit listings: Map<Text, Listing>,
+  cards: Cards,
+  card: Str,
+  path: Str,
+  row: OwnRow,
+) -> Bool {
+  claim if are_listings_of(old listings, cards) { are_listings_of(listings, cards) }
+  claim if are_listings_of(old listings, cards) and cards.get(card) is some(listed) {
+    result or any file in listed.files { may_be(file, path, row) }
+  }
+
+  listed = cards.get(card) else return false
+  not listings.get_or_insert_by(card, () => Listing(listed.files)).may_have(path, row)
 }
 
 // What one card's files can be known by.

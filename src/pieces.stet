@@ -1,5 +1,5 @@
 // Checks that a clip is whole, and safe, across all of its cards.
-import ./clips { Clip, belongs_to, is_footage }
+import ./clips { Clip, belongs_by_name, belongs_to, is_footage }
 import ./names { Name }
 import ./shoot { Shoot }
 import ./tallies { Needed, has_traced_copies, is_backed_up }
@@ -18,7 +18,7 @@ pub spec fn has_piece(shoot: Shoot, clip: Clip, card: Name) -> Bool {
 // Whether none of the files that the card's listing was found to lack is part of the clip.
 spec fn is_piece_listed(shoot: Shoot, clip: Clip, card: Name) -> Bool {
   every omission in shoot.omissions {
-    if omission.card == card.key { not belongs_to(omission.file, clip, card, shoot.clips) }
+    if omission.card == card.key { not belongs_by_name(omission.path, clip, card, shoot.clips) }
   }
 }
 
@@ -118,9 +118,9 @@ fn unlisted_files(shoot: Shoot, clip: Clip, card: Name) -> List<Name> {
   var paths = List<Name>()
   for at, omission in omitted {
     invariant paths.is_empty()
-      == every done in omitted[..at] { not belongs_to(done.file, clip, card, shoot.clips) }
+      == every done in omitted[..at] { not belongs_by_name(done.path, clip, card, shoot.clips) }
 
-    if shoot.roster.is_part_of(omission.file, clip, card) { paths.push(omission.file.path) }
+    if shoot.roster.is_part_by_name(omission.path, clip, card) { paths.push(omission.path) }
   }
 
   paths
