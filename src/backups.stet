@@ -65,7 +65,14 @@ pub fn Backup.latest_record(self) -> read Record {
 }
 
 // What one row says. `old_path` is its renamed_from cell.
-data Entry { volume: Name, path: Name, line: Line, own: OwnRow, time: Moment?, old_path: Name? }
+data ManifestEntry {
+  volume: Name,
+  path: Name,
+  line: Line,
+  own: OwnRow,
+  time: Moment?,
+  old_path: Name?,
+}
 
 // Whether a backup at this place has the record, whatever it was renamed from.
 spec fn is_kept(backups: [Backup], volume: Name, path: Name, record: Record) -> Bool {
@@ -82,7 +89,7 @@ spec fn without_old_path(record: Record) -> Record {
 }
 
 // A row that renames a file also says that the old path is empty.
-spec fn is_recorded(backups: [Backup], entry: Entry) -> Bool {
+spec fn is_recorded(backups: [Backup], entry: ManifestEntry) -> Bool {
   record = Record { line: entry.line, time: entry.time, kind: :own(entry.own) }
   is_kept(backups, entry.volume, entry.path, record)
     and if entry.old_path is some(old_path) and old_path.key != entry.path.key {
@@ -129,11 +136,11 @@ pub fn read_manifests(
   }
 
   claim if succeeds {
-    read_entry.calls.size == Sheet.row_at.calls.size and read_entry never failed
+    read_manifest_entry.calls.size == Sheet.row_at.calls.size and read_manifest_entry never failed
   }
 
   claim if succeeds {
-    every read_entry(_, _, _, _) returned entry { is_recorded(result, entry) }
+    every read_manifest_entry(_, _, _, _) returned entry { is_recorded(result, entry) }
   }
 
   claim if succeeds { has_each_place_once(result) }
@@ -147,7 +154,7 @@ pub fn read_manifests(
 
   // A row that finds a folder missing or failed is also kept with each copy below it.
   claim if succeeds {
-    every read_entry(_, _, _, _) returned entry {
+    every read_manifest_entry(_, _, _, _) returned entry {
       every backup in result {
         if entry.own.status is :failed | :missing and is_below(backup, entry.volume, entry.path) {
           has_loss(backup.records, entry.own.status, entry.time)
@@ -156,29 +163,30 @@ pub fn read_manifests(
     }
   }
 
-  var catalog = Catalog {}
+  var ledger = Ledger {}
   trusts = trust.weigh(manifests, read_back)
   for at, manifest in manifests {
-    invariant every read_entry(_, _, _, _) returned entry { catalog.entries.has(entry) }
+    invariant every read_manifest_entry(_, _, _, _) returned entry { ledger.entries.has(entry) }
 
     // No list that's been read so far verifies a copy if it's in two places.
     invariant every sheet: Text {
-      if verifies(sheet, catalog.backups) { is_in_one_place(manifests, sheet) }
+      if verifies(sheet, ledger.backups) { is_in_one_place(manifests, sheet) }
     }
 
-    catalog.add_manifest(manifest, trusts[at], now)
+    ledger.add_manifest(manifest, trusts[at], now)
   }
 
-  var backups = take catalog.backups
+  var backups = take ledger.backups
   lost_folders.spread_to_copies(edit backups)
   backups
 }
 
-type Catalog {
+// The backups so far. `positions` goes by the keys of a volume and a path.
+type Ledger {
   backups: List<Backup> = [],
   positions: Map<(Text, Text), Size> = Map(),
   rows_read: Int = 0,
-  entries: ProofOnly<List<Entry>> = proof_only([]),
+  entries: ProofOnly<List<ManifestEntry>> = proof_only([]),
 }
   claim every entry in @entries { is_recorded(@backups, entry) }
   claim every position, backup in @backups {
@@ -189,13 +197,13 @@ type Catalog {
       and place == (@backups[position].volume.key, @backups[position].path.key)
   }
 
-fn Catalog.add_manifest(edit self, manifest: Sheet, trusted: Trust, now: Moment) {
+fn Ledger.add_manifest(edit self, manifest: Sheet, trusted: Trust, now: Moment) {
   claim if succeeds {
     every entry in old @entries { @entries.has(entry) }
   }
 
   claim if succeeds {
-    every read_entry(_, _, _, _) returned entry { @entries.has(entry) }
+    every read_manifest_entry(_, _, _, _) returned entry { @entries.has(entry) }
   }
 
   claim if succeeds {
@@ -207,12 +215,12 @@ fn Catalog.add_manifest(edit self, manifest: Sheet, trusted: Trust, now: Moment)
   }
 
   manifest.each_row(["volume", "path", "size", "checksum", "status"], row => {
-    @add_entry(read_entry(row, @rows_read, trusted, now))
+    @add_entry(read_manifest_entry(row, @rows_read, trusted, now))
     @rows_read += 1
   })
 }
 
-fn Catalog.add_entry(edit self, take entry: Entry) {
+fn Ledger.add_entry(edit self, take entry: ManifestEntry) {
   claim identical(@entries, old @entries + [old entry])
   claim every sheet: Text {
     if verifies(sheet, @backups) {
@@ -235,7 +243,7 @@ fn Catalog.add_entry(edit self, take entry: Entry) {
 }
 
 // Returns the position of the backup that the record is about.
-fn Catalog.add(edit self, volume: Name, path: Name, take record: Record) -> Size {
+fn Ledger.add(edit self, volume: Name, path: Name, take record: Record) -> Size {
   claim is_kept(@backups, volume, path, old record)
   claim every at, earlier in old @backups {
     @backups.get(at) is some(backup)
@@ -260,13 +268,13 @@ fn Catalog.add(edit self, volume: Name, path: Name, take record: Record) -> Size
   position
 }
 
-fn read_entry(row: Row, order: Int, trusted: Trust, now: Moment) -> Entry {
+fn read_manifest_entry(row: Row, order: Int, trusted: Trust, now: Moment) -> ManifestEntry {
   claim if succeeds { result.line == row.line and result.own.order == order }
 
   claim if succeeds and trusted is :carried(_) { result.own.status is not :verified }
 
   volume = row.name("volume")
-  Entry {
+  ManifestEntry {
     volume,
     path: read_place(row, "path", volume),
     line: row.line,

@@ -107,21 +107,21 @@ pub fn read_listings(listings: [Sheet]) -> Cards {
     }
   }
 
-  var catalog = Catalog {}
+  var known = ListedFiles {}
   for listing in listings {
-    invariant every read_original(_) returned file { catalog.rows.has(file) }
-    invariant every row in catalog.rows {
+    invariant every read_original(_) returned file { known.rows.has(file) }
+    invariant every row in known.rows {
       any read_original(_) returned file { file == row }
     }
 
-    catalog.add_listing(listing)
+    known.add_listing(listing)
   }
 
-  catalog.cards()
+  known.cards()
 }
 
 // `files` goes by the keys of a card and a path.
-type Catalog {
+type ListedFiles {
   files: Map<(Text, Text), Listed> = Map(),
   rows: ProofOnly<List<Original>> = proof_only([]),
 }
@@ -142,7 +142,7 @@ spec fn gives_clip(rows: [Original], file: Original) -> Bool {
   any row in rows { is_same_place(row, file) and row.clip == file.clip }
 }
 
-fn Catalog.add_listing(edit self, listing: Sheet) {
+fn ListedFiles.add_listing(edit self, listing: Sheet) {
   claim if succeeds {
     every row in old @rows { @rows.has(row) }
   }
@@ -162,7 +162,7 @@ fn Catalog.add_listing(edit self, listing: Sheet) {
   })
 }
 
-fn Catalog.add(edit self, take file: Original, line: Line) {
+fn ListedFiles.add(edit self, take file: Original, line: Line) {
   claim if succeeds {
     every row: Original { @rows.has(row) == ((old @rows).has(row) or row == old file) }
   }
@@ -177,7 +177,7 @@ fn Catalog.add(edit self, take file: Original, line: Line) {
   @rows = proof_only(@rows + [old file])
 }
 
-fn Catalog.cards(take self) -> Cards {
+fn ListedFiles.cards(take self) -> Cards {
   claim every key, card in result {
     card.name.key == key and every kept in card.files { kept.card.key == key }
   }

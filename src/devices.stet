@@ -3,12 +3,12 @@ import ./names { Name }
 import ./sheets { BadInput, Line, Row, Sheet }
 
 // One row of the device list.
-pub data Entry { volume: Name, device: Name, is_read_back: Bool, line: Line }
+pub data DeviceEntry { volume: Name, device: Name, is_read_back: Bool, line: Line }
 
 // `cards` has the key of each camera card's name, and `card_keys` adds the devices that they're on.
 // `read_back` has the key of each volume whose tool reads every copy back.
 pub type Devices {
-  pub readonly entries: ProofOnly<List<Entry>>,
+  pub readonly entries: ProofOnly<List<DeviceEntry>>,
   pub readonly cards: ProofOnly<List<Text>>,
   pub readonly read_back: Set<Text>,
   by_volume: Map<Text, Name>,
@@ -22,12 +22,12 @@ pub type Devices {
   claim every entry in @entries { @read_back.has(entry.volume.key) == entry.is_read_back }
   claim every volume in @read_back { @by_volume.has(volume) }
 
-pub spec fn puts_on(entries: [Entry], volume: Text, device: Text) -> Bool {
+pub spec fn puts_on(entries: [DeviceEntry], volume: Text, device: Text) -> Bool {
   any entry in entries { entry.volume.key == volume and entry.device.key == device }
 }
 
 // No volume is on two devices, and no device is a volume on another.
-pub spec fn is_consistent(entries: [Entry]) -> Bool {
+pub spec fn is_consistent(entries: [DeviceEntry]) -> Bool {
   every entry in entries {
     every other in entries {
       if other.volume.key == entry.volume.key or other.volume.key == entry.device.key {
@@ -38,7 +38,7 @@ pub spec fn is_consistent(entries: [Entry]) -> Bool {
 }
 
 // No volume has both answers under `read_back`.
-spec fn has_one_answer_each(entries: [Entry]) -> Bool {
+spec fn has_one_answer_each(entries: [DeviceEntry]) -> Bool {
   every entry in entries {
     every other in entries {
       if other.volume.key == entry.volume.key { other.is_read_back == entry.is_read_back }
@@ -47,7 +47,7 @@ spec fn has_one_answer_each(entries: [Entry]) -> Bool {
 }
 
 // Whether this names a camera card, or a device that one is on.
-pub spec fn is_card_media(entries: [Entry], cards: [Text], key: Text) -> Bool {
+pub spec fn is_card_media(entries: [DeviceEntry], cards: [Text], key: Text) -> Bool {
   cards.has(key) or any entry in entries { cards.has(entry.volume.key) and entry.device.key == key }
 }
 
@@ -85,26 +85,26 @@ pub fn read_devices(list: Sheet, cards: [Text]) -> Devices {
   // Every row is read, and the entries are just those rows.
   claim if succeeds { Sheet.each_row(list, _, _) returned _ }
   claim if succeeds {
-    read_entry.calls.size == Sheet.row_at.calls.size and read_entry never failed
+    read_device_entry.calls.size == Sheet.row_at.calls.size and read_device_entry never failed
   }
 
   claim if succeeds {
-    every read_entry(_) returned entry { result.entries.has(entry) }
+    every read_device_entry(_) returned entry { result.entries.has(entry) }
   }
 
   claim if succeeds {
     every entry in result.entries {
-      any read_entry(_) returned row { row == entry }
+      any read_device_entry(_) returned row { row == entry }
     }
   }
 
-  var entries = List<Entry>()
-  list.each_row(["volume", "device"], row => entries.push(read_entry(row)))
+  var entries = List<DeviceEntry>()
+  list.each_row(["volume", "device"], row => entries.push(read_device_entry(row)))
   Devices(entries, cards)
 }
 
-fn read_entry(row: Row) -> Entry {
-  entry = Entry {
+fn read_device_entry(row: Row) -> DeviceEntry {
+  entry = DeviceEntry {
     volume: row.name("volume"),
     device: row.name("device"),
     is_read_back: read_answer(row),
@@ -128,7 +128,7 @@ fn read_answer(row: Row) -> Bool {
   }
 }
 
-fn Devices.new(entries: [Entry], cards: [Text]) -> Devices {
+fn Devices.new(entries: [DeviceEntry], cards: [Text]) -> Devices {
   claim succeeds == (is_consistent(entries) and has_one_answer_each(entries))
   claim if succeeds { result.entries == entries and result.cards == cards }
 
@@ -167,7 +167,7 @@ fn Devices.new(entries: [Entry], cards: [Text]) -> Devices {
   }
 }
 
-fn read_back_volumes(entries: [Entry]) -> Set<Text> {
+fn read_back_volumes(entries: [DeviceEntry]) -> Set<Text> {
   claim succeeds == has_one_answer_each(entries)
   claim if succeeds {
     every volume: Text {
@@ -192,4 +192,4 @@ fn read_back_volumes(entries: [Entry]) -> Set<Text> {
   volumes
 }
 
-fn Entry.mistake(self, message: Str) -> BadInput { BadInput { line: @line, message } }
+fn DeviceEntry.mistake(self, message: Str) -> BadInput { BadInput { line: @line, message } }

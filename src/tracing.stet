@@ -62,15 +62,15 @@ pub fn Trails.strays_named_like(self, files: [Name]) -> List<Size> {
     }
   }
 
-  names = Set.of(files.map(path => "{file_name(path.key)}"))
+  wanted = Set.of(files.map(path => "{file_name(path.key)}"))
   var found = Set<Size>()
   for name, positions in @strays {
-    if names.has(name) { found.extend(positions) }
+    if wanted.has(name) { found.extend(positions) }
   }
 
-  prove every path in files { names.has(file_name(path.key)) }
+  prove every path in files { wanted.has(file_name(path.key)) }
   prove every name, positions in @strays {
-    if names.has(name) {
+    if wanted.has(name) {
       every position in positions { found.has(position) }
     }
   }
@@ -220,8 +220,9 @@ fn Index.history(self, backups: [Backup], position: Size) -> Set<Size> {
   seen
 }
 
-// A volume, a group of twins, and the first, last and number of those that a path can't tell apart.
-type Tie = (Text, Size, Text, Text, Size)
+// Some of a group of twins, which a path on this volume can't tell apart. They're known by the keys
+// of the first and the last, and how many there are.
+data Tie { volume: Text, group: Size, first: Text, last: Text, count: Size }
 
 // A backup is traced through all of its rows, so one that was overwritten is still tied to the file
 // that it used to hold. `settled` has the ties that a good copy has been traced to. Another on the
@@ -251,7 +252,13 @@ fn Index.trace(
         and position == own_position
         and @by_content.group_of(record) is some(group)
         and @by_content.all_contents(group, content => is_good_copy(backup, content))
-        and not settled.add((backup.volume.key, group, first, last, twins.size))
+        and not settled.add(Tie {
+          volume: backup.volume.key,
+          group,
+          first,
+          last,
+          count: twins.size,
+        })
 
       originals.extend(if is_spare { twins[..1] } else { twins })
       if by_name is some(key) { originals.add(key) }
@@ -265,15 +272,15 @@ fn Index.trace(
 fn file_names(backups: [Backup], history: Set<Size>) -> Set<Text> {
   claim every position in history { result.has(file_name(backups[position].path.key)) }
 
-  var names = Set<Text>()
+  var found = Set<Text>()
   for position in history {
-    names.add(file_name(backups[position].path.key))
+    found.add(file_name(backups[position].path.key))
     for record in backups[position].records {
-      if record.source() is some(source) { names.add(file_name(source.key)) }
+      if record.source() is some(source) { found.add(file_name(source.key)) }
     }
   }
 
-  names
+  found
 }
 
 // The keys of the files that one row may be about.
