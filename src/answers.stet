@@ -1,7 +1,7 @@
 // The whole answer for some cards. Its claims go from the shoot to the lines that are printed.
 import ./copies { must_be_named }
 import ./names { Name }
-import ./output { is_one_line, is_ruling, names_backup, names_gap, names_stray }
+import ./output { has_fault_line, has_gap_line, has_stray_line, is_one_line, is_ruling }
 import ./pieces { Gap, has_piece }
 import ./shoot { Shoot }
 import ./tallies { Needed }
@@ -9,30 +9,35 @@ import ./verdicts { may_be_wiped, must_pass }
 
 pub data Answer { lines: List<Text>, is_safe: Bool }
 
-pub spec fn names_bad_backups(lines: [Text], shoot: Shoot, card: Name) -> Bool {
+pub spec fn tells_of_bad_backups(lines: [Text], shoot: Shoot, card: Name) -> Bool {
   every file in shoot.files_on(card) {
     every position, backup in shoot.backups {
       if shoot.trails.is_traced_to(position, file) and must_be_named(backup, file) {
-        names_backup(lines, backup, file, copies.standing(backup, file, shoot.devices))
+        has_fault_line(lines, backup, file, copies.standing(backup, file, shoot.devices))
       }
     }
   }
 }
 
-pub spec fn names_strays(lines: [Text], shoot: Shoot, card: Name) -> Bool {
+pub spec fn tells_of_card_strays(lines: [Text], shoot: Shoot, card: Name) -> Bool {
   every file in shoot.files_on(card) {
     every position, backup in shoot.backups {
-      if shoot.trails.is_stray(position, file.path) { names_stray(lines, backup) }
+      if shoot.trails.is_stray(position, file.path) { has_stray_line(lines, backup) }
     }
   }
 }
 
-pub spec fn names_gaps(lines: [Text], shoot: Shoot, card: Name, needed: Needed) -> Bool {
+pub spec fn tells_of_missing_pieces(
+  lines: [Text],
+  shoot: Shoot,
+  card: Name,
+  needed: Needed,
+) -> Bool {
   every clip in shoot.clips {
     every other in clip.cards {
       if clip.is_on(card) and not has_piece(shoot, clip, other) {
         any gap: Gap {
-          gap.clip == clip and gap.card == other and names_gap(lines, gap, needed)
+          gap.clip == clip and gap.card == other and has_gap_line(lines, gap, needed)
         }
       }
     }
@@ -74,16 +79,16 @@ pub fn answer(shoot: Shoot, cards: [Name], needed: Needed) -> Answer {
   }
 
   claim has_rulings(result.lines, shoot, cards, needed)
-  claim every card in cards { names_bad_backups(result.lines, shoot, card) }
-  claim every card in cards { names_strays(result.lines, shoot, card) }
-  claim every card in cards { names_gaps(result.lines, shoot, card, needed) }
+  claim every card in cards { tells_of_bad_backups(result.lines, shoot, card) }
+  claim every card in cards { tells_of_card_strays(result.lines, shoot, card) }
+  claim every card in cards { tells_of_missing_pieces(result.lines, shoot, card, needed) }
   claim output.tells_of_unreached(result.lines, shoot)
 
   judged = cards.map(card => verdicts.judge(shoot, card, needed))
   lines = output.describe(shoot, judged)
 
   // Each missing piece is a gap in its verdict, and each gap has a line.
-  prove every verdict in judged { names_gaps(lines, shoot, verdict.card, needed) }
+  prove every verdict in judged { tells_of_missing_pieces(lines, shoot, verdict.card, needed) }
 
   Answer { lines, is_safe: judged.all(verdict => verdict.is_safe()) }
 }

@@ -1,9 +1,10 @@
-// Puts verdicts into words.
+// Puts verdicts into words. The terms that its claims use are in output_specs.stet.
 import printf
 import ./backups { Backup }
 import ./cards { Original }
 import ./checksums { Algorithm }
 import ./copies { Fault, Standing }
+import ./names { Name }
 import ./omissions { Omission }
 import ./pieces { Gap }
 import ./records { Status }
@@ -12,7 +13,8 @@ import ./shoot { Shoot }
 import ./tallies { Needed, Tally }
 import ./unreached { reaches_nothing }
 import ./verdicts { Verdict }
-import ./names { Name }
+
+part output_specs
 
 pub fn describe(shoot: Shoot, verdicts: [Verdict]) -> List<Text> {
   claim every line in result { is_one_line(line) }
@@ -26,13 +28,13 @@ pub fn describe(shoot: Shoot, verdicts: [Verdict]) -> List<Text> {
     }
   }
 
-  claim every verdict in verdicts { tells_of_faults(result, shoot, verdict) }
-  claim every verdict in verdicts { tells_of_strays(result, shoot, verdict) }
+  claim every verdict in verdicts { tells_of_verdict(result, shoot, verdict) }
+  claim every verdict in verdicts { tells_of_verdict_strays(result, shoot, verdict) }
   claim tells_of_unreached(result, shoot)
 
   var lines = List<Text>()
   for at, verdict in verdicts {
-    invariant every done in verdicts[..at] { tells_of_faults(lines, shoot, done) }
+    invariant every done in verdicts[..at] { tells_of_verdict(lines, shoot, done) }
 
     lines.append(verdict_lines(shoot, verdict))
   }
@@ -42,82 +44,6 @@ pub fn describe(shoot: Shoot, verdicts: [Verdict]) -> List<Text> {
 
   lines.push(total_line(verdicts.count(verdict => verdict.is_safe()), verdicts.size))
   lines
-}
-
-pub spec fn is_one_line(line: Text) -> Bool {
-  every byte in line.bytes { byte >= ' ' }
-}
-
-// Whether the line gives this ruling on this card.
-pub spec fn is_ruling(line: Text, card: Name, is_safe: Bool) -> Bool {
-  printf.replace_control_chars(card.shown) returns _
-    and line.bytes.starts_with(
-      (if is_safe { "SAFE TO WIPE  " } else { "DO NOT WIPE   " }).bytes
-        + printf.replace_control_chars(card.shown).bytes
-        + ": ".bytes
-    )
-}
-
-// A line that can't be taken for a ruling.
-spec fn is_remark(line: Text) -> Bool { is_one_line(line) and not line.starts_with("SAFE") }
-
-// Whether there's a line that says why this backup isn't a copy of the file.
-pub spec fn names_backup(
-  lines: [Text],
-  backup: Backup,
-  file: Original,
-  standing: Standing,
-) -> Bool {
-  standing is :refused(fault, row)
-    and fault_line(backup, file, fault, row) returns _
-    and lines.has(fault_line(backup, file, fault, row))
-}
-
-pub spec fn names_gap(lines: [Text], gap: Gap, needed: Needed) -> Bool {
-  gap_line(gap, needed) returns _ and lines.has(gap_line(gap, needed))
-}
-
-pub spec fn names_stray(lines: [Text], backup: Backup) -> Bool {
-  stray_line(backup) returns _ and lines.has(stray_line(backup))
-}
-
-spec fn tells_of_backups(lines: [Text], shoot: Shoot, tally: Tally) -> Bool {
-  every judged in tally.backups {
-    if judged.standing is :refused(fault, _) and fault is not :renamed {
-      shoot.backups.get(judged.backup) is some(backup)
-        and names_backup(lines, backup, tally.file, judged.standing)
-    }
-  }
-}
-
-pub spec fn tells_of_faults(lines: [Text], shoot: Shoot, verdict: Verdict) -> Bool {
-  (every tally in verdict.files { tells_of_backups(lines, shoot, tally) })
-    and every gap in verdict.gaps { names_gap(lines, gap, verdict.needed) }
-}
-
-pub spec fn tells_of_strays(lines: [Text], shoot: Shoot, verdict: Verdict) -> Bool {
-  every tally in verdict.files {
-    every position, backup in shoot.backups {
-      if shoot.trails.is_stray(position, tally.file.path) { names_stray(lines, backup) }
-    }
-  }
-}
-
-// Whether there's a line for each failed or missing row that reaches no copy.
-pub spec fn tells_of_unreached(lines: [Text], shoot: Shoot) -> Bool {
-  every position, backup in shoot.backups {
-    every record in backup.records {
-      if record.kind is :own(row)
-          and row.status is :failed | :missing
-          and reaches_nothing(shoot, position, backup) {
-        names_loss(lines, backup, row.status, record.line)
-      }
-    }
-  }
-}
-
-spec fn names_loss(lines: [Text], backup: Backup, status: Status, row: Line) -> Bool {
-  loss_line(backup, status, row) returns _ and lines.has(loss_line(backup, status, row))
 }
 
 // Names come from files, so one with a line break or an escape mustn't be able to fake a verdict.
@@ -147,7 +73,7 @@ fn ruling_line(verdict: Verdict) -> Text {
 fn verdict_lines(shoot: Shoot, verdict: Verdict) -> List<Text> {
   claim result.has(ruling_line(verdict))
   claim every line in result { line == ruling_line(verdict) or is_remark(line) }
-  claim tells_of_faults(result, shoot, verdict)
+  claim tells_of_verdict(result, shoot, verdict)
   claim if verdict.is_safe() {
     result.get(0) == ruling_line(verdict) and result.get(1) == counted_line(shoot, verdict)
   }
@@ -156,14 +82,14 @@ fn verdict_lines(shoot: Shoot, verdict: Verdict) -> List<Text> {
   if verdict.is_safe() { lines.push(counted_line(shoot, verdict)) }
 
   for at, tally in verdict.files {
-    invariant every done in verdict.files[..at] { tells_of_backups(lines, shoot, done) }
+    invariant every done in verdict.files[..at] { tells_of_tally(lines, shoot, done) }
 
     lines.append(file_lines(shoot, tally, verdict.needed))
   }
 
   for at, gap in verdict.gaps {
-    invariant every tally in verdict.files { tells_of_backups(lines, shoot, tally) }
-    invariant every done in verdict.gaps[..at] { names_gap(lines, done, verdict.needed) }
+    invariant every tally in verdict.files { tells_of_tally(lines, shoot, tally) }
+    invariant every done in verdict.gaps[..at] { has_gap_line(lines, done, verdict.needed) }
 
     lines.append(gap_lines(gap, verdict.needed))
   }
@@ -219,7 +145,7 @@ fn summary(verdict: Verdict) -> Text {
 // backups are worrying, and with just those.
 fn file_lines(shoot: Shoot, tally: Tally, needed: Needed) -> List<Text> {
   claim every line in result { is_remark(line) }
-  claim tells_of_backups(result, shoot, tally)
+  claim tells_of_tally(result, shoot, tally)
 
   is_enough = tally.is_enough(needed)
   if is_enough and not tally.backups.any(judged => is_worrying(judged.standing)) { return [] }
@@ -260,7 +186,7 @@ fn fault_line(backup: Backup, file: Original, fault: Fault, row: Line) -> Text {
 
 fn gap_lines(gap: Gap, needed: Needed) -> List<Text> {
   claim every line in result { is_remark(line) }
-  claim names_gap(result, gap, needed)
+  claim has_gap_line(result, gap, needed)
 
   var lines: List<Text> = [gap_line(gap, needed)]
   if gap.lack is :copies(paths) {
@@ -293,7 +219,7 @@ fn omission_lines(shoot: Shoot, omissions: [Omission]) -> List<Text> {
 
 fn stray_lines(shoot: Shoot, verdicts: [Verdict]) -> List<Text> {
   claim every line in result { is_remark(line) }
-  claim every verdict in verdicts { tells_of_strays(result, shoot, verdict) }
+  claim every verdict in verdicts { tells_of_verdict_strays(result, shoot, verdict) }
 
   paths = verdicts.flat_map(verdict => verdict.files.map(tally => tally.file.path))
   strays = shoot.trails.strays_named_like(paths)
@@ -308,7 +234,7 @@ fn stray_lines(shoot: Shoot, verdicts: [Verdict]) -> List<Text> {
   ]
   for at, position in strays {
     invariant every done in strays[..at] {
-      shoot.backups.get(done) is some(backup) and names_stray(lines, backup)
+      shoot.backups.get(done) is some(backup) and has_stray_line(lines, backup)
     }
 
     lines.push(stray_line(shoot.backups[position]))
@@ -334,7 +260,7 @@ fn unreached_lines(shoot: Shoot) -> List<Text> {
   for at, row in rows {
     invariant every done in rows[..at] {
       shoot.backups.get(done.backup) is some(backup)
-        and names_loss(lines, backup, done.status, done.line)
+        and has_loss_line(lines, backup, done.status, done.line)
     }
 
     lines.push(loss_line(shoot.backups[row.backup], row.status, row.line))

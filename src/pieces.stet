@@ -47,7 +47,7 @@ pub spec fn has_traced_piece(shoot: Shoot, clip: Clip, card: Name, needed: Int) 
     }
 }
 
-pub spec fn names_missing_pieces(gaps: [Gap], shoot: Shoot, clip: Clip) -> Bool {
+pub spec fn has_gap_for_each_missing_piece(gaps: [Gap], shoot: Shoot, clip: Clip) -> Bool {
   every card in clip.cards {
     has_piece(shoot, clip, card) or any gap in gaps { gap.clip == clip and gap.card == card }
   }
@@ -56,7 +56,7 @@ pub spec fn names_missing_pieces(gaps: [Gap], shoot: Shoot, clip: Clip) -> Bool 
 // Copies aren't counted for the piece on `own_card`, whose verdict counts them for all its files.
 pub fn gaps_in(shoot: Shoot, clip: Clip, own_card: Name, needed: Needed) -> List<Gap> {
   claim if result.is_empty() { is_whole_and_safe(shoot, clip, own_card, needed) }
-  claim names_missing_pieces(result, shoot, clip)
+  claim has_gap_for_each_missing_piece(result, shoot, clip)
   claim if every card in clip.cards { has_traced_piece(shoot, clip, card, needed) } {
     result.is_empty()
   }

@@ -1,7 +1,7 @@
 // Decides whether a card is safe to wipe.
 import ./names { Name }
 import ./omissions { Omission }
-import ./pieces { Gap, has_traced_piece, is_whole_and_safe, names_missing_pieces }
+import ./pieces { Gap, has_gap_for_each_missing_piece, has_traced_piece, is_whole_and_safe }
 import ./shoot { Shoot }
 import ./tallies { DeviceCount, Needed, Tally, has_traced_copies, holds_traced_copy, is_backed_up }
 
@@ -77,7 +77,7 @@ pub fn judge(shoot: Shoot, card: Name, needed: Needed) -> Verdict {
   }
 
   claim every clip in shoot.clips {
-    if clip.is_on(card) { names_missing_pieces(result.gaps, shoot, clip) }
+    if clip.is_on(card) { has_gap_for_each_missing_piece(result.gaps, shoot, clip) }
   }
 
   files = shoot.files_on(card).map(file => tallies.tally(shoot, file))
