@@ -19,15 +19,20 @@ pub spec fn Backup.stands(self, record: Record) -> Bool {
   }
 }
 
-pub fn Backup.current_records(self) -> List<Record> {
+pub fn Backup.current_records(self) -> List<read Record> {
   claim result.size > 0
   claim every record in result { @records.has(record) and @stands(record) }
   claim every record in @records {
     if @stands(record) { result.has(record) }
   }
 
-  latest = @records.filter_map(record => record.time).max()
-  @records.filter(record => record.time is none or record.time == latest)
+  latest = @latest_time(_ => true)
+  var current = List<read Record>()
+  for record in @records {
+    if record.time is none or record.time == latest { current.push(record) }
+  }
+
+  current
 }
 
 // Any later row replaces a bad one, but only a later verification makes it good.
@@ -37,7 +42,9 @@ pub spec fn Backup.is_verified_since(self, row: Record) -> Bool {
 
 // Returns the records that didn't find a file with this size and these checksums at the path, if
 // nobody has read the copy back since. Each is a loss, a rename, or a row that doesn't match.
-pub fn Backup.unmended(self, size: Int, original: Checksums) -> List<Record> {
+pub fn Backup.unmended(self, size: Int, original: Checksums) -> List<read Record> {
+  from self
+
   claim every record: Record {
     result.has(record)
       == (@records.has(record)
@@ -45,23 +52,37 @@ pub fn Backup.unmended(self, size: Int, original: Checksums) -> List<Record> {
         and not @is_verified_since(record))
   }
 
-  latest =
-    @records.filter_map(row => if row.status() is some(:verified) { row.time } else { none }).max()
-  @records.filter(record => {
-    (record.is_loss() or not record.matches(size, original))
-      and not (record.time is some(written) and latest is some(verified) and written < verified)
-  })
+  latest = @latest_time(record => record.status() is some(:verified))
+  var found = List<read Record>()
+  for record in @records {
+    is_mended = record.time is some(written) and latest is some(verified) and written < verified
+    if not is_mended and (record.is_loss() or not record.matches(size, original)) {
+      found.push(record)
+    }
+  }
+
+  found
+}
+
+fn Backup.latest_time(self, counts: fn(Record) -> Bool) -> Moment? {
+  var latest: Moment? = none
+  for record in @records {
+    written = record.time else continue
+    if counts(record) { latest = max(written, latest else written) }
+  }
+
+  latest
 }
 
 // Returns the first of those with the latest time, or the very first if none has a time.
 pub fn Backup.latest_record(self) -> read Record {
-  var latest = 0
-  for at, record in @records {
-    is_first_time = record.time is not none and @records[latest].time is none
-    if is_first_time or @records[latest].is_before(record) { latest = at }
+  var latest: read Record = @records[0]
+  for record in @records[1..] {
+    written = record.time else continue
+    if latest.time is not some(last) or last < written { latest = record }
   }
 
-  @records[latest]
+  latest
 }
 
 // What one row says. `old_path` is its renamed_from cell.

@@ -134,8 +134,11 @@ pub inline fn Roster.is_part_of(self, file: Original, clip: Clip, card: Name) ->
 pub inline fn Roster.is_part_by_name(self, path: Name, clip: Clip, card: Name) -> Bool {
   claim result == belongs_by_name(path, clip, card, @clips)
 
-  clip.finds(path)
-    and not path.key.split('/').any(name => @has_longer_clip(card.key, clip.name.key, name))
+  clip.finds(path) and not @is_found_by_longer_clip(path, clip, card)
+}
+
+fn Roster.is_found_by_longer_clip(self, path: Name, clip: Clip, card: Name) -> Bool {
+  path.key.split('/').any(name => @has_longer_clip(card.key, clip.name.key, name))
 }
 
 // Whether a clip on the card goes on from this one, and finds the name. It looks up each beginning

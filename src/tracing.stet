@@ -243,7 +243,7 @@ fn Index.trace(
     }
   }
 
-  var originals = Set<Text>()
+  var originals = Set<Text>(), is_good_for = Map<Size, Bool>()
   for position in history {
     backup = backups[position]
     for record in backup.records {
@@ -251,7 +251,9 @@ fn Index.trace(
       is_spare = twins is [first, .., last]
         and position == own_position
         and @by_content.group_of(record) is some(group)
-        and @by_content.all_contents(group, content => is_good_copy(backup, content))
+        and is_good_for.get_or_insert_by(group, () => {
+          @by_content.all_contents(group, content => is_good_copy(backup, content))
+        })
         and not settled.add(Tie {
           volume: backup.volume.key,
           group,
