@@ -65,6 +65,11 @@ pub fn Backup.unmended(self, size: Int, original: Checksums) -> List<read Record
 }
 
 fn Backup.latest_time(self, counts: fn(Record) -> Bool) -> Moment? {
+  claim result is none or any record in @records { counts(record) and record.time == result }
+  claim every record in @records {
+    if counts(record) and record.time is some(written) { result is some(last) and written <= last }
+  }
+
   var latest: Moment? = none
   for record in @records {
     written = record.time else continue

@@ -103,6 +103,18 @@ pub fn standing(backup: Backup, file: Original, devices: Devices) -> Standing {
     }
   }
 
+  // Nothing can have mended the last verification, so in a verified copy it shows the original.
+  spec last_verified = backup.records
+    .filter_map(record => {
+      if record.status() is some(:verified) { record.time } else { none }
+    })
+    .max()
+  prove every record in backup.records {
+    if record.status() is some(:verified) and record.time == last_verified {
+      not backup.is_verified_since(record)
+    }
+  }
+
   match condition(backup, file.size, file.checksums) {
     :bad(fault, line) => :refused(fault, line)
     :good(verified) => placed(backup, verified, devices)
@@ -140,6 +152,13 @@ type Condition =
 // This is the only code that decides whether a copy is good. It gives the first fault that it
 // finds.
 fn condition(backup: Backup, size: Int, original: Checksums) -> Condition {
+  claim every file: Original {
+    if file.size == size and file.checksums == original {
+      (result is :good(_)) == is_verified_copy(backup, file)
+        and if must_be_named(backup, file) { result is not :good(_) | :bad(:renamed, _) }
+    }
+  }
+
   records = backup.current_records()
   for record in records {
     if damage(record, size, original) is some(fault) { return :bad(fault, record.line) }

@@ -92,7 +92,14 @@ fn losses_by_folder(backups: [Backup]) -> Map<(Text, Text), List<Loss>> {
   }
 
   var by_folder = Map<(Text, Text), List<Loss>>()
-  for loss in losses.find_losses(backups) {
+  all_losses = losses.find_losses(backups)
+  for at, loss in all_losses {
+    invariant every done in all_losses[..at] {
+      backups.get(done.backup) is some(folder)
+        and by_folder.get((folder.volume.key, folder_key(folder.path))) is some(found)
+        and any kept in found { covers(kept, done) }
+    }
+
     folder = backups[loss.backup]
     add_loss(edit by_folder.get_or_insert((folder.volume.key, folder_key(folder.path)), []), loss)
   }
