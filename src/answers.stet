@@ -87,6 +87,9 @@ pub fn answer(shoot: Shoot, cards: [Name], needed: Needed) -> Answer {
   judged = cards.map(card => verdicts.judge(shoot, card, needed))
   lines = output.describe(shoot, judged)
 
+  // Each bad backup has a fault in its file's tally, and each fault has a line.
+  prove every verdict in judged { tells_of_bad_backups(lines, shoot, verdict.card) }
+
   // Each missing piece is a gap in its verdict, and each gap has a line.
   prove every verdict in judged { tells_of_missing_pieces(lines, shoot, verdict.card, needed) }
 

@@ -104,6 +104,7 @@ pub fn tally(shoot: Shoot, file: Original) -> Tally {
     if every device in others { devices.has(device) } { others.size <= devices.size }
   } by {
     if every device in others { devices.has(device) } {
+      // A set has no device twice.
       pigeonhole(others.keys(), device => device, devices.keys())
     }
   }
