@@ -104,11 +104,8 @@ pub fn standing(backup: Backup, file: Original, devices: Devices) -> Standing {
   }
 
   // Nothing can have mended the last verification, so in a verified copy it shows the original.
-  spec last_verified = backup.records
-    .filter_map(record => {
-      if record.status() is some(:verified) { record.time } else { none }
-    })
-    .max()
+  spec verifications = backup.records.filter(record => record.status() is some(:verified))
+  spec last_verified = verifications.filter_map(record => record.time).max()
   prove every record in backup.records {
     if record.status() is some(:verified) and record.time == last_verified {
       not backup.is_verified_since(record)
@@ -119,9 +116,8 @@ pub fn standing(backup: Backup, file: Original, devices: Devices) -> Standing {
     :bad(fault, line) => :refused(fault, line)
     :good(verified) => placed(backup, verified, devices)
 
-    // The line for this says "never verified" of a copy that a row does call verified, and to read
-    // it back again wouldn't help on a card or an unlisted volume. So it's the last fault to be
-    // given.
+    // This is the last fault to be given. Its line says "never verified" of a copy that a row does
+    // call verified, and reading the copy back wouldn't help on a card or an unlisted volume.
     :made_again(verified) => match placed(backup, verified, devices) {
       :counts(_) => {
         latest = backup.latest_record()
@@ -149,8 +145,7 @@ type Condition =
   | made_again(verified: Line)  // It wasn't read back after an overwrite or a rename.
   | bad(Fault, Line)
 
-// This is the only code that decides whether a copy is good. It gives the first fault that it
-// finds.
+// This is the only code that decides whether a copy is good. It gives the first fault it finds.
 fn condition(backup: Backup, size: Int, original: Checksums) -> Condition {
   claim every file: Original {
     if file.size == size and file.checksums == original {
@@ -167,11 +162,12 @@ fn condition(backup: Backup, size: Int, original: Checksums) -> Condition {
   // This comes after damage, since a row with no time may be about a file that was written to the
   // old path after the rename. If another file was renamed, an unverified row has to be.
   if records.first_where(record => record.kind is :renamed_away(_)) is some(renaming) {
-    if records.all(
-      record => record.status() is some(:unverified) or moves_another(record, original)
-    ) and records.first_where(record => record.status() is some(:unverified)) is some(written) {
-      return :bad(unverified(written), written.line)
-    }
+    only_others_left = records.all(record => {
+      record.status() is some(:unverified) or moves_another(record, original)
+    })
+
+    written = records.first_where(record => record.status() is some(:unverified))
+    if only_others_left and written is some(record) { return :bad(unverified(record), record.line) }
 
     return :bad(:renamed, renaming.line)
   }

@@ -1,6 +1,5 @@
 // The one way that a test sets up a shoot: as a list of sheets, each named by its path in the
-// shoot's folder. A CSV file's first row is on line 2, and `more` adds columns, as in
-// "source,time".
+// shoot's folder. A CSV file's first row is on line 2, and `more` adds columns to its header.
 import ./helpers { today }
 import ./sheets { Sheet }
 import ./shoot { Paperwork, Shoot }

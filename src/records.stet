@@ -28,6 +28,15 @@ pub data OwnRow {
 
 // A rename gives no status to the path that it leaves.
 pub fn Record.status(self) -> Status? {
+  // Only a path's own row can put a copy there, or verify one.
+  claim if @kind is :own(row) {
+    result == row.status
+  } else {
+    result is not some(:verified | :unverified)
+  }
+
+  claim if @kind is :lost_with_folder(status) { result == status }
+
   match @kind {
     :own(row) => row.status
     :renamed_away(_) => none
@@ -35,6 +44,7 @@ pub fn Record.status(self) -> Status? {
   }
 }
 
+// What the output calls it.
 pub fn Record.word(self) -> Str { @status()?.name else "renamed" }
 
 // Only a path's own row can say where its file was copied from.
@@ -46,7 +56,9 @@ pub fn Record.source(self) -> read Name? {
 pub fn Record.is_loss(self) -> Bool { @status() is some(:failed | :missing) }
 
 // Whether the row says that this very path failed or is missing.
-pub fn Record.is_own_loss(self) -> Bool { @kind is :own(row) and row.status is :failed | :missing }
+pub spec fn Record.is_own_loss(self) -> Bool {
+  @kind is :own(row) and row.status is :failed | :missing
+}
 
 // Whether the row is about this path, and matches a file that has this size and these checksums.
 pub fn Record.matches(self, size: Int, original: Checksums) -> Bool {
