@@ -309,30 +309,37 @@ on one volume, with all of its rows. *Tracing* works out which listed file it's 
 
 ### Only tested
 
-- Finding the files in the folder, splitting them into rows, reading each cell, telling when two names
-  or paths are the same, and that the shoot has nothing but its rows. Generated rows are saved as
-  many kinds of CSV file and read back.
-- That a hash list that's in only one place gets the verdicts that its rows would get in CSV, and which
-  lists are refused. Generated rows are written both ways, and the answers are compared line by line. The
+Tests check the following, and no proof does.
+
+- The files in the folder are found and split into rows, each cell is read, names and paths are compared, and
+  the shoot has nothing but its rows. Generated rows are saved as many kinds of CSV file and read back.
+- A hash list that's in only one place gets the verdicts that its rows would get in CSV, and the right lists
+  are refused. Generated rows are written both ways, and the answers are compared line by line. The
   XML is read by src/tags.stet, since this copy of Stet has no library for it.
-- That rows which list one file are accepted whenever every two of them match and they give no more
-  than one clip, and which rows a refusal cites.
-- Which file a backup is traced to, unless it gives an exact CARD/PATH. A wrong guess can't make a bad copy
+- Rows that list one file are accepted whenever every two of them match and they give no more
+  than one clip, and a refusal cites the right rows.
+- A backup that gives no exact CARD/PATH is traced to the right file. A wrong guess can't make a bad copy
   count, but it could hold a card, or leave a bad copy unnamed. One test acts out generated days on set,
   in which copies are overwritten, renamed and lost, alone or with their folders. Another lays copies out
   by source, path, name or content alone, with identical files and sidecars. Both compare the answer with
   what's really on their pretend drives.
-- That a path below another volume's `/Volumes/NAME` is refused. Generated names are spelled in many ways.
-- That a loss isn't refused if its volume is listed, and which row that refusal cites. That only the rows
+- A path below another volume's `/Volumes/NAME` is refused. Generated names are spelled in many ways.
+- A loss isn't refused if its volume is listed, and that refusal cites the right row. Only the rows
   that reach no copy are said to, each of them once, in the order read.
-- Telling footage from sidecars and proxies.
-- That a listing is found short only by the rule above, and naming each file that it lacks.
-- What each line says, apart from a ruling and its card, such as which backup it names and why, and how
-  lines are ordered and joined.
-- Speed. A script checks 400 cards with 600,000 copies, which takes about 4 seconds and 650 MB,
-  and again with a whole volume lost. As many in hash lists take about 5 seconds and 800 MB. Other
+- Footage is told from sidecars and proxies.
+- A listing is found short only by the rule above, and each file that it lacks is named.
+- Each line says the right thing beyond its ruling and card, such as which backup it names and why, and the
+  lines are ordered and joined as shown.
+- A feature film takes seconds. A script checks 400 cards with 600,000 copies, which takes about 4 seconds
+  and 650 MB, and again with a whole volume lost. As many in hash lists take about 5 seconds and 800 MB. Other
   scripts have 160,000 files with one name and content, 100,000 clips with only their short names, and
   50,000 spans that each have a pickup and an unlisted piece.
 
 Indexes and sums are checked as the program runs. The proofs are about runs that finish, and one that
 fails such a check stops with the exit code 101.
+
+### Running the checks
+
+`stet prove --thorough` proves the claims, and `stet test --thorough --scripts` runs the tests. A module's
+tests are beside it in src/. Those that run the whole command are in src/main.tests and, by subject, in
+src/command/. src/paperwork.tests sets up a shoot for any test, and the scripts in test/ run the built program.
